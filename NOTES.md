@@ -1,0 +1,25 @@
+# Notes
+
+## Open questions
+SPEC.md leaves these open. Each says what the library does until the owner decides.
+
+1. **May a resettlement raise a bill?** It can work out higher, as when the miscounted pages fitted
+   in the color allowance but don't fit in the black one. The credit is then zero, and the increase
+   is reported as a shortfall, not as a debt. One customer's groups are netted first.
+2. **Is there one allowance, or one for black and one for color?** There are two, each with its own
+   price for extra pages. Neither covers the other's pages.
+3. **Do unused pages expire, or get refunded?** Neither. They stay with the group through its last
+   period. Only charges for extra pages are resettled, and never the prepaid fee.
+4. **When was a page printed, if a move, a period's end or a correction's date falls between two
+   readings?** The pages are spread evenly over the machine's days in service between them. A
+   reading on the day of the change makes the split exact.
+5. **Which department gets a credit?** A charge is shared by the pages of that kind that each
+   department printed in that period. So a department with no faulty machine can gain or lose too.
+
+## Rules that must always hold
+1. Reclassifying pages never changes a machine's total page count.
+2. Each page is counted once, and draws on the group that its machine belonged to when it was printed.
+3. A warranty replacement inherits the old machine's allowance and never adds a second one.
+4. No prepaid page is lost or used twice, and nobody pays for extra pages while prepaid ones are left.
+5. A customer is credited exactly what they overpaid, and a credit is never a demand for money.
+6. The departments' credits add up to the customer's, to the cent.
