@@ -1,0 +1,3 @@
+// Counts of pages.
+
+pub type Count = Int where it >= 0

@@ -1,0 +1,73 @@
+// A group's prepaid pages of one kind, from one billing period to the next.
+import ./pages { Count }
+import ./refusal { Refusal }
+
+// What one period adds to a pool, and what it draws.
+pub data Activity { allowance: Count, used: Count }
+
+// One period of a pool. `overage` is the pages that weren't prepaid, and are charged for.
+pub type Balance {
+  pub readonly brought_forward: Count,
+  pub readonly allowance: Count,
+  pub readonly used: Count,
+  pub readonly overage: Count,
+  pub readonly carried_forward: Count,
+}
+  // No prepaid page is lost or used twice.
+  claim @brought_forward + @allowance + @overage == @used + @carried_forward
+  // Nobody pays for extra pages while prepaid ones are left.
+  claim @overage == 0 or @carried_forward == 0
+
+fn draw(brought_forward: Count, activity: Activity) -> Balance {
+  Activity { allowance, used } = activity
+  prepaid = brought_forward.checked_add(allowance) else fail Refusal.too_large
+  covered = min(prepaid, used)
+  Balance {
+    brought_forward,
+    allowance,
+    used,
+    overage: used - covered,
+    carried_forward: prepaid - covered,
+  }
+}
+
+// Returns the balance of each period in turn.
+pub fn carry_forward(periods: [Activity]) -> List<Balance> {
+  claim if periods.sum(period => period.allowance) <= Int.max_value() { succeeds }
+  claim if succeeds {
+    result.size == periods.size and accounts_for(result, periods)
+  }
+
+  // Over a whole contract, the pages that were paid for are those printed plus those still left.
+  claim if succeeds {
+    periods.sum(period => period.allowance) + result.sum(balance => balance.overage)
+      == periods.sum(period => period.used) + left_after(result)
+  }
+
+  var balances = List<Balance>(), unused: Count = 0
+  for at, activity in periods {
+    invariant balances.size == at and accounts_for(balances, periods)
+    invariant unused == left_after(balances)
+    invariant unused <= periods[..at].sum(period => period.allowance)
+    invariant periods[..at].sum(period => period.allowance)
+        + balances.sum(balance => balance.overage)
+      == periods[..at].sum(period => period.used) + unused
+
+    balance = draw(unused, activity)
+    unused = balance.carried_forward
+    balances.push(balance)
+  }
+
+  balances
+}
+
+spec fn left_after(balances: [Balance]) -> Int { balances.last()?.carried_forward else 0 }
+
+// Each balance has its own period's figures, and begins with what the one before it left.
+spec fn accounts_for(balances: [Balance], periods: [Activity]) -> Bool {
+  balances.size <= periods.size and every at, balance in balances {
+    balance.allowance == periods[at].allowance
+      and balance.used == periods[at].used
+      and balance.brought_forward == left_after(balances[..at])
+  }
+}
