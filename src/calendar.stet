@@ -1,0 +1,25 @@
+// Spans of whole days. Whatever has a date happens at the start of that day.
+import time { Date }
+
+pub type Day = time.DayNumber
+
+pub const start_of_time: Day = Date { year: 0, month: 1, day: 1 }.day_number()
+pub const end_of_time: Day = Date { year: 9999, month: 12, day: 31 }.day_number()
+
+// `until` is the first day after the span.
+pub data Span { from: Day, until: Day } where from <= until
+
+pub fn Span.length(self) -> Int { @until - @from }
+
+pub fn Span.has(self, day: Day) -> Bool { @from <= day < @until }
+
+// Returns the days that are in both spans, if there are any.
+pub fn Span.overlap(self, other: Span) -> Span? {
+  claim every day: Day {
+    (@has(day) and other.has(day)) == (result is some(both) and both.has(day))
+  }
+
+  from = max(@from, other.from)
+  until = min(@until, other.until)
+  if from < until { Span { from, until } } else { none }
+}

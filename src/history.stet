@@ -1,0 +1,137 @@
+// Replays the machines' history, to find where each one was on each day.
+import time { Date }
+import ./calendar { Day, end_of_time, Span, start_of_time }
+import ./pages { Kind, Pages }
+import ./records { Change, Replacement }
+import ./refusal { Refusal }
+
+// Where a machine serves, and what it adds to that group's allowance.
+pub data Posting { group: Text, department: Text, monthly_allowance: Pages }
+
+// The days that a machine spent in one posting.
+pub data Stint { serial: Text, posting: Posting, days: Span }
+
+// No machine is in two places at once: each of its stints ends by the time that the next begins.
+pub spec fn never_overlap(stints: [Stint]) -> Bool {
+  every later in 0..stints.size {
+    every earlier in 0..later {
+      stints[earlier].serial != stints[later].serial
+        or stints[earlier].days.until <= stints[later].days.from
+    }
+  }
+}
+
+// The stints' monthly allowances, added up over each of the days. A period's allowance is a
+// fraction of this.
+pub spec fn allowance_days(stints: [Stint], group: Text, kind: Kind, days: Span) -> Int {
+  stints.sum(stint => stint.allowance_days(group, kind, days))
+}
+
+pub spec fn Stint.allowance_days(self, group: Text, kind: Kind, days: Span) -> Int {
+  if @posting.group != group { return 0 }
+  @posting.monthly_allowance.of_kind(kind) * days_in_both(@days, days)
+}
+
+pub spec fn days_in_both(a: Span, b: Span) -> Int {
+  max(0, min(a.until, b.until) - max(a.from, b.from))
+}
+
+// The history up to `today`. For each machine in service, `current` has the position of its stint,
+// which lasts until a later change ends it.
+type Fleet { today: Day, stints: List<Stint>, current: Map<Text, Size> }
+  claim never_overlap(@stints)
+  claim every serial, at in @current {
+    at < @stints.size and @stints[at].serial == serial and @stints[at].days.until == end_of_time
+  }
+  claim every at, stint in @stints {
+    stint.days.from <= @today and (stint.days.until <= @today or @current.get(stint.serial) == at)
+  }
+
+spec fn Fleet.posting_of(self, serial: Text) -> Posting? {
+  @stints[try @current.get(serial)].posting
+}
+
+fn Fleet.enter_service(edit self, serial: Text, posting: Posting) {
+  spec stint = Stint { serial, posting, days: Span { from: old @today, until: end_of_time } }
+  claim if succeeds {
+    every group: Text, kind: Kind, days: Span {
+      allowance_days(@stints, group, kind, days)
+        == allowance_days(old @stints, group, kind, days) + stint.allowance_days(group, kind, days)
+    }
+  }
+
+  if @current.has(serial) {
+    fail Refusal.already_in_service(serial, Date.from_day_number(@today))
+  }
+
+  @current[serial] = @stints.size
+  @stints.push(Stint { serial, posting, days: Span { from: @today, until: end_of_time } })
+}
+
+// Returns the posting that the machine leaves.
+fn Fleet.leave_service(edit self, serial: Text) -> Posting {
+  claim if succeeds {
+    rest = Stint { serial, posting: result, days: Span { from: @today, until: end_of_time } }
+    every group: Text, kind: Kind, days: Span {
+      allowance_days(@stints, group, kind, days)
+        == allowance_days(old @stints, group, kind, days) - rest.allowance_days(group, kind, days)
+    }
+  }
+
+  at = @current.swap_remove(serial)
+    else fail Refusal.not_in_service(serial, Date.from_day_number(@today))
+  @stints[at].days.until = @today
+  @stints[at].posting
+}
+
+fn Fleet.replace(edit self, serial: Text, by: Text) {
+  claim if (old @current).has(serial) and not (old @current).has(by) { succeeds }
+
+  // The replacement inherits the old machine's allowance.
+  claim if succeeds { @posting_of(by) == (old self).posting_of(serial) }
+
+  // It never adds a second one. Every group has the allowance that it had, on any days.
+  claim if succeeds {
+    every group: Text, kind: Kind, days: Span {
+      allowance_days(@stints, group, kind, days) == allowance_days(old @stints, group, kind, days)
+    }
+  }
+
+  if by == serial {
+    fail Refusal.already_in_service(by, Date.from_day_number(@today))
+  }
+
+  posting = @leave_service(serial)
+  @enter_service(by, posting)
+}
+
+fn Fleet.apply(edit self, change: Change) {
+  require @today <= change.date().day_number()
+
+  @today = change.date().day_number()
+  match change {
+    :added(addition) => {
+      records.Addition { serial, group, department, monthly_allowance, .. } = addition
+      @enter_service(serial, Posting { group, department, monthly_allowance })
+    }
+    :moved(move) => {
+      posting = @leave_service(move.serial)
+      @enter_service(move.serial, Posting {
+        ..posting,
+        group: move.group,
+        department: move.department,
+      })
+    }
+    :retired(retirement) => _ = @leave_service(retirement.serial)
+    :replaced(replacement) => @replace(replacement.serial, replacement.by)
+  }
+}
+
+// Changes may come in any order, but those of one day take effect in the order given.
+pub fn replay(changes: [Change]) -> List<Stint> {
+  claim if succeeds { never_overlap(result) }
+
+  var fleet = Fleet { today: start_of_time, stints: [], current: Map() }
+  for change in changes.sorted_by(change => change.date().day_number()) { fleet.apply(change) }
+  fleet.stints
+}

@@ -1,0 +1,51 @@
+import ./samples { added, date, moved, replaced, retired, span }
+
+test "an allowance follows its machine through a move and a replacement, listed in any order" {
+  stints = replay([
+    retired("04-01", "B"),
+    moved("02-01", "A", "south", "Legal"),
+    replaced("03-01", "A", "B"),
+    added("01-01", "A", "north", "Sales", 500, 50),
+  ])
+  expect stints.map(stint => "{stint.serial} {stint.posting.group} {stint.posting.department}")
+    == ["A north Sales", "A south Legal", "B south Legal"]
+  expect stints.map(stint => stint.days)
+    == [span("01-01", "02-01"), span("02-01", "03-01"), span("03-01", "04-01")]
+  expect stints.all(stint => stint.posting.monthly_allowance == Pages { black: 500, color: 50 })
+}
+
+test "a repaired machine that replaces another takes that one's allowance, and not its old one" {
+  stints = replay([
+    added("01-01", "A", "north", "Sales", 500),
+    added("01-01", "C", "south", "Legal", 70),
+    replaced("02-01", "A", "B"),
+    replaced("03-01", "C", "A"),
+  ])
+  expect stints[3].serial == "A" and stints[3].posting == stints[1].posting
+}
+
+test "a replacement that's dead on arrival can be replaced on the same day" {
+  stints = replay([
+    added("01-01", "A", "north", "Sales"),
+    replaced("02-01", "A", "B"),
+    replaced("02-01", "B", "C"),
+  ])
+  expect stints[1].days.length() == 0 and stints[2].days.until == end_of_time
+}
+
+test "a machine can't enter service twice" {
+  both = [added("01-01", "A", "north", "Sales"), added("01-01", "B", "north", "Sales")]
+  again = each(
+    added("02-01", "B", "south", "Legal"),
+    replaced("02-01", "A", "B"),
+    replaced("02-01", "B", "B"),
+  )
+  expect replay(both + [again]) fails :already_in_service("B", _)
+}
+
+test "only a machine in service can be changed" {
+  served = [added("02-01", "A", "north", "Sales"), replaced("03-01", "A", "B")]
+  on = each("01-31", "03-01")
+  change = each(moved(on, "A", "south", "Legal"), retired(on, "A"), replaced(on, "A", "C"))
+  expect replay(served + [change]) fails :not_in_service("A", _)
+}

@@ -1,0 +1,39 @@
+// What the manufacturer supplies. Whatever has a date happens at the start of that day.
+import json { Json }
+import time { Date }
+import ./pages { Pages }
+
+// Names and serial numbers are compared exactly.
+pub type Name = Text where not it.is_blank(), "can't be blank"
+
+// An entry in the machines' history.
+pub type Change = added(Addition) | moved(Move) | retired(Retirement) | replaced(Replacement)
+
+pub Change is Json { tag = :member("type") }
+
+// A machine enters service, and brings an allowance to its group.
+pub data Addition {
+  date: Date,
+  serial: Name,
+  group: Name,
+  department: Name,
+  monthly_allowance: Pages,
+}
+
+// A machine changes its group, its department or both, and takes its allowance along.
+pub data Move { date: Date, serial: Name, group: Name, department: Name }
+
+// A machine leaves service, and its allowance ends.
+pub data Retirement { date: Date, serial: Name }
+
+// A swap under warranty. The machine `by` takes over the group, department and allowance.
+pub data Replacement { date: Date, serial: Name, by: Name }
+
+pub fn Change.date(self) -> Date {
+  match self {
+    :added(addition) => addition.date
+    :moved(move) => move.date
+    :retired(retirement) => retirement.date
+    :replaced(replacement) => replacement.date
+  }
+}
