@@ -23,3 +23,5 @@ pub fn Span.overlap(self, other: Span) -> Span? {
   until = min(@until, other.until)
   if from < until { Span { from, until } } else { none }
 }
+
+pub fn Span.days_shared_with(self, other: Span) -> Size { @overlap(other)?.length() else 0 }

@@ -1,5 +1,6 @@
 // Counts of black and color pages.
 import json { Json }
+import ./refusal { Refusal }
 
 pub type Count = Int where it >= 0
 pub type Kind = black | color
@@ -13,3 +14,11 @@ pub fn Pages.of_kind(self, kind: Kind) -> Count {
     :color => @color
   }
 }
+
+pub fn Pages.plus(self, more: Pages) -> Pages {
+  black = @black.checked_add(more.black) else fail Refusal.too_large
+  color = @color.checked_add(more.color) else fail Refusal.too_large
+  Pages { black, color }
+}
+
+pub spec fn total(counts: [Pages], kind: Kind) -> Int { counts.sum(pages => pages.of_kind(kind)) }

@@ -1,10 +1,13 @@
 // What the manufacturer supplies. Whatever has a date happens at the start of that day.
 import json { Json }
 import time { Date }
-import ./pages { Pages }
+import ./pages { Count, Pages }
 
 // Names and serial numbers are compared exactly.
 pub type Name = Text where not it.is_blank(), "can't be blank"
+
+// What a machine's counters showed. They count up over its whole life.
+pub data Reading { date: Date, black: Count, color: Count }
 
 // An entry in the machines' history.
 pub type Change = added(Addition) | moved(Move) | retired(Retirement) | replaced(Replacement)

@@ -4,6 +4,10 @@ import time { Date }
 pub type Refusal =
   | already_in_service(serial: Text, date: Date)
   | not_in_service(serial: Text, date: Date)
+  | no_opening_reading(serial: Text, date: Date)
+  | conflicting_readings(serial: Text, date: Date)
+  | counter_went_back(serial: Text, date: Date)
+  | printed_out_of_service(serial: Text, date: Date)
   | too_large
 
 pub Refusal is Shown {
@@ -13,6 +17,12 @@ pub Refusal is Shown {
         "machine {serial} enters service on {date}, but is already in service"
       :not_in_service(serial, date) =>
         "machine {serial} has a change on {date}, but isn't in service"
+      :no_opening_reading(serial, date) =>
+        "machine {serial} needs a reading on or before {date}, when it enters service"
+      :conflicting_readings(serial, date) => "machine {serial} has different readings for {date}"
+      :counter_went_back(serial, date) => "machine {serial} has a lower count on {date} than before"
+      :printed_out_of_service(serial, date) =>
+        "machine {serial} shows new pages on {date}, with no day in service since its last reading"
       :too_large => "a total of pages or cents doesn't fit in 64 bits"
     }
   }

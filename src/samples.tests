@@ -2,7 +2,7 @@
 import time { Date }
 import ./calendar { Span }
 import ./pages { Count, Pages }
-import ./records { Addition, Change, Move, Name, Replacement, Retirement }
+import ./records { Addition, Change, Move, Name, Reading, Replacement, Retirement }
 
 pub fn date(month_and_day: Text) -> Date {
   Date.read("2026-{month_and_day}") else panic("not a date")
@@ -37,4 +37,8 @@ pub fn retired(on: Text, serial: Name) -> Change { :retired(Retirement { date: d
 
 pub fn replaced(on: Text, serial: Name, by: Name) -> Change {
   :replaced(Replacement { date: date(on), serial, by })
+}
+
+pub fn reading(on: Text, black: Count, color: Count) -> Reading {
+  Reading { date: date(on), black, color }
 }
