@@ -6,8 +6,17 @@ import ./pages { Count, Pages }
 // Names and serial numbers are compared exactly.
 pub type Name = Text where not it.is_blank(), "can't be blank"
 
+pub type Millionths = Decimal(6)
+
 // What a machine's counters showed. They count up over its whole life.
 pub data Reading { date: Date, black: Count, color: Count }
+
+// The share of the pages counted as color that were really black.
+pub type Factor = Millionths where 0 <= it <= 1
+
+// Every machine of a model miscounted. `until` is the day of the fix. A date that's left out sets
+// no bound.
+pub data Correction { model: Name, factor: Factor, from: Date? = none, until: Date? = none }
 
 // An entry in the machines' history.
 pub type Change = added(Addition) | moved(Move) | retired(Retirement) | replaced(Replacement)

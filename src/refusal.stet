@@ -8,6 +8,8 @@ pub type Refusal =
   | conflicting_readings(serial: Text, date: Date)
   | counter_went_back(serial: Text, date: Date)
   | printed_out_of_service(serial: Text, date: Date)
+  | empty_correction(model: Text)
+  | overlapping_corrections(model: Text, date: Date)
   | too_large
 
 pub Refusal is Shown {
@@ -23,6 +25,8 @@ pub Refusal is Shown {
       :counter_went_back(serial, date) => "machine {serial} has a lower count on {date} than before"
       :printed_out_of_service(serial, date) =>
         "machine {serial} shows new pages on {date}, with no day in service since its last reading"
+      :empty_correction(model) => "a correction for model {model} covers no days"
+      :overlapping_corrections(model, date) => "model {model} has two corrections for {date}"
       :too_large => "a total of pages or cents doesn't fit in 64 bits"
     }
   }
