@@ -1,12 +1,36 @@
 // What the manufacturer supplies. Whatever has a date happens at the start of that day.
 import json { Json }
 import time { Date }
-import ./pages { Count, Pages }
+import ./pages { Count, Kind, no_pages, Pages }
 
 // Names and serial numbers are compared exactly.
 pub type Name = Text where not it.is_blank(), "can't be blank"
 
 pub type Millionths = Decimal(6)
+pub type Positive = Int where it >= 1
+
+// What one page costs, in a currency with 100 cents to the unit.
+pub type Price = Millionths where it >= 0
+pub data Prices { black: Price, color: Price }
+
+pub fn Prices.of_kind(self, kind: Kind) -> Price {
+  match kind {
+    :black => @black
+    :color => @color
+  }
+}
+
+// The terms of one group. `periods` is how many billing periods to settle. `monthly_allowance` is
+// the group's own, and comes on top of what its machines bring.
+pub data Contract {
+  group: Name,
+  customer: Name,
+  start: Date,
+  periods: Positive,
+  months_per_period: Positive = 1,
+  monthly_allowance: Pages = no_pages,
+  overage_price: Prices,
+}
 
 // What a machine's counters showed. They count up over its whole life.
 pub data Reading { date: Date, black: Count, color: Count }

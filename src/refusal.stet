@@ -2,6 +2,7 @@
 import time { Date }
 
 pub type Refusal =
+  | contract_too_long(group: Text)
   | already_in_service(serial: Text, date: Date)
   | not_in_service(serial: Text, date: Date)
   | no_opening_reading(serial: Text, date: Date)
@@ -15,6 +16,7 @@ pub type Refusal =
 pub Refusal is Shown {
   fn text(self) -> LogLine {
     match self {
+      :contract_too_long(group) => "the contract for group {group} runs past the year 9999"
       :already_in_service(serial, date) =>
         "machine {serial} enters service on {date}, but is already in service"
       :not_in_service(serial, date) =>

@@ -2,7 +2,9 @@
 import time { Date }
 import ./calendar { Span }
 import ./pages { Count, Pages }
-import ./records { Addition, Change, Move, Name, Reading, Replacement, Retirement }
+import ./records {
+  Addition, Change, Contract, Move, Name, Positive, Prices, Reading, Replacement, Retirement,
+}
 
 pub fn date(month_and_day: Text) -> Date {
   Date.read("2026-{month_and_day}") else panic("not a date")
@@ -41,4 +43,15 @@ pub fn replaced(on: Text, serial: Name, by: Name) -> Change {
 
 pub fn reading(on: Text, black: Count, color: Count) -> Reading {
   Reading { date: date(on), black, color }
+}
+
+// Monthly from January 1. An extra page costs a cent in black, and ten in color.
+pub fn monthly_contract(group: Name, customer: Name, periods: Positive) -> Contract {
+  Contract {
+    group,
+    customer,
+    start: date("01-01"),
+    periods,
+    overage_price: Prices { black: 0.01, color: 0.1 },
+  }
 }

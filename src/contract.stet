@@ -1,0 +1,51 @@
+// A group's billing periods, and the allowance for each.
+import ./calendar { Day, Span }
+import ./history { allowance_days, Stint }
+import ./pages { Count, Kind }
+import ./records { Contract }
+import ./refusal { Refusal }
+
+// Each period is measured from the contract's start, so one that starts on the 31st returns to the
+// 31st after a shorter month.
+fn start_of_period(contract: Contract, number: Int) -> Day? {
+  months = try number.checked_mul(contract.months_per_period)
+  contract.start.plus_months(months)?.day_number()
+}
+
+pub fn periods_of(contract: Contract) -> List<Span> {
+  var periods = List<Span>(), from = contract.start.day_number()
+  for next in 1..=contract.periods {
+    until = start_of_period(contract, next) else fail Refusal.contract_too_long(contract.group)
+    periods.push(Span { from, until })
+    from = until
+  }
+
+  periods
+}
+
+// Returns the contract's own allowance, plus each machine's for the share of the period that it
+// spent in the group. It's rounded down once for the whole group. Rounding for each machine would
+// let a replacement change it.
+pub fn allowance_for(contract: Contract, stints: [Stint], kind: Kind, period: Span) -> Count {
+  require period.length() > 0
+  claim if succeeds {
+    months = contract.months_per_period
+    result
+      == months * contract.monthly_allowance.of_kind(kind)
+        + months * allowance_days(stints, contract.group, kind, period) / period.length()
+  }
+
+  var page_days: i128 = 0
+  for at, stint in stints {
+    invariant page_days == allowance_days(stints[..at], contract.group, kind, period)
+
+    if stint.posting.group != contract.group { continue }
+    monthly = i128(stint.posting.monthly_allowance.of_kind(kind))
+    page_days += monthly * stint.days.days_shared_with(period)
+  }
+
+  months = contract.months_per_period
+  from_machines = page_days.mul_div(months, period.length(), :floor) else fail Refusal.too_large
+  from_contract = i128(contract.monthly_allowance.of_kind(kind)) * months
+  Count.of(from_contract + from_machines) else fail Refusal.too_large
+}
