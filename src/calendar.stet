@@ -25,3 +25,24 @@ pub fn Span.overlap(self, other: Span) -> Span? {
 }
 
 pub fn Span.days_shared_with(self, other: Span) -> Size { @overlap(other)?.length() else 0 }
+
+pub fn Span.is_within(self, other: Span) -> Bool { other.from <= @from and @until <= other.until }
+
+// Cuts the span wherever one of the others begins or ends. They're in order, and don't overlap.
+pub fn Span.cut_by(self, others: [Span]) -> List<Span> {
+  claim every piece in result { piece.is_within(self) }
+  claim result.sum(piece => piece.length()) == @length()
+
+  var pieces = List<Span>(), from = @from
+  for other in others {
+    for edge in [other.from, other.until] {
+      if from < edge < @until {
+        pieces.push(Span { from, until: edge })
+        from = edge
+      }
+    }
+  }
+
+  if from < @until { pieces.push(Span { from, until: @until }) }
+  pieces
+}

@@ -32,6 +32,9 @@ pub data Contract {
   overage_price: Prices,
 }
 
+// The readings may be in any order.
+pub data Machine { serial: Name, model: Name, readings: List<Reading> }
+
 // What a machine's counters showed. They count up over its whole life.
 pub data Reading { date: Date, black: Count, color: Count }
 
