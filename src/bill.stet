@@ -1,0 +1,51 @@
+// Prices one period's extra pages of one kind, and shares the charge among departments.
+import decimal
+import ./pages { Count }
+import ./pool { Balance }
+import ./records { Price }
+import ./refusal { Refusal }
+
+pub type Money = Decimal(2)
+
+// A Price's units are millionths.
+const price_units_per_cent = 10_000
+
+pub data Usage { department: Text, pages: Count }
+pub data Share { department: Text, pages: Count, charge: Money }
+
+pub type Bill {
+  pub readonly pages: Balance,
+  pub readonly charge: Money,
+  pub readonly departments: List<Share>,
+}
+  // The departments account for every page and every cent.
+  claim @departments.sum(share => share.pages) == @pages.used
+  claim @departments.sum(share => share.charge) == @charge
+  // Prepaid pages are never charged for again.
+  claim @charge >= 0 and (@pages.overage > 0 or @charge == 0)
+
+// A cent that two departments have an equal claim to goes to the one that's listed first.
+pub fn Bill.new(pages: Balance, price: Price, usages: [Usage]) -> Bill {
+  require usages.sum(usage => usage.pages) == pages.used
+  claim if succeeds { result.pages == pages }
+  claim if succeeds {
+    result.charge.units == (pages.overage * price.units + 5000) / 10_000
+  }
+
+  cents =
+    pages.overage.mul_div(price.units, price_units_per_cent, :half_up) else fail Refusal.too_large
+  weights: List<Int> = usages.map(usage => usage.pages)
+  shares = if cents == 0 {
+    List.filled(usages.size, 0)
+  } else {
+    decimal.split_by_weights(cents, weights) else panic("a charge is for pages that were printed")
+  }
+
+  departments = List.filled_by(usages.size, at => Share {
+    department: usages[at].department,
+    pages: usages[at].pages,
+    charge: Money.units(shares[at]),
+  })
+
+  Bill { pages, charge: Money.units(cents), departments }
+}
