@@ -21,4 +21,14 @@ pub fn Pages.plus(self, more: Pages) -> Pages {
   Pages { black, color }
 }
 
+pub fn add_up(counts: [Pages]) -> Pages {
+  claim if succeeds {
+    result.black == total(counts, :black) and result.color == total(counts, :color)
+  }
+
+  var sum = no_pages
+  for pages in counts { sum = sum.plus(pages) }
+  sum
+}
+
 pub spec fn total(counts: [Pages], kind: Kind) -> Int { counts.sum(pages => pages.of_kind(kind)) }

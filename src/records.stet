@@ -76,3 +76,10 @@ pub fn Change.date(self) -> Date {
     :replaced(replacement) => replacement.date
   }
 }
+
+pub data Records is Json {
+  contracts: List<Contract>,
+  machines: List<Machine>,
+  history: List<Change>,
+  corrections: List<Correction> = [],
+}

@@ -2,6 +2,11 @@
 import time { Date }
 
 pub type Refusal =
+  | repeated_group(group: Text)
+  | repeated_machine(serial: Text)
+  | unknown_group(group: Text)
+  | unknown_machine(serial: Text)
+  | unknown_model(model: Text)
   | contract_too_long(group: Text)
   | already_in_service(serial: Text, date: Date)
   | not_in_service(serial: Text, date: Date)
@@ -16,6 +21,11 @@ pub type Refusal =
 pub Refusal is Shown {
   fn text(self) -> LogLine {
     match self {
+      :repeated_group(group) => "group {group} has two contracts"
+      :repeated_machine(serial) => "machine {serial} is listed twice"
+      :unknown_group(group) => "group {group} is in the history, but has no contract"
+      :unknown_machine(serial) => "machine {serial} is in the history, but isn't listed"
+      :unknown_model(model) => "model {model} has a correction, but no machines"
       :contract_too_long(group) => "the contract for group {group} runs past the year 9999"
       :already_in_service(serial, date) =>
         "machine {serial} enters service on {date}, but is already in service"

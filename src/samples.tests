@@ -3,7 +3,8 @@ import time { Date }
 import ./calendar { Span }
 import ./pages { Count, Pages }
 import ./records {
-  Addition, Change, Contract, Move, Name, Positive, Prices, Reading, Replacement, Retirement,
+  Addition, Change, Contract, Correction, Machine, Move, Name, Positive, Prices, Reading, Records,
+  Replacement, Retirement,
 }
 
 pub fn date(month_and_day: Text) -> Date {
@@ -53,5 +54,41 @@ pub fn monthly_contract(group: Name, customer: Name, periods: Positive) -> Contr
     start: date("01-01"),
     periods,
     overage_price: Prices { black: 0.01, color: 0.1 },
+  }
+}
+
+// A, whose model miscounts, moves from Acme to Birch on February 1. B replaces it on March 16.
+pub fn two_customers() -> Records {
+  Records {
+    contracts: [monthly_contract("south", "Birch", 3), monthly_contract("north", "Acme", 3)],
+    machines: [
+      Machine {
+        serial: "A",
+        model: "CX",
+        readings: [
+          reading("01-01", 0, 0),
+          reading("02-01", 500, 200),
+          reading("03-01", 1500, 600),
+          reading("03-16", 2000, 800),
+        ],
+      },
+      Machine {
+        serial: "B",
+        model: "DX",
+        readings: [reading("03-16", 7, 7), reading("04-01", 507, 107)],
+      },
+      Machine {
+        serial: "C",
+        model: "DX",
+        readings: [reading("01-01", 0, 0), reading("02-01", 0, 100), reading("03-01", 0, 300)],
+      },
+    ],
+    history: [
+      added("01-01", "A", "north", "Sales", 1000, 200),
+      added("01-01", "C", "north", "Design", 0, 100),
+      moved("02-01", "A", "south", "Legal"),
+      replaced("03-16", "A", "B"),
+    ],
+    corrections: [Correction { model: "CX", factor: 0.25 }],
   }
 }

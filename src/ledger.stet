@@ -1,0 +1,67 @@
+// Collects one group's pages by period and department, and turns them into its statement.
+import time { Date }
+import ./bill { Bill, Usage }
+import ./calendar { Day, Span }
+import ./contract { allowance_for }
+import ./history { Stint }
+import ./pages { Count, Kind, no_pages, Pages }
+import ./pool
+import ./records { Contract }
+
+pub data Period { first_day: Date, last_day: Date, black: Bill, color: Bill }
+
+// `unsettled` is the pages that the group printed before its first period or after its last.
+pub data Statement { group: Text, customer: Text, periods: List<Period>, unsettled: Pages }
+
+data Tally { days: Span, by_department: Map<Text, Pages> }
+
+pub type Ledger { contract: Contract, tallies: List<Tally>, unsettled: Pages }
+
+pub fn Ledger.new(contract: Contract, periods: [Span]) -> Ledger {
+  Ledger {
+    contract,
+    tallies: periods.map(days => Tally { days, by_department: Map() }),
+    unsettled: no_pages,
+  }
+}
+
+pub fn Ledger.post(edit self, department: Text, day: Day, pages: Pages) {
+  at = @tallies.partition_point(tally => tally.days.until <= day)
+  if at < @tallies.size and @tallies[at].days.has(day) {
+    edit printed = @tallies[at].by_department.get_or_insert(department, no_pages)
+    printed = printed.plus(pages)
+  } else {
+    @unsettled = @unsettled.plus(pages)
+  }
+}
+
+// Departments are in order of name, so that the order of the records can't move an odd cent.
+fn Tally.usages(self, kind: Kind) -> List<Usage> {
+  usages =
+    @by_department.map((department, printed) => Usage { department, pages: printed.of_kind(kind) })
+  usages.sorted_by(usage => usage.department[..])
+}
+
+fn Ledger.bills(self, stints: [Stint], kind: Kind) -> List<Bill> {
+  activities = @tallies.map(tally => pool.Activity {
+    allowance: allowance_for(@contract, stints, kind, tally.days),
+    used: pages.add_up(tally.by_department.values()).of_kind(kind),
+  })
+
+  balances = pool.carry_forward(activities)
+  price = @contract.overage_price.of_kind(kind)
+  List.filled_by(balances.size, at => Bill(balances[at], price, @tallies[at].usages(kind)))
+}
+
+pub fn Ledger.statement(self, stints: [Stint]) -> Statement {
+  black = @bills(stints, :black)
+  color = @bills(stints, :color)
+  periods = List.filled_by(@tallies.size, at => Period {
+    first_day: Date.from_day_number(@tallies[at].days.from),
+    last_day: Date.from_day_number(@tallies[at].days.until - 1),
+    black: black[at],
+    color: color[at],
+  })
+
+  Statement { group: @contract.group, customer: @contract.customer, periods, unsettled: @unsettled }
+}

@@ -1,0 +1,60 @@
+import ./samples { added, moved, reading, replaced, two_customers }
+
+test "pages freed by a correction stay with the old group after the machine has left" {
+  color = settle(two_customers()).groups[0].periods.map(period => period.color.pages)
+  expect color.map(pool => (pool.allowance, pool.used, pool.overage, pool.carried_forward))
+    == [(300, 250, 0, 50), (100, 200, 50, 0), (100, 0, 0, 100)]
+}
+
+test "a replacement has the old machine's allowance, and its own model's factor" {
+  march = settle(two_customers()).groups[1].periods[2]
+  expect "{march.first_day} {march.last_day}" == "2026-03-01 2026-03-31"
+  expect (march.black.pages.allowance, march.color.pages.allowance) == (1000, 200)
+  expect (march.black.pages.used, march.color.pages.used) == (1050, 250)
+  expect march.black.charge == 0.50 and march.color.charge == 5
+}
+
+test "a machine's total is the same after correction" {
+  machine = settle(two_customers()).machines[0]
+  expect machine.counted == Pages { black: 2000, color: 800 }
+  expect machine.corrected == Pages { black: 2200, color: 600 }
+}
+
+test "pages after the last period are reported, and not charged" {
+  var records = two_customers()
+  records.machines[1].readings.push(reading("04-09", 9507, 108))
+  south = settle(records).groups[1]
+  expect south.unsettled == Pages { black: 9000, color: 1 }
+  expect south.periods == settle(two_customers()).groups[1].periods
+}
+
+test "a name that's unknown or repeated is refused" {
+  good = two_customers()
+  expect settle(Records {
+    ..good,
+    contracts: good.contracts + good.contracts,
+  }) fails :repeated_group("south")
+
+  expect settle(Records {
+    ..good,
+    machines: good.machines + good.machines,
+  }) fails :repeated_machine("A")
+
+  expect settle(Records {
+    ..good,
+    history: good.history + [moved("03-01", "C", "North", "Design")],
+  }) fails :unknown_group("North")
+
+  expect settle(Records {
+    ..good,
+    history: good.history + [replaced("03-01", "C", "Z")],
+  }) fails :unknown_machine("Z")
+
+  expect settle(Records {
+    ..good,
+    corrections: [records.Correction { model: "cx", factor: 1 }],
+  }) fails :unknown_model("cx")
+}
+
+expect settle(Records { contracts: [], machines: [], history: [] })
+  == Settlement { groups: [], machines: [] }
