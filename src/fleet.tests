@@ -1,0 +1,55 @@
+import ./records { Correction, Machine }
+import ./samples { added, monthly_contract, reading, two_customers }
+
+fn summary(resettlement: Resettlement) -> List<Text> {
+  resettlement.credits.map(owed => {
+    departments = owed.departments.map(line => "{line.department} {line.credit}")
+    "{owed.customer} {owed.credit}: {departments.join(", ")}"
+  })
+}
+
+// Acme had 100 extra color pages in February, and 50 carried forward now cover half of them. Birch
+// has 150 fewer extra color pages, and 150 more black ones.
+test "each customer is credited for the time that they had the faulty machine" {
+  expect summary(resettle(two_customers()))
+    == ["Acme 5.00: Design 5.00, Sales 0.00", "Birch 13.50: Legal 13.50"]
+}
+
+test "without a correction there's nothing to credit" {
+  expect resettle(Records { ..two_customers(), corrections: [] }).credits
+    .all(owed => owed.credit == 0 and owed.shortfall == 0)
+}
+
+// Legal uses up the black allowance. Half of Sales's 200 color pages were really black.
+fn with_color_allowance(pages: Size) -> Records {
+  Records {
+    contracts: [monthly_contract("north", "Acme", 1)],
+    machines: [
+      Machine {
+        serial: "A",
+        model: "CX",
+        readings: [reading("01-01", 0, 0), reading("02-01", 0, 200)],
+      },
+      Machine {
+        serial: "B",
+        model: "DX",
+        readings: [reading("01-01", 0, 0), reading("02-01", 900, 0)],
+      },
+    ],
+    history: [
+      added("01-01", "A", "north", "Sales", 0, pages),
+      added("01-01", "B", "north", "Legal", 900),
+    ],
+    corrections: [Correction { model: "CX", factor: 0.5 }],
+  }
+}
+
+test "a correction that would raise the bill gives a shortfall, and no negative credit" {
+  resettlement = resettle(with_color_allowance(200))
+  expect summary(resettlement) == ["Acme 0.00: Legal 0.00, Sales 0.00"]
+  expect resettlement.credits[0].shortfall == 1
+}
+
+test "one department's share can rise while the customer's total falls" {
+  expect summary(resettle(with_color_allowance(100))) == ["Acme 9.00: Legal -0.90, Sales 9.90"]
+}
