@@ -1,5 +1,6 @@
 // Prices one period's extra pages of one kind, and shares the charge among departments.
 import decimal
+import json { Json }
 import ./pages { Count }
 import ./pool { Balance }
 import ./records { Price }
@@ -23,6 +24,8 @@ pub type Bill {
   claim @departments.sum(share => share.charge) == @charge
   // Prepaid pages are never charged for again.
   claim @charge >= 0 and (@pages.overage > 0 or @charge == 0)
+
+pub Bill is Json
 
 // A cent that two departments have an equal claim to goes to the one that's listed first.
 pub fn Bill.new(pages: Balance, price: Price, usages: [Usage]) -> Bill {

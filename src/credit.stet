@@ -1,4 +1,5 @@
 // Compares what a customer was billed with what they should have been.
+import json { Json }
 import ./bill { Bill, Money, Share }
 import ./ledger { Statement }
 import ./refusal { Refusal }
@@ -22,6 +23,8 @@ pub type Credit {
   claim 0 <= @credit <= @billed and @shortfall >= 0
   // The departments' credits add up to the customer's.
   claim @departments.sum(department => department.credit) == @credit
+
+pub Credit is Json
 
 type Side = billed | rebuilt
 data Charges { billed: Money = 0, rebuilt: Money = 0 }

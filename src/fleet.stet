@@ -1,4 +1,5 @@
 // Resettles the pooled page allowances of leased printers. This is the module to import.
+import json { Json }
 import ./credit
 import ./records
 import ./refusal
@@ -10,7 +11,7 @@ pub type Settlement = settlement.Settlement
 pub type Credit = credit.Credit
 
 // There's a credit for every customer, in order of name, even if it's zero.
-pub data Resettlement { credits: List<Credit>, billed: Settlement, rebuilt: Settlement }
+pub data Resettlement is Json { credits: List<Credit>, billed: Settlement, rebuilt: Settlement }
 
 fn credits_between(billed: Settlement, rebuilt: Settlement) -> List<Credit> {
   before = billed.groups.group_by(statement => statement.customer)

@@ -1,4 +1,5 @@
 // A group's prepaid pages of one kind, from one billing period to the next.
+import json { Json }
 import ./pages { Count }
 import ./refusal { Refusal }
 
@@ -17,6 +18,8 @@ pub type Balance {
   claim @brought_forward + @allowance + @overage == @used + @carried_forward
   // Nobody pays for extra pages while prepaid ones are left.
   claim @overage == 0 or @carried_forward == 0
+
+pub Balance is Json
 
 fn draw(brought_forward: Count, activity: Activity) -> Balance {
   Activity { allowance, used } = activity
