@@ -3,11 +3,14 @@ import cli
 import io
 import json
 import system
-import ./fleet { Records, Refusal }
+import ./fleet { Records, Refusal, Resettlement }
+import ./report
 
 // Resettles printers' pooled page allowances, and prints each customer's credit.
 data Options {
   records: cli.FileOrDash,  // contracts, counters, history and corrections, as JSON
+  detail: Bool,             // also show each group's rebuilt periods, and each machine's pages
+  json: Bool,               // print everything, as JSON
 }
 
 Options is cli.Cli { records as "RECORDS" }
@@ -21,9 +24,19 @@ fn read_records(file: cli.FileOrDash) -> Records {
   json.decode_strict<Records>(contents) catch e { fail BadFile { message: "{file.text()}: {e}" } }
 }
 
+fn render(resettlement: Resettlement, options: Options) -> Text {
+  if options.json { return json.encode(resettlement) + "\n" }
+
+  rebuilt = resettlement.rebuilt
+  var tables: List<Text> = [report.credits(resettlement.credits)]
+  if options.detail { tables += [report.pools(rebuilt), report.machines(rebuilt)] }
+  if report.unsettled(rebuilt) is some(warning) { tables.push(warning) }
+  tables.join("\n")
+}
+
 fn run(options: Options) {
   resettlement = fleet.resettle(read_records(options.records))
-  io.write_stdout("{json.encode(resettlement)}\n") catch cause { fail LostOutput { cause } }
+  io.write_stdout(render(resettlement, options)) catch cause { fail LostOutput { cause } }
 }
 
 fn report_error(exit_code: u8, message: Str) -> u8 {

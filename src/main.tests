@@ -7,9 +7,31 @@ fn with_tool(scene: fn()) {
   scenarios.run(main, autostart: false, files: [("demo", demo)], scene)
 }
 
+test "the credits are printed as a table" with scenarios {
+  expected = """
+    Customer  Billed  Rebuilt  Credit  Shortfall
+    Acme       10.00     5.00    5.00       0.00
+      Design   10.00     5.00    5.00
+      Sales     0.00     0.00    0.00
+    Birch      30.00    16.50   13.50       0.00
+      Legal    30.00    16.50   13.50
+
+    """
+  with_tool(() => {
+    expect run_command("demo") == CommandResult { stdout: expected }
+  })
+}
+
+test "pages outside the periods are always pointed out" with scenarios {
+  with_tool(() => {
+    output = run_command("-", input: demo.replace(`"periods": 3`, `"periods": 2`)).stdout
+    expect output.ends_with("weren't settled:\nGroup  Black  Color\nsouth   1050    250\n")
+  })
+}
+
 test "the JSON has the credits and both settlements" with scenarios {
   with_tool(() => {
-    output = json.parse(run_command("demo").stdout)
+    output = json.parse(run_command("demo --json").stdout)
     expect output.at("credits").item(1).json()
       == `{"customer":"Birch","billed":30.00,"rebuilt":16.50,"credit":13.50,"shortfall":0.00,`
         + `"departments":[{"department":"Legal","billed":30.00,"rebuilt":16.50,"credit":13.50}]}`

@@ -3,6 +3,6 @@
 set -eu
 
 demo="$(dirname "$0")/../demo"
-"$PROGRAM" "$demo/records.json" > out
-grep -qF '"credit":13.50' out
-"$PROGRAM" - < "$demo/records.json" | diff out -
+"$PROGRAM" "$demo/records.json" --detail > out
+diff "$demo/detail.txt" out
+"$PROGRAM" - --detail < "$demo/records.json" | diff out -
