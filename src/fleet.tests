@@ -1,5 +1,5 @@
 import ./records { Correction, Machine }
-import ./samples { added, monthly_contract, reading, two_customers }
+import ./samples { added, monthly_contract, moved, reading, two_customers }
 
 fn summary(resettlement: Resettlement) -> List<Text> {
   resettlement.credits.map(owed => {
@@ -52,4 +52,28 @@ test "a correction that would raise the bill gives a shortfall, and no negative 
 
 test "one department's share can rise while the customer's total falls" {
   expect summary(resettle(with_color_allowance(100))) == ["Acme 9.00: Legal -0.90, Sales 9.90"]
+}
+
+test "a revised factor credits only what wasn't credited before" {
+  revised = Records { ..two_customers(), corrections: [Correction { model: "CX", factor: 0.3 }] }
+  expect summary(compare(settle(two_customers()), settle(revised)))
+    == ["Acme 1.00: Design 1.00, Sales 0.00", "Birch 2.70: Legal 2.70"]
+}
+
+// Acme was billed for 300 extra color pages in February, and had only 100. Birch was billed
+// nothing.
+test "a move that was recorded late takes its pages off the old customer's bill" {
+  latest = Records { ..two_customers(), corrections: [] }
+  earlier = Records { ..latest, history: latest.history.filter(change => change is not :moved(_)) }
+  credits = compare(settle(earlier), settle(latest)).credits
+  expect credits[0].credit == 20 and credits[1].shortfall == 30
+}
+
+test "settlements of different periods or groups can't be compared" {
+  var longer = two_customers(), wider = two_customers()
+  longer.contracts[0].periods = 4
+  wider.contracts.push(monthly_contract("east", "Acme", 1))
+  other = settle(each(longer, wider))
+  expect compare(settle(two_customers()), other) fails :different_periods(_)
+  expect compare(other, settle(two_customers())) fails :different_periods(_)
 }

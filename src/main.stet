@@ -9,6 +9,7 @@ import ./report
 // Resettles printers' pooled page allowances, and prints each customer's credit.
 data Options {
   records: cli.FileOrDash,  // contracts, counters, history and corrections, as JSON
+  billed: cli.File?,        // the records that were billed, if not RECORDS less its corrections
   detail: Bool,             // also show each group's rebuilt periods, and each machine's pages
   json: Bool,               // print everything, as JSON
 }
@@ -16,12 +17,13 @@ data Options {
 Options is cli.Cli { records as "RECORDS" }
 
 type BadFile { message: Text }
+type BilledRefused { cause: Refusal }
 type LostOutput { cause: io.Error }
 
 // Unknown fields are refused, since a misspelled "corrections" would quietly credit nobody.
-fn read_records(file: cli.FileOrDash) -> Records {
-  contents = io.reader_or_stdin(file.path()).read_all() catch e { fail BadFile { message: "{e}" } }
-  json.decode_strict<Records>(contents) catch e { fail BadFile { message: "{file.text()}: {e}" } }
+fn read_records(name: Str, path: Path?) -> Records {
+  contents = io.reader_or_stdin(path).read_all() catch e { fail BadFile { message: "{e}" } }
+  json.decode_strict<Records>(contents) catch e { fail BadFile { message: "{name}: {e}" } }
 }
 
 fn render(resettlement: Resettlement, options: Options) -> Text {
@@ -34,8 +36,16 @@ fn render(resettlement: Resettlement, options: Options) -> Text {
   tables.join("\n")
 }
 
+fn resettle_files(options: Options) -> Resettlement {
+  latest = read_records(options.records.text(), options.records.path())
+  file = options.billed else return fleet.resettle(latest)
+  earlier = read_records(file.text(), file.path())
+  billed = fleet.settle(earlier) catch cause { fail BilledRefused { cause } }
+  fleet.compare(billed, fleet.settle(latest))
+}
+
 fn run(options: Options) {
-  resettlement = fleet.resettle(read_records(options.records))
+  resettlement = resettle_files(options)
   io.write_stdout(render(resettlement, options)) catch cause { fail LostOutput { cause } }
 }
 
@@ -48,6 +58,7 @@ fn main() -> u8 {
   run(options) catch failure {
     return match failure {
       Refusal(refusal) => report_error(1, "{refusal}")
+      BilledRefused(refused) => report_error(1, "in the billed records, {refused.cause}")
       BadFile(bad) => report_error(2, bad.message)
       LostOutput(lost) => report_error(3, "the output is incomplete: {lost.cause}")
     }

@@ -1,5 +1,5 @@
 // These tests run the real main on a simulated machine.
-import server/scenarios { CommandResult, run_command, start_command }
+import server/scenarios { CommandResult, run_command, start_command, write_file }
 
 const demo: Str = embed "../demo/records.json"
 
@@ -65,6 +65,20 @@ test "a bad value or a misspelled field exits with 2, and is named" with scenari
     ] {
       outcome = run_command("-", input: demo.replace(good, bad))
       expect outcome.exit_code == 2 and outcome.stdout == "" and outcome.stderr.contains(field)
+    }
+  })
+}
+
+test "--billed names the records to compare with, and a refusal says if they're at fault"
+    with scenarios {
+  with_tool(() => {
+    write_file("earlier", demo.replace("0.25", "0.1"))
+    expect run_command("demo --billed earlier").stdout.contains("Birch      24.60    16.50    8.10")
+
+    write_file("earlier", demo.replace(`"by": "B"`, `"by": "Z"`))
+    expect run_command("demo --billed earlier") == CommandResult {
+      exit_code: 1,
+      stderr: "resettle: in the billed records, machine Z is in the history, but isn't listed\n",
     }
   })
 }

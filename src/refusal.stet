@@ -16,6 +16,7 @@ pub type Refusal =
   | printed_out_of_service(serial: Text, date: Date)
   | empty_correction(model: Text)
   | overlapping_corrections(model: Text, date: Date)
+  | different_periods(group: Text)
   | too_large
 
 pub Refusal is Shown {
@@ -39,6 +40,8 @@ pub Refusal is Shown {
         "machine {serial} shows new pages on {date}, with no day in service since its last reading"
       :empty_correction(model) => "a correction for model {model} covers no days"
       :overlapping_corrections(model, date) => "model {model} has two corrections for {date}"
+      :different_periods(group) =>
+        "group {group} must have the same periods in the billed records and the new ones"
       :too_large => "a total of pages or cents doesn't fit in 64 bits"
     }
   }
