@@ -1,0 +1,161 @@
+// Tries the whole library on generated fleets.
+import random { Rng }
+import time { Date }
+import ./fleet { resettle, Settlement }
+import ./model { Line }
+import ./pages { Kind, Pages }
+import ./records {
+  Addition, Contract, Correction, Machine, Millionths, Move, Name, Prices, Reading, Records,
+  Replacement, Retirement,
+}
+import ./samples { date }
+
+fn any_name(edit rng: Rng, prefix: Str, choices: Int) -> Name { "{prefix}{rng.below(choices)}" }
+
+fn any_pages(edit rng: Rng, limit: Int) -> Pages {
+  Pages { black: rng.below(limit), color: rng.below(limit) }
+}
+
+fn any_millionths(edit rng: Rng) -> Millionths { Millionths.units(rng.below(1_000_001)) }
+fn day_of_2026(number: Int) -> Date { date("01-01").plus_days(number) else panic("it's in 2026") }
+
+fn any_contract(edit rng: Rng, group: Name) -> Contract {
+  Contract {
+    group,
+    customer: any_name(edit rng, "customer", 2),
+    start: day_of_2026(rng.below(35)),
+    periods: 1 + rng.below(5),
+    months_per_period: 1 + rng.below(2),
+    monthly_allowance: any_pages(edit rng, 20),
+    overage_price: Prices { black: any_millionths(edit rng), color: any_millionths(edit rng) },
+  }
+}
+
+// Adds a change that's possible, given which machines are in service.
+fn add_change(edit rng: Rng, edit supplied: Records, edit serving: Set<Text>, today: Date) {
+  serial = any_name(edit rng, "serial", supplied.machines.size)
+  spare = any_name(edit rng, "serial", supplied.machines.size)
+  group = any_name(edit rng, "group", supplied.contracts.size)
+  department = any_name(edit rng, "department", 3)
+  if not serving.has(serial) {
+    serving.add(serial)
+    monthly_allowance = any_pages(edit rng, 300)
+    supplied.history.push(:added(Addition {
+      date: today,
+      serial,
+      group,
+      department,
+      monthly_allowance,
+    }))
+  } else if not serving.has(spare) {
+    _ = serving.swap_remove(serial)
+    serving.add(spare)
+    supplied.history.push(:replaced(Replacement { date: today, serial, by: spare }))
+  } else if rng.below(3) == 0 {
+    _ = serving.swap_remove(serial)
+    supplied.history.push(:retired(Retirement { date: today, serial }))
+  } else {
+    supplied.history.push(:moved(Move { date: today, serial, group, department }))
+  }
+}
+
+// Five machines print for half a year, and are read and changed on random days.
+fn any_records(seed: u32) -> Records {
+  var rng = random.new(seed)
+  fix = day_of_2026(rng.below(150))
+  var supplied = Records {
+    contracts: List.filled_by(3, number => any_contract(edit rng, "group{number}")),
+    machines: List.filled_by(5, number => Machine {
+      serial: "serial{number}",
+      model: "model{number % 3}",
+      readings: [],
+    }),
+    history: [],
+    corrections: [
+      Correction { model: "model0", factor: any_millionths(edit rng), from: fix },
+      Correction { model: "model0", factor: any_millionths(edit rng), until: fix },
+      Correction { model: "model1", factor: any_millionths(edit rng), until: fix },
+    ],
+  }
+
+  var serving = Set<Text>(), counters = List.filled_by(5, _ => any_pages(edit rng, 1000))
+  for number in 0..180 {
+    today = day_of_2026(number)
+    while rng.below(6) == 0 { add_change(edit rng, edit supplied, edit serving, today) }
+    for at, edit machine in supplied.machines {
+      Pages { black, color } = counters[at]
+      if number == 0 or rng.below(20) == 0 {
+        machine.readings.push(Reading { date: today, black, color })
+      }
+
+      if serving.has(machine.serial) {
+        counters[at] = Pages { black: black + rng.below(15), color: color + rng.below(15) }
+      }
+    }
+  }
+
+  supplied
+}
+
+fn lines_of(settled: Settlement) -> List<Line> {
+  settled.groups.flat_map(statement => Kind.all.flat_map(kind => statement.periods.map(period => {
+    bill = if kind == :black { period.black } else { period.color }
+    Line {
+      group: statement.group,
+      customer: statement.customer,
+      kind,
+      first_day: period.first_day,
+      allowance: bill.pages.allowance,
+      by_department: Map.of(bill.departments, share => (share.department, Int(share.pages))),
+      left: bill.pages.carried_forward,
+      cents: bill.charge.units,
+    }
+  })))
+}
+
+fn cents_for(customer: Str, lines: [Line]) -> Int {
+  lines.sum(line => if line.customer == customer { line.cents } else { 0 })
+}
+
+test "every period and every credit matches the day-by-day model" (seed: u32) {
+  supplied = any_records(seed)
+  billed = model.settle(Records { ..supplied, corrections: [] })
+  rebuilt = model.settle(supplied)
+  outcome = resettle(supplied)
+  expect lines_of(outcome.billed) == billed
+  expect lines_of(outcome.rebuilt) == rebuilt
+  expect outcome.credits.map(owed => owed.customer)
+    == Set.of(billed.map(line => line.customer)).keys().sorted()
+  for owed in outcome.credits {
+    expect owed.credit.units
+      == max(cents_for(owed.customer, billed) - cents_for(owed.customer, rebuilt), 0)
+  }
+}
+
+test "the groups account for every page on the counters" (seed: u32) {
+  supplied = any_records(seed)
+  on_counters = supplied.machines.map(machine => {
+    (first, last) = (machine.readings[0], machine.readings[machine.readings.size - 1])
+    last.black + last.color - first.black - first.color
+  })
+
+  rebuilt = resettle(supplied).rebuilt
+  expect rebuilt.machines.map(machine => machine.corrected.black + machine.corrected.color)
+    == on_counters
+  expect on_counters.sum() == rebuilt.groups.sum(
+    statement => statement.unsettled.black
+      + statement.unsettled.color
+      + statement.periods.sum(period => period.black.pages.used + period.color.pages.used)
+  )
+}
+
+test "the order of the records doesn't move a page or a cent" (seed: u32) {
+  supplied = any_records(seed)
+  var reordered = copy supplied
+  reordered.contracts.reverse()
+  reordered.machines.reverse()
+  reordered.corrections.reverse()
+  reordered.history.sort_by(change => -change.date().day_number())
+  for edit machine in reordered.machines { machine.readings.reverse() }
+  expect resettle(reordered) == resettle(supplied)
+}

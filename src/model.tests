@@ -1,0 +1,152 @@
+// A slow model of the rules, which lives through 2026 a day at a time. It shares only the types of
+// the records with the library, and takes them to be valid.
+import time { Date }
+import ./pages { Kind, Pages }
+import ./records { Contract, Machine, Records }
+import ./samples { date }
+
+data Place { group: Text, department: Text, allowance: Pages }
+data Diary { day: Date, places: Map<Text, Place> }
+data Printed { day: Date, place: Place, black: Int, color: Int }
+
+// One period of one group's pool.
+pub data Line {
+  group: Text,
+  customer: Text,
+  kind: Kind,
+  first_day: Date,
+  allowance: Int,
+  by_department: Map<Text, Int>,
+  left: Int,
+  cents: Int,
+}
+
+fn pick<T: Copy>(kind: Kind, black: T, color: T) -> T {
+  if kind == :black { black } else { color }
+}
+
+fn diaries_of(supplied: Records) -> List<Diary> {
+  var diaries = List<Diary>(), places = Map<Text, Place>()
+  for day in date("01-01").through(date("12-31")) {
+    for change in supplied.history {
+      match change {
+        :added(new) if new.date == day => places[new.serial] = Place {
+          group: new.group,
+          department: new.department,
+          allowance: new.monthly_allowance,
+        }
+        :moved(move) if move.date == day => places[move.serial] = Place {
+          ..places[move.serial],
+          group: move.group,
+          department: move.department,
+        }
+        :retired(gone) if gone.date == day => _ = places.swap_remove(gone.serial)
+        :replaced(swapped) if swapped.date == day => {
+          places[swapped.by] = places[swapped.serial]
+          _ = places.swap_remove(swapped.serial)
+        }
+        else => {}
+      }
+    }
+
+    diaries.push(Diary { day, places })
+  }
+
+  diaries
+}
+
+fn millionths_miscounted(supplied: Records, machine: Machine, day: Date) -> Int {
+  supplied.corrections.sum(correction => {
+    has_begun = correction.from is not some(from) or from <= day
+    is_fixed = correction.until is some(until) and until <= day
+    if correction.model == machine.model and has_begun and not is_fixed {
+      correction.factor.units
+    } else {
+      0
+    }
+  })
+}
+
+fn printed_by(supplied: Records, machine: Machine, diaries: [Diary]) -> List<Printed> {
+  readings = machine.readings.sorted_by(reading => reading.date)
+  var printed = List<Printed>(), miscounted = 0, moved = 0
+  for at in 1..readings.size {
+    (before, after) = (readings[at - 1], readings[at])
+    served = diaries.filter(
+      diary => before.date <= diary.day < after.date and diary.places.has(machine.serial)
+    )
+    for done, diary in served {
+      black = days_share(after.black - before.black, done, served.size)
+      color = days_share(after.color - before.color, done, served.size)
+      miscounted += color * millionths_miscounted(supplied, machine, diary.day)
+      today = (miscounted + 500_000) / 1_000_000 - moved
+      moved += today
+      printed.push(Printed {
+        day: diary.day,
+        place: diary.places[machine.serial],
+        black: black + today,
+        color: color - today,
+      })
+    }
+  }
+
+  printed
+}
+
+fn days_share(count: Int, days_done: Int, days: Int) -> Int {
+  count * (days_done + 1) / days - count * days_done / days
+}
+
+fn lines_of(terms: Contract, kind: Kind, diaries: [Diary], printed: [Printed]) -> List<Line> {
+  var lines = List<Line>(), left = 0
+  months = terms.months_per_period
+  for number in 0..terms.periods {
+    first_day = terms.start.plus_months(number * months) else panic("it's in 2026")
+    end = terms.start.plus_months((number + 1) * months) else panic("it's in 2026")
+    days = diaries.filter(diary => first_day <= diary.day < end)
+    var page_days = 0, by_department = Map<Text, Int>()
+    for diary in days {
+      members = diary.places.values().filter(place => place.group == terms.group)
+      for place in members { by_department[place.department] = 0 }
+      for monthly in members.map(place => place.allowance) + [terms.monthly_allowance] {
+        page_days += pick(kind, monthly.black, monthly.color)
+      }
+    }
+
+    for entry in printed {
+      if entry.place.group == terms.group and first_day <= entry.day < end {
+        by_department.get_or_insert(entry.place.department, 0) += pick(
+          kind, entry.black, entry.color,
+        )
+      }
+    }
+
+    allowance = page_days * months / days.size
+    left += allowance - by_department.values().sum()
+    extra = max(-left, 0)
+    left += extra
+    price = pick(kind, terms.overage_price.black, terms.overage_price.color)
+    cents = (extra * price.units + 5000) / 10_000
+    lines.push(Line {
+      group: terms.group,
+      customer: terms.customer,
+      kind,
+      first_day,
+      allowance,
+      by_department,
+      left,
+      cents,
+    })
+  }
+
+  lines
+}
+
+// The lines are in order of contract, kind and period.
+pub fn settle(supplied: Records) -> List<Line> {
+  diaries = diaries_of(supplied)
+  printed = supplied.machines.flat_map(machine => printed_by(supplied, machine, diaries))
+  supplied.contracts.flat_map(
+    terms => Kind.all.flat_map(kind => lines_of(terms, kind, diaries, printed))
+  )
+}
