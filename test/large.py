@@ -1,0 +1,56 @@
+#!/usr/bin/env python3
+"""Runs the built program on a large fleet, whose credit can be worked out by hand.
+
+Each lease is read monthly for five years. Its machine moves to the next group after one year, and
+is replaced under warranty, by a model that counts correctly, after three.
+"""
+import json
+import os
+import subprocess
+import sys
+
+LEASES = int(sys.argv[1]) if len(sys.argv) > 1 else 10_000
+GROUPS = LEASES // 20
+
+
+def month(number):
+    return f"{2020 + number // 12}-{number % 12 + 1:02}-01"
+
+
+def place(lease):
+    return {"group": f"g{lease % GROUPS}", "department": f"d{lease % 7}"}
+
+
+def machine(serial, model, first, months):
+    readings = [
+        {"date": month(first + n), "black": 1000 * n, "color": 300 * n} for n in range(months + 1)
+    ]
+    return {"serial": serial, "model": model, "readings": readings}
+
+
+terms = {"start": month(0), "periods": 60, "overage_price": {"black": 0.01, "color": 0.1}}
+machines, history = [], []
+for lease in range(LEASES):
+    old, new = f"old{lease}", f"new{lease}"
+    allowance = {"monthly_allowance": {"black": 1000, "color": 200}}
+    machines += [machine(old, "CX", 0, 36), machine(new, "DX", 36, 24)]
+    history += [
+        {"type": "added", "date": month(0), "serial": old, **place(lease), **allowance},
+        {"type": "moved", "date": month(12), "serial": old, **place(lease + 1)},
+        {"type": "replaced", "date": month(36), "serial": old, "by": new},
+    ]
+
+records = {
+    "contracts": [{"group": f"g{n}", "customer": "Acme", **terms} for n in range(GROUPS)],
+    "machines": machines,
+    "history": history,
+    "corrections": [{"model": "CX", "factor": 0.1}],
+}
+with open("records.json", "w") as file:
+    file.write(json.dumps(records))
+
+table = subprocess.check_output([os.environ["PROGRAM"], "records.json"], text=True)
+
+# For 36 months, each lease had 30 pages that were billed at 10 cents instead of 1.
+credit = table.splitlines()[1].split()[3]
+assert int(credit.replace(".", "")) == LEASES * 36 * 30 * 9, table
