@@ -4,7 +4,7 @@ import ./bill { Bill, Usage }
 import ./calendar { Day, Span }
 import ./contract { allowance_for }
 import ./history { Stint }
-import ./pages { Count, Kind, no_pages, Pages }
+import ./pages { Kind, no_pages, Pages }
 import ./pool
 import ./records { Contract }
 
@@ -25,7 +25,32 @@ pub fn Ledger.new(contract: Contract, periods: [Span]) -> Ledger {
   }
 }
 
+spec fn Tally.printed_by(self, department: Text, kind: Kind) -> Int {
+  @by_department.get(department)?.of_kind(kind) else 0
+}
+
+spec fn Ledger.accounted_for(self, department: Text, kind: Kind) -> Int {
+  @tallies.sum(tally => tally.printed_by(department, kind)) + @unsettled.of_kind(kind)
+}
+
 pub fn Ledger.post(edit self, department: Text, day: Day, pages: Pages) {
+  // The pages are entered once.
+  claim if succeeds {
+    every kind: Kind {
+      @accounted_for(department, kind)
+        == (old self).accounted_for(department, kind) + pages.of_kind(kind)
+    }
+  }
+
+  // No other department or period gets any of them.
+  claim @tallies.size == (old @tallies).size
+  claim every at, tally in old @tallies {
+    every other: Text, kind: Kind {
+      (other == department and tally.days.has(day))
+        or @tallies[at].printed_by(other, kind) == tally.printed_by(other, kind)
+    }
+  }
+
   at = @tallies.partition_point(tally => tally.days.until <= day)
   if at < @tallies.size and @tallies[at].days.has(day) {
     edit printed = @tallies[at].by_department.get_or_insert(department, no_pages)
