@@ -159,3 +159,47 @@ test "the order of the records doesn't move a page or a cent" (seed: u32) {
   for edit machine in reordered.machines { machine.readings.reverse() }
   expect resettle(reordered) == resettle(supplied)
 }
+
+// Every number and date here can be anything that its type allows.
+test "extreme values are settled or refused, and never panic" (
+  days: [Date; 3],
+  printed: Pages,
+  monthly_allowance: Pages,
+  overage_price: Prices,
+  months_per_period: records.Positive,
+  factor: records.Factor,
+) {
+  (start, first, last) = (days[0], min(days[1], days[2]), max(days[1], days[2]))
+  readings: List<Reading> = [
+    Reading { date: first, black: 0, color: 0 },
+    Reading { date: last, black: printed.black, color: printed.color },
+  ]
+  serials: List<Name> = ["A", "B"]
+  outcome = resettle(Records {
+    contracts: [
+      Contract {
+        group: "north",
+        customer: "Acme",
+        start,
+        periods: 2,
+        months_per_period,
+        overage_price,
+      },
+    ],
+    machines: serials.map(serial => Machine { serial, model: "CX", readings }),
+    history: serials.map(serial => :added(Addition {
+      date: first,
+      serial,
+      group: "north",
+      department: serial,
+      monthly_allowance,
+    })),
+    corrections: [Correction { model: "CX", factor }],
+  }) catch refusal {
+    expect refusal is :too_large | :contract_too_long(_)
+      or (first == last and refusal is :conflicting_readings(_, _))
+    return
+  }
+
+  expect outcome.rebuilt.machines.all(machine => machine.counted == printed)
+}
