@@ -23,3 +23,24 @@ SPEC.md leaves these open. Each says what the library does until the owner decid
 4. No prepaid page is lost or used twice, and nobody pays for extra pages while prepaid ones are left.
 5. A customer is credited exactly what they overpaid, and a credit is never a demand for money.
 6. The departments' credits add up to the customer's, to the cent.
+
+## Other rules
+- A machine's allowance is prorated by its days in the group, and goes with it when it moves. Unused
+  pages stay behind. A group's allowance for a period is rounded down to a whole page.
+- A later period's allowance never covers an earlier period's extra pages.
+- A machine is corrected by its own model's factor, even if it replaced another model.
+- Half a reclassified page counts as black, and fractions are carried through a machine's whole life.
+- Prices and factors have up to six decimal places. Half a cent of a period's charge is rounded up.
+- An odd cent that departments have an equal claim to is charged to the first by name.
+- A department's credit can be negative. If the customer has a shortfall, every department's is zero.
+- `compare` and `--billed` take the earlier settlement as paid in full, including any shortfall.
+- Pages outside their group's periods are reported as unsettled, and aren't charged. Nothing is
+  estimated after a machine's last reading.
+- Records may be in any order, except that one day's changes take effect in the order listed.
+- A machine that left service may return. If its counters were reset, or ran between two readings
+  with no day in service, it has to be listed again under another serial.
+- Names are compared exactly, so "Acme" and "ACME" are two customers.
+- Records are refused as a whole for an unknown field, an unknown group, machine or model, a repeated
+  group or machine, a change that's impossible on its date, a missing opening reading, readings that
+  conflict or go back, pages with no day in service, corrections that overlap or cover no day, a
+  contract that runs past the year 9999, or a total that doesn't fit in 64 bits.
