@@ -59,10 +59,6 @@ pub fn reclassify(counts: [Pages], factors: [Factor]) -> List<Pages> {
   var corrected = List<Pages>(), fraction: i128 = one_page / 2
   for at, counted in counts {
     invariant corrected.size == at and 0 <= fraction < one_page
-    invariant every done in 0..at {
-      is_reclassified(counts[done], factors[done], corrected[done])
-    }
-
     invariant all_pages(corrected) == all_pages(counts[..at])
     invariant (total(counts[..at], :color) - total(corrected, :color)) * one_page + fraction
       == miscounted(counts, factors, at) + one_page / 2

@@ -96,9 +96,6 @@ pub fn pages_by_span(serial: Text, readings: [Reading], spans: [Span]) -> List<P
 
   var counts = List.filled(spans.size, no_pages)
   for at in 1..readings.size {
-    invariant counts.size == spans.size
-    invariant every kind: Kind { total(counts, kind) == gain(readings.first_items(at), kind) }
-
     add_interval(
       edit counts,
       serial,

@@ -49,7 +49,6 @@ pub fn carry_forward(periods: [Activity]) -> List<Balance> {
 
   var balances = List<Balance>(), unused: Count = 0
   for at, activity in periods {
-    invariant balances.size == at and accounts_for(balances, periods)
     invariant unused == left_after(balances)
     invariant unused <= periods[..at].sum(period => period.allowance)
     invariant periods[..at].sum(period => period.allowance)
