@@ -1,8 +1,8 @@
 // Tries the whole library on generated fleets.
 import random { Rng }
 import time { Date }
-import ./fleet { resettle, Settlement }
-import ./model { Line }
+import ./fleet { resettle, Resettlement, Settlement }
+import ./model { Cents, Line, Owed }
 import ./pages { Kind, Pages }
 import ./records {
   Addition, Contract, Correction, Machine, Millionths, Move, Name, Prices, Reading, Records,
@@ -109,12 +109,30 @@ fn lines_of(settled: Settlement) -> List<Line> {
       by_department: Map.of(bill.departments, share => (share.department, Int(share.pages))),
       left: bill.pages.carried_forward,
       cents: bill.charge.units,
+      cents_by_department: Map.of(
+        bill.departments,
+        share => (share.department, share.charge.units),
+      ),
     }
   })))
 }
 
-fn cents_for(customer: Str, lines: [Line]) -> Int {
-  lines.sum(line => if line.customer == customer { line.cents } else { 0 })
+fn owed_in(outcome: Resettlement) -> List<Owed> {
+  outcome.credits.map(owed => Owed {
+    customer: Cents {
+      name: owed.customer,
+      billed: owed.billed.units,
+      rebuilt: owed.rebuilt.units,
+      credit: owed.credit.units,
+    },
+    shortfall: owed.shortfall.units,
+    departments: owed.departments.map(line => Cents {
+      name: line.department,
+      billed: line.billed.units,
+      rebuilt: line.rebuilt.units,
+      credit: line.credit.units,
+    }),
+  })
 }
 
 test "every period and every credit matches the day-by-day model" (seed: u32) {
@@ -124,12 +142,7 @@ test "every period and every credit matches the day-by-day model" (seed: u32) {
   outcome = resettle(supplied)
   expect lines_of(outcome.billed) == billed
   expect lines_of(outcome.rebuilt) == rebuilt
-  expect outcome.credits.map(owed => owed.customer)
-    == Set.of(billed.map(line => line.customer)).keys().sorted()
-  for owed in outcome.credits {
-    expect owed.credit.units
-      == max(cents_for(owed.customer, billed) - cents_for(owed.customer, rebuilt), 0)
-  }
+  expect owed_in(outcome) == model.compare(billed, rebuilt)
 }
 
 test "the groups account for every page on the counters" (seed: u32) {

@@ -19,7 +19,12 @@ pub data Line {
   by_department: Map<Text, Int>,
   left: Int,
   cents: Int,
+  cents_by_department: Map<Text, Int>,
 }
+
+// A customer's figures or a department's, in cents.
+pub data Cents { name: Text, billed: Int, rebuilt: Int, credit: Int }
+pub data Owed { customer: Cents, shortfall: Int, departments: List<Cents> }
 
 fn pick<T: Copy>(kind: Kind, black: T, color: T) -> T {
   if kind == :black { black } else { color }
@@ -97,6 +102,22 @@ fn days_share(count: Int, days_done: Int, days: Int) -> Int {
   count * (days_done + 1) / days - count * days_done / days
 }
 
+// Each share is rounded down. The cents that are left go one at a time to whoever is furthest below
+// their exact share, or to the first by name.
+fn shares_of(cents: Int, by_department: Map<Text, Int>) -> Map<Text, Int> {
+  names = by_department.keys().sorted()
+  used = by_department.values().sum()
+  var shares: Map<Text, Int> =
+    Map.of(names, name => (name, if used == 0 { 0 } else { cents * by_department[name] / used }))
+  while shares.values().sum() < cents {
+    next = names.min_by(name => (shares[name] * used - cents * by_department[name], name[..]))
+      else panic("someone printed")
+    shares[next] += 1
+  }
+
+  shares
+}
+
 fn lines_of(terms: Contract, kind: Kind, diaries: [Diary], printed: [Printed]) -> List<Line> {
   var lines = List<Line>(), left = 0
   months = terms.months_per_period
@@ -136,6 +157,7 @@ fn lines_of(terms: Contract, kind: Kind, diaries: [Diary], printed: [Printed]) -
       by_department,
       left,
       cents,
+      cents_by_department: shares_of(cents, by_department),
     })
   }
 
@@ -149,4 +171,26 @@ pub fn settle(supplied: Records) -> List<Line> {
   supplied.contracts.flat_map(
     terms => Kind.all.flat_map(kind => lines_of(terms, kind, diaries, printed))
   )
+}
+
+fn owed_to(customer: Text, all_billed: [Line], all_rebuilt: [Line]) -> Owed {
+  before = all_billed.filter(line => line.customer == customer)
+  after = all_rebuilt.filter(line => line.customer == customer)
+  (paid, due) = (before.sum(line => line.cents), after.sum(line => line.cents))
+  names = Set.of((before + after).flat_map(line => line.by_department.keys())).keys().sorted()
+  Owed {
+    customer: Cents { name: customer, billed: paid, rebuilt: due, credit: max(paid - due, 0) },
+    shortfall: max(due - paid, 0),
+    departments: names.map(name => {
+      billed = before.sum(line => line.cents_by_department.get(name) else 0)
+      rebuilt = after.sum(line => line.cents_by_department.get(name) else 0)
+      Cents { name, billed, rebuilt, credit: if due > paid { 0 } else { billed - rebuilt } }
+    }),
+  }
+}
+
+// Customers and their departments are in order of name.
+pub fn compare(billed: [Line], rebuilt: [Line]) -> List<Owed> {
+  customers = Set.of((billed + rebuilt).map(line => line.customer)).keys().sorted()
+  customers.map(customer => owed_to(customer, billed, rebuilt))
 }
