@@ -15,6 +15,9 @@ SPEC.md leaves these open. Each says what the library does until the owner decid
    reading on the day of the change makes the split exact.
 5. **Which department gets a credit?** A charge is shared by the pages of that kind that each
    department printed in that period. So a department with no faulty machine can gain or lose too.
+6. **Was an earlier shortfall ever collected?** The records don't show payments, so `compare` and
+   `--billed` take the earlier settlement as paid in full. If it wasn't, a later credit is too large
+   by up to that shortfall, which breaks rule 5 below.
 
 ## Rules that must always hold
 1. Reclassifying pages never changes a machine's total page count.
@@ -33,7 +36,8 @@ SPEC.md leaves these open. Each says what the library does until the owner decid
 - Prices and factors have up to six decimal places. Half a cent of a period's charge is rounded up.
 - An odd cent that departments have an equal claim to is charged to the first by name.
 - A department's credit can be negative. If the customer has a shortfall, every department's is zero.
-- `compare` and `--billed` take the earlier settlement as paid in full, including any shortfall.
+- If a group has another customer in the billed records, its billed charges count for that customer
+  and its rebuilt ones for the new one, in all of its periods.
 - Pages outside their group's periods are reported as unsettled, and aren't charged. Nothing is
   estimated after a machine's last reading.
 - Records may be in any order, except that one day's changes take effect in the order listed.

@@ -24,7 +24,9 @@ forward, and cover half of Design's extra pages in February.
 - `--detail` adds each group's rebuilt periods and each machine's pages, as in demo/detail.txt.
 - `--json` prints the credits and both settlements in full.
 - `--billed FILE` compares with the records that were billed, for a change that was recorded late or
-  a factor that was revised. Both files need the same groups and periods.
+  a factor that was revised. Both files need the same groups and periods. **All of FILE's charges
+  are taken as paid, even a shortfall that was never collected,** so a customer who had one could be
+  credited money that they didn't pay. For that customer, give the last records that they did pay by.
 - `-` in place of the records reads standard input.
 
 It exits with 1 if the records can't be settled, 2 for a bad file or option, and 3 if output was lost.

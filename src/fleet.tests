@@ -69,6 +69,23 @@ test "a move that was recorded late takes its pages off the old customer's bill"
   expect credits[0].credit == 20 and credits[1].shortfall == 30
 }
 
+test "a group that was billed to the wrong customer is refunded, and is the right one's shortfall" {
+  var latest = two_customers()
+  latest.contracts[0].customer = "Cedar"
+  resettlement = compare(settle(two_customers()), settle(latest))
+  expect summary(resettlement)
+    == ["Acme 0.00: Design 0.00, Sales 0.00", "Birch 16.50: Legal 16.50", "Cedar 0.00: Legal 0.00"]
+  expect resettlement.credits.map(owed => owed.shortfall) == [0, 0, 16.5]
+}
+
+// Acme paid nothing. A correction gave it a shortfall of 1.00, and is now withdrawn.
+test "an earlier shortfall is taken as paid, unless the records from before it are compared" {
+  corrected = with_color_allowance(200)
+  uncorrected = settle(Records { ..corrected, corrections: [] })
+  expect compare(settle(corrected), uncorrected).credits[0].credit == 1
+  expect compare(uncorrected, uncorrected).credits[0].credit == 0
+}
+
 test "settlements of different periods or groups can't be compared" {
   var longer = two_customers(), wider = two_customers()
   longer.contracts[0].periods = 4

@@ -1,7 +1,7 @@
 // Tries the whole library on generated fleets.
 import random { Rng }
 import time { Date }
-import ./fleet { resettle, Resettlement, Settlement }
+import ./fleet { compare, resettle, Resettlement, settle, Settlement }
 import ./model { Cents, Line, Owed }
 import ./pages { Kind, Pages }
 import ./records {
@@ -143,6 +143,35 @@ test "every period and every credit matches the day-by-day model" (seed: u32) {
   expect lines_of(outcome.billed) == billed
   expect lines_of(outcome.rebuilt) == rebuilt
   expect owed_in(outcome) == model.compare(billed, rebuilt)
+}
+
+type Revision = history | factors | customers | terms
+
+// Takes one part of the records from another fleet. The groups and their periods stay the same.
+fn revise(edit supplied: Records, revision: Revision, other: Records) {
+  match revision {
+    :history => (supplied.history, supplied.machines) = (other.history, other.machines)
+    :factors => supplied.corrections = other.corrections
+    :customers => for at, edit terms in supplied.contracts {
+      terms.customer = other.contracts[at].customer
+    }
+    :terms => for at, edit terms in supplied.contracts {
+      terms.monthly_allowance = other.contracts[at].monthly_allowance
+      terms.overage_price = other.contracts[at].overage_price
+    }
+  }
+}
+
+test "credits between two sets of records match the model, as revisions pile up" (seed: u32) {
+  (earlier, other) = (any_records(seed), any_records(seed +% 1))
+  (billed, billed_lines) = (settle(earlier), model.settle(earlier))
+  var latest = copy earlier, revisions: List<Revision> = Revision.all, rng = random.new(seed)
+  rng.shuffle(edit revisions)
+  for revision in revisions {
+    revise(edit latest, revision, other)
+    expect owed_in(compare(billed, settle(latest)))
+      == model.compare(billed_lines, model.settle(latest))
+  }
 }
 
 test "the groups account for every page on the counters" (seed: u32) {
