@@ -14,6 +14,12 @@ const price_units_per_cent = 10_000
 pub data Usage { department: Text, pages: Count }
 pub data Share { department: Text, pages: Count, charge: Money }
 
+// The exact share is `charge * @pages / used`. A department that printed nothing pays nothing.
+spec fn Share.is_fair(self, charge: Money, used: Int) -> Bool {
+  if @pages == 0 { return @charge == 0 }
+  -used < @charge.units * used - charge.units * @pages < used
+}
+
 pub type Bill {
   pub readonly pages: Balance,
   pub readonly charge: Money,
@@ -24,6 +30,8 @@ pub type Bill {
   claim @departments.sum(share => share.charge) == @charge
   // Prepaid pages are never charged for again.
   claim @charge >= 0 and (@pages.overage > 0 or @charge == 0)
+  // Each department pays for its share of the pages, to within a cent.
+  claim every share in @departments { share.is_fair(@charge, @pages.used) }
 
 pub Bill is Json
 
@@ -33,6 +41,13 @@ pub fn Bill.new(pages: Balance, price: Price, usages: [Usage]) -> Bill {
   claim if succeeds { result.pages == pages }
   claim if succeeds {
     result.charge.units == (pages.overage * price.units + 5000) / 10_000
+  }
+
+  // Each department is listed with its own pages.
+  claim if succeeds {
+    result.departments.size == usages.size and every at, share in result.departments {
+      share.department == usages[at].department and share.pages == usages[at].pages
+    }
   }
 
   cents =
