@@ -35,6 +35,14 @@ pub type Bill {
 
 pub Bill is Json
 
+pub spec fn Share.cents_of(self, department: Text) -> Int {
+  if @department == department { @charge.units } else { 0 }
+}
+
+pub spec fn Bill.cents_of(self, department: Text) -> Int {
+  @departments.sum(share => share.cents_of(department))
+}
+
 // A cent that two departments have an equal claim to goes to the one that's listed first.
 pub fn Bill.new(pages: Balance, price: Price, usages: [Usage]) -> Bill {
   require usages.sum(usage => usage.pages) == pages.used

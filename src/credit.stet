@@ -23,6 +23,10 @@ pub type Credit {
   claim 0 <= @credit <= @billed and @shortfall >= 0
   // The departments' credits add up to the customer's.
   claim @departments.sum(department => department.credit) == @credit
+  // A department is credited the fall in its own charges, unless the customer has a shortfall.
+  claim every line in @departments {
+    line.credit == if @shortfall > 0 { 0 } else { line.billed - line.rebuilt }
+  }
 
 pub Credit is Json
 
@@ -60,8 +64,25 @@ spec fn cents_charged(statements: [Statement]) -> Int {
   )
 }
 
+spec fn cents_charged_to(department: Text, statements: [Statement]) -> Int {
+  statements.sum(
+    statement => statement.periods.sum(
+      period => period.black.cents_of(department) + period.color.cents_of(department)
+    )
+  )
+}
+
+spec fn Account.of(self, department: Text) -> Charges {
+  @by_department.get(department) else Charges {}
+}
+
 fn Account.add_share(edit self, side: Side, share: Share) {
   claim if succeeds { has_added(old @total, @total, side, share.charge.units) }
+  claim if succeeds {
+    every name: Text {
+      has_added((old self).of(name), @of(name), side, share.cents_of(name))
+    }
+  }
 
   total = @total.plus(side, share.charge)
   so_far = @by_department.get(share.department) else Charges {}
@@ -71,6 +92,11 @@ fn Account.add_share(edit self, side: Side, share: Share) {
 
 fn Account.add_bill(edit self, side: Side, bill: Bill) {
   claim if succeeds { has_added(old @total, @total, side, bill.charge.units) }
+  claim if succeeds {
+    every name: Text {
+      has_added((old self).of(name), @of(name), side, bill.cents_of(name))
+    }
+  }
 
   for at, share in bill.departments {
     invariant has_added(
@@ -79,6 +105,14 @@ fn Account.add_bill(edit self, side: Side, bill: Bill) {
       side,
       bill.departments[..at].sum(done => done.charge.units),
     )
+    invariant every name: Text {
+      has_added(
+        (old self).of(name),
+        @of(name),
+        side,
+        bill.departments[..at].sum(done => done.cents_of(name)),
+      )
+    }
 
     @add_share(side, share)
   }
@@ -89,6 +123,12 @@ fn Account.add_statements(edit self, side: Side, statements: [Statement]) {
     has_added(old @total, @total, side, cents_charged(statements))
   }
 
+  claim if succeeds {
+    every name: Text {
+      has_added((old self).of(name), @of(name), side, cents_charged_to(name, statements))
+    }
+  }
+
   for statement in statements {
     for period in statement.periods {
       @add_bill(side, period.black)
@@ -97,10 +137,28 @@ fn Account.add_statements(edit self, side: Side, statements: [Statement]) {
   }
 }
 
+// The customer's charges and each department's are those on the statements. A department that was
+// charged anything is listed, and none is listed twice.
+pub spec fn Credit.is_between(self, billed: [Statement], rebuilt: [Statement]) -> Bool {
+  @billed.units == cents_charged(billed)
+    and @rebuilt.units == cents_charged(rebuilt)
+    and @departments.all_distinct(line => line.department)
+    and (every line in @departments {
+      line.billed.units == cents_charged_to(line.department, billed)
+        and line.rebuilt.units == cents_charged_to(line.department, rebuilt)
+    })
+    and every name: Text {
+      if cents_charged_to(name, billed) != 0 or cents_charged_to(name, rebuilt) != 0 {
+        any line in @departments { line.department == name }
+      }
+    }
+}
+
 // Takes the statements of the customer's groups, as they were billed and as they've been rebuilt.
 pub fn Credit.new(customer: Text, billed: [Statement], rebuilt: [Statement]) -> Credit {
-  claim if succeeds { result.billed.units == cents_charged(billed) }
-  claim if succeeds { result.rebuilt.units == cents_charged(rebuilt) }
+  claim if succeeds {
+    result.customer == customer and result.is_between(billed, rebuilt)
+  }
 
   var account = Account { total: Charges {}, by_department: Map() }
   account.add_statements(:billed, billed)
