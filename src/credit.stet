@@ -140,6 +140,8 @@ fn Account.add_statements(edit self, side: Side, statements: [Statement]) {
 // The customer's charges and each department's are those on the statements. A department that was
 // charged anything is listed, and none is listed twice.
 pub spec fn Credit.is_between(self, billed: [Statement], rebuilt: [Statement]) -> Bool {
+  opaque
+
   @billed.units == cents_charged(billed)
     and @rebuilt.units == cents_charged(rebuilt)
     and @departments.all_distinct(line => line.department)

@@ -2,6 +2,7 @@
 import json { Json }
 import time { Date }
 import ./credit
+import ./ledger { Statement }
 import ./records
 import ./refusal
 import ./settlement
@@ -14,14 +15,57 @@ pub type Credit = credit.Credit
 // There's a credit for every customer, in order of name, even if it's zero.
 pub data Resettlement is Json { credits: List<Credit>, billed: Settlement, rebuilt: Settlement }
 
+spec fn statements_for(customer: Text, settled: Settlement) -> [Statement] {
+  settled.groups.filter(statement => statement.customer == customer)
+}
+
+spec fn covers(credits: [Credit], settled: Settlement) -> Bool {
+  every statement in settled.groups {
+    any owed in credits { owed.customer == statement.customer }
+  }
+}
+
+// Each customer on either side has one credit, which comes from their own groups and no others.
+spec fn credits_each_customer(credits: [Credit], billed: Settlement, rebuilt: Settlement) -> Bool {
+  credits.all_distinct(owed => owed.customer)
+    and covers(credits, billed)
+    and covers(credits, rebuilt)
+    and every owed in credits {
+      owed.is_between(statements_for(owed.customer, billed), statements_for(owed.customer, rebuilt))
+    }
+}
+
+fn in_either(some_names: [Text], others: [Text]) -> List<Text> {
+  claim result.all_distinct(name => name)
+  claim every name in some_names { result.has(name) }
+  claim every name in others { result.has(name) }
+
+  var names = (some_names + others).sorted()
+  names.dedup()
+  names
+}
+
 fn credits_between(billed: Settlement, rebuilt: Settlement) -> List<Credit> {
+  claim if succeeds { credits_each_customer(result, billed, rebuilt) }
+
   before = billed.groups.group_by(statement => statement.customer)
   after = rebuilt.groups.group_by(statement => statement.customer)
-  var customers = (before.keys() + after.keys()).sorted()
-  customers.dedup()
-  customers.map(
+  prove every name: Text {
+    identical(before.get(name) else [], statements_for(name, billed))
+  }
+
+  prove every name: Text {
+    identical(after.get(name) else [], statements_for(name, rebuilt))
+  }
+
+  customers = in_either(before.keys(), after.keys())
+  prove every statement in billed.groups { customers.has(statement.customer) }
+  prove every statement in rebuilt.groups { customers.has(statement.customer) }
+  credits = customers.map(
     customer => Credit(customer, before.get(customer) else [], after.get(customer) else [])
   )
+  prove every at, customer in customers { credits[at].customer == customer }
+  credits
 }
 
 // Rebuilds each group's allowance, usage and charges from one set of records.
@@ -49,11 +93,23 @@ fn check_same_periods(billed: Settlement, rebuilt: Settlement) {
 // Credits customers for whatever differs between two settlements of the same periods, such as a
 // move that was recorded late or a factor that was revised.
 pub fn compare(take billed: Settlement, take rebuilt: Settlement) -> Resettlement {
+  claim if succeeds {
+    result.billed == old billed and result.rebuilt == old rebuilt
+  }
+
+  claim if succeeds {
+    credits_each_customer(result.credits, result.billed, result.rebuilt)
+  }
+
   check_same_periods(billed, rebuilt)
   Resettlement { credits: credits_between(billed, rebuilt), billed, rebuilt }
 }
 
 // Credits customers who were billed by these records, but without the corrections.
 pub fn resettle(latest: Records) -> Resettlement {
+  claim if succeeds {
+    credits_each_customer(result.credits, result.billed, result.rebuilt)
+  }
+
   compare(settle(Records { ..latest, corrections: [] }), settle(latest))
 }
