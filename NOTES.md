@@ -38,6 +38,7 @@ SPEC.md leaves these open. Each says what the library does until the owner decid
 - A department's credit can be negative. If the customer has a shortfall, every department's is zero.
 - If a group has another customer in the billed records, its billed charges count for that customer
   and its rebuilt ones for the new one, in all of its periods.
+- `compare` refuses a settlement that lists a group twice.
 - Pages outside their group's periods are reported as unsettled, and aren't charged. Nothing is
   estimated after a machine's last reading.
 - Records may be in any order, except that one day's changes take effect in the order listed.

@@ -71,18 +71,52 @@ fn credits_between(billed: Settlement, rebuilt: Settlement) -> List<Credit> {
 // Rebuilds each group's allowance, usage and charges from one set of records.
 pub fn settle(supplied: Records) -> Settlement { settlement.settle(supplied) }
 
+fn days_of(statement: Statement) -> List<(Date, Date)> {
+  statement.periods.map(period => (period.first_day, period.last_day))
+}
+
 fn periods_by_group(settled: Settlement) -> Map<Text, List<(Date, Date)>> {
-  Map.of(
-    settled.groups,
-    statement => (
-      statement.group,
-      statement.periods.map(period => (period.first_day, period.last_day)),
-    ),
-  )
+  claim succeeds == settled.groups.all_distinct(statement => statement.group)
+  claim if succeeds {
+    every statement in settled.groups { result.get(statement.group) == days_of(statement) }
+  }
+
+  claim if succeeds {
+    every group, _ in result {
+      any statement in settled.groups { statement.group == group }
+    }
+  }
+
+  var periods = Map<Text, List<(Date, Date)>>()
+  for at, statement in settled.groups {
+    invariant every group, _ in periods {
+      any earlier in 0..at { settled.groups[earlier].group == group }
+    }
+
+    if periods.has(statement.group) { fail Refusal.repeated_group(statement.group) }
+    periods[statement.group] = days_of(statement)
+  }
+
+  periods
+}
+
+// Each group is listed once, and the other side has it too, with the same periods.
+spec fn is_matched_by(settled: Settlement, other: Settlement) -> Bool {
+  settled.groups.all_distinct(statement => statement.group) and every statement in settled.groups {
+    any twin in other.groups {
+      twin.group == statement.group and days_of(twin) == days_of(statement)
+    }
+  }
+}
+
+spec fn are_comparable(billed: Settlement, rebuilt: Settlement) -> Bool {
+  is_matched_by(billed, rebuilt) and is_matched_by(rebuilt, billed)
 }
 
 // A period that only one side has would be refunded in full, or would use up a credit.
 fn check_same_periods(billed: Settlement, rebuilt: Settlement) {
+  claim succeeds == are_comparable(billed, rebuilt)
+
   before = periods_by_group(billed)
   after = periods_by_group(rebuilt)
   for group in before.keys() + after.keys() {
@@ -93,10 +127,9 @@ fn check_same_periods(billed: Settlement, rebuilt: Settlement) {
 // Credits customers for whatever differs between two settlements of the same periods, such as a
 // move that was recorded late or a factor that was revised.
 pub fn compare(take billed: Settlement, take rebuilt: Settlement) -> Resettlement {
-  claim if succeeds {
-    result.billed == old billed and result.rebuilt == old rebuilt
-  }
-
+  claim if succeeds { identical(result.billed, old billed) }
+  claim if succeeds { identical(result.rebuilt, old rebuilt) }
+  claim if succeeds { are_comparable(result.billed, result.rebuilt) }
   claim if succeeds {
     credits_each_customer(result.credits, result.billed, result.rebuilt)
   }

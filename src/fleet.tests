@@ -94,3 +94,11 @@ test "settlements of different periods or groups can't be compared" {
   expect compare(settle(two_customers()), other) fails :different_periods(_)
   expect compare(other, settle(two_customers())) fails :different_periods(_)
 }
+
+// A caller can join settlements by hand. The second copy's charges would be refunded in full.
+test "a settlement that lists a group twice can't be compared" {
+  once = settle(two_customers())
+  twice = Settlement { ..once, groups: once.groups + [once.groups[1]] }
+  expect compare(twice, once) fails :repeated_group("south")
+  expect compare(once, twice) fails :repeated_group("south")
+}
