@@ -36,6 +36,32 @@ pub spec fn days_in_both(a: Span, b: Span) -> Int {
   max(0, min(a.until, b.until) - max(a.from, b.from))
 }
 
+// Where the history puts a machine on a day, if it's in service. The changes are in order of date.
+pub spec fn posting_on(changes: [Change], serial: Text, day: Day) -> Posting? {
+  last = try changes.last()
+  earlier = changes[..changes.size - 1]
+  before = posting_on(earlier, serial, day)
+  if day < last.date().day_number() { return before }
+
+  match last {
+    :added(new) if new.serial == serial => Posting {
+      group: new.group,
+      department: new.department,
+      monthly_allowance: new.monthly_allowance,
+    }
+    :moved(move) if move.serial == serial => Posting {
+      ..(try before),
+      group: move.group,
+      department: move.department,
+    }
+    :retired(retirement) if retirement.serial == serial => none
+    :replaced(replacement) if replacement.serial == serial => none
+    :replaced(replacement) if replacement.by == serial =>
+      posting_on(earlier, replacement.serial, day)
+    else => before
+  }
+}
+
 // The history up to `today`. For each machine in service, `current` has the position of its stint,
 // which lasts until a later change ends it.
 type Fleet { today: Day, stints: List<Stint>, current: Map<Text, Size> }
@@ -51,7 +77,32 @@ spec fn Fleet.posting_of(self, serial: Text) -> Posting? {
   @stints[try @current.get(serial)].posting
 }
 
+spec fn is_posted(stints: [Stint], serial: Text, day: Day, posting: Posting) -> Bool {
+  any stint in stints {
+    stint.serial == serial and stint.days.has(day) and stint.posting == posting
+  }
+}
+
+// The stints put each machine exactly where the history does, on every day.
+pub spec fn match_history(stints: [Stint], changes: [Change]) -> Bool {
+  every serial: Text, day: Day, posting: Posting {
+    is_posted(stints, serial, day, posting)
+      == (day < end_of_time and posting_on(changes, serial, day) == posting)
+  }
+}
+
 fn Fleet.enter_service(edit self, serial: Text, posting: Posting) {
+  claim if succeeds {
+    every other: Text, day: Day, place: Posting {
+      is_posted(@stints, other, day, place)
+        == if other == serial and @today <= day {
+          day < end_of_time and place == posting
+        } else {
+          is_posted(old @stints, other, day, place)
+        }
+    }
+  }
+
   spec stint = Stint { serial, posting, days: Span { from: old @today, until: end_of_time } }
   claim if succeeds {
     every group: Text, kind: Kind, days: Span {
@@ -70,6 +121,19 @@ fn Fleet.enter_service(edit self, serial: Text, posting: Posting) {
 
 // Returns the posting that the machine leaves.
 fn Fleet.leave_service(edit self, serial: Text) -> Posting {
+  claim if succeeds {
+    every other: Text, day: Day, place: Posting {
+      is_posted(@stints, other, day, place)
+        == (is_posted(old @stints, other, day, place) and (other != serial or day < @today))
+    }
+  }
+
+  claim if succeeds {
+    every day: Day {
+      if @today <= day < end_of_time { is_posted(old @stints, serial, day, result) }
+    }
+  }
+
   claim if succeeds {
     rest = Stint { serial, posting: result, days: Span { from: @today, until: end_of_time } }
     every group: Text, kind: Kind, days: Span {
@@ -97,6 +161,18 @@ fn Fleet.replace(edit self, serial: Text, by: Text) {
     }
   }
 
+  claim if succeeds {
+    every other: Text, day: Day, place: Posting {
+      is_posted(@stints, other, day, place)
+        == if day < @today {
+          is_posted(old @stints, other, day, place)
+        } else {
+          other != serial
+            and is_posted(old @stints, if other == by { serial } else { other }, day, place)
+        }
+    }
+  }
+
   if by == serial {
     fail Refusal.already_in_service(by, Date.from_day_number(@today))
   }
@@ -107,6 +183,11 @@ fn Fleet.replace(edit self, serial: Text, by: Text) {
 
 fn Fleet.apply(edit self, change: Change) {
   require @today <= change.date().day_number()
+  claim if succeeds {
+    every earlier: List<Change> {
+      if match_history(old @stints, earlier) { match_history(@stints, earlier + [change]) }
+    }
+  }
 
   @today = change.date().day_number()
   match change {
@@ -128,10 +209,21 @@ fn Fleet.apply(edit self, change: Change) {
 }
 
 // Changes may come in any order, but those of one day take effect in the order given.
+pub fn in_date_order(changes: [Change]) -> List<Change> {
+  changes.sorted_by(change => change.date().day_number())
+}
+
 pub fn replay(changes: [Change]) -> List<Stint> {
   claim if succeeds { never_overlap(result) }
+  claim if succeeds { match_history(result, in_date_order(changes)) }
 
   var fleet = Fleet { today: start_of_time, stints: [], current: Map() }
-  for change in changes.sorted_by(change => change.date().day_number()) { fleet.apply(change) }
+  ordered = in_date_order(changes)
+  for at, change in ordered {
+    invariant match_history(fleet.stints, ordered[..at])
+
+    fleet.apply(change)
+  }
+
   fleet.stints
 }
