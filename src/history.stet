@@ -62,6 +62,36 @@ pub spec fn posting_on(changes: [Change], serial: Text, day: Day) -> Posting? {
   }
 }
 
+// The allowance that the history grants a group, measured as `allowance_days` is.
+pub spec fn granted_days(changes: [Change], group: Text, kind: Kind, days: Span) -> Int {
+  last = changes.last() else return 0
+  earlier = changes[..changes.size - 1]
+  granted_days(earlier, group, kind, days) + granted_by(last, earlier, group, kind, days)
+}
+
+// What one change adds to that, or takes away. A warranty replacement does neither.
+spec fn granted_by(change: Change, earlier: [Change], group: Text, kind: Kind, days: Span) -> Int {
+  day = change.date().day_number()
+  days_left = days_in_both(Span { from: day, until: end_of_time }, days)
+  match change {
+    :added(new) => if new.group == group {
+      new.monthly_allowance.of_kind(kind) * days_left
+    } else {
+      0
+    }
+    :moved(move) => {
+      left = posting_on(earlier, move.serial, day) else return 0
+      worth = left.monthly_allowance.of_kind(kind) * days_left
+      (if move.group == group { worth } else { 0 }) - (if left.group == group { worth } else { 0 })
+    }
+    :retired(retirement) => {
+      left = posting_on(earlier, retirement.serial, day) else return 0
+      if left.group == group { -(left.monthly_allowance.of_kind(kind) * days_left) } else { 0 }
+    }
+    :replaced(_) => 0
+  }
+}
+
 // The history up to `today`. For each machine in service, `current` has the position of its stint,
 // which lasts until a later change ends it.
 type Fleet { today: Day, stints: List<Stint>, current: Map<Text, Size> }
@@ -88,6 +118,12 @@ pub spec fn match_history(stints: [Stint], changes: [Change]) -> Bool {
   every serial: Text, day: Day, posting: Posting {
     is_posted(stints, serial, day, posting)
       == (day < end_of_time and posting_on(changes, serial, day) == posting)
+  }
+}
+
+pub spec fn have_granted_allowance(stints: [Stint], changes: [Change]) -> Bool {
+  every group: Text, kind: Kind, days: Span {
+    allowance_days(stints, group, kind, days) == granted_days(changes, group, kind, days)
   }
 }
 
@@ -189,6 +225,18 @@ fn Fleet.apply(edit self, change: Change) {
     }
   }
 
+  claim if succeeds {
+    every earlier: List<Change> {
+      if match_history(old @stints, earlier) {
+        every group: Text, kind: Kind, days: Span {
+          allowance_days(@stints, group, kind, days)
+            == allowance_days(old @stints, group, kind, days)
+              + granted_by(change, earlier, group, kind, days)
+        }
+      }
+    }
+  }
+
   @today = change.date().day_number()
   match change {
     :added(addition) => {
@@ -216,11 +264,13 @@ pub fn in_date_order(changes: [Change]) -> List<Change> {
 pub fn replay(changes: [Change]) -> List<Stint> {
   claim if succeeds { never_overlap(result) }
   claim if succeeds { match_history(result, in_date_order(changes)) }
+  claim if succeeds { have_granted_allowance(result, in_date_order(changes)) }
 
   var fleet = Fleet { today: start_of_time, stints: [], current: Map() }
   ordered = in_date_order(changes)
   for at, change in ordered {
     invariant match_history(fleet.stints, ordered[..at])
+    invariant have_granted_allowance(fleet.stints, ordered[..at])
 
     fleet.apply(change)
   }
