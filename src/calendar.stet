@@ -28,6 +28,12 @@ pub fn Span.days_shared_with(self, other: Span) -> Size { @overlap(other)?.lengt
 
 pub fn Span.is_within(self, other: Span) -> Bool { other.from <= @from and @until <= other.until }
 
+pub spec fn are_in_order(spans: [Span]) -> Bool {
+  every later in 0..spans.size {
+    every earlier in 0..later { spans[earlier].until <= spans[later].from }
+  }
+}
+
 // Cuts the span wherever one of the others begins or ends. They're in order, and don't overlap.
 pub fn Span.cut_by(self, others: [Span]) -> List<Span> {
   claim every piece in result { piece.is_within(self) }

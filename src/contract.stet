@@ -1,5 +1,6 @@
 // A group's billing periods, and the allowance for each.
-import ./calendar { Day, Span }
+import time { Date }
+import ./calendar { are_in_order, Day, Span }
 import ./history { allowance_days, Stint }
 import ./pages { Count, Kind }
 import ./records { Contract }
@@ -12,7 +13,22 @@ fn start_of_period(contract: Contract, number: Int) -> Day? {
   contract.start.plus_months(months)?.day_number()
 }
 
+spec fn is_months_after(start: Date, months: Int, day: Day) -> Bool {
+  0 <= months <= Int.max_value() and start.plus_months(months)?.day_number() == day
+}
+
+// These are the days of the contract's period with this number, counting from 0.
+pub spec fn is_period(contract: Contract, number: Int, days: Span) -> Bool {
+  is_months_after(contract.start, number * contract.months_per_period, days.from)
+    and is_months_after(contract.start, (number + 1) * contract.months_per_period, days.until)
+}
+
 pub fn periods_of(contract: Contract) -> List<Span> {
+  claim if succeeds { result.size == contract.periods and are_in_order(result) }
+  claim if succeeds {
+    every number, days in result { is_period(contract, number, days) }
+  }
+
   var periods = List<Span>(), from = contract.start.day_number()
   for next in 1..=contract.periods {
     until = start_of_period(contract, next) else fail Refusal.contract_too_long(contract.group)

@@ -1,6 +1,6 @@
 // Moves pages that were counted as color back to black.
 import time { Date }
-import ./calendar { Day, end_of_time, Span, start_of_time }
+import ./calendar { are_in_order, Day, end_of_time, Span, start_of_time }
 import ./pages { Pages, total }
 import ./records { Correction, Factor }
 import ./refusal { Refusal }
@@ -18,9 +18,29 @@ fn fault_of(correction: Correction) -> Fault {
   Fault { days: Span { from, until }, factor: correction.factor }
 }
 
+spec fn applies_on(correction: Correction, day: Day) -> Bool {
+  has_begun = correction.from is not some(from) or from.day_number() <= day
+  is_fixed = correction.until is some(until) and until.day_number() <= day
+  has_begun and not is_fixed
+}
+
+// It's the factor of the correction that applies on that day, or 0 if none does.
+pub spec fn is_factor_on(corrections: [Correction], day: Day, factor: Factor) -> Bool {
+  (every correction in corrections {
+    if applies_on(correction, day) { correction.factor == factor }
+  }) and (factor == 0 or any correction in corrections { applies_on(correction, day) })
+}
+
 // Returns one model's faults in order of date. Two on the same day are refused, since they might be
 // meant to add up, to compound or to replace each other.
 pub fn faults_of(model: Text, corrections: [Correction]) -> List<Fault> {
+  claim if succeeds { are_in_order(result.map(fault => fault.days)) }
+  claim if succeeds {
+    every day: Day {
+      if day < end_of_time { is_factor_on(corrections, day, factor_on(result, day)) }
+    }
+  }
+
   faults = corrections.map(correction => fault_of(correction)).sorted_by(fault => fault.days.from)
   for at in 1..faults.size {
     from = faults[at].days.from
