@@ -28,6 +28,13 @@ pub fn Span.days_shared_with(self, other: Span) -> Size { @overlap(other)?.lengt
 
 pub fn Span.is_within(self, other: Span) -> Bool { other.from <= @from and @until <= other.until }
 
+// The span is wholly inside each of the others, or wholly outside it.
+pub spec fn Span.straddles_none(self, others: [Span]) -> Bool {
+  every other in others {
+    @is_within(other) or @until <= other.from or other.until <= @from
+  }
+}
+
 pub spec fn are_in_order(spans: [Span]) -> Bool {
   every later in 0..spans.size {
     every earlier in 0..later { spans[earlier].until <= spans[later].from }
@@ -38,9 +45,27 @@ pub spec fn are_in_order(spans: [Span]) -> Bool {
 pub fn Span.cut_by(self, others: [Span]) -> List<Span> {
   claim every piece in result { piece.is_within(self) }
   claim result.sum(piece => piece.length()) == @length()
+  claim are_in_order(result) and every piece in result { piece.length() > 0 }
+  claim every day: Day {
+    if @has(day) {
+      any piece in result { piece.has(day) }
+    }
+  }
+
+  claim if are_in_order(others) {
+    every piece in result { piece.straddles_none(others) }
+  }
 
   var pieces = List<Span>(), from = @from
-  for other in others {
+  for at, other in others {
+    invariant every done in others[..at] {
+      not (from < done.from < @until or from < done.until < @until)
+    }
+
+    invariant if are_in_order(others) {
+      every piece in pieces { piece.straddles_none(others) }
+    }
+
     for edge in [other.from, other.until] {
       if from < edge < @until {
         pieces.push(Span { from, until: edge })

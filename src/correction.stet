@@ -95,7 +95,7 @@ pub fn reclassify(counts: [Pages], factors: [Factor]) -> List<Pages> {
 
 spec fn all_pages(counts: [Pages]) -> Int { total(counts, :black) + total(counts, :color) }
 
-spec fn is_reclassified(counted: Pages, factor: Factor, corrected: Pages) -> Bool {
+pub spec fn is_reclassified(counted: Pages, factor: Factor, corrected: Pages) -> Bool {
   corrected.black + corrected.color == counted.black + counted.color
     and corrected.color <= counted.color
     and (factor > 0 or corrected == counted)

@@ -1,18 +1,25 @@
 // Rebuilds what one machine printed, where and when.
-import ./calendar { Span }
-import ./correction { Fault }
+import ./calendar { are_in_order, Day, Span }
+import ./correction { factor_on, Fault }
 import ./history { Posting, Stint }
 import ./meter
 import ./pages { Pages }
-import ./records { Machine, Reading }
+import ./records { Factor, Machine, Reading }
 
 // What a machine printed during part of a stint. It's all in one billing period, or in none.
-pub data Run { posting: Posting, days: Span, counted: Pages, corrected: Pages }
+pub data Run { posting: Posting, days: Span, factor: Factor, counted: Pages, corrected: Pages }
 
 // Cuts stints so that the billing period and the correction factor stay the same through each
 // piece.
 fn cut(stints: [Stint], periods_by_group: Map<Text, List<Span>>, faults: [Fault]) -> List<Stint> {
   claim every piece in result { was_posted(stints, piece.posting, piece.days) }
+  claim every piece in result {
+    is_in_one_period(piece.posting, piece.days, periods_by_group)
+  }
+
+  claim if are_in_order(faults.map(fault => fault.days)) {
+    every piece in result { piece.days.straddles_none(faults.map(fault => fault.days)) }
+  }
 
   faulty_days = faults.map(fault => fault.days)
   var pieces = List<Stint>()
@@ -42,6 +49,21 @@ pub fn runs_of(
     every run in result { was_posted(stints, run.posting, run.days) }
   }
 
+  // A run lies in one billing period or in none, and one factor applies on all of its days.
+  claim if succeeds {
+    every run in result { is_in_one_period(run.posting, run.days, periods_by_group) }
+  }
+
+  claim if succeeds and are_in_order(faults.map(fault => fault.days)) {
+    every run in result {
+      every day: Day {
+        if run.days.has(day) { factor_on(faults, day) == run.factor }
+      }
+    }
+  }
+
+  claim if succeeds { are_corrected(result) }
+
   // After correction, the machine's pages still add up to what its counters gained.
   claim if succeeds {
     sorted = in_date_order(machine.readings)
@@ -52,11 +74,12 @@ pub fn runs_of(
   pieces = cut(stints, periods_by_group, faults)
   spans = pieces.map(piece => piece.days)
   counted = meter.pages_by_span(machine.serial, in_date_order(machine.readings), spans)
-  corrected =
-    correction.reclassify(counted, spans.map(span => correction.factor_on(faults, span.from)))
+  factors = spans.map(span => factor_on(faults, span.from))
+  corrected = correction.reclassify(counted, factors)
   List.filled_by(pieces.size, at => Run {
     posting: pieces[at].posting,
     days: spans[at],
+    factor: factors[at],
     counted: counted[at],
     corrected: corrected[at],
   })
@@ -64,4 +87,23 @@ pub fn runs_of(
 
 spec fn was_posted(stints: [Stint], posting: Posting, days: Span) -> Bool {
   any stint in stints { stint.posting == posting and days.is_within(stint.days) }
+}
+
+spec fn is_in_one_period(
+  posting: Posting,
+  days: Span,
+  periods_by_group: Map<Text, List<Span>>,
+) -> Bool {
+  periods = periods_by_group.get(posting.group) else return false
+  days.length() > 0 and (days.straddles_none(periods) or not are_in_order(periods))
+}
+
+// Each run keeps its total, and the pages that are moved to black are what the runs' factors call
+// for, to the nearest page.
+spec fn are_corrected(runs: [Run]) -> Bool {
+  (every run in runs {
+    correction.is_reclassified(run.counted, run.factor, run.corrected)
+  })
+    and runs.sum(run => run.counted.color) - runs.sum(run => run.corrected.color)
+      == (runs.sum(run => run.counted.color * run.factor.units) + 500_000) / 1_000_000
 }
