@@ -9,6 +9,60 @@ import ./records { Factor, Machine, Reading }
 // What a machine printed during part of a stint. It's all in one billing period, or in none.
 pub data Run { posting: Posting, days: Span, factor: Factor, counted: Pages, corrected: Pages }
 
+fn cut_days(days: Span, periods: [Span], faulty_days: [Span]) -> List<Span> {
+  claim are_in_order(result)
+  claim every piece in result { piece.is_within(days) and piece.length() > 0 }
+  claim every day: Day {
+    if days.has(day) {
+      any piece in result { piece.has(day) }
+    }
+  }
+
+  claim if are_in_order(periods) {
+    every piece in result { piece.straddles_none(periods) }
+  }
+
+  claim if are_in_order(faulty_days) {
+    every piece in result { piece.straddles_none(faulty_days) }
+  }
+
+  by_period = days.cut_by(periods)
+  var pieces = List<Span>()
+  for at, in_one_period in by_period {
+    invariant every done in 0..at {
+      every day: Day {
+        if by_period[done].has(day) {
+          any piece in pieces { piece.has(day) }
+        }
+      }
+    }
+
+    invariant every piece in pieces {
+      every later in by_period[at..] { piece.until <= later.from }
+    }
+
+    pieces.append(in_one_period.cut_by(faulty_days))
+  }
+
+  pieces
+}
+
+pub spec fn follow_each_other(stints: [Stint]) -> Bool {
+  every later in 0..stints.size {
+    every earlier in 0..later { stints[earlier].days.until <= stints[later].days.from }
+  }
+}
+
+spec fn have_days_of(pieces: [Stint], stints: [Stint]) -> Bool {
+  every stint in stints {
+    every day: Day {
+      if stint.days.has(day) {
+        any piece in pieces { piece.days.has(day) }
+      }
+    }
+  }
+}
+
 // Cuts stints so that the billing period and the correction factor stay the same through each
 // piece.
 fn cut(stints: [Stint], periods_by_group: Map<Text, List<Span>>, faults: [Fault]) -> List<Stint> {
@@ -21,13 +75,21 @@ fn cut(stints: [Stint], periods_by_group: Map<Text, List<Span>>, faults: [Fault]
     every piece in result { piece.days.straddles_none(faults.map(fault => fault.days)) }
   }
 
+  claim if follow_each_other(stints) { follow_each_other(result) }
+  claim have_days_of(result, stints)
+
   faulty_days = faults.map(fault => fault.days)
   var pieces = List<Stint>()
-  for stint in stints {
-    periods = periods_by_group.get(stint.posting.group) else panic("every group has a contract")
-    for in_one_period in stint.days.cut_by(periods) {
-      for days in in_one_period.cut_by(faulty_days) { pieces.push(Stint { ..stint, days }) }
+  for at, stint in stints {
+    invariant every piece in pieces {
+      any earlier in 0..at { piece.days.is_within(stints[earlier].days) }
     }
+
+    invariant if follow_each_other(stints) { follow_each_other(pieces) }
+    invariant have_days_of(pieces, stints[..at])
+
+    periods = periods_by_group.get(stint.posting.group) else panic("every group has a contract")
+    pieces.append(cut_days(stint.days, periods, faulty_days).map(days => Stint { ..stint, days }))
   }
 
   pieces
@@ -61,6 +123,19 @@ pub fn runs_of(
       }
     }
   }
+
+  // The runs cover every day in service once, and the counted pages are spread evenly over them.
+  claim if succeeds {
+    every stint in stints {
+      every day: Day {
+        if stint.days.has(day) {
+          any run in result { run.days.has(day) }
+        }
+      }
+    }
+  }
+
+  claim if succeeds and follow_each_other(stints) { follow_counters(result, machine) }
 
   claim if succeeds { are_corrected(result) }
 
@@ -96,6 +171,12 @@ spec fn is_in_one_period(
 ) -> Bool {
   periods = periods_by_group.get(posting.group) else return false
   days.length() > 0 and (days.straddles_none(periods) or not are_in_order(periods))
+}
+
+spec fn follow_counters(runs: [Run], machine: Machine) -> Bool {
+  spans = runs.map(run => run.days)
+  are_in_order(spans)
+    and meter.is_spread_evenly(runs.map(run => run.counted), in_date_order(machine.readings), spans)
 }
 
 // Each run keeps its total, and the pages that are moved to black are what the runs' factors call
