@@ -1,7 +1,7 @@
 // Collects one group's pages by period and department, and turns them into its statement.
 import time { Date }
 import ./bill { Bill, Usage }
-import ./calendar { Day, Span }
+import ./calendar { are_in_order, Day, Span }
 import ./contract { allowance_for }
 import ./history { Stint }
 import ./pages { Kind, no_pages, Pages }
@@ -16,8 +16,11 @@ pub data Statement { group: Text, customer: Text, periods: List<Period>, unsettl
 data Tally { days: Span, by_department: Map<Text, Pages> }
 
 pub type Ledger { contract: Contract, tallies: List<Tally>, unsettled: Pages }
+  claim are_in_order(@tallies.map(tally => tally.days))
 
 pub fn Ledger.new(contract: Contract, periods: [Span]) -> Ledger {
+  proved require are_in_order(periods)
+
   Ledger {
     contract,
     tallies: periods.map(days => Tally { days, by_department: Map() }),
@@ -41,6 +44,20 @@ pub fn Ledger.post(edit self, department: Text, day: Day, pages: Pages) {
         == (old self).accounted_for(department, kind) + pages.of_kind(kind)
     }
   }
+
+  // They go to the period that has the day, and are unsettled only if there's no such period.
+  claim if succeeds {
+    every at, tally in old @tallies {
+      every kind: Kind {
+        if tally.days.has(day) {
+          @tallies[at].printed_by(department, kind)
+            == tally.printed_by(department, kind) + pages.of_kind(kind)
+        }
+      }
+    }
+  }
+
+  claim if (old @tallies).any(tally => tally.days.has(day)) { @unsettled == old @unsettled }
 
   // No other department or period gets any of them.
   claim @tallies.size == (old @tallies).size
