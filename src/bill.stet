@@ -43,13 +43,20 @@ pub spec fn Bill.cents_of(self, department: Text) -> Int {
   @departments.sum(share => share.cents_of(department))
 }
 
+pub spec fn Bill.pages_of(self, department: Text) -> Int {
+  @departments.sum(share => if share.department == department { share.pages } else { 0 })
+}
+
+// The charge is the extra pages times the price, to the nearest cent.
+pub spec fn Bill.is_priced_at(self, price: Price) -> Bool {
+  @charge.units == (@pages.overage * price.units + 5000) / 10_000
+}
+
 // A cent that two departments have an equal claim to goes to the one that's listed first.
 pub fn Bill.new(pages: Balance, price: Price, usages: [Usage]) -> Bill {
   require usages.sum(usage => usage.pages) == pages.used
   claim if succeeds { result.pages == pages }
-  claim if succeeds {
-    result.charge.units == (pages.overage * price.units + 5000) / 10_000
-  }
+  claim if succeeds { result.is_priced_at(price) }
 
   // Each department is listed with its own pages.
   claim if succeeds {

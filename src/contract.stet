@@ -23,11 +23,14 @@ pub spec fn is_period(contract: Contract, number: Int, days: Span) -> Bool {
     and is_months_after(contract.start, (number + 1) * contract.months_per_period, days.until)
 }
 
+pub spec fn are_periods_of(contract: Contract, periods: [Span]) -> Bool {
+  periods.size == contract.periods
+    and are_in_order(periods)
+    and every number, days in periods { is_period(contract, number, days) }
+}
+
 pub fn periods_of(contract: Contract) -> List<Span> {
-  claim if succeeds { result.size == contract.periods and are_in_order(result) }
-  claim if succeeds {
-    every number, days in result { is_period(contract, number, days) }
-  }
+  claim if succeeds { are_periods_of(contract, result) }
 
   var periods = List<Span>(), from = contract.start.day_number()
   for next in 1..=contract.periods {
@@ -39,16 +42,33 @@ pub fn periods_of(contract: Contract) -> List<Span> {
   periods
 }
 
+// `page_days` is the machines' monthly allowances, added up over each day of the period.
+pub spec fn is_allowance(
+  allowance: Int,
+  contract: Contract,
+  kind: Kind,
+  period: Span,
+  page_days: Int,
+) -> Bool {
+  months = contract.months_per_period
+  period.length() > 0
+    and allowance
+      == months * contract.monthly_allowance.of_kind(kind) + months * page_days / period.length()
+}
+
 // Returns the contract's own allowance, plus each machine's for the share of the period that it
 // spent in the group. It's rounded down once for the whole group. Rounding for each machine would
 // let a replacement change it.
 pub fn allowance_for(contract: Contract, stints: [Stint], kind: Kind, period: Span) -> Count {
   require period.length() > 0
   claim if succeeds {
-    months = contract.months_per_period
-    result
-      == months * contract.monthly_allowance.of_kind(kind)
-        + months * allowance_days(stints, contract.group, kind, period) / period.length()
+    is_allowance(
+      result,
+      contract,
+      kind,
+      period,
+      allowance_days(stints, contract.group, kind, period),
+    )
   }
 
   var page_days: i128 = 0

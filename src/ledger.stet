@@ -1,25 +1,100 @@
 // Collects one group's pages by period and department, and turns them into its statement.
 import time { Date }
 import ./bill { Bill, Usage }
-import ./calendar { are_in_order, Day, Span }
-import ./contract { allowance_for }
-import ./history { Stint }
+import ./calendar { end_of_time, Span }
+import ./contract { allowance_for, are_periods_of, is_allowance, is_period }
+import ./history { allowance_days, Stint }
 import ./pages { Kind, no_pages, Pages }
-import ./pool
-import ./records { Contract }
+import ./pool { Balance }
+import ./records { Contract, Price }
+import ./usage { Run }
 
 pub data Period { first_day: Date, last_day: Date, black: Bill, color: Bill }
 
 // `unsettled` is the pages that the group printed before its first period or after its last.
 pub data Statement { group: Text, customer: Text, periods: List<Period>, unsettled: Pages }
 
+// The `max` and `min` give a value for any two dates. They don't affect a real period.
+pub spec fn Period.days(self) -> Span {
+  from = @first_day.day_number()
+  Span { from, until: max(from, min(@last_day.day_number() + 1, end_of_time)) }
+}
+
+pub spec fn Period.bill(self, kind: Kind) -> Bill {
+  if kind == :black { @black } else { @color }
+}
+
+pub spec fn Statement.spans(self) -> [Span] { @periods.map(period => period.days()) }
+
+// The statement has the contract's names, periods and prices, and each period begins with the pages
+// that the one before it left.
+pub spec fn Statement.follows(self, terms: Contract) -> Bool {
+  @group == terms.group
+    and @customer == terms.customer
+    and @periods.size == terms.periods
+    and every at, period in @periods {
+      is_period(terms, at, period.days()) and every kind: Kind {
+        period.bill(kind).is_priced_at(terms.overage_price.of_kind(kind))
+          and period.bill(kind).pages.brought_forward
+            == if at == 0 { 0 } else { @periods[at - 1].bill(kind).pages.carried_forward }
+      }
+    }
+}
+
+// The statement has these runs' pages and no others, each under its own period and department.
+pub spec fn Statement.accounts_for(self, runs: [Run]) -> Bool {
+  (every period in @periods {
+    every department: Text, kind: Kind {
+      period.bill(kind).pages_of(department) == pages_during(period.days(), runs, department, kind)
+    }
+  })
+    and every kind: Kind {
+      @unsettled.of_kind(kind) == pages_outside(@spans(), runs, kind)
+    }
+}
+
+spec fn pages_during(period: Span, runs: [Run], department: Text, kind: Kind) -> Int {
+  runs.sum(run => if period.has(run.days.from) and run.posting.department == department {
+    run.corrected.of_kind(kind)
+  } else {
+    0
+  })
+}
+
+spec fn pages_outside(periods: [Span], runs: [Run], kind: Kind) -> Int {
+  runs.sum(run => if periods.any(period => period.has(run.days.from)) {
+    0
+  } else {
+    run.corrected.of_kind(kind)
+  })
+}
+
 data Tally { days: Span, by_department: Map<Text, Pages> }
 
-pub type Ledger { contract: Contract, tallies: List<Tally>, unsettled: Pages }
-  claim are_in_order(@tallies.map(tally => tally.days))
+pub type Ledger {
+  pub readonly contract: Contract,
+  tallies: List<Tally>,
+  unsettled: Pages,
+  pub readonly posted: ProofOnly<List<Run>> = proof_only([]),
+}
+  claim are_periods_of(@contract, spans_of(@tallies))
+  // It has the pages of the runs that were posted, and no others.
+  claim every tally in @tallies {
+    every department: Text, kind: Kind {
+      tally.printed_by(department, kind) == pages_during(tally.days, @posted, department, kind)
+    }
+  }
+  claim every kind: Kind {
+    @unsettled.of_kind(kind) == pages_outside(spans_of(@tallies), @posted, kind)
+  }
+
+spec fn spans_of(tallies: [Tally]) -> [Span] { tallies.map(tally => tally.days) }
+
+pub spec fn Ledger.spans(self) -> [Span] { spans_of(@tallies) }
 
 pub fn Ledger.new(contract: Contract, periods: [Span]) -> Ledger {
-  proved require are_in_order(periods)
+  proved require are_periods_of(contract, periods)
+  claim result.contract == contract and result.spans() == periods and result.posted.size == 0
 
   Ledger {
     contract,
@@ -36,12 +111,17 @@ spec fn Ledger.accounted_for(self, department: Text, kind: Kind) -> Int {
   @tallies.sum(tally => tally.printed_by(department, kind)) + @unsettled.of_kind(kind)
 }
 
-pub fn Ledger.post(edit self, department: Text, day: Day, pages: Pages) {
+pub fn Ledger.post(edit self, run: Run) {
+  spec department = run.posting.department
+  spec day = run.days.from
+  claim @contract == old @contract and @spans() == (old self).spans()
+  claim if succeeds { @posted == old @posted + [run] }
+
   // The pages are entered once.
   claim if succeeds {
     every kind: Kind {
       @accounted_for(department, kind)
-        == (old self).accounted_for(department, kind) + pages.of_kind(kind)
+        == (old self).accounted_for(department, kind) + run.corrected.of_kind(kind)
     }
   }
 
@@ -51,7 +131,7 @@ pub fn Ledger.post(edit self, department: Text, day: Day, pages: Pages) {
       every kind: Kind {
         if tally.days.has(day) {
           @tallies[at].printed_by(department, kind)
-            == tally.printed_by(department, kind) + pages.of_kind(kind)
+            == tally.printed_by(department, kind) + run.corrected.of_kind(kind)
         }
       }
     }
@@ -68,34 +148,98 @@ pub fn Ledger.post(edit self, department: Text, day: Day, pages: Pages) {
     }
   }
 
-  at = @tallies.partition_point(tally => tally.days.until <= day)
-  if at < @tallies.size and @tallies[at].days.has(day) {
-    edit printed = @tallies[at].by_department.get_or_insert(department, no_pages)
-    printed = printed.plus(pages)
+  at = @tallies.partition_point(tally => tally.days.until <= run.days.from)
+  if at < @tallies.size and @tallies[at].days.has(run.days.from) {
+    edit printed = @tallies[at].by_department.get_or_insert(run.posting.department, no_pages)
+    printed = printed.plus(run.corrected)
   } else {
-    @unsettled = @unsettled.plus(pages)
+    @unsettled = @unsettled.plus(run.corrected)
   }
+
+  @posted = proof_only(@posted + [run])
 }
 
 // Departments are in order of name, so that the order of the records can't move an odd cent.
 fn Tally.usages(self, kind: Kind) -> List<Usage> {
+  claim every name: Text {
+    result.sum(entry => if entry.department == name { entry.pages } else { 0 })
+      == @printed_by(name, kind)
+  }
+
   usages =
     @by_department.map((department, printed) => Usage { department, pages: printed.of_kind(kind) })
   usages.sorted_by(usage => usage.department[..])
 }
 
+fn Tally.bill(self, balance: Balance, price: Price, kind: Kind) -> Bill {
+  claim if succeeds { result.pages == balance and result.is_priced_at(price) }
+  claim if succeeds {
+    every department: Text { result.pages_of(department) == @printed_by(department, kind) }
+  }
+
+  Bill(balance, price, @usages(kind))
+}
+
 fn Ledger.bills(self, stints: [Stint], kind: Kind) -> List<Bill> {
+  claim if succeeds { result.size == @tallies.size }
+  claim if succeeds {
+    every at, bill in result {
+      bill.is_priced_at(@contract.overage_price.of_kind(kind))
+        and bill.pages.brought_forward
+          == if at == 0 { 0 } else { result[at - 1].pages.carried_forward }
+    }
+  }
+
+  claim if succeeds {
+    every at, tally in @tallies {
+      page_days = allowance_days(stints, @contract.group, kind, tally.days)
+      is_allowance(result[at].pages.allowance, @contract, kind, tally.days, page_days)
+    }
+  }
+
+  claim if succeeds {
+    every at, tally in @tallies {
+      every department: Text {
+        result[at].pages_of(department) == tally.printed_by(department, kind)
+      }
+    }
+  }
+
   activities = @tallies.map(tally => pool.Activity {
     allowance: allowance_for(@contract, stints, kind, tally.days),
     used: pages.add_up(tally.by_department.values()).of_kind(kind),
   })
 
   balances = pool.carry_forward(activities)
+  prove every at, tally in @tallies {
+    page_days = allowance_days(stints, @contract.group, kind, tally.days)
+    is_allowance(activities[at].allowance, @contract, kind, tally.days, page_days)
+  }
+
   price = @contract.overage_price.of_kind(kind)
-  List.filled_by(balances.size, at => Bill(balances[at], price, @tallies[at].usages(kind)))
+  var bills = List<Bill>()
+  for at, tally in @tallies {
+    invariant bills.size == at and every done, bill in bills { bill.pages == balances[done] }
+
+    bills.push(tally.bill(balances[at], price, kind))
+  }
+
+  bills
 }
 
 pub fn Ledger.statement(self, stints: [Stint]) -> Statement {
+  claim if succeeds { result.spans() == @spans() }
+  claim if succeeds { result.follows(@contract) }
+  claim if succeeds { result.accounts_for(@posted) }
+  claim if succeeds {
+    every period in result.periods {
+      every kind: Kind {
+        page_days = allowance_days(stints, @contract.group, kind, period.days())
+        is_allowance(period.bill(kind).pages.allowance, @contract, kind, period.days(), page_days)
+      }
+    }
+  }
+
   black = @bills(stints, :black)
   color = @bills(stints, :color)
   periods = List.filled_by(@tallies.size, at => Period {

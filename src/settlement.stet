@@ -1,12 +1,12 @@
 // Settles one set of records: every group's allowance, usage and charges, period by period.
 import time { Date }
 import ./calendar { Span }
-import ./contract { periods_of }
+import ./contract { are_periods_of, periods_of }
 import ./correction { Fault, faults_of }
 import ./history { Stint }
 import ./ledger { Ledger, Statement }
 import ./pages { Pages }
-import ./records { Machine, Records }
+import ./records { Contract, Machine, Records }
 import ./refusal { Refusal }
 import ./usage { Run }
 
@@ -18,6 +18,8 @@ pub data Settlement { groups: List<Statement>, machines: List<MachineTotal> }
 
 // A name that's misspelled or repeated would silently drop pages or count them twice.
 fn check_names(records: Records, stints: [Stint]) {
+  claim if succeeds { records.contracts.all_distinct(terms => terms.group) }
+
   var groups = Set<Text>(), serials = Set<Text>(), models = Set<Text>()
   for contract in records.contracts {
     if groups.has(contract.group) { fail Refusal.repeated_group(contract.group) }
@@ -49,27 +51,44 @@ fn total_for(machine: Machine, runs: [Run]) -> MachineTotal {
   }
 }
 
+fn periods_by_group(contracts: [Contract]) -> Map<Text, List<Span>> {
+  proved require contracts.all_distinct(terms => terms.group)
+  claim if succeeds { has_periods_of(result, contracts) }
+
+  Map.of(contracts, terms => (terms.group, periods_of(terms)))
+}
+
+spec fn has_periods_of(periods: Map<Text, List<Span>>, contracts: [Contract]) -> Bool {
+  every terms in contracts {
+    periods.get(terms.group) is some(spans) and are_periods_of(terms, spans)
+  }
+}
+
+fn open_ledgers(contracts: [Contract], periods: Map<Text, List<Span>>) -> Map<Text, Ledger> {
+  proved require has_periods_of(periods, contracts)
+
+  Map.of(contracts, terms => (terms.group, Ledger(terms, periods[terms.group])))
+}
+
+fn post(edit ledgers: Map<Text, Ledger>, run: Run) { ledgers[run.posting.group].post(run) }
+
 pub fn settle(records: Records) -> Settlement {
   stints = history.replay(records.history)
   check_names(records, stints)
 
-  periods: Map<Text, List<Span>> =
-    Map.of(records.contracts, terms => (terms.group, periods_of(terms)))
+  periods = periods_by_group(records.contracts)
   var faults = Map<Text, List<Fault>>()
   for model, corrections in records.corrections.group_by(correction => correction.model) {
     faults[model] = faults_of(model, corrections)
   }
 
-  var ledgers: Map<Text, Ledger> =
-    Map.of(records.contracts, terms => (terms.group, Ledger(terms, periods[terms.group])))
+  var ledgers = open_ledgers(records.contracts, periods)
   var machines = List<MachineTotal>()
   stints_by_serial = stints.group_by(stint => stint.serial)
   for machine in records.machines {
     served = stints_by_serial.get(machine.serial) else []
     runs = usage.runs_of(machine, served, periods, faults.get(machine.model) else [])
-    for run in runs {
-      ledgers[run.posting.group].post(run.posting.department, run.days.from, run.corrected)
-    }
+    for run in runs { post(edit ledgers, run) }
 
     machines.push(total_for(machine, runs))
   }
