@@ -227,18 +227,20 @@ fn Ledger.bills(self, stints: [Stint], kind: Kind) -> List<Bill> {
   bills
 }
 
-pub fn Ledger.statement(self, stints: [Stint]) -> Statement {
-  claim if succeeds { result.spans() == @spans() }
-  claim if succeeds { result.follows(@contract) }
-  claim if succeeds { result.accounts_for(@posted) }
-  claim if succeeds {
-    every period in result.periods {
+pub spec fn Ledger.is_stated_by(self, statement: Statement, stints: [Stint]) -> Bool {
+  statement.follows(@contract)
+    and statement.accounts_for(@posted)
+    and every period in statement.periods {
       every kind: Kind {
         page_days = allowance_days(stints, @contract.group, kind, period.days())
         is_allowance(period.bill(kind).pages.allowance, @contract, kind, period.days(), page_days)
       }
     }
-  }
+}
+
+pub fn Ledger.statement(self, stints: [Stint]) -> Statement {
+  claim if succeeds { result.spans() == @spans() }
+  claim if succeeds { @is_stated_by(result, stints) }
 
   black = @bills(stints, :black)
   color = @bills(stints, :color)

@@ -1,12 +1,14 @@
 // Settles one set of records: every group's allowance, usage and charges, period by period.
+part settlement_rules, proofs/settlement
+
 import time { Date }
 import ./calendar { Span }
-import ./contract { are_periods_of, periods_of }
+import ./contract { are_periods_of, is_allowance, periods_of }
 import ./correction { Fault, faults_of }
-import ./history { Stint }
+import ./history { allowance_days, Stint }
 import ./ledger { Ledger, Statement }
-import ./pages { Pages }
-import ./records { Contract, Machine, Records }
+import ./pages { Kind, Pages }
+import ./records { Change, Contract, Machine, Records }
 import ./refusal { Refusal }
 import ./usage { Run }
 
@@ -64,15 +66,81 @@ spec fn has_periods_of(periods: Map<Text, List<Span>>, contracts: [Contract]) ->
   }
 }
 
+// Each contract has a ledger, which holds those of the runs that were in its group.
+spec fn hold(ledgers: Map<Text, Ledger>, contracts: [Contract], runs: [Run]) -> Bool {
+  ledgers.size == contracts.size and every at, entry in ledgers.entry_list() {
+    entry.key == contracts[at].group
+      and entry.value.contract == contracts[at]
+      and entry.value.posted == in_group(entry.key, runs)
+  }
+}
+
 fn open_ledgers(contracts: [Contract], periods: Map<Text, List<Span>>) -> Map<Text, Ledger> {
   proved require has_periods_of(periods, contracts)
+  proved require contracts.all_distinct(terms => terms.group)
+  claim hold(result, contracts, [])
 
   Map.of(contracts, terms => (terms.group, Ledger(terms, periods[terms.group])))
 }
 
-fn post(edit ledgers: Map<Text, Ledger>, run: Run) { ledgers[run.posting.group].post(run) }
+// Each ledger has gained the runs of its own group, and no others.
+spec fn have_gained(before: Map<Text, Ledger>, after: Map<Text, Ledger>, runs: [Run]) -> Bool {
+  after.size == before.size and every at, was in before.entry_list() {
+    now = after.entry_list()[at]
+    now.key == was.key
+      and now.value.contract == was.value.contract
+      and now.value.posted == was.value.posted + in_group(was.key, runs)
+  }
+}
+
+fn post(edit ledgers: Map<Text, Ledger>, runs: [Run]) {
+  claim if succeeds { have_gained(old ledgers, ledgers, runs) }
+
+  for at, run in runs {
+    invariant have_gained(old ledgers, ledgers, runs[..at])
+
+    ledgers[run.posting.group].post(run)
+  }
+}
+
+fn statements(ledgers: Map<Text, Ledger>, stints: [Stint]) -> List<Statement> {
+  claim if succeeds {
+    result.size == ledgers.size and every _, ledger in ledgers {
+      any statement in result { ledger.is_stated_by(statement, stints) }
+    }
+  }
+
+  by_group = stints.group_by(stint => stint.posting.group)
+  prove every group: Text {
+    identical(by_group.get(group) else [], stints.filter(stint => stint.posting.group == group))
+  }
+
+  prove every group: Text, kind: Kind, days: Span {
+    allowance_days(by_group.get(group) else [], group, kind, days)
+      == allowance_days(stints, group, kind, days)
+  }
+
+  var groups = List<Statement>()
+  for _, ledger in ledgers {
+    statement = ledger.statement(by_group.get(ledger.contract.group) else [])
+    prove ledger.is_stated_by(statement, stints)
+    groups.push(statement)
+  }
+
+  prove every _, ledger in ledgers {
+    any statement in groups { ledger.is_stated_by(statement, stints) }
+  }
+
+  groups.sort_by(statement => statement.group[..])
+  groups
+}
 
 pub fn settle(records: Records) -> Settlement {
+  claim if succeeds {
+    changes = history.in_date_order(records.history)
+    any found: Printed { is_settled_by(result.groups, records, changes, found) }
+  }
+
   stints = history.replay(records.history)
   check_names(records, stints)
 
@@ -85,17 +153,29 @@ pub fn settle(records: Records) -> Settlement {
   var ledgers = open_ledgers(records.contracts, periods)
   var machines = List<MachineTotal>()
   stints_by_serial = stints.group_by(stint => stint.serial)
+  spec var by_machine: List<List<Run>> = []
   for machine in records.machines {
+    invariant hold(ledgers, records.contracts, joined(by_machine))
+
     served = stints_by_serial.get(machine.serial) else []
     runs = usage.runs_of(machine, served, periods, faults.get(machine.model) else [])
-    for run in runs { post(edit ledgers, run) }
+    post(edit ledgers, runs)
+    spec by_machine += [runs]
 
     machines.push(total_for(machine, runs))
   }
 
-  stints_by_group = stints.group_by(stint => stint.posting.group)
-  var groups = ledgers.map((group, ledger) => ledger.statement(stints_by_group.get(group) else []))
-  groups.sort_by(statement => statement.group[..])
+  groups = statements(ledgers, stints)
+  spec printed = Printed { by_machine }
+  proof statements_follow_records(
+    groups,
+    ledgers,
+    stints,
+    records.contracts,
+    history.in_date_order(records.history),
+    joined(printed.by_machine),
+  )
+  prove is_settled_by(groups, records, history.in_date_order(records.history), printed)
   machines.sort_by(machine => machine.serial[..])
   Settlement { groups, machines }
 }
