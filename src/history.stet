@@ -107,7 +107,7 @@ spec fn Fleet.posting_of(self, serial: Text) -> Posting? {
   @stints[try @current.get(serial)].posting
 }
 
-spec fn is_posted(stints: [Stint], serial: Text, day: Day, posting: Posting) -> Bool {
+pub spec fn is_posted(stints: [Stint], serial: Text, day: Day, posting: Posting) -> Bool {
   any stint in stints {
     stint.serial == serial and stint.days.has(day) and stint.posting == posting
   }

@@ -2,13 +2,13 @@
 part settlement_rules, proofs/settlement
 
 import time { Date }
-import ./calendar { Span }
+import ./calendar { are_in_order, Day, end_of_time, Span }
 import ./contract { are_periods_of, is_allowance, periods_of }
-import ./correction { Fault, faults_of }
-import ./history { allowance_days, Stint }
+import ./correction { Fault, faults_of, is_factor_on }
+import ./history { allowance_days, posting_on, Stint }
 import ./ledger { Ledger, Statement }
 import ./pages { Kind, Pages }
-import ./records { Change, Contract, Machine, Records }
+import ./records { Change, Contract, Correction, Machine, Records }
 import ./refusal { Refusal }
 import ./usage { Run }
 
@@ -21,6 +21,13 @@ pub data Settlement { groups: List<Statement>, machines: List<MachineTotal> }
 // A name that's misspelled or repeated would silently drop pages or count them twice.
 fn check_names(records: Records, stints: [Stint]) {
   claim if succeeds { records.contracts.all_distinct(terms => terms.group) }
+  claim if succeeds { records.machines.all_distinct(machine => machine.serial) }
+  claim if succeeds {
+    every stint in stints {
+      (any terms in records.contracts { terms.group == stint.posting.group })
+        and any machine in records.machines { machine.serial == stint.serial }
+    }
+  }
 
   var groups = Set<Text>(), serials = Set<Text>(), models = Set<Text>()
   for contract in records.contracts {
@@ -34,7 +41,19 @@ fn check_names(records: Records, stints: [Stint]) {
     models.add(machine.model)
   }
 
-  for stint in stints {
+  prove every group in groups {
+    any terms in records.contracts { terms.group == group }
+  }
+
+  prove every serial in serials {
+    any machine in records.machines { machine.serial == serial }
+  }
+
+  for at, stint in stints {
+    invariant every done in stints[..at] {
+      groups.has(done.posting.group) and serials.has(done.serial)
+    }
+
     if not groups.has(stint.posting.group) { fail Refusal.unknown_group(stint.posting.group) }
     if not serials.has(stint.serial) { fail Refusal.unknown_machine(stint.serial) }
   }
@@ -44,7 +63,37 @@ fn check_names(records: Records, stints: [Stint]) {
   }
 }
 
+spec fn are_faults_for(faults: [Fault], corrections: [Correction]) -> Bool {
+  are_in_order(faults.map(fault => fault.days)) and every day: Day {
+    if day < end_of_time {
+      is_factor_on(corrections, day, correction.factor_on(faults, day))
+    }
+  }
+}
+
+fn faults_by_model(corrections: [Correction]) -> Map<Text, List<Fault>> {
+  claim if succeeds {
+    every model: Text {
+      are_faults_for(result.get(model) else [], corrections_for(model, corrections))
+    }
+  }
+
+  by_model = corrections.group_by(listed => listed.model)
+  prove every model: Text {
+    identical(by_model.get(model) else [], corrections_for(model, corrections))
+  }
+
+  var faults = Map<Text, List<Fault>>()
+  for model, listed in by_model { faults[model] = faults_of(model, listed) }
+  faults
+}
+
 fn total_for(machine: Machine, runs: [Run]) -> MachineTotal {
+  claim if succeeds { result.serial == machine.serial and result.adds_up(runs) }
+  claim if succeeds and usage.are_corrected(runs) {
+    result.corrected.black + result.corrected.color == result.counted.black + result.counted.color
+  }
+
   MachineTotal {
     serial: machine.serial,
     counted: pages.add_up(runs.map(run => run.counted)),
@@ -137,45 +186,64 @@ fn statements(ledgers: Map<Text, Ledger>, stints: [Stint]) -> List<Statement> {
 
 pub fn settle(records: Records) -> Settlement {
   claim if succeeds {
-    changes = history.in_date_order(records.history)
-    any found: Printed { is_settled_by(result.groups, records, changes, found) }
+    result.follows(records, history.in_date_order(records.history))
+  }
+
+  // Reclassifying never changes a machine's total.
+  claim if succeeds {
+    every total in result.machines {
+      total.corrected.black + total.corrected.color == total.counted.black + total.counted.color
+    }
   }
 
   stints = history.replay(records.history)
+  spec changes = history.in_date_order(records.history)
   check_names(records, stints)
 
   periods = periods_by_group(records.contracts)
-  var faults = Map<Text, List<Fault>>()
-  for model, corrections in records.corrections.group_by(correction => correction.model) {
-    faults[model] = faults_of(model, corrections)
+  faults = faults_by_model(records.corrections)
+  var ledgers = open_ledgers(records.contracts, periods), machines = List<MachineTotal>()
+  stints_by_serial = stints.group_by(stint => stint.serial)
+  prove every serial: Text {
+    identical(stints_by_serial.get(serial) else [], stints.filter(stint => stint.serial == serial))
   }
 
-  var ledgers = open_ledgers(records.contracts, periods)
-  var machines = List<MachineTotal>()
-  stints_by_serial = stints.group_by(stint => stint.serial)
   spec var by_machine: List<List<Run>> = []
-  for machine in records.machines {
+  for at, machine in records.machines {
     invariant hold(ledgers, records.contracts, joined(by_machine))
+    invariant by_machine.size == at and machines.size == at
+    invariant every done in 0..at {
+      are_runs_of(by_machine[done], records.machines[done], records, changes)
+    }
+
+    invariant every done, total in machines {
+      total.serial == records.machines[done].serial and total.adds_up(by_machine[done])
+    }
+
+    invariant every total in machines {
+      total.corrected.black + total.corrected.color == total.counted.black + total.counted.color
+    }
 
     served = stints_by_serial.get(machine.serial) else []
-    runs = usage.runs_of(machine, served, periods, faults.get(machine.model) else [])
+    own_faults = faults.get(machine.model) else []
+    runs = usage.runs_of(machine, served, periods, own_faults)
+    proof runs_follow_records(runs, machine, records, changes, stints, served, periods, own_faults)
     post(edit ledgers, runs)
-    spec by_machine += [runs]
-
     machines.push(total_for(machine, runs))
+    spec by_machine += [runs]
   }
 
   groups = statements(ledgers, stints)
-  spec printed = Printed { by_machine }
+  machines.sort_by(machine => machine.serial[..])
+  settled = Settlement { groups, machines }
   proof statements_follow_records(
-    groups,
+    settled.groups,
     ledgers,
     stints,
     records.contracts,
-    history.in_date_order(records.history),
-    joined(printed.by_machine),
+    changes,
+    joined(by_machine),
   )
-  prove is_settled_by(groups, records, history.in_date_order(records.history), printed)
-  machines.sort_by(machine => machine.serial[..])
-  Settlement { groups, machines }
+  prove is_settled_by(settled, records, changes, Printed { by_machine })
+  settled
 }

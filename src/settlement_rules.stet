@@ -44,11 +44,78 @@ spec data Printed { by_machine: List<List<Run>> }
 
 spec fn joined(by_machine: [List<Run>]) -> [Run] { by_machine.flat_map(runs => runs) }
 
+spec fn corrections_for(model: Text, corrections: [Correction]) -> [Correction] {
+  corrections.filter(listed => listed.model == model)
+}
+
+// On each day of a run, the history has the machine in that group and department, and the
+// corrections give its model that factor. Each of its days in service is in a run.
+spec fn follow_history(
+  runs: [Run],
+  machine: Machine,
+  changes: [Change],
+  corrections: [Correction],
+) -> Bool {
+  (every run in runs {
+    every day: Day {
+      if run.days.has(day) {
+        posting_on(changes, machine.serial, day) == run.posting
+          and is_factor_on(corrections_for(machine.model, corrections), day, run.factor)
+      }
+    }
+  })
+    and every day: Day {
+      if day < end_of_time and posting_on(changes, machine.serial, day) is not none {
+        any run in runs { run.days.has(day) }
+      }
+    }
+}
+
+// The run's group has a contract, and the run lies in one of its periods or in none.
+spec fn fits_a_contract(run: Run, contracts: [Contract]) -> Bool {
+  run.days.length() > 0 and any terms in contracts {
+    terms.group == run.posting.group and any periods: List<Span> {
+      are_periods_of(terms, periods) and run.days.straddles_none(periods)
+    }
+  }
+}
+
+spec fn are_runs_of(runs: [Run], machine: Machine, records: Records, changes: [Change]) -> Bool {
+  opaque
+
+  usage.follow_counters(runs, machine)
+    and usage.are_corrected(runs)
+    and follow_history(runs, machine, changes, records.corrections)
+    and every run in runs { fits_a_contract(run, records.contracts) }
+}
+
+spec fn MachineTotal.adds_up(self, runs: [Run]) -> Bool {
+  every kind: Kind {
+    @counted.of_kind(kind) == runs.sum(run => run.counted.of_kind(kind))
+      and @corrected.of_kind(kind) == runs.sum(run => run.corrected.of_kind(kind))
+  }
+}
+
 spec fn is_settled_by(
-  groups: [Statement],
+  settled: Settlement,
   records: Records,
   changes: [Change],
   printed: Printed,
 ) -> Bool {
-  are_statements_for(groups, records.contracts, changes, joined(printed.by_machine))
+  printed.by_machine.size == records.machines.size
+    and settled.machines.size == records.machines.size
+    and (every at, machine in records.machines {
+      runs = printed.by_machine[at]
+      are_runs_of(runs, machine, records, changes)
+        and any total in settled.machines { total.serial == machine.serial and total.adds_up(runs) }
+    })
+    and are_statements_for(settled.groups, records.contracts, changes, joined(printed.by_machine))
+}
+
+// `changes` is the records' history, in order of date.
+pub spec fn Settlement.follows(self, records: Records, changes: [Change]) -> Bool {
+  opaque
+
+  records.machines.all_distinct(machine => machine.serial)
+    and any printed: Printed { is_settled_by(self, records, changes, printed) }
 }

@@ -106,38 +106,9 @@ pub fn runs_of(
   periods_by_group: Map<Text, List<Span>>,
   faults: [Fault],
 ) -> List<Run> {
-  // Pages go only to a group and department that the machine was in on those days.
   claim if succeeds {
-    every run in result { was_posted(stints, run.posting, run.days) }
+    are_runs_from(result, machine, stints, periods_by_group, faults)
   }
-
-  // A run lies in one billing period or in none, and one factor applies on all of its days.
-  claim if succeeds {
-    every run in result { is_in_one_period(run.posting, run.days, periods_by_group) }
-  }
-
-  claim if succeeds and are_in_order(faults.map(fault => fault.days)) {
-    every run in result {
-      every day: Day {
-        if run.days.has(day) { factor_on(faults, day) == run.factor }
-      }
-    }
-  }
-
-  // The runs cover every day in service once, and the counted pages are spread evenly over them.
-  claim if succeeds {
-    every stint in stints {
-      every day: Day {
-        if stint.days.has(day) {
-          any run in result { run.days.has(day) }
-        }
-      }
-    }
-  }
-
-  claim if succeeds and follow_each_other(stints) { follow_counters(result, machine) }
-
-  claim if succeeds { are_corrected(result) }
 
   // After correction, the machine's pages still add up to what its counters gained.
   claim if succeeds {
@@ -160,11 +131,48 @@ pub fn runs_of(
   })
 }
 
+pub spec fn are_runs_from(
+  runs: [Run],
+  machine: Machine,
+  stints: [Stint],
+  periods_by_group: Map<Text, List<Span>>,
+  faults: [Fault],
+) -> Bool {
+  // Pages go only to a group and department that the machine was in on those days.
+  are_posted = every run in runs { was_posted(stints, run.posting, run.days) }
+
+  // A run lies in one billing period or in none, and one factor applies on all of its days.
+  have_one_period = every run in runs { is_in_one_period(run.posting, run.days, periods_by_group) }
+  have_one_factor = not are_in_order(faults.map(fault => fault.days)) or every run in runs {
+    every day: Day {
+      if run.days.has(day) { factor_on(faults, day) == run.factor }
+    }
+  }
+
+  // The runs cover every day in service once, and the counted pages are spread evenly over them.
+  cover_service = every stint in stints {
+    every day: Day {
+      if stint.days.has(day) {
+        any run in runs { run.days.has(day) }
+      }
+    }
+  }
+
+  are_counted = not follow_each_other(stints) or follow_counters(runs, machine)
+
+  are_posted
+    and have_one_period
+    and have_one_factor
+    and cover_service
+    and are_counted
+    and are_corrected(runs)
+}
+
 spec fn was_posted(stints: [Stint], posting: Posting, days: Span) -> Bool {
   any stint in stints { stint.posting == posting and days.is_within(stint.days) }
 }
 
-spec fn is_in_one_period(
+pub spec fn is_in_one_period(
   posting: Posting,
   days: Span,
   periods_by_group: Map<Text, List<Span>>,
@@ -173,7 +181,7 @@ spec fn is_in_one_period(
   days.length() > 0 and (days.straddles_none(periods) or not are_in_order(periods))
 }
 
-spec fn follow_counters(runs: [Run], machine: Machine) -> Bool {
+pub spec fn follow_counters(runs: [Run], machine: Machine) -> Bool {
   spans = runs.map(run => run.days)
   are_in_order(spans)
     and meter.is_spread_evenly(runs.map(run => run.counted), in_date_order(machine.readings), spans)
@@ -181,7 +189,7 @@ spec fn follow_counters(runs: [Run], machine: Machine) -> Bool {
 
 // Each run keeps its total, and the pages that are moved to black are what the runs' factors call
 // for, to the nearest page.
-spec fn are_corrected(runs: [Run]) -> Bool {
+pub spec fn are_corrected(runs: [Run]) -> Bool {
   (every run in runs {
     correction.is_reclassified(run.counted, run.factor, run.corrected)
   })
