@@ -2,6 +2,7 @@
 import json { Json }
 import time { Date }
 import ./credit
+import ./history
 import ./ledger { Statement }
 import ./records
 import ./refusal
@@ -69,7 +70,13 @@ fn credits_between(billed: Settlement, rebuilt: Settlement) -> List<Credit> {
 }
 
 // Rebuilds each group's allowance, usage and charges from one set of records.
-pub fn settle(supplied: Records) -> Settlement { settlement.settle(supplied) }
+pub fn settle(supplied: Records) -> Settlement {
+  claim if succeeds {
+    result.follows(supplied, history.in_date_order(supplied.history))
+  }
+
+  settlement.settle(supplied)
+}
 
 fn days_of(statement: Statement) -> List<(Date, Date)> {
   statement.periods.map(period => (period.first_day, period.last_day))
@@ -140,6 +147,12 @@ pub fn compare(take billed: Settlement, take rebuilt: Settlement) -> Resettlemen
 
 // Credits customers who were billed by these records, but without the corrections.
 pub fn resettle(latest: Records) -> Resettlement {
+  claim if succeeds {
+    changes = history.in_date_order(latest.history)
+    result.billed.follows(Records { ..latest, corrections: [] }, changes)
+      and result.rebuilt.follows(latest, changes)
+  }
+
   claim if succeeds {
     credits_each_customer(result.credits, result.billed, result.rebuilt)
   }

@@ -258,6 +258,10 @@ fn Fleet.apply(edit self, change: Change) {
 
 // Changes may come in any order, but those of one day take effect in the order given.
 pub fn in_date_order(changes: [Change]) -> List<Change> {
+  claim is_permutation(result, changes)
+  claim every at in 1..result.size { result[at - 1].date() <= result[at].date() }
+  claim keeps_ties(result, changes, (a, b) => a.date().day_number() < b.date().day_number())
+
   changes.sorted_by(change => change.date().day_number())
 }
 
