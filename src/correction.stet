@@ -95,10 +95,13 @@ pub fn reclassify(counts: [Pages], factors: [Factor]) -> List<Pages> {
 
 spec fn all_pages(counts: [Pages]) -> Int { total(counts, :black) + total(counts, :color) }
 
+// The total is kept, and the pages moved to black are within one of what the factor calls for.
 pub spec fn is_reclassified(counted: Pages, factor: Factor, corrected: Pages) -> Bool {
   corrected.black + corrected.color == counted.black + counted.color
     and corrected.color <= counted.color
     and (factor > 0 or corrected == counted)
+    and ((counted.color - corrected.color) * 1_000_000 - counted.color * factor.units).abs()
+      < 1_000_000
 }
 
 // The black pages among the color ones of the first `size` counts, in millionths of a page.

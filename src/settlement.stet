@@ -199,6 +199,7 @@ pub fn settle(records: Records) -> Settlement {
   stints = history.replay(records.history)
   spec changes = history.in_date_order(records.history)
   check_names(records, stints)
+  prove lists_each_once(records.machines, changes)
 
   periods = periods_by_group(records.contracts)
   faults = faults_by_model(records.corrections)

@@ -112,10 +112,20 @@ spec fn is_settled_by(
     and are_statements_for(settled.groups, records.contracts, changes, joined(printed.by_machine))
 }
 
+// No machine that served is left out, and none is counted twice.
+spec fn lists_each_once(machines: [Machine], changes: [Change]) -> Bool {
+  machines.all_distinct(machine => machine.serial)
+    and every serial: Text, day: Day, posting: history.Posting {
+      if day < end_of_time and posting_on(changes, serial, day) == posting {
+        any machine in machines { machine.serial == serial }
+      }
+    }
+}
+
 // `changes` is the records' history, in order of date.
 pub spec fn Settlement.follows(self, records: Records, changes: [Change]) -> Bool {
   opaque
 
-  records.machines.all_distinct(machine => machine.serial)
+  lists_each_once(records.machines, changes)
     and any printed: Printed { is_settled_by(self, records, changes, printed) }
 }

@@ -3,7 +3,7 @@ import ./calendar { are_in_order, Day, Span }
 import ./correction { factor_on, Fault }
 import ./history { Posting, Stint }
 import ./meter
-import ./pages { Pages }
+import ./pages { Kind, Pages }
 import ./records { Factor, Machine, Reading }
 
 // What a machine printed during part of a stint. It's all in one billing period, or in none.
@@ -125,13 +125,19 @@ pub fn runs_of(
   counted = meter.pages_by_span(machine.serial, in_date_order(machine.readings), spans)
   factors = spans.map(span => factor_on(faults, span.from))
   corrected = correction.reclassify(counted, factors)
-  List.filled_by(pieces.size, at => Run {
+  runs = List.filled_by(pieces.size, at => Run {
     posting: pieces[at].posting,
     days: spans[at],
     factor: factors[at],
     counted: counted[at],
     corrected: corrected[at],
   })
+
+  prove identical(runs.map(run => run.counted), counted)
+  prove identical(runs.map(run => run.days), spans)
+  prove are_corrected(runs)
+  prove if follow_each_other(stints) { follow_counters(runs, machine) }
+  runs
 }
 
 pub spec fn are_runs_from(
@@ -184,10 +190,14 @@ pub spec fn is_in_one_period(
   days.length() > 0 and (days.straddles_none(periods) or not are_in_order(periods))
 }
 
+// The runs have every page that the counters gained, spread evenly over their days.
 pub spec fn follow_counters(runs: [Run], machine: Machine) -> Bool {
   spans = runs.map(run => run.days)
+  readings = in_date_order(machine.readings)
+  counts = runs.map(run => run.counted)
   are_in_order(spans)
-    and meter.is_spread_evenly(runs.map(run => run.counted), in_date_order(machine.readings), spans)
+    and meter.is_spread_evenly(counts, readings, spans)
+    and every kind: Kind { pages.total(counts, kind) == meter.gain(readings, kind) }
 }
 
 // Each run keeps its total, and the pages that are moved to black are what the runs' factors call
