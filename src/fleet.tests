@@ -1,4 +1,5 @@
-import ./records { Correction, Machine }
+import ./pages { Count }
+import ./records { Correction, Machine, Name, Reading }
 import ./samples { added, monthly_contract, moved, reading, two_customers }
 
 fn summary(resettlement: Resettlement) -> List<Text> {
@@ -101,4 +102,25 @@ test "a settlement that lists a group twice can't be compared" {
   twice = Settlement { ..once, groups: once.groups + [once.groups[1]] }
   expect compare(twice, once) fails :repeated_group("south")
   expect compare(once, twice) fails :repeated_group("south")
+}
+
+// Acme has two machines, and each prints `black` pages at a cent apiece.
+fn two_machines(black: Count, second_group: Name) -> Records {
+  readings: List<Reading> = [reading("01-01", 0, 0), reading("02-01", black, 0)]
+  Records {
+    contracts: [monthly_contract("north", "Acme", 1), monthly_contract("south", "Acme", 1)],
+    machines: [
+      Machine { serial: "A", model: "CX", readings },
+      Machine { serial: "B", model: "CX", readings },
+    ],
+    history: [added("01-01", "A", "north", "Sales"), added("01-01", "B", second_group, "Sales")],
+  }
+}
+
+test "a group's pages or a customer's charges are refused if only their total is too large" {
+  expect settle(two_machines(Int.max_value(), "north")) fails :too_large
+
+  (huge, small) = (settle(two_machines(Int.max_value(), "south")), settle(two_machines(1, "south")))
+  expect compare(huge, small) fails :too_large
+  expect compare(small, huge) fails :too_large
 }

@@ -191,6 +191,20 @@ test "the groups account for every page on the counters" (seed: u32) {
   )
 }
 
+test "replacing a machine under warranty, and swapping it back, changes no statement" (seed: u32) {
+  supplied = any_records(seed)
+  var swapped = Records { ..supplied, history: [] }
+  swapped.machines.push(Machine { serial: "spare", model: "model0", readings: [] })
+  for change in supplied.history {
+    swapped.history.push(change)
+    :added(new) = change else continue
+    swapped.history.push(:replaced(Replacement { date: new.date, serial: new.serial, by: "spare" }))
+    swapped.history.push(:replaced(Replacement { date: new.date, serial: "spare", by: new.serial }))
+  }
+
+  expect settle(swapped).groups == settle(supplied).groups
+}
+
 test "the order of the records doesn't move a page or a cent" (seed: u32) {
   supplied = any_records(seed)
   var reordered = copy supplied
