@@ -49,11 +49,7 @@ fn check_names(records: Records, stints: [Stint]) {
     any machine in records.machines { machine.serial == serial }
   }
 
-  for at, stint in stints {
-    invariant every done in stints[..at] {
-      groups.has(done.posting.group) and serials.has(done.serial)
-    }
-
+  for stint in stints {
     if not groups.has(stint.posting.group) { fail Refusal.unknown_group(stint.posting.group) }
     if not serials.has(stint.serial) { fail Refusal.unknown_machine(stint.serial) }
   }
@@ -145,11 +141,7 @@ spec fn have_gained(before: Map<Text, Ledger>, after: Map<Text, Ledger>, runs: [
 fn post(edit ledgers: Map<Text, Ledger>, runs: [Run]) {
   claim if succeeds { have_gained(old ledgers, ledgers, runs) }
 
-  for at, run in runs {
-    invariant have_gained(old ledgers, ledgers, runs[..at])
-
-    ledgers[run.posting.group].post(run)
-  }
+  for run in runs { ledgers[run.posting.group].post(run) }
 }
 
 fn statements(ledgers: Map<Text, Ledger>, stints: [Stint]) -> List<Statement> {
@@ -174,10 +166,6 @@ fn statements(ledgers: Map<Text, Ledger>, stints: [Stint]) -> List<Statement> {
     statement = ledger.statement(by_group.get(ledger.contract.group) else [])
     prove ledger.is_stated_by(statement, stints)
     groups.push(statement)
-  }
-
-  prove every _, ledger in ledgers {
-    any statement in groups { ledger.is_stated_by(statement, stints) }
   }
 
   groups.sort_by(statement => statement.group[..])

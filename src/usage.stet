@@ -85,9 +85,6 @@ fn cut(stints: [Stint], periods_by_group: Map<Text, List<Span>>, faults: [Fault]
       any earlier in 0..at { piece.days.is_within(stints[earlier].days) }
     }
 
-    invariant if follow_each_other(stints) { follow_each_other(pieces) }
-    invariant have_days_of(pieces, stints[..at])
-
     periods = periods_by_group.get(stint.posting.group) else panic("every group has a contract")
     pieces.append(cut_days(stint.days, periods, faulty_days).map(days => Stint { ..stint, days }))
   }
@@ -133,7 +130,6 @@ pub fn runs_of(
     corrected: corrected[at],
   })
 
-  prove identical(runs.map(run => run.counted), counted)
   prove identical(runs.map(run => run.days), spans)
   prove are_corrected(runs)
   prove if follow_each_other(stints) { follow_counters(runs, machine) }

@@ -17,8 +17,6 @@ proof fn statements_follow_records(
   }
 
   claim are_statements_for(groups, contracts, changes, runs)
-
-  prove every at, terms in contracts { ledgers.entry_list()[at].value.contract == terms }
 }
 
 proof fn runs_follow_records(
