@@ -65,23 +65,45 @@ fn main() {
 any input or output, and each fails only with a `Refusal` that says what's wrong.
 
 ## What's proved, and what's only tested
-These are proved of the step that does each job, for every input that the step accepts:
+The claims are on `settle`, `compare` and `resettle` themselves, and cover every call that returns an
+answer. src/settlement_rules.stet says what makes a settlement right. These are proved of one:
 
-- Reclassifying never changes a machine's total: its corrected pages add up to what its counters
-  gained. The pages moved to black are what the factors call for, to the nearest page. Finding the
-  factor for a model and a day is only tested.
-- No machine is in two places at once. The pages between two readings go only to stretches of its
-  service that overlap those days, under the group and department that it had then. That those
-  stretches match the history, and that the spread by days is even, is only tested.
-- A warranty replacement takes over the old machine's group, department and allowance, and leaves
-  every group's allowance as it was.
-- Each period begins with the pages that the one before left. No prepaid page is lost or used twice,
-  and nothing is charged while prepaid pages of that kind are left.
-- A charge is the extra pages times the price, to the nearest cent.
-- A customer's credit is their billed charges less their rebuilt ones, and is never negative or more
-  than was billed. Their departments' credits add up to it. How much each one gets is only tested.
+- Every page that a machine's counters gained is counted once. The pages between two readings are
+  spread evenly over its days in service between them, in whole pages.
+- Each page draws on the group that the history puts its machine in on that day, under that department
+  and billing period. It's unsettled only if none of the group's periods has that day.
+- Reclassifying never changes a machine's total. The pages moved to black are what its model's factors
+  for those days call for: to the nearest page over its life, and to within a page in each of the
+  stretches that its service is cut into.
+- A period's allowance is the contract's own, plus what additions, moves and retirements grant the
+  group. A warranty replacement takes over the old machine's group, department and allowance, and
+  adds nothing.
+- Each contract has one statement, with its customer and periods. Each period begins with the pages
+  that the one before left. No prepaid page is lost or used twice, and nothing is charged while
+  prepaid pages of that kind are left.
+- A charge is the extra pages times the contract's price, to the nearest cent. Departments pay all of
+  it between them, each for its share of the pages, to within a cent.
 
-How the steps are joined, including which group's ledger gets a page and which customer gets a group's
-charges, is tested against a day-by-day model on generated fleets. Refusals, the command and its
-output are tested by examples. test/large.py settles five years of 20,000 machines. Ten times that,
-with 6 million readings, took 6 seconds and 1.7 GB.
+These are proved of the credits:
+
+- Two settlements are compared only if they have the same groups, once each, with the same periods.
+  `resettle` compares the records without their corrections and with them.
+- Each customer on either side has one credit. It's their own groups' billed charges less the rebuilt
+  ones, or zero if that's negative, and is never more than was billed.
+- A department's credit is the fall in its own charges, or zero if the customer has a shortfall. The
+  departments' credits add up to the customer's.
+
+The proofs stop here:
+
+- **They're about what was billed, and not what was paid.** "Credited exactly what they overpaid"
+  holds only if the earlier settlement was paid in full, including any shortfall in it.
+- They believe the records. With no reading on the day of a change, the split is an estimate.
+- `compare` believes the two settlements that it's given, even if a caller has edited them.
+- They don't say that valid records are accepted, or that nothing panics. That's tested, on generated
+  fleets and on extreme counts, prices and dates.
+
+Which department gets an odd cent, and the order of the results, are only tested. Generated fleets are
+compared with a day-by-day model, down to each department's cents and credit, and so are pairs of
+fleets with different histories, factors, customers and prices. The reasons for refusals, the command
+and its output are tested by examples. test/large.py settles five years of 20,000 machines. Ten times
+that, with 6 million readings, took 6 seconds and 1.7 GB.
