@@ -1,0 +1,15 @@
+#!/bin/sh
+# Adds the library to a new project, as a user would, and runs README's example there.
+set -eu
+
+library="$(cd "$(dirname "$0")/.." && pwd)"
+scratch="$(mktemp -d)"
+trap 'rm -r -f "$scratch"' EXIT
+
+stet new "$scratch/billing" tool empty
+cd "$scratch/billing"
+stet add "$library" leasing/fleet
+sed 's#^import .*fleet$#import leasing/fleet#' "$library/demo/credits.stet" > src/main.stet
+cp "$library/demo/records.json" src/
+stet run > credits
+printf 'Acme 5.00\nBirch 13.50\n' | diff - credits
