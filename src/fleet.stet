@@ -1,4 +1,7 @@
 // Resettles the pooled page allowances of leased printers. This is the module to import.
+
+pub module
+
 import json { Json }
 import time { Date }
 import ./credit
