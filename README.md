@@ -7,8 +7,8 @@ It returns each customer's credit, broken down by department. A small command dr
 
 ## The command
 
-    $ stet build
-    $ tmp/main demo/records.json
+    $ stet build src/resettle/main.stet -o tmp/resettle
+    $ tmp/resettle demo/records.json
     Customer  Billed  Rebuilt  Credit  Shortfall
     Acme       10.00     5.00    5.00       0.00
       Design   10.00     5.00    5.00
@@ -45,12 +45,13 @@ reading dated February 1 closes January. Allowances and prices are `{"black": â€
 For a swap outside warranty, retire one machine and add the other. For two that trade groups, move both.
 
 ## The library
-Import src/fleet.stet. The records' types are in src/records.stet, and can be built directly or read
-from JSON. This program, demo/credits.stet, prints each customer's credit:
+In your own project, run `stet add THIS_FOLDER leasing/fleet`. fleet.stet has all that you can use.
+Records can be built directly or read from JSON. This program, like demo/credits.stet, prints each
+customer's credit:
 
 ```stet
 import json
-import /src/fleet
+import leasing/fleet
 
 const sample: [u8] = embed "records.json"
 

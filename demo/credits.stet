@@ -1,6 +1,6 @@
 // Calls the library on the sample records.
+import fleet
 import json
-import /src/fleet
 
 const sample: [u8] = embed "records.json"
 

@@ -53,7 +53,7 @@ pub spec fn Bill.is_priced_at(self, price: Price) -> Bool {
 }
 
 // A cent that two departments have an equal claim to goes to the one that's listed first.
-pub fn Bill.new(pages: Balance, price: Price, usages: [Usage]) -> Bill {
+internal fn Bill.new(pages: Balance, price: Price, usages: [Usage]) -> Bill {
   require usages.sum(usage => usage.pages) == pages.used
   claim if succeeds { result.pages == pages }
   claim if succeeds { result.is_priced_at(price) }

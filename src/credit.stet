@@ -157,7 +157,7 @@ pub spec fn Credit.is_between(self, billed: [Statement], rebuilt: [Statement]) -
 }
 
 // Takes the statements of the customer's groups, as they were billed and as they've been rebuilt.
-pub fn Credit.new(customer: Text, billed: [Statement], rebuilt: [Statement]) -> Credit {
+pub fn credit_for(customer: Text, billed: [Statement], rebuilt: [Statement]) -> Credit {
   claim if succeeds {
     result.customer == customer and result.is_between(billed, rebuilt)
   }

@@ -1,7 +1,7 @@
 // Tries the whole library on generated fleets.
 import random { Rng }
 import time { Date }
-import ./fleet { compare, resettle, Resettlement, settle, Settlement }
+import ../fleet { compare, resettle, Resettlement, settle, Settlement }
 import ./model { Cents, Line, Owed }
 import ./pages { Kind, Pages }
 import ./records {

@@ -15,7 +15,7 @@ pub data Period { first_day: Date, last_day: Date, black: Bill, color: Bill }
 pub data Statement { group: Text, customer: Text, periods: List<Period>, unsettled: Pages }
 
 // The `max` and `min` give a value for any two dates. They don't affect a real period.
-pub spec fn Period.days(self) -> Span {
+internal spec fn Period.days(self) -> Span {
   from = @first_day.day_number()
   Span { from, until: max(from, min(@last_day.day_number() + 1, end_of_time)) }
 }
@@ -24,7 +24,7 @@ pub spec fn Period.bill(self, kind: Kind) -> Bill {
   if kind == :black { @black } else { @color }
 }
 
-pub spec fn Statement.spans(self) -> [Span] { @periods.map(period => period.days()) }
+internal spec fn Statement.spans(self) -> [Span] { @periods.map(period => period.days()) }
 
 // The statement has the contract's names, periods and prices, and each period begins with the pages
 // that the one before it left.
@@ -42,7 +42,7 @@ pub spec fn Statement.follows(self, terms: Contract) -> Bool {
 }
 
 // The statement has these runs' pages and no others, each under its own period and department.
-pub spec fn Statement.accounts_for(self, runs: [Run]) -> Bool {
+internal spec fn Statement.accounts_for(self, runs: [Run]) -> Bool {
   (every period in @periods {
     every department: Text, kind: Kind {
       period.bill(kind).pages_of(department) == pages_during(period.days(), runs, department, kind)

@@ -15,7 +15,7 @@ pub fn Pages.of_kind(self, kind: Kind) -> Count {
   }
 }
 
-pub fn Pages.plus(self, more: Pages) -> Pages {
+internal fn Pages.plus(self, more: Pages) -> Pages {
   black = @black.checked_add(more.black) else fail Refusal.too_large
   color = @color.checked_add(more.color) else fail Refusal.too_large
   Pages { black, color }

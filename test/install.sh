@@ -2,14 +2,14 @@
 # Adds the library to a new project, as a user would, and runs README's example there.
 set -eu
 
-library="$(cd "$(dirname "$0")/.." && pwd)"
+library="$PWD"
 scratch="$(mktemp -d)"
 trap 'rm -r -f "$scratch"' EXIT
 
 stet new "$scratch/billing" tool empty
 cd "$scratch/billing"
 stet add "$library" leasing/fleet
-sed 's#^import .*fleet$#import leasing/fleet#' "$library/demo/credits.stet" > src/main.stet
+sed 's#^import fleet$#import leasing/fleet#' "$library/demo/credits.stet" > src/main.stet
 cp "$library/demo/records.json" src/
 stet run > credits
 printf 'Acme 5.00\nBirch 13.50\n' | diff - credits

@@ -8,6 +8,7 @@ import json
 import os
 import subprocess
 import sys
+import tempfile
 
 LEASES = int(sys.argv[1]) if len(sys.argv) > 1 else 10_000
 GROUPS = LEASES // 20
@@ -46,10 +47,10 @@ records = {
     "history": history,
     "corrections": [{"model": "CX", "factor": 0.1}],
 }
-with open("records.json", "w") as file:
+with tempfile.NamedTemporaryFile("w") as file:
     file.write(json.dumps(records))
-
-table = subprocess.check_output([os.environ["PROGRAM"], "records.json"], text=True)
+    file.flush()
+    table = subprocess.check_output([os.environ["PROGRAM"], file.name], text=True)
 
 # For 36 months, each lease had 30 pages that were billed at 10 cents instead of 1.
 credit = table.splitlines()[1].split()[3]

@@ -1,9 +1,9 @@
 // The command that drives the library. It reads records as JSON, and prints the resettlement.
 import cli
+import fleet { Records, Refusal, Resettlement }
 import io
 import json
 import system
-import ./fleet { Records, Refusal, Resettlement }
 import ./report
 
 // Resettles printers' pooled page allowances, and prints each customer's credit.

@@ -1,7 +1,7 @@
 // These tests run the real main on a simulated machine.
 import server/scenarios { CommandResult, run_command, start_command, write_file }
 
-const demo: Str = embed "../demo/records.json"
+const demo: Str = embed "../../demo/records.json"
 
 fn with_tool(scene: fn()) {
   scenarios.run(main, autostart: false, files: [("demo", demo)], scene)

@@ -1,6 +1,4 @@
-import ./pages { Count }
-import ./records { Correction, Machine, Name, Reading }
-import ./samples { added, monthly_contract, moved, reading, two_customers }
+import ./src/samples { added, monthly_contract, moved, reading, two_customers }
 
 fn summary(resettlement: Resettlement) -> List<Text> {
   resettlement.credits.map(owed => {

@@ -1,7 +1,6 @@
 // Lays a resettlement out as tables for people to read.
+import fleet { Credit, Kind, Settlement }
 import unicode { Align, format_table }
-import ./fleet { Credit, Settlement }
-import ./pages { Kind, no_pages }
 
 type Row = List<Text>
 
@@ -75,7 +74,7 @@ pub fn unsettled(settlement: Settlement) -> Text? {
   var rows = List<Row>()
   for statement in settlement.groups {
     outside = statement.unsettled
-    if outside != no_pages {
+    if outside.black > 0 or outside.color > 0 {
       rows.push([statement.group, "{outside.black}", "{outside.color}"])
     }
   }

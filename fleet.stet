@@ -4,17 +4,51 @@ pub module
 
 import json { Json }
 import time { Date }
-import ./credit
-import ./history
-import ./ledger { Statement }
-import ./records
-import ./refusal
-import ./settlement
+import ./src/bill
+import ./src/credit
+import ./src/history
+import ./src/ledger
+import ./src/pages
+import ./src/pool
+import ./src/records
+import ./src/refusal
+import ./src/settlement
 
+// What a caller supplies.
 pub type Records = records.Records
-pub type Refusal = refusal.Refusal
-pub type Settlement = settlement.Settlement
+pub type Contract = records.Contract
+pub type Prices = records.Prices
+pub type Machine = records.Machine
+pub type Reading = records.Reading
+pub type Change = records.Change
+pub type Addition = records.Addition
+pub type Move = records.Move
+pub type Retirement = records.Retirement
+pub type Replacement = records.Replacement
+pub type Correction = records.Correction
+
+// What it gets back.
 pub type Credit = credit.Credit
+pub type DepartmentCredit = credit.DepartmentCredit
+pub type Settlement = settlement.Settlement
+pub type MachineTotal = settlement.MachineTotal
+pub type Statement = ledger.Statement
+pub type Period = ledger.Period
+pub type Bill = bill.Bill
+pub type Share = bill.Share
+pub type Balance = pool.Balance
+pub type Refusal = refusal.Refusal
+
+// The values that those hold.
+pub type Name = records.Name
+pub type Positive = records.Positive
+pub type Millionths = records.Millionths
+pub type Price = records.Price
+pub type Factor = records.Factor
+pub type Money = bill.Money
+pub type Count = pages.Count
+pub type Kind = pages.Kind
+pub type Pages = pages.Pages
 
 // There's a credit for every customer, in order of name, even if it's zero.
 pub data Resettlement is Json { credits: List<Credit>, billed: Settlement, rebuilt: Settlement }
@@ -66,14 +100,18 @@ fn credits_between(billed: Settlement, rebuilt: Settlement) -> List<Credit> {
   prove every statement in billed.groups { customers.has(statement.customer) }
   prove every statement in rebuilt.groups { customers.has(statement.customer) }
   credits = customers.map(
-    customer => Credit(customer, before.get(customer) else [], after.get(customer) else [])
+    customer => credit.credit_for(
+      customer,
+      before.get(customer) else [],
+      after.get(customer) else [],
+    )
   )
   prove every at, customer in customers { credits[at].customer == customer }
   credits
 }
 
 // Rebuilds each group's allowance, usage and charges from one set of records.
-pub fn settle(supplied: Records) -> Settlement {
+pub fn settle(supplied: Records) -> Settlement fails Refusal {
   claim if succeeds {
     result.follows(supplied, history.in_date_order(supplied.history))
   }
@@ -136,7 +174,7 @@ fn check_same_periods(billed: Settlement, rebuilt: Settlement) {
 
 // Credits customers for whatever differs between two settlements of the same periods, such as a
 // move that was recorded late or a factor that was revised.
-pub fn compare(take billed: Settlement, take rebuilt: Settlement) -> Resettlement {
+pub fn compare(take billed: Settlement, take rebuilt: Settlement) -> Resettlement fails Refusal {
   claim if succeeds { identical(result.billed, old billed) }
   claim if succeeds { identical(result.rebuilt, old rebuilt) }
   claim if succeeds { are_comparable(result.billed, result.rebuilt) }
@@ -149,7 +187,7 @@ pub fn compare(take billed: Settlement, take rebuilt: Settlement) -> Resettlemen
 }
 
 // Credits customers who were billed by these records, but without the corrections.
-pub fn resettle(latest: Records) -> Resettlement {
+pub fn resettle(latest: Records) -> Resettlement fails Refusal {
   claim if succeeds {
     changes = history.in_date_order(latest.history)
     result.billed.follows(Records { ..latest, corrections: [] }, changes)
