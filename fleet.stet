@@ -148,11 +148,18 @@ fn periods_by_group(settled: Settlement) -> Map<Text, List<(Date, Date)>> {
   periods
 }
 
+spec fn have_same_periods(statement: Statement, other: Statement) -> Bool {
+  statement.periods.size == other.periods.size and every at, period in statement.periods {
+    period.first_day == other.periods[at].first_day
+      and period.last_day == other.periods[at].last_day
+  }
+}
+
 // Each group is listed once, and the other side has it too, with the same periods.
 spec fn is_matched_by(settled: Settlement, other: Settlement) -> Bool {
   settled.groups.all_distinct(statement => statement.group) and every statement in settled.groups {
     any twin in other.groups {
-      twin.group == statement.group and days_of(twin) == days_of(statement)
+      twin.group == statement.group and have_same_periods(statement, twin)
     }
   }
 }

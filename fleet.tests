@@ -94,6 +94,14 @@ test "settlements of different periods or groups can't be compared" {
   expect compare(other, settle(two_customers())) fails :different_periods(_)
 }
 
+test "a month can't be compared with a quarter that starts on the same day" {
+  var month = two_customers()
+  month.contracts[0].periods = 1
+  var quarter = copy month
+  quarter.contracts[0].months_per_period = 3
+  expect compare(settle(quarter), settle(month)) fails :different_periods("south")
+}
+
 // A caller can join settlements by hand. The second copy's charges would be refunded in full.
 test "a settlement that lists a group twice can't be compared" {
   once = settle(two_customers())
