@@ -33,11 +33,13 @@ pub spec fn Statement.follows(self, terms: Contract) -> Bool {
     and @customer == terms.customer
     and @periods.size == terms.periods
     and every at, period in @periods {
-      is_period(terms, at, period.days()) and every kind: Kind {
-        period.bill(kind).is_priced_at(terms.overage_price.of_kind(kind))
-          and period.bill(kind).pages.brought_forward
+      is_period(terms, at, period.days())
+        and period.black.is_priced_at(terms.overage_price.black)
+        and period.color.is_priced_at(terms.overage_price.color)
+        and every kind: Kind {
+          period.bill(kind).pages.brought_forward
             == if at == 0 { 0 } else { @periods[at - 1].bill(kind).pages.carried_forward }
-      }
+        }
     }
 }
 
