@@ -29,6 +29,16 @@ test "pages outside the periods are always pointed out" with scenarios {
   })
 }
 
+test "unsettled pages are pointed out even if they're all of one kind" with scenarios {
+  with_tool(() => {
+    for (black, color) in [(1, 0), (0, 1)] {
+      later = `107}, {"date": "2026-04-09", "black": ` + "{507 + black}, \"color\": {107 + color}"
+      expect run_command("-", input: demo.replace("107", later)).stdout
+        .ends_with("south      {black}      {color}\n")
+    }
+  })
+}
+
 test "the JSON has the credits and both settlements" with scenarios {
   with_tool(() => {
     output = json.parse(run_command("demo --json").stdout)
