@@ -17,7 +17,16 @@ SPEC.md leaves these open. Each says what the library does until the owner decid
    department printed in that period. So a department with no faulty machine can gain or lose too.
 6. **Was an earlier shortfall ever collected?** The records don't show payments, so `compare` and
    `--billed` take the earlier settlement as paid in full. If it wasn't, a later credit is too large
-   by up to that shortfall, which breaks rule 5 below.
+   by up to that shortfall, which breaks rule 5 below. The alternatives are to supply payments, or to
+   rule that a shortfall is never collected and compare with each customer's lowest settlement.
+7. **Must the billed records and the new ones have the same readings?** They needn't, so a misread
+   counter can be put right. But pages that the new records lack by mistake are refunded, and pages
+   from later readings use up a credit, with no warning. The alternative is to refuse or point out a
+   machine whose total differs.
+8. **Who pays for pages printed out of service, such as a spare's test pages?** If readings show such
+   pages, all the records are refused. If the spare wasn't read on its first day, they can't be told
+   from the customer's, and are charged. The alternative is to require that reading, and report the
+   pages before it as unsettled.
 
 ## Rules that must always hold
 1. Reclassifying pages never changes a machine's total page count.
@@ -48,4 +57,4 @@ SPEC.md leaves these open. Each says what the library does until the owner decid
 - Records are refused as a whole for an unknown field, an unknown group, machine or model, a repeated
   group or machine, a change that's impossible on its date, a missing opening reading, readings that
   conflict or go back, pages with no day in service, corrections that overlap or cover no day, a
-  contract that runs past the year 9999, or a total that doesn't fit in 64 bits.
+  contract that reaches December 31, 9999, or a total that doesn't fit in 64 bits.

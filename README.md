@@ -27,6 +27,8 @@ forward, and cover half of Design's extra pages in February.
   a factor that was revised. Both files need the same groups and periods. **All of FILE's charges
   are taken as paid, even a shortfall that was never collected,** so a customer who had one could be
   credited money that they didn't pay. For that customer, give the last records that they did pay by.
+  Both files should also end at the same readings, since pages that only FILE has are refunded, and
+  pages that it lacks are taken off the credit.
 - `-` in place of the records reads standard input.
 
 It exits with 1 if the records can't be settled, 2 for a bad file or option, and 3 if output was lost.
@@ -99,12 +101,15 @@ The proofs stop here:
 - **They're about what was billed, and not what was paid.** "Credited exactly what they overpaid"
   holds only if the earlier settlement was paid in full, including any shortfall in it.
 - They believe the records. With no reading on the day of a change, the split is an estimate.
+- Reading the date out of a change is only tested, since the claims and the code share that function.
 - `compare` believes the two settlements that it's given, even if a caller has edited them.
-- They don't say that valid records are accepted, or that nothing panics. That's tested, on generated
-  fleets and on extreme counts, prices and dates.
+- They don't say just which records are refused, or that nothing panics. That's tested, on generated
+  fleets, on records that contradict themselves, and on extreme counts, prices and dates.
 
-Which department gets an odd cent, and the order of the results, are only tested. Generated fleets are
-compared with a day-by-day model, down to each department's cents and credit, and so are pairs of
-fleets with different histories, factors, customers and prices. The reasons for refusals, the command
-and its output are tested by examples. test/large.py settles five years of 20,000 machines. Ten times
-that, with 6 million readings, took 6 seconds and 1.7 GB.
+Which department gets an odd cent, the date of a machine's last reading, and the order of the results
+are only tested.
+
+Generated fleets are compared with a day-by-day model, down to each department's cents and credit,
+and so are pairs of fleets with different histories, factors, customers and prices. The reasons for
+refusals, the command and its output are tested by examples. test/large.py settles five years of
+20,000 machines. Ten times that, with 6 million readings, took 6 seconds and 1.7 GB.

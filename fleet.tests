@@ -85,6 +85,14 @@ test "an earlier shortfall is taken as paid, unless the records from before it a
   expect compare(uncorrected, uncorrected).credits[0].credit == 0
 }
 
+// NOTES.md, question 7.
+test "pages that were billed are refunded if the new records have lost their readings" {
+  var latest = two_customers()
+  latest.machines[0].readings.truncate(1)
+  expect compare(settle(two_customers()), settle(latest)).credits.map(owed => owed.credit)
+    == [5, 16.5]
+}
+
 test "settlements of different periods or groups can't be compared" {
   var longer = two_customers(), wider = two_customers()
   longer.contracts[0].periods = 4

@@ -28,6 +28,17 @@ test "pages after the last period are reported, and not charged" {
   expect south.periods == settle(two_customers()).groups[1].periods
 }
 
+// B enters service on March 16 with 7 pages of each kind. See NOTES.md, question 8.
+test "a spare's earlier pages are refused, or charged if it wasn't read on its first day" {
+  var records = two_customers()
+  records.machines[1].readings.push(reading("01-01", 0, 0))
+  expect settle(records) fails :printed_out_of_service("B", _)
+
+  _ = records.machines[1].readings.remove(0)
+  march = settle(records).groups[1].periods[2]
+  expect (march.black.pages.used, march.color.pages.used) == (1057, 257)
+}
+
 test "a name that's unknown or repeated is refused" {
   good = two_customers()
   expect settle(Records {
