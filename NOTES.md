@@ -3,18 +3,6 @@
 ## Open questions
 SPEC.md leaves these open. Each says what the library does until the owner decides.
 
-1. **May a resettlement raise a bill?** It can work out higher, as when the miscounted pages fitted
-   in the color allowance but don't fit in the black one. The credit is then zero, and the increase
-   is reported as a shortfall, not as a debt. One customer's groups are netted first.
-2. **Is there one allowance, or one for black and one for color?** There are two, each with its own
-   price for extra pages. Neither covers the other's pages.
-3. **Do unused pages expire, or get refunded?** Neither. They stay with the group through its last
-   period. Only charges for extra pages are resettled, and never the prepaid fee.
-4. **When was a page printed, if a move, a period's end or a correction's date falls between two
-   readings?** The pages are spread evenly over the machine's days in service between them. A
-   reading on the day of the change makes the split exact.
-5. **Which department gets a credit?** A charge is shared by the pages of that kind that each
-   department printed in that period. So a department with no faulty machine can gain or lose too.
 6. **Was an earlier shortfall ever collected?** The records don't show payments, so `compare` and
    `--billed` take the earlier settlement as paid in full. If it wasn't, a later credit is too large
    by up to that shortfall, which breaks rule 5 below. The alternatives are to supply payments, or to
@@ -23,10 +11,6 @@ SPEC.md leaves these open. Each says what the library does until the owner decid
    counter can be put right. But pages that the new records lack by mistake are refunded, and pages
    from later readings use up a credit, with no warning. The alternative is to refuse or point out a
    machine whose total differs.
-8. **Who pays for pages printed out of service, such as a spare's test pages?** If readings show such
-   pages, all the records are refused. If the spare wasn't read on its first day, they can't be told
-   from the customer's, and are charged. The alternative is to require that reading, and report the
-   pages before it as unsettled.
 
 ## Rules that must always hold
 1. Reclassifying pages never changes a machine's total page count.
@@ -37,6 +21,15 @@ SPEC.md leaves these open. Each says what the library does until the owner decid
 6. The departments' credits add up to the customer's, to the cent.
 
 ## Other rules
+- A resettlement never raises a bill. One customer's groups are netted, and if they work out higher,
+  the credit is zero and the increase is reported as a shortfall, not as a debt.
+- Black and color have an allowance each, and a price each. Neither covers the other's pages.
+- Unused pages never expire, and are never refunded. They stay with the group through its last
+  period. Only charges for extra pages are resettled, and never the prepaid fee.
+- The pages between two readings are spread evenly over the machine's days in service between them.
+  A reading on the day of a move, a period's end or a correction's date makes the split exact.
+- A charge is shared by the pages of that kind that each department printed in that period. So a
+  department with no faulty machine can gain or lose too.
 - A machine's allowance is prorated by its days in the group, and goes with it when it moves. Unused
   pages stay behind. A group's allowance for a period is rounded down to a whole page.
 - A later period's allowance never covers an earlier period's extra pages.

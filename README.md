@@ -46,6 +46,11 @@ reading dated February 1 closes January. Allowances and prices are `{"black": â€
 
 For a swap outside warranty, retire one machine and add the other. For two that trade groups, move both.
 
+**Read a spare on its first day in service, after its test pages, and leave out its earlier
+readings.** The test pages are then counted for nobody. If an earlier reading shows them, the records
+are refused, since pages with no day in service could also mean that a history entry is missing. If
+the spare has only an earlier reading, the pages since then are charged to the customer.
+
 ## The library
 In your own project, run `stet add THIS_FOLDER leasing/fleet`. fleet.stet has all that you can use.
 Records can be built directly or read from JSON. This program, like demo/credits.stet, prints each

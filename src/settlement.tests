@@ -28,7 +28,7 @@ test "pages after the last period are reported, and not charged" {
   expect south.periods == settle(two_customers()).groups[1].periods
 }
 
-// B enters service on March 16 with 7 pages of each kind. See NOTES.md, question 8.
+// B enters service on March 16 with 7 pages of each kind. README.md says how to record a spare.
 test "a spare's earlier pages are refused, or charged if it wasn't read on its first day" {
   var records = two_customers()
   records.machines[1].readings.push(reading("01-01", 0, 0))
