@@ -38,6 +38,7 @@ pub type Bill = bill.Bill
 pub type Share = bill.Share
 pub type Balance = pool.Balance
 pub type Refusal = refusal.Refusal
+pub type EarlierRefusal = refusal.EarlierRefusal
 
 // The values that those hold.
 pub type Name = records.Name
@@ -206,4 +207,25 @@ pub fn resettle(latest: Records) -> Resettlement fails Refusal {
   }
 
   compare(settle(Records { ..latest, corrections: [] }), settle(latest))
+}
+
+fn settle_earlier(supplied: Records, position: Size, rebuilt: Settlement) -> Settlement {
+  {
+    billed = settle(supplied)
+    check_same_periods(billed, rebuilt)
+    billed
+  } catch cause {
+    fail EarlierRefusal { position, cause }
+  }
+}
+
+// Credits customers who have been resettled before. `earlier` has the records of each of those
+// resettlements, oldest first. If there were none, this is the same as `resettle`.
+pub fn resettle_after(earlier: [Records], latest: Records) -> Resettlement
+    fails Refusal | EarlierRefusal {
+  first = earlier.first() else return resettle(latest)
+  rebuilt = settle(latest)
+  var billed = settle_earlier(first, 1, rebuilt)
+  for at in 1..earlier.size { billed = settle_earlier(earlier[at], at + 1, rebuilt) }
+  compare(billed, rebuilt)
 }

@@ -138,3 +138,18 @@ test "a group's pages or a customer's charges are refused if only their total is
   expect compare(huge, small) fails :too_large
   expect compare(small, huge) fails :too_large
 }
+
+expect resettle_after([], two_customers()) == resettle(two_customers())
+
+test "a refusal of earlier records says which they are" {
+  var longer = two_customers()
+  longer.contracts[0].periods = 4
+  earlier = [two_customers(), longer, two_customers()]
+  expect resettle_after(earlier, two_customers()) fails EarlierRefusal {
+    position: 2,
+    cause: :different_periods("south"),
+  }
+}
+
+expect EarlierRefusal { position: 2, cause: :too_large }.text()
+  == "in set 2 of the earlier records, a total of pages or cents doesn't fit in 64 bits"

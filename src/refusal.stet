@@ -1,4 +1,4 @@
-// Why a set of records can't be settled. This is the library's only failure.
+// Why records can't be settled. These are the library's only failures.
 import time { Date }
 
 pub type Refusal =
@@ -45,4 +45,11 @@ pub Refusal is Shown {
       :too_large => "a total of pages or cents doesn't fit in 64 bits"
     }
   }
+}
+
+// The fault is in one of the earlier sets of records. `position` says which, counting from 1.
+pub data EarlierRefusal { position: Size, cause: Refusal }
+
+pub EarlierRefusal is Shown {
+  fn text(self) -> LogLine { "in set {@position} of the earlier records, {@cause}" }
 }

@@ -1,6 +1,6 @@
 // The command that drives the library. It reads records as JSON, and prints the resettlement.
 import cli
-import fleet { Records, Refusal, Resettlement }
+import fleet { EarlierRefusal, Records, Refusal, Resettlement }
 import io
 import json
 import system
@@ -9,7 +9,7 @@ import ./report
 // Resettles printers' pooled page allowances, and prints each customer's credit.
 data Options {
   records: cli.FileOrDash,  // contracts, counters, history and corrections, as JSON
-  billed: cli.File?,        // the records that were billed, if not RECORDS less its corrections
+  billed: List<cli.File>,   // the records of an earlier resettlement; give each one, oldest first
   detail: Bool,             // also show each group's rebuilt periods, and each machine's pages
   json: Bool,               // print everything, as JSON
 }
@@ -17,7 +17,6 @@ data Options {
 Options is cli.Cli { records as "RECORDS" }
 
 type BadFile { message: Text }
-type BilledRefused { cause: Refusal }
 type LostOutput { cause: io.Error }
 
 // Unknown fields are refused, since a misspelled "corrections" would quietly credit nobody.
@@ -38,10 +37,8 @@ fn render(resettlement: Resettlement, options: Options) -> Text {
 
 fn resettle_files(options: Options) -> Resettlement {
   latest = read_records(options.records.text(), options.records.path())
-  file = options.billed else return fleet.resettle(latest)
-  earlier = read_records(file.text(), file.path())
-  billed = fleet.settle(earlier) catch cause { fail BilledRefused { cause } }
-  fleet.compare(billed, fleet.settle(latest))
+  earlier = options.billed.map(file => read_records(file.text(), file.path()))
+  fleet.resettle_after(earlier, latest)
 }
 
 fn run(options: Options) {
@@ -58,7 +55,8 @@ fn main() -> u8 {
   run(options) catch failure {
     return match failure {
       Refusal(refusal) => report_error(1, "{refusal}")
-      BilledRefused(refused) => report_error(1, "in the billed records, {refused.cause}")
+      EarlierRefusal(refused) =>
+        report_error(1, "{options.billed[refused.position - 1].text()}: {refused.cause}")
       BadFile(bad) => report_error(2, bad.message)
       LostOutput(lost) => report_error(3, "the output is incomplete: {lost.cause}")
     }

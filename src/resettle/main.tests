@@ -88,8 +88,34 @@ test "--billed names the records to compare with, and a refusal says if they're 
     write_file("earlier", demo.replace(`"by": "B"`, `"by": "Z"`))
     expect run_command("demo --billed earlier") == CommandResult {
       exit_code: 1,
-      stderr: "resettle: in the billed records, machine Z is in the history, but isn't listed\n",
+      stderr: "resettle: earlier: machine Z is in the history, but isn't listed\n",
     }
+  })
+}
+
+test "every earlier file is checked, and the one at fault is named" with scenarios {
+  periods = "group north must have the same periods in the billed records and the new ones"
+  with_tool(() => {
+    for (good, bad, exit_code, reason) in [
+      (`"by": "B"`, `"by": "Z"`, 1, "machine Z is in the history, but isn't listed"),
+      (`"CX", "factor"`, `"cx", "factor"`, 1, "model cx has a correction, but no machines"),
+      (`"periods": 3`, `"periods": 2`, 1, periods),
+      ("north", "east", 1, periods.replace("north", "east")),
+      ("0.25", "1.25", 2, `"corrections[0].factor": must be 0 to 1`),
+    ] {
+      write_file("bad", demo.replace(good, bad))
+      for files in [["bad", "demo", "demo"], ["demo", "bad", "demo"], ["demo", "demo", "bad"]] {
+        expect run_command("demo --billed {files.join(" --billed ")}")
+          == CommandResult { exit_code, stderr: "resettle: bad: {reason}\n" }
+      }
+    }
+  })
+}
+
+test "a fault in the new records isn't blamed on an earlier file" with scenarios {
+  with_tool(() => {
+    expect run_command("- --billed demo", input: demo.replace(`"by": "B"`, `"by": "Z"`)).stderr
+      == "resettle: machine Z is in the history, but isn't listed\n"
   })
 }
 
