@@ -3,8 +3,8 @@ import time { Date }
 import ./calendar { Span }
 import ./pages { Count, Pages }
 import ./records {
-  Addition, Change, Contract, Correction, Machine, Move, Name, Positive, Prices, Reading, Records,
-  Replacement, Retirement,
+  Addition, Change, Contract, Correction, Factor, Machine, Move, Name, Positive, Prices, Reading,
+  Records, Replacement, Retirement,
 }
 
 pub fn date(month_and_day: Text) -> Date {
@@ -91,4 +91,30 @@ pub fn two_customers() -> Records {
     ],
     corrections: [Correction { model: "CX", factor: 0.25 }],
   }
+}
+
+// Acme's one machine, M, prints 1,000 black pages in January, which use up that allowance. Its
+// color allowance is 100.
+pub fn one_month(factor: Factor, color: Count = 200, department: Name = "Sales") -> Records {
+  Records {
+    contracts: [monthly_contract("north", "Acme", 1)],
+    machines: [
+      Machine {
+        serial: "M",
+        model: "CX",
+        readings: [reading("01-01", 0, 0), reading("02-01", 1000, color)],
+      },
+    ],
+    history: [added("01-01", "M", "north", department, 1000, 100)],
+    corrections: [Correction { model: "CX", factor }],
+  }
+}
+
+// Birch is just like Acme, but prints 100 color pages.
+pub fn one_month_with_birch(factor: Factor) -> Records {
+  var both = one_month(factor)
+  both.contracts.push(monthly_contract("south", "Birch", 1))
+  both.machines.push(Machine { ..one_month(factor, 100).machines[0], serial: "N" })
+  both.history.push(added("01-01", "N", "south", "Sales", 1000, 100))
+  both
 }

@@ -1,5 +1,6 @@
 // These tests run the real main on a simulated machine.
 import server/scenarios { CommandResult, run_command, start_command, write_file }
+import ../samples { one_month, one_month_with_birch }
 
 const demo: Str = embed "../../demo/records.json"
 
@@ -131,5 +132,63 @@ test "output that's lost exits with 3" with scenarios {
     process = start_command("demo")
     process.close_output()
     expect process.wait_for_exit(1m) == 3
+  })
+}
+
+// Runs the command with a --billed file for each of the earlier records.
+fn output_after(earlier: [Records], latest: Records, flags: Str = "") -> Text {
+  var arguments = "-{flags}"
+  for at, supplied in earlier {
+    write_file("earlier{at}", json.encode(supplied))
+    arguments += " --billed earlier{at}"
+  }
+
+  outcome = run_command(arguments, input: json.encode(latest))
+  expect outcome.exit_code == 0 and outcome.stderr == ""
+  outcome.stdout
+}
+
+// The rows under the heading, with one space between the columns.
+fn rows_of(output: Str) -> List<Text> {
+  output.lines()[1..].map(row => row.words().list().join(" "))
+}
+
+test "withdrawing a correction doesn't refund the shortfall that it caused" with scenarios {
+  with_tool(() => {
+    expect rows_of(output_after([one_month(1, 100)], one_month(0, 100)))
+      == ["Acme 0.00 0.00 0.00 0.00", "Sales 0.00 0.00 0.00"]
+  })
+}
+
+test "a customer who paid the last settlement is credited the fall since then" with scenarios {
+  with_tool(() => {
+    expect rows_of(output_after([one_month(0.25)], one_month(0.4)))
+      == ["Acme 5.50 2.80 2.70 0.00", "Sales 5.50 2.80 2.70"]
+  })
+}
+
+test "what an older resettlement credited isn't credited again" with scenarios {
+  with_tool(() => {
+    expect rows_of(output_after([one_month(0.5), one_month(0.25)], one_month(0.4)))
+      == ["Acme 1.00 2.80 0.00 1.80", "Sales 1.00 2.80 0.00"]
+  })
+}
+
+test "the lowest settlement is chosen for each customer" with scenarios {
+  with_tool(() => {
+    expect rows_of(output_after([one_month_with_birch(0.75)], one_month_with_birch(0.5))) == [
+      "Acme 1.50 1.00 0.50 0.00",
+      "Sales 1.50 1.00 0.50",
+      "Birch 0.00 0.50 0.00 0.50",
+      "Sales 0.00 0.50 0.00",
+    ]
+  })
+}
+
+test "on a tie, the departments are those of the latest settlement" with scenarios {
+  with_tool(() => {
+    earlier = [one_month(0.25), one_month(0.25, department: "Legal")]
+    expect rows_of(output_after(earlier, one_month(0.5, department: "Legal")))
+      == ["Acme 5.50 1.00 4.50 0.00", "Legal 5.50 1.00 4.50"]
   })
 }
