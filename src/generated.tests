@@ -1,7 +1,7 @@
 // Tries the whole library on generated fleets.
 import random { Rng }
 import time { Date }
-import ../fleet { compare, resettle, Resettlement, settle, Settlement }
+import ../fleet { compare, Credit, resettle, resettle_after, Resettlement, settle, Settlement }
 import ./model { Cents, Line, Owed }
 import ./pages { Kind, Pages }
 import ./records {
@@ -171,6 +171,56 @@ test "credits between two sets of records match the model, as revisions pile up"
     revise(edit latest, revision, other)
     expect owed_in(compare(billed, settle(latest)))
       == model.compare(billed_lines, model.settle(latest))
+  }
+}
+
+// Five sets of records. Each revises one part of an older set, or goes back to it, which makes
+// ties.
+fn any_revisions(seed: u32) -> List<Records> {
+  var files: List<Records> = [any_records(seed)], rng = random.new(seed)
+  for number in 1..5 {
+    var next = copy files[rng.below(files.size)]
+    match rng.below(6) {
+      0 => {}
+      1 => next.corrections = []
+      else => revise(edit next, Revision.all[rng.below(4)], any_records(seed +% u32(number)))
+    }
+
+    files.push(next)
+  }
+
+  files
+}
+
+fn cents_charged(customer: Text, settled: Settlement) -> Int {
+  lines_of(settled).filter(line => line.customer == customer).sum(line => line.cents)
+}
+
+test "a customer's credits add up to their original invoices less their lowest settlement" (
+  seed: u32,
+) {
+  files = any_revisions(seed)
+  invoices = settle(Records { ..files[0], corrections: [] })
+  var settlements: List<Settlement> = [invoices], paid_out = List<Credit>()
+  for at, latest in files {
+    settlements.push(settle(latest))
+    paid_out += resettle_after(files[..at], latest).credits
+    for customer in ["customer0", "customer1"] {
+      lowest = settlements.map(settled => cents_charged(customer, settled)).min() else panic("some")
+      expect paid_out.filter(owed => owed.customer == customer).sum(owed => owed.credit.units)
+        == cents_charged(customer, invoices) - lowest
+    }
+  }
+}
+
+test "credits after several resettlements match the model" (seed: u32) {
+  files = any_revisions(seed)
+  settlements = ([Records { ..files[0], corrections: [] }] + files).map(file => model.settle(file))
+  for at, latest in files {
+    outcome = resettle_after(files[..at], latest)
+    expect owed_in(outcome) == model.compare_after(settlements[..at + 1], settlements[at + 1])
+    expect lines_of(outcome.billed) == settlements[at]
+    expect lines_of(outcome.rebuilt) == settlements[at + 1]
   }
 }
 

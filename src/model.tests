@@ -194,3 +194,13 @@ pub fn compare(billed: [Line], rebuilt: [Line]) -> List<Owed> {
   customers = Set.of((billed + rebuilt).map(line => line.customer)).keys().sorted()
   customers.map(customer => owed_to(customer, billed, rebuilt))
 }
+
+// `earlier` has the original invoices, and then each later settlement.
+pub fn compare_after(earlier: [List<Line>], rebuilt: [Line]) -> List<Owed> {
+  all_lines = earlier.flat_map(lines => lines) + rebuilt
+  Set.of(all_lines.map(line => line.customer)).keys().sorted().map(customer => {
+    totals = earlier.map(lines => owed_to(customer, lines, []).customer.billed)
+    paid_under = totals.find_last_where(total => total == totals.min()) else panic("there's one")
+    owed_to(customer, earlier[paid_under], rebuilt)
+  })
+}
