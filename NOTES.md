@@ -3,10 +3,6 @@
 ## Open questions
 SPEC.md leaves these open. Each says what the library does until the owner decides.
 
-6. **Was an earlier shortfall ever collected?** The records don't show payments, so `compare` and
-   `--billed` take the earlier settlement as paid in full. If it wasn't, a later credit is too large
-   by up to that shortfall, which breaks rule 5 below. The alternatives are to supply payments, or to
-   rule that a shortfall is never collected and compare with each customer's lowest settlement.
 7. **Must the billed records and the new ones have the same readings?** They needn't, so a misread
    counter can be put right. But pages that the new records lack by mistake are refunded, and pages
    from later readings use up a credit, with no warning. The alternative is to refuse or point out a
@@ -19,6 +15,8 @@ SPEC.md leaves these open. Each says what the library does until the owner decid
 4. No prepaid page is lost or used twice, and nobody pays for extra pages while prepaid ones are left.
 5. A customer is credited exactly what they overpaid, and a credit is never a demand for money.
 6. The departments' credits add up to the customer's, to the cent.
+7. However often the records are revised, a customer's credits add up to exactly their original
+   invoices less their lowest settlement.
 
 ## Other rules
 - A resettlement never raises a bill. One customer's groups are netted, and if they work out higher,
@@ -40,6 +38,7 @@ SPEC.md leaves these open. Each says what the library does until the owner decid
 - A department's credit can be negative. If the customer has a shortfall, every department's is zero.
 - If a group has another customer in the billed records, its billed charges count for that customer
   and its rebuilt ones for the new one, in all of its periods.
+- A customer who has a group in any of the files is listed, even if they have none now.
 - `compare` refuses a settlement that lists a group twice.
 - Pages outside their group's periods are reported as unsettled, and aren't charged. Nothing is
   estimated after a machine's last reading.

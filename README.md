@@ -23,15 +23,31 @@ forward, and cover half of Design's extra pages in February.
 
 - `--detail` adds each group's rebuilt periods and each machine's pages, as in demo/detail.txt.
 - `--json` prints the credits and both settlements in full.
-- `--billed FILE` compares with the records that were billed, for a change that was recorded late or
-  a factor that was revised. Both files need the same groups and periods. **All of FILE's charges
-  are taken as paid, even a shortfall that was never collected,** so a customer who had one could be
-  credited money that they didn't pay. For that customer, give the last records that they did pay by.
+- `--billed FILE` names the records of an earlier resettlement, as described below.
   Both files should also end at the same readings, since pages that only FILE has are refunded, and
   pages that it lacks are taken off the credit.
 - `-` in place of the records reads standard input.
 
 It exits with 1 if the records can't be settled, 2 for a bad file or option, and 3 if output was lost.
+
+## Resettling again
+When a change is recorded late or a factor is revised, give `--billed` once for each earlier
+resettlement, oldest first. Every file needs the same groups and periods as the new records, and a
+refusal that's about an earlier file names it.
+
+    $ tmp/resettle june.json --billed april.json --billed may.json
+
+The original invoices are the first file's settlement without its corrections, and each file with its
+corrections is a later settlement. Credits are always paid out and shortfalls are never collected, so
+a customer has paid the lowest of their totals in those settlements. A total is over all of their
+groups, and is zero if they had none. On a tie, the latest is taken. The customer's Billed and their
+departments' come from that one settlement. In `--json`, a credit's `paid_under` says which it is: 0
+for the original invoices, or else the file's position, from 1. `billed` is the last file's
+settlement, whichever was paid.
+
+**The program doesn't know of a shortfall that was collected after all, or of a resettlement whose
+file is left out.** The first can make a credit too small. The second can pay a credit twice, or, if
+it's the first file, put the wrong original invoices in place of the real ones.
 
 ## The records
 demo/records.json is a whole example. Whatever has a date happens at the start of that day, so a
@@ -69,8 +85,12 @@ fn main() {
 ```
 
 `resettle` is made of `settle(records)`, which rebuilds one set of records, and
-`compare(billed, rebuilt)`, which credits the difference between two settlements. None of them does
-any input or output, and each fails only with a `Refusal` that says what's wrong.
+`compare(billed, rebuilt)`, which credits the difference between two settlements. **`compare` takes
+its first settlement as paid,** even a shortfall in it, and its `paid_under` is always 0. So to
+resettle again, call `resettle_after(earlier, latest)`, which does what `--billed` does.
+
+None of them does any input or output. Each fails with a `Refusal` that says what's wrong. If the
+fault is in earlier records, `resettle_after` wraps it in an `EarlierRefusal` with their position.
 
 ## What's proved, and what's only tested
 The claims are on `settle`, `compare` and `resettle` themselves, and cover every call that returns an

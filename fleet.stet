@@ -9,6 +9,7 @@ import ./src/credit
 import ./src/history
 import ./src/ledger
 import ./src/pages
+import ./src/payment { Payments }
 import ./src/pool
 import ./src/records
 import ./src/refusal
@@ -84,29 +85,15 @@ fn in_either(some_names: [Text], others: [Text]) -> List<Text> {
   names
 }
 
-fn credits_between(billed: Settlement, rebuilt: Settlement) -> List<Credit> {
-  claim if succeeds { credits_each_customer(result, billed, rebuilt) }
-
-  before = billed.groups.group_by(statement => statement.customer)
+fn credits_between(payments: Payments, rebuilt: Settlement) -> List<Credit> {
   after = rebuilt.groups.group_by(statement => statement.customer)
-  prove every name: Text {
-    identical(before.get(name) else [], statements_for(name, billed))
-  }
-
   prove every name: Text {
     identical(after.get(name) else [], statements_for(name, rebuilt))
   }
 
-  customers = in_either(before.keys(), after.keys())
-  prove every statement in billed.groups { customers.has(statement.customer) }
+  customers = in_either(payments.customers(), after.keys())
   prove every statement in rebuilt.groups { customers.has(statement.customer) }
-  credits = customers.map(
-    customer => credit.credit_for(
-      customer,
-      before.get(customer) else [],
-      after.get(customer) else [],
-    )
-  )
+  credits = customers.map(customer => payments.credit_for(customer, after.get(customer) else []))
   prove every at, customer in customers { credits[at].customer == customer }
   credits
 }
@@ -181,7 +168,7 @@ fn check_same_periods(billed: Settlement, rebuilt: Settlement) {
 }
 
 // Credits customers for whatever differs between two settlements of the same periods, such as a
-// move that was recorded late or a factor that was revised.
+// move that was recorded late or a factor that was revised. It takes `billed` as paid in full.
 pub fn compare(take billed: Settlement, take rebuilt: Settlement) -> Resettlement fails Refusal {
   claim if succeeds { identical(result.billed, old billed) }
   claim if succeeds { identical(result.rebuilt, old rebuilt) }
@@ -191,7 +178,7 @@ pub fn compare(take billed: Settlement, take rebuilt: Settlement) -> Resettlemen
   }
 
   check_same_periods(billed, rebuilt)
-  Resettlement { credits: credits_between(billed, rebuilt), billed, rebuilt }
+  Resettlement { credits: credits_between(Payments(billed), rebuilt), billed, rebuilt }
 }
 
 // Credits customers who were billed by these records, but without the corrections.
@@ -209,10 +196,17 @@ pub fn resettle(latest: Records) -> Resettlement fails Refusal {
   compare(settle(Records { ..latest, corrections: [] }), settle(latest))
 }
 
-fn settle_earlier(supplied: Records, position: Size, rebuilt: Settlement) -> Settlement {
+// Returns the settlement of one set of earlier records, once `payments` has taken it in.
+fn replay(
+  edit payments: Payments,
+  supplied: Records,
+  position: Size,
+  rebuilt: Settlement,
+) -> Settlement {
   {
     billed = settle(supplied)
     check_same_periods(billed, rebuilt)
+    payments.revise(billed)
     billed
   } catch cause {
     fail EarlierRefusal { position, cause }
@@ -225,7 +219,13 @@ pub fn resettle_after(earlier: [Records], latest: Records) -> Resettlement
     fails Refusal | EarlierRefusal {
   first = earlier.first() else return resettle(latest)
   rebuilt = settle(latest)
-  var billed = settle_earlier(first, 1, rebuilt)
-  for at in 1..earlier.size { billed = settle_earlier(earlier[at], at + 1, rebuilt) }
-  compare(billed, rebuilt)
+  var payments = Payments(settle(Records { ..first, corrections: [] })) catch cause {
+    fail EarlierRefusal { position: 1, cause }
+  }
+
+  // Settlements are large, so only the last is kept.
+  last = earlier.size - 1
+  for at in 0..last { _ = replay(edit payments, earlier[at], at + 1, rebuilt) }
+  billed = replay(edit payments, earlier[last], last + 1, rebuilt)
+  Resettlement { credits: credits_between(payments, rebuilt), billed, rebuilt }
 }

@@ -1,4 +1,6 @@
-import ./src/samples { added, monthly_contract, moved, reading, two_customers }
+import ./src/samples {
+  added, monthly_contract, moved, one_month, one_month_with_birch, reading, two_customers,
+}
 
 fn summary(resettlement: Resettlement) -> List<Text> {
   resettlement.credits.map(owed => {
@@ -78,7 +80,7 @@ test "a group that was billed to the wrong customer is refunded, and is the righ
 }
 
 // Acme paid nothing. A correction gave it a shortfall of 1.00, and is now withdrawn.
-test "an earlier shortfall is taken as paid, unless the records from before it are compared" {
+test "compare takes its first settlement as paid, even a shortfall in it" {
   corrected = with_color_allowance(200)
   uncorrected = settle(Records { ..corrected, corrections: [] })
   expect compare(settle(corrected), uncorrected).credits[0].credit == 1
@@ -153,3 +155,47 @@ test "a refusal of earlier records says which they are" {
 
 expect EarlierRefusal { position: 2, cause: :too_large }.text()
   == "in set 2 of the earlier records, a total of pages or cents doesn't fit in 64 bits"
+
+fn figures(resettlement: Resettlement) -> List<Text> {
+  resettlement.credits.map(
+    owed => "{owed.customer} {owed.billed} {owed.rebuilt} {owed.credit} under {owed.paid_under}"
+  )
+}
+
+// The correction takes north from 10.00 to 1.50, and south from 0.00 to 0.75.
+test "a customer's groups are added up before the lowest settlement is chosen" {
+  var earlier = one_month_with_birch(0.75)
+  earlier.contracts[1].customer = "Acme"
+  latest = Records { ..earlier, corrections: [Correction { model: "CX", factor: 0.5 }] }
+  expect figures(resettle_after([earlier], latest)) == ["Acme 2.25 1.50 0.75 under 1"]
+}
+
+test "a customer who has once had no group has paid nothing" {
+  acme = one_month(0.25)
+  var cedar = copy acme
+  cedar.contracts[0].customer = "Cedar"
+  expect figures(resettle_after([acme, acme], cedar))
+    == ["Acme 5.50 0.00 5.50 under 2", "Cedar 0.00 5.50 0.00 under 2"]
+  expect figures(resettle_after([acme, cedar, acme], acme))
+    == ["Acme 0.00 5.50 0.00 under 2", "Cedar 0.00 0.00 0.00 under 3"]
+  expect figures(resettle_after([acme, acme, cedar], cedar))
+    == ["Acme 0.00 0.00 0.00 under 3", "Cedar 0.00 5.50 0.00 under 2"]
+}
+
+test "a customer's total that's too large is blamed on the records that have it" {
+  (huge, small) = (two_machines(Int.max_value(), "south"), two_machines(1, "south"))
+  expect resettle_after([huge], small) fails EarlierRefusal { position: 1, cause: :too_large }
+  expect resettle_after([small, huge], small) fails EarlierRefusal {
+    position: 2,
+    cause: :too_large,
+  }
+
+  expect resettle_after([small], huge) fails Refusal(:too_large)
+}
+
+test "a resettlement that was saved by an older version still opens" {
+  saved = `{"credits":[{"customer":"Acme","billed":0.00,"rebuilt":0.00,"credit":0.00,`
+    + `"shortfall":0.00,"departments":[]}],"billed":{"groups":[],"machines":[]},`
+    + `"rebuilt":{"groups":[],"machines":[]}}`
+  expect figures(json.decode_strict<Resettlement>(saved)) == ["Acme 0.00 0.00 0.00 under 0"]
+}

@@ -8,7 +8,9 @@ import ./refusal { Refusal }
 // fell.
 pub data DepartmentCredit { department: Text, billed: Money, rebuilt: Money, credit: Money }
 
-// `shortfall` is how much the rebuilt charges exceed the billed ones.
+// `shortfall` is how much the rebuilt charges exceed the billed ones. `paid_under` is the
+// settlement that the billed ones come from: 0 for the original invoices, or else the position of a
+// set of earlier records, from 1. Its default is for JSON that was written without it.
 pub type Credit {
   pub readonly customer: Text,
   pub readonly billed: Money,
@@ -16,6 +18,7 @@ pub type Credit {
   pub readonly credit: Money,
   pub readonly shortfall: Money,
   pub readonly departments: List<DepartmentCredit>,
+  pub readonly paid_under: Size = 0,
 }
   // A customer is credited exactly what they overpaid.
   claim @credit - @shortfall == @billed - @rebuilt and (@credit == 0 or @shortfall == 0)
@@ -157,7 +160,12 @@ pub spec fn Credit.is_between(self, billed: [Statement], rebuilt: [Statement]) -
 }
 
 // Takes the statements of the customer's groups, as they were billed and as they've been rebuilt.
-pub fn credit_for(customer: Text, billed: [Statement], rebuilt: [Statement]) -> Credit {
+pub fn credit_for(
+  customer: Text,
+  paid_under: Size,
+  billed: [Statement],
+  rebuilt: [Statement],
+) -> Credit {
   claim if succeeds {
     result.customer == customer and result.is_between(billed, rebuilt)
   }
@@ -182,5 +190,6 @@ pub fn credit_for(customer: Text, billed: [Statement], rebuilt: [Statement]) -> 
     credit: max(overpaid, 0),
     shortfall: max(-overpaid, 0),
     departments,
+    paid_under,
   }
 }

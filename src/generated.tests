@@ -126,6 +126,7 @@ fn owed_in(outcome: Resettlement) -> List<Owed> {
       credit: owed.credit.units,
     },
     shortfall: owed.shortfall.units,
+    paid_under: owed.paid_under,
     departments: owed.departments.map(line => Cents {
       name: line.department,
       billed: line.billed.units,

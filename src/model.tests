@@ -24,7 +24,7 @@ pub data Line {
 
 // A customer's figures or a department's, in cents.
 pub data Cents { name: Text, billed: Int, rebuilt: Int, credit: Int }
-pub data Owed { customer: Cents, shortfall: Int, departments: List<Cents> }
+pub data Owed { customer: Cents, shortfall: Int, departments: List<Cents>, paid_under: Int = 0 }
 
 fn pick<T: Copy>(kind: Kind, black: T, color: T) -> T {
   if kind == :black { black } else { color }
@@ -201,6 +201,6 @@ pub fn compare_after(earlier: [List<Line>], rebuilt: [Line]) -> List<Owed> {
   Set.of(all_lines.map(line => line.customer)).keys().sorted().map(customer => {
     totals = earlier.map(lines => owed_to(customer, lines, []).customer.billed)
     paid_under = totals.find_last_where(total => total == totals.min()) else panic("there's one")
-    owed_to(customer, earlier[paid_under], rebuilt)
+    Owed { ..owed_to(customer, earlier[paid_under], rebuilt), paid_under }
   })
 }

@@ -45,7 +45,8 @@ test "the JSON has the credits and both settlements" with scenarios {
     output = json.parse(run_command("demo --json").stdout)
     expect output.at("credits").item(1).json()
       == `{"customer":"Birch","billed":30.00,"rebuilt":16.50,"credit":13.50,"shortfall":0.00,`
-        + `"departments":[{"department":"Legal","billed":30.00,"rebuilt":16.50,"credit":13.50}]}`
+        + `"departments":[{"department":"Legal","billed":30.00,"rebuilt":16.50,"credit":13.50}],`
+        + `"paid_under":0}`
     for (side, overage) in [("billed", 100), ("rebuilt", 50)] {
       february = output.at(side).at("groups").item(0).at("periods").item(1)
       expect february.at("color").at("pages").at("overage").int() == overage
@@ -190,5 +191,23 @@ test "on a tie, the departments are those of the latest settlement" with scenari
     earlier = [one_month(0.25), one_month(0.25, department: "Legal")]
     expect rows_of(output_after(earlier, one_month(0.5, department: "Legal")))
       == ["Acme 5.50 1.00 4.50 0.00", "Legal 5.50 1.00 4.50"]
+  })
+}
+
+fn paid_under(earlier: [Records], latest: Records) -> List<Int> {
+  output = json.parse(output_after(earlier, latest, " --json"))
+  last_file = json.parse(output_after([], earlier[earlier.size - 1], " --json"))
+  expect output.at("billed").json() == last_file.at("rebuilt").json()
+  output.at("credits").items().map(owed => owed.at("paid_under").int())
+}
+
+test "the JSON says which settlement was paid, and has the last file's in full" with scenarios {
+  legal = one_month(0.25, department: "Legal")
+  with_tool(() => {
+    expect paid_under([one_month(1, 100)], one_month(0, 100)) == [0]
+    expect paid_under([one_month(0.25)], one_month(0.4)) == [1]
+    expect paid_under([one_month(0.5), one_month(0.25)], one_month(0.4)) == [1]
+    expect paid_under([one_month_with_birch(0.75)], one_month_with_birch(0.5)) == [1, 0]
+    expect paid_under([one_month(0.25), legal], one_month(0.5, department: "Legal")) == [2]
   })
 }
