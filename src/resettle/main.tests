@@ -1,6 +1,6 @@
 // These tests run the real main on a simulated machine.
 import server/scenarios { CommandResult, run_command, start_command, write_file }
-import ../samples { one_month, one_month_with_birch }
+import ../samples { one_month, one_month_with_birch, reading }
 
 const demo: Str = embed "../../demo/records.json"
 
@@ -209,5 +209,48 @@ test "the JSON says which settlement was paid, and has the last file's in full" 
     expect paid_under([one_month(0.5), one_month(0.25)], one_month(0.4)) == [1]
     expect paid_under([one_month_with_birch(0.75)], one_month_with_birch(0.5)) == [1, 0]
     expect paid_under([one_month(0.25), legal], one_month(0.5, department: "Legal")) == [2]
+  })
+}
+
+const recounted_heading = "\n\nThese machines' settled pages differ from the billed records:\n"
+
+fn demo_records() -> Records { json.decode_strict<Records>(demo) }
+
+test "a machine whose readings were lost is pointed out, and is still refunded" with scenarios {
+  var latest = demo_records()
+  latest.machines[0].readings.truncate(1)
+  with_tool(() => {
+    output = output_after([demo_records()], latest)
+    expect rows_of(output).has("Acme 5.00 0.00 5.00 0.00")
+    expect rows_of(output).has("Birch 16.50 0.00 16.50 0.00")
+    expect output.ends_with(
+      recounted_heading + "Machine  Billed  Rebuilt\nA          2800        0\n"
+    )
+  })
+}
+
+test "a reading after the last period doesn't make a machine recounted" with scenarios {
+  var latest = demo_records()
+  latest.machines[1].readings.push(reading("05-01", 907, 207))
+  with_tool(() => {
+    output = output_after([demo_records()], latest)
+    expect rows_of(output).has("Acme 5.00 5.00 0.00 0.00")
+    expect rows_of(output).has("Birch 16.50 16.50 0.00 0.00")
+    expect output.ends_with("weren't settled:\nGroup  Black  Color\nsouth    400    100\n")
+  })
+}
+
+test "a counter that's been read higher is pointed out" with scenarios {
+  with_tool(() => {
+    expect output_after([one_month(0.25)], one_month(0.25, 240)) == """
+      Customer  Billed  Rebuilt  Credit  Shortfall
+      Acme        5.50     8.60    0.00       3.10
+        Sales     5.50     8.60    0.00
+
+      These machines' settled pages differ from the billed records:
+      Machine  Billed  Rebuilt
+      M          1200     1240
+
+      """
   })
 }
