@@ -12,6 +12,7 @@ import ./src/pages
 import ./src/payment { Payments }
 import ./src/pool
 import ./src/records
+import ./src/recount
 import ./src/refusal
 import ./src/settlement
 
@@ -31,6 +32,7 @@ pub type Correction = records.Correction
 // What it gets back.
 pub type Credit = credit.Credit
 pub type DepartmentCredit = credit.DepartmentCredit
+pub type Recount = recount.Recount
 pub type Settlement = settlement.Settlement
 pub type MachineTotal = settlement.MachineTotal
 pub type Statement = ledger.Statement
@@ -52,8 +54,14 @@ pub type Count = pages.Count
 pub type Kind = pages.Kind
 pub type Pages = pages.Pages
 
-// There's a credit for every customer, in order of name, even if it's zero.
-pub data Resettlement is Json { credits: List<Credit>, billed: Settlement, rebuilt: Settlement }
+// There's a credit for every customer, in order of name, even if it's zero. `recounted` is in
+// order of serial number, and only `resettle_after` puts anything in it.
+pub data Resettlement is Json {
+  credits: List<Credit>,
+  billed: Settlement,
+  rebuilt: Settlement,
+  recounted: List<Recount> = [],
+}
 
 spec fn statements_for(customer: Text, settled: Settlement) -> [Statement] {
   settled.groups.filter(statement => statement.customer == customer)

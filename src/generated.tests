@@ -146,12 +146,16 @@ test "every period and every credit matches the day-by-day model" (seed: u32) {
   expect owed_in(outcome) == model.compare(billed, rebuilt)
 }
 
-type Revision = history | factors | customers | terms
+type Revision = history | readings | factors | customers | terms
 
-// Takes one part of the records from another fleet. The groups and their periods stay the same.
+// Takes one part of the records from another fleet, or loses the readings beyond as many as it has.
+// The groups and their periods stay the same.
 fn revise(edit supplied: Records, revision: Revision, other: Records) {
   match revision {
     :history => (supplied.history, supplied.machines) = (other.history, other.machines)
+    :readings => for at, edit machine in supplied.machines {
+      machine.readings.truncate(other.machines[at].readings.size)
+    }
     :factors => supplied.corrections = other.corrections
     :customers => for at, edit terms in supplied.contracts {
       terms.customer = other.contracts[at].customer
@@ -184,7 +188,11 @@ fn any_revisions(seed: u32) -> List<Records> {
     match rng.below(6) {
       0 => {}
       1 => next.corrections = []
-      else => revise(edit next, Revision.all[rng.below(4)], any_records(seed +% u32(number)))
+      else => revise(
+        edit next,
+        Revision.all[rng.below(Revision.all.size)],
+        any_records(seed +% u32(number)),
+      )
     }
 
     files.push(next)
@@ -222,6 +230,39 @@ test "credits after several resettlements match the model" (seed: u32) {
     expect owed_in(outcome) == model.compare_after(settlements[..at + 1], settlements[at + 1])
     expect lines_of(outcome.billed) == settlements[at]
     expect lines_of(outcome.rebuilt) == settlements[at + 1]
+  }
+}
+
+test "the recounted machines match the model" (seed: u32) {
+  files = any_revisions(seed)
+  settled = files.map(file => model.settled_pages(file))
+  for at in 1..files.size {
+    recounted = resettle_after(files[..at], files[at]).recounted
+    expect recounted.map(machine => (machine.serial, Int(machine.billed), Int(machine.rebuilt)))
+      == model.recounted(settled[at - 1], settled[at])
+  }
+}
+
+fn pages_used(settled: Settlement) -> Int {
+  lines_of(settled).sum(line => line.by_department.values().sum())
+}
+
+test "no page leaves the bills or joins them without a recounted machine to explain it" (
+  seed: u32,
+) {
+  files = any_revisions(seed)
+  for at in 1..files.size {
+    outcome = resettle_after(files[..at], files[at])
+    expect outcome.recounted.sum(machine => Int(machine.billed) - Int(machine.rebuilt))
+      == pages_used(outcome.billed) - pages_used(outcome.rebuilt)
+  }
+}
+
+// The other fleet's corrections have other dates too, so the machines' service is cut differently.
+test "a change of factors alone never lists a machine as recounted" (seed: u32) {
+  earlier = any_records(seed)
+  for corrections in [any_records(seed +% 1).corrections, []] {
+    expect resettle_after([earlier], Records { ..earlier, corrections }).recounted == []
   }
 }
 
