@@ -1,12 +1,7 @@
 # Notes
 
 ## Open questions
-SPEC.md leaves these open. Each says what the library does until the owner decides.
-
-7. **Must the billed records and the new ones have the same readings?** They needn't, so a misread
-   counter can be put right. But pages that the new records lack by mistake are refunded, and pages
-   from later readings use up a credit, with no warning. The alternative is to refuse or point out a
-   machine whose total differs.
+None.
 
 ## Rules that must always hold
 1. Reclassifying pages never changes a machine's total page count.
@@ -17,6 +12,7 @@ SPEC.md leaves these open. Each says what the library does until the owner decid
 6. The departments' credits add up to the customer's, to the cent.
 7. However often the records are revised, a customer's credits add up to exactly their original
    invoices less their lowest settlement.
+8. A change of factors alone never lists a machine as recounted.
 
 ## Other rules
 - A resettlement never raises a bill. One customer's groups are netted, and if they work out higher,

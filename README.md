@@ -22,10 +22,8 @@ machine left Acme's Sales after January, but the color pages that it didn't real
 forward, and cover half of Design's extra pages in February.
 
 - `--detail` adds each group's rebuilt periods and each machine's pages, as in demo/detail.txt.
-- `--json` prints the credits and both settlements in full.
+- `--json` prints the credits, both settlements in full, and the recounted machines.
 - `--billed FILE` names the records of an earlier resettlement, as described below.
-  Both files should also end at the same readings, since pages that only FILE has are refunded, and
-  pages that it lacks are taken off the credit.
 - `-` in place of the records reads standard input.
 
 It exits with 1 if the records can't be settled, 2 for a bad file or option, and 3 if output was lost.
@@ -48,6 +46,18 @@ settlement, whichever was paid.
 **The program doesn't know of a shortfall that was collected after all, or of a resettlement whose
 file is left out.** The first can make a credit too small. The second can pay a credit twice, or, if
 it's the first file, put the wrong original invoices in place of the real ones.
+
+Readings may differ from the earlier files', so that a misread counter can be put right. But readings
+that were lost by mistake are refunded too. So a machine is pointed out as *recounted* if its settled
+pages, black and color together, differ between the last earlier file and the new records. Pages
+outside their group's periods don't count, and a machine that one side lacks has 0 there. The credits
+are still given, the exit code is 0, and the output ends with a table to check before you pay them:
+
+    These machines' settled pages differ from the billed records:
+    Machine  Billed  Rebuilt
+    A          2800        0
+
+`--json` always has that list as `recounted`, even if it's empty.
 
 ## The records
 demo/records.json is a whole example. Whatever has a date happens at the start of that day, so a
@@ -86,8 +96,9 @@ fn main() {
 
 `resettle` is made of `settle(records)`, which rebuilds one set of records, and
 `compare(billed, rebuilt)`, which credits the difference between two settlements. **`compare` takes
-its first settlement as paid,** even a shortfall in it, and its `paid_under` is always 0. So to
-resettle again, call `resettle_after(earlier, latest)`, which does what `--billed` does.
+its first settlement as paid,** even a shortfall in it. Its `paid_under` is always 0, and it doesn't
+look for recounted machines. So to resettle again, call `resettle_after(earlier, latest)`, which does
+all that `--billed` does.
 
 None of them does any input or output. Each fails with a `Refusal` that says what's wrong. If the
 fault is in earlier records, `resettle_after` wraps it in an `EarlierRefusal` with their position.

@@ -14,7 +14,7 @@ import ./src/pool
 import ./src/records
 import ./src/recount
 import ./src/refusal
-import ./src/settlement
+import ./src/settlement { Outcome }
 
 // What a caller supplies.
 pub type Records = records.Records
@@ -112,7 +112,7 @@ pub fn settle(supplied: Records) -> Settlement fails Refusal {
     result.follows(supplied, history.in_date_order(supplied.history))
   }
 
-  settlement.settle(supplied)
+  settlement.rebuild(supplied).settlement
 }
 
 fn days_of(statement: Statement) -> List<(Date, Date)> {
@@ -204,29 +204,30 @@ pub fn resettle(latest: Records) -> Resettlement fails Refusal {
   compare(settle(Records { ..latest, corrections: [] }), settle(latest))
 }
 
-// Returns the settlement of one set of earlier records, once `payments` has taken it in.
+// Rebuilds one set of earlier records, and has `payments` take its settlement in.
 fn replay(
   edit payments: Payments,
   supplied: Records,
   position: Size,
   rebuilt: Settlement,
-) -> Settlement {
+) -> Outcome {
   {
-    billed = settle(supplied)
-    check_same_periods(billed, rebuilt)
-    payments.revise(billed)
+    billed = settlement.rebuild(supplied)
+    check_same_periods(billed.settlement, rebuilt)
+    payments.revise(billed.settlement)
     billed
   } catch cause {
     fail EarlierRefusal { position, cause }
   }
 }
 
-// Credits customers who have been resettled before. `earlier` has the records of each of those
-// resettlements, oldest first. If there were none, this is the same as `resettle`.
+// Credits customers who have been resettled before, and points out the machines that were recounted
+// since the last time. `earlier` has the records of each of those resettlements, oldest first. If
+// there were none, this is the same as `resettle`.
 pub fn resettle_after(earlier: [Records], latest: Records) -> Resettlement
     fails Refusal | EarlierRefusal {
   first = earlier.first() else return resettle(latest)
-  rebuilt = settle(latest)
+  Outcome { settlement: rebuilt, settled_pages: pages_now } = settlement.rebuild(latest)
   var payments = Payments(settle(Records { ..first, corrections: [] })) catch cause {
     fail EarlierRefusal { position: 1, cause }
   }
@@ -234,6 +235,12 @@ pub fn resettle_after(earlier: [Records], latest: Records) -> Resettlement
   // Settlements are large, so only the last is kept.
   last = earlier.size - 1
   for at in 0..last { _ = replay(edit payments, earlier[at], at + 1, rebuilt) }
-  billed = replay(edit payments, earlier[last], last + 1, rebuilt)
-  Resettlement { credits: credits_between(payments, rebuilt), billed, rebuilt }
+  Outcome { settlement: billed, settled_pages: pages_before } =
+    replay(edit payments, earlier[last], last + 1, rebuilt)
+  Resettlement {
+    credits: credits_between(payments, rebuilt),
+    billed,
+    rebuilt,
+    recounted: recount.recounted(pages_before, pages_now),
+  }
 }

@@ -87,8 +87,7 @@ test "compare takes its first settlement as paid, even a shortfall in it" {
   expect compare(uncorrected, uncorrected).credits[0].credit == 0
 }
 
-// NOTES.md, question 7.
-test "pages that were billed are refunded if the new records have lost their readings" {
+test "compare refunds pages that were billed if the new records have lost their readings" {
   var latest = two_customers()
   latest.machines[0].readings.truncate(1)
   expect compare(settle(two_customers()), settle(latest)).credits.map(owed => owed.credit)
@@ -198,4 +197,39 @@ test "a resettlement that was saved by an older version still opens" {
     + `"shortfall":0.00,"departments":[]}],"billed":{"groups":[],"machines":[]},`
     + `"rebuilt":{"groups":[],"machines":[]}}`
   expect figures(json.decode_strict<Resettlement>(saved)) == ["Acme 0.00 0.00 0.00 under 0"]
+}
+
+test "a machine that one side lacks has no pages there, and machines are in order of serial" {
+  var renamed = one_month(0.25)
+  renamed.machines[0].serial = "L"
+  renamed.machines.push(Machine { serial: "spare", model: "CX", readings: [] })
+  renamed.history = [added("01-01", "L", "north", "Sales", 1000, 100)]
+  expect resettle_after([one_month(0.25)], renamed).recounted == [
+    Recount { serial: "L", billed: 0, rebuilt: 1200 },
+    Recount { serial: "M", billed: 1200, rebuilt: 0 },
+  ]
+}
+
+test "only the last earlier records count, and black and color count together" {
+  var latest = one_month(0.25, 240)
+  latest.machines[0].readings[1].black = 960
+  expect resettle_after([one_month(0.25, 999), one_month(0.25)], latest).recounted == []
+}
+
+// South isn't settled for March, so A's pages then are unsettled only if it's in that group.
+test "a move can recount a machine whose readings are the same" {
+  var latest = two_customers()
+  latest.contracts[0].periods = 2
+  earlier = Records { ..latest, history: latest.history.filter(change => change is not :moved(_)) }
+  expect resettle_after([earlier], latest).recounted == [
+    Recount { serial: "A", billed: 2800, rebuilt: 2100 },
+    Recount { serial: "B", billed: 600, rebuilt: 0 },
+  ]
+}
+
+test "black and color pages are recounted even if their sum is too large for an Int" {
+  var huge = one_month(0, Int.max_value())
+  huge.contracts[0].overage_price = Prices { black: 0, color: 0 }
+  huge.machines[0].readings[1].black = Int.max_value()
+  expect resettle_after([huge], one_month(0)).recounted[0].billed == u64.max_value() - 1
 }

@@ -113,7 +113,8 @@ spec fn Ledger.accounted_for(self, department: Text, kind: Kind) -> Int {
   @tallies.sum(tally => tally.printed_by(department, kind)) + @unsettled.of_kind(kind)
 }
 
-pub fn Ledger.post(edit self, run: Run) {
+// Returns whether the run is in one of the periods.
+pub fn Ledger.post(edit self, run: Run) -> Bool {
   spec department = run.posting.department
   spec day = run.days.from
   claim @contract == old @contract and @spans() == (old self).spans()
@@ -151,7 +152,8 @@ pub fn Ledger.post(edit self, run: Run) {
   }
 
   at = @tallies.partition_point(tally => tally.days.until <= run.days.from)
-  if at < @tallies.size and @tallies[at].days.has(run.days.from) {
+  is_settled = at < @tallies.size and @tallies[at].days.has(run.days.from)
+  if is_settled {
     edit printed = @tallies[at].by_department.get_or_insert(run.posting.department, no_pages)
     printed = printed.plus(run.corrected)
   } else {
@@ -159,6 +161,7 @@ pub fn Ledger.post(edit self, run: Run) {
   }
 
   @posted = proof_only(@posted + [run])
+  is_settled
 }
 
 // Departments are in order of name, so that the order of the records can't move an odd cent.

@@ -214,15 +214,19 @@ fn is_in_term(terms: Contract, day: Date) -> Bool {
 pub fn settled_pages(supplied: Records) -> Map<Text, Int> {
   diaries = diaries_of(supplied)
   Map.of(supplied.machines, machine => {
-    settled = printed_by(supplied, machine, diaries).filter(entry => supplied.contracts.any(
-      terms => terms.group == entry.place.group and is_in_term(terms, entry.day)
-    ))
+    settled = printed_by(supplied, machine, diaries).filter(
+      entry => supplied.contracts.any(
+        terms => terms.group == entry.place.group and is_in_term(terms, entry.day)
+      )
+    )
     (machine.serial, settled.sum(entry => entry.black + entry.color))
   })
 }
 
 pub fn recounted(billed: Map<Text, Int>, rebuilt: Map<Text, Int>) -> List<(Text, Int, Int)> {
-  Set.of(billed.keys() + rebuilt.keys()).keys().sorted()
+  Set.of(billed.keys() + rebuilt.keys())
+    .keys()
+    .sorted()
     .map(serial => (serial, billed.get(serial) else 0, rebuilt.get(serial) else 0))
     .filter(line => line.1 != line.2)
 }

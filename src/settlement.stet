@@ -7,7 +7,7 @@ import ./contract { are_periods_of, is_allowance, periods_of }
 import ./correction { Fault, faults_of, is_factor_on }
 import ./history { allowance_days, posting_on, Stint }
 import ./ledger { Ledger, Statement }
-import ./pages { Kind, Pages }
+import ./pages { Kind, no_pages, Pages }
 import ./records { Change, Contract, Correction, Machine, Records }
 import ./refusal { Refusal }
 import ./usage { Run }
@@ -17,6 +17,9 @@ pub data MachineTotal { serial: Text, counted: Pages, corrected: Pages, last_rea
 
 // Groups are in order of name, and machines in order of serial number.
 pub data Settlement { groups: List<Statement>, machines: List<MachineTotal> }
+
+// `settled_pages` has each machine's pages in its groups' periods, by serial number.
+pub data Outcome { settlement: Settlement, settled_pages: Map<Text, Pages> }
 
 // A name that's misspelled or repeated would silently drop pages or count them twice.
 fn check_names(records: Records, stints: [Stint]) {
@@ -138,10 +141,17 @@ spec fn have_gained(before: Map<Text, Ledger>, after: Map<Text, Ledger>, runs: [
   }
 }
 
-fn post(edit ledgers: Map<Text, Ledger>, runs: [Run]) {
+// Returns the pages that are in their group's periods.
+fn post(edit ledgers: Map<Text, Ledger>, runs: [Run]) -> Pages {
   claim if succeeds { have_gained(old ledgers, ledgers, runs) }
 
-  for run in runs { ledgers[run.posting.group].post(run) }
+  var settled = no_pages
+  for run in runs {
+    is_settled = ledgers[run.posting.group].post(run)
+    if is_settled { settled = settled.plus(run.corrected) }
+  }
+
+  settled
 }
 
 fn statements(ledgers: Map<Text, Ledger>, stints: [Stint]) -> List<Statement> {
@@ -172,14 +182,14 @@ fn statements(ledgers: Map<Text, Ledger>, stints: [Stint]) -> List<Statement> {
   groups
 }
 
-pub fn settle(records: Records) -> Settlement {
+pub fn rebuild(records: Records) -> Outcome {
   claim if succeeds {
-    result.follows(records, history.in_date_order(records.history))
+    result.settlement.follows(records, history.in_date_order(records.history))
   }
 
   // Reclassifying never changes a machine's total.
   claim if succeeds {
-    every total in result.machines {
+    every total in result.settlement.machines {
       total.corrected.black + total.corrected.color == total.counted.black + total.counted.color
     }
   }
@@ -192,6 +202,7 @@ pub fn settle(records: Records) -> Settlement {
   periods = periods_by_group(records.contracts)
   faults = faults_by_model(records.corrections)
   var ledgers = open_ledgers(records.contracts, periods), machines = List<MachineTotal>()
+  var settled_pages = Map<Text, Pages>()
   stints_by_serial = stints.group_by(stint => stint.serial)
   prove every serial: Text {
     identical(stints_by_serial.get(serial) else [], stints.filter(stint => stint.serial == serial))
@@ -217,7 +228,7 @@ pub fn settle(records: Records) -> Settlement {
     own_faults = faults.get(machine.model) else []
     runs = usage.runs_of(machine, served, periods, own_faults)
     proof runs_follow_records(runs, machine, records, changes, stints, served, periods, own_faults)
-    post(edit ledgers, runs)
+    settled_pages[machine.serial] = post(edit ledgers, runs)
     machines.push(total_for(machine, runs))
     spec by_machine += [runs]
   }
@@ -234,5 +245,5 @@ pub fn settle(records: Records) -> Settlement {
     joined(by_machine),
   )
   prove is_settled_by(settled, records, changes, Printed { by_machine })
-  settled
+  Outcome { settlement: settled, settled_pages }
 }

@@ -1,3 +1,4 @@
+import ../fleet { settle }
 import ./samples { added, moved, reading, replaced, two_customers }
 
 test "pages freed by a correction stay with the old group after the machine has left" {

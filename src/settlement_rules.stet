@@ -1,4 +1,4 @@
-// What it means for a settlement to be right, in terms of the records. `settle` claims this.
+// What it means for a settlement to be right, in terms of the records. `rebuild` claims this.
 part of settlement
 
 spec fn in_group(group: Text, runs: [Run]) -> [Run] {

@@ -1,4 +1,4 @@
-// Joins what's proved of each step into the claim on `settle`.
+// Joins what's proved of each step into the claim on `rebuild`.
 part of settlement
 
 proof fn statements_follow_records(

@@ -254,3 +254,28 @@ test "a counter that's been read higher is pointed out" with scenarios {
       """
   })
 }
+
+test "recounted machines come last, after the detail and the unsettled pages" with scenarios {
+  var latest = one_month(0.25, 240)
+  latest.machines[0].readings.push(reading("02-09", 1001, 240))
+  with_tool(() => {
+    expect output_after([one_month(0.25)], latest, " --detail").ends_with(
+      "north      1      0"
+        + recounted_heading
+        + "Machine  Billed  Rebuilt\nM          1200     1240\n"
+    )
+  })
+}
+
+fn recounted_json(earlier: [Records], latest: Records) -> Text {
+  json.parse(output_after(earlier, latest, " --json")).at("recounted").json()
+}
+
+test "the JSON always lists the recounted machines" with scenarios {
+  with_tool(() => {
+    expect recounted_json([], one_month(0.25)) == "[]"
+    expect recounted_json([one_month(0.25)], one_month(0.4)) == "[]"
+    expect recounted_json([one_month(0.25)], one_month(0.25, 240))
+      == `[{"serial":"M","billed":1200,"rebuilt":1240}]`
+  })
+}

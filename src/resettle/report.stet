@@ -1,5 +1,5 @@
 // Lays a resettlement out as tables for people to read.
-import fleet { Credit, Kind, Settlement }
+import fleet { Credit, Kind, Recount, Settlement }
 import unicode { Align, format_table }
 
 type Row = List<Text>
@@ -82,4 +82,12 @@ pub fn unsettled(settlement: Settlement) -> Text? {
   if rows.is_empty() { return none }
   "These pages are outside their group's periods, and weren't settled:\n"
     + format(["Group"], ["Black", "Color"], rows)
+}
+
+// Returns none if no machine was recounted.
+pub fn recounted(all: [Recount]) -> Text? {
+  if all.is_empty() { return none }
+  rows: List<Row> = all.map(machine => [machine.serial, "{machine.billed}", "{machine.rebuilt}"])
+  "These machines' settled pages differ from the billed records:\n"
+    + format(["Machine"], ["Billed", "Rebuilt"], rows)
 }
