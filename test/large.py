@@ -45,13 +45,37 @@ records = {
     "contracts": [{"group": f"g{n}", "customer": "Acme", **terms} for n in range(GROUPS)],
     "machines": machines,
     "history": history,
-    "corrections": [{"model": "CX", "factor": 0.1}],
 }
-with tempfile.NamedTemporaryFile("w") as file:
-    file.write(json.dumps(records))
-    file.flush()
-    table = subprocess.check_output([os.environ["PROGRAM"], file.name], text=True)
 
-# For 36 months, each lease had 30 pages that were billed at 10 cents instead of 1.
-credit = table.splitlines()[1].split()[3]
-assert int(credit.replace(".", "")) == LEASES * 36 * 30 * 9, table
+
+def save(folder, name, factor):
+    path = os.path.join(folder, name)
+    with open(path, "w") as file:
+        file.write(json.dumps({**records, "corrections": [{"model": "CX", "factor": factor}]}))
+    return path
+
+
+def run(*arguments):
+    return subprocess.check_output([os.environ["PROGRAM"], *arguments], text=True).splitlines()
+
+
+def cents_credited(table):
+    return int(table[1].split()[3].replace(".", ""))
+
+
+with tempfile.TemporaryDirectory() as folder:
+    # For 36 months, each lease had 30 pages that were billed at 10 cents instead of 1.
+    first = save(folder, "first", 0.1)
+    table = run(first)
+    assert cents_credited(table) == LEASES * 36 * 30 * 9, table
+
+    # The correction is withdrawn, and then doubled, which is 30 pages more than the first. One old
+    # machine's last reading also turns out to be 7 black pages too low, and they cost a cent each.
+    second = save(folder, "second", 0)
+    machines[0]["readings"][-1]["black"] += 7
+    table = run(save(folder, "third", 0.2), "--billed", first, "--billed", second)
+    assert cents_credited(table) == LEASES * 36 * 30 * 9 - 7, table
+    assert [row.split() for row in table[-2:]] == [
+        ["Machine", "Billed", "Rebuilt"],
+        ["old0", "46800", "46807"],
+    ], table
