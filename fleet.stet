@@ -9,7 +9,7 @@ import ./src/credit
 import ./src/history
 import ./src/ledger
 import ./src/pages
-import ./src/payment { Payments }
+import ./src/payment { Payments, statements_for }
 import ./src/pool
 import ./src/records
 import ./src/recount
@@ -63,10 +63,6 @@ pub data Resettlement is Json {
   recounted: List<Recount> = [],
 }
 
-spec fn statements_for(customer: Text, settled: Settlement) -> [Statement] {
-  settled.groups.filter(statement => statement.customer == customer)
-}
-
 spec fn covers(credits: [Credit], settled: Settlement) -> Bool {
   every statement in settled.groups {
     any owed in credits { owed.customer == statement.customer }
@@ -83,6 +79,16 @@ spec fn credits_each_customer(credits: [Credit], billed: Settlement, rebuilt: Se
     }
 }
 
+// Each customer in any of the settlements has one credit, for the fall from what they had paid.
+spec fn credits_since(credits: [Credit], earlier: [Settlement], rebuilt: Settlement) -> Bool {
+  credits.all_distinct(owed => owed.customer)
+    and (every settled in earlier { covers(credits, settled) })
+    and covers(credits, rebuilt)
+    and every owed in credits {
+      payment.is_since(owed, earlier, statements_for(owed.customer, rebuilt))
+    }
+}
+
 fn in_either(some_names: [Text], others: [Text]) -> List<Text> {
   claim result.all_distinct(name => name)
   claim every name in some_names { result.has(name) }
@@ -94,6 +100,8 @@ fn in_either(some_names: [Text], others: [Text]) -> List<Text> {
 }
 
 fn credits_between(payments: Payments, rebuilt: Settlement) -> List<Credit> {
+  claim if succeeds { credits_since(result, payments.settlements, rebuilt) }
+
   after = rebuilt.groups.group_by(statement => statement.customer)
   prove every name: Text {
     identical(after.get(name) else [], statements_for(name, rebuilt))
@@ -182,6 +190,10 @@ pub fn compare(take billed: Settlement, take rebuilt: Settlement) -> Resettlemen
   claim if succeeds { identical(result.rebuilt, old rebuilt) }
   claim if succeeds { are_comparable(result.billed, result.rebuilt) }
   claim if succeeds {
+    every owed in result.credits { owed.paid_under == 0 }
+  }
+
+  claim if succeeds {
     credits_each_customer(result.credits, result.billed, result.rebuilt)
   }
 
@@ -204,6 +216,29 @@ pub fn resettle(latest: Records) -> Resettlement fails Refusal {
   compare(settle(Records { ..latest, corrections: [] }), settle(latest))
 }
 
+spec fn is_settlement_of(settled: Settlement, supplied: Records) -> Bool {
+  settled.follows(supplied, history.in_date_order(supplied.history))
+}
+
+spec fn are_invoices_of(settled: Settlement, supplied: Records) -> Bool {
+  settled.follows(Records { ..supplied, corrections: [] }, history.in_date_order(supplied.history))
+}
+
+// The original invoices, and then the settlement of each earlier set of records.
+spec data Past { settlements: List<Settlement> }
+
+spec fn Resettlement.comes_after(self, past: Past, earlier: [Records]) -> Bool {
+  earlier.size > 0
+    and past.settlements.size == earlier.size + 1
+    and are_invoices_of(past.settlements[0], earlier[0])
+    and (every at, supplied in earlier {
+      is_settlement_of(past.settlements[at + 1], supplied)
+        and are_comparable(past.settlements[at + 1], @rebuilt)
+    })
+    and identical(@billed, past.settlements[earlier.size])
+    and credits_since(@credits, past.settlements, @rebuilt)
+}
+
 // Rebuilds one set of earlier records, and has `payments` take its settlement in.
 fn replay(
   edit payments: Payments,
@@ -211,6 +246,13 @@ fn replay(
   position: Size,
   rebuilt: Settlement,
 ) -> Outcome {
+  claim if succeeds { is_settlement_of(result.settlement, supplied) }
+
+  claim if succeeds { are_comparable(result.settlement, rebuilt) }
+  claim if succeeds {
+    identical(payments.settlements, old payments.settlements + [result.settlement])
+  }
+
   {
     billed = settlement.rebuild(supplied)
     check_same_periods(billed.settlement, rebuilt)
@@ -226,6 +268,16 @@ fn replay(
 // there were none, this is the same as `resettle`.
 pub fn resettle_after(earlier: [Records], latest: Records) -> Resettlement
     fails Refusal | EarlierRefusal {
+  claim if succeeds { is_settlement_of(result.rebuilt, latest) }
+  claim if succeeds and earlier.size > 0 {
+    any past: Past { result.comes_after(past, earlier) }
+  }
+
+  claim if succeeds and earlier.size == 0 {
+    are_invoices_of(result.billed, latest)
+      and credits_since(result.credits, [result.billed], result.rebuilt)
+  }
+
   first = earlier.first() else return resettle(latest)
   Outcome { settlement: rebuilt, settled_pages: pages_now } = settlement.rebuild(latest)
   var payments = Payments(settle(Records { ..first, corrections: [] })) catch cause {
@@ -234,13 +286,26 @@ pub fn resettle_after(earlier: [Records], latest: Records) -> Resettlement
 
   // Settlements are large, so only the last is kept.
   last = earlier.size - 1
-  for at in 0..last { _ = replay(edit payments, earlier[at], at + 1, rebuilt) }
+  for at in 0..last {
+    invariant payments.settlements.size == at + 1
+      and are_invoices_of(payments.settlements[0], first)
+    invariant every done in 0..at {
+      is_settlement_of(payments.settlements[done + 1], earlier[done])
+        and are_comparable(payments.settlements[done + 1], rebuilt)
+    }
+
+    _ = replay(edit payments, earlier[at], at + 1, rebuilt)
+  }
+
   Outcome { settlement: billed, settled_pages: pages_before } =
     replay(edit payments, earlier[last], last + 1, rebuilt)
-  Resettlement {
+  resettled = Resettlement {
     credits: credits_between(payments, rebuilt),
     billed,
     rebuilt,
     recounted: recount.recounted(pages_before, pages_now),
   }
+
+  prove resettled.comes_after(Past { settlements: payments.settlements }, earlier)
+  resettled
 }

@@ -57,7 +57,7 @@ spec fn has_added(before: Charges, after: Charges, side: Side, cents: Int) -> Bo
     and after.rebuilt.units == before.rebuilt.units + (if side == :rebuilt { cents } else { 0 })
 }
 
-spec fn cents_charged(statements: [Statement]) -> Int {
+pub spec fn cents_charged(statements: [Statement]) -> Int {
   claim result >= 0
 
   statements.sum(
@@ -167,7 +167,9 @@ pub fn credit_for(
   rebuilt: [Statement],
 ) -> Credit {
   claim if succeeds {
-    result.customer == customer and result.is_between(billed, rebuilt)
+    result.customer == customer
+      and result.paid_under == paid_under
+      and result.is_between(billed, rebuilt)
   }
 
   var account = Account { total: Charges {}, by_department: Map() }

@@ -1,18 +1,64 @@
 // Works out what customers have paid. Credits are always paid out and shortfalls are never
 // collected, so a customer has paid the lowest of their totals in the settlements so far.
 import ./bill { Money }
-import ./credit { Credit }
+import ./credit { cents_charged, Credit }
 import ./ledger { Statement }
 import ./refusal { Refusal }
 import ./settlement { Settlement }
 
+pub spec fn statements_for(customer: Text, settled: Settlement) -> [Statement] {
+  settled.groups.filter(statement => statement.customer == customer)
+}
+
+spec fn cents_in(settled: Settlement, customer: Text) -> Int {
+  cents_charged(statements_for(customer, settled))
+}
+
+// No settlement charged the customer less than this one, and each later one charged them more.
+spec fn is_paid_under(position: Int, customer: Text, settlements: [Settlement]) -> Bool {
+  0 <= position < settlements.size and every at, other in settlements {
+    paid = cents_in(settlements[position], customer)
+    if at <= position {
+      paid <= cents_in(other, customer)
+    } else {
+      paid < cents_in(other, customer)
+    }
+  }
+}
+
+// All of the credit's billed figures come from the settlement that the customer paid.
+pub spec fn is_since(owed: Credit, earlier: [Settlement], rebuilt: [Statement]) -> Bool {
+  is_paid_under(owed.paid_under, owed.customer, earlier)
+    and owed.is_between(statements_for(owed.customer, earlier[owed.paid_under]), rebuilt)
+}
+
 // A customer's part of one settlement. The original invoices are at position 0.
 data Paid { position: Size, total: Money, statements: List<Statement> }
 
+spec fn Paid.is_from(self, settled: Settlement, customer: Text) -> Bool {
+  identical(@statements, statements_for(customer, settled))
+    and @total.units == cents_in(settled, customer)
+}
+
+spec fn Paid.is_lowest(self, customer: Text, settlements: [Settlement]) -> Bool {
+  is_paid_under(@position, customer, settlements) and @is_from(settlements[@position], customer)
+}
+
 // A customer who isn't listed has had no group, and so a total of zero, in every settlement.
-pub type Payments { last_position: Size, by_customer: Map<Text, Paid> }
+pub type Payments {
+  last_position: Size,
+  by_customer: Map<Text, Paid>,
+  pub readonly settlements: ProofOnly<List<Settlement>>,
+}
+  claim @settlements.size == @last_position + 1
+  claim every customer, paid in @by_customer { paid.is_lowest(customer, @settlements) }
+  claim every settled in @settlements {
+    every statement in settled.groups { @by_customer.has(statement.customer) }
+  }
 
 fn total_of(statements: [Statement]) -> Money {
+  claim if succeeds { result.units == cents_charged(statements) }
+
   var total: Money = 0
   for statement in statements {
     for period in statement.periods {
@@ -25,6 +71,16 @@ fn total_of(statements: [Statement]) -> Money {
 }
 
 fn totals_in(settled: Settlement, position: Size) -> Map<Text, Paid> {
+  claim if succeeds {
+    every customer, paid in result {
+      paid.position == position and paid.is_from(settled, customer)
+    }
+  }
+
+  claim if succeeds {
+    every statement in settled.groups { result.has(statement.customer) }
+  }
+
   var totals = Map<Text, Paid>()
   for customer, statements in take settled.groups.group_by(statement => statement.customer) {
     totals[customer] = Paid { position, total: total_of(statements), statements }
@@ -37,30 +93,79 @@ fn nothing_at(position: Size) -> Paid { Paid { position, total: 0, statements: [
 
 // The original invoices were paid in full.
 pub fn Payments.new(invoices: Settlement) -> Payments {
-  Payments { last_position: 0, by_customer: totals_in(invoices, 0) }
+  claim if succeeds { identical(result.settlements, [invoices]) }
+
+  Payments {
+    last_position: 0,
+    by_customer: totals_in(invoices, 0),
+    settlements: proof_only([invoices]),
+  }
 }
 
 // Takes in the next settlement. On a tie, it replaces the earlier one.
 pub fn Payments.revise(edit self, settled: Settlement) {
+  claim if succeeds { identical(@settlements, old @settlements + [settled]) }
+
   position = @last_position + 1
   totals = totals_in(settled, position)
   for customer, _ in totals {
+    invariant every name, paid in @by_customer { paid.is_lowest(name, @settlements) }
+
     if not @by_customer.has(customer) { @by_customer[customer] = nothing_at(@last_position) }
   }
 
   for customer, edit paid in @by_customer {
+    invariant every name, entry in @by_customer {
+      if _rest.has(name) {
+        entry.is_lowest(name, @settlements)
+      } else {
+        entry.is_lowest(name, @settlements + [settled])
+      }
+    }
+
     next = totals.get(customer) else nothing_at(position)
+    prove next.position == position and next.is_from(settled, customer)
     if next.total <= paid.total { paid = next }
   }
 
   @last_position = position
+  @settlements = proof_only(@settlements + [settled])
 }
 
 // Everyone who has had a group in any of the settlements.
-pub fn Payments.customers(self) -> List<Text> { @by_customer.keys() }
+pub fn Payments.customers(self) -> List<Text> {
+  claim every settled in @settlements {
+    every statement in settled.groups { result.has(statement.customer) }
+  }
+
+  @by_customer.keys()
+}
 
 // `rebuilt` is the statements of the customer's groups in the new settlement.
 pub fn Payments.credit_for(self, customer: Text, rebuilt: [Statement]) -> Credit {
+  claim if succeeds {
+    result.customer == customer and is_since(result, @settlements, rebuilt)
+  }
+
   paid = @by_customer.get(customer) else nothing_at(@last_position)
   credit.credit_for(customer, paid.position, paid.statements, rebuilt)
+}
+
+// However often the records are revised, a customer's credits add up to their original invoices
+// less their lowest settlement. `paid_out` has their credit from each resettlement in turn.
+pub proof fn credits_add_up(customer: Text, paid_out: [Credit], settlements: [Settlement]) {
+  require settlements.size == paid_out.size + 1
+  require every at, owed in paid_out {
+    owed.customer == customer
+      and is_since(owed, settlements[..at + 1], statements_for(customer, settlements[at + 1]))
+  }
+
+  spec kept = cents_in(settlements[0], customer) - paid_out.sum(owed => owed.credit.units)
+  claim every settled in settlements { kept <= cents_in(settled, customer) }
+  claim any settled in settlements { kept == cents_in(settled, customer) }
+
+  owed = paid_out.last() else return
+  credits_add_up(customer, paid_out[..paid_out.size - 1], settlements[..paid_out.size])
+  prove owed.billed.units == cents_in(settlements[owed.paid_under], customer)
+  prove owed.rebuilt.units == cents_in(settlements[paid_out.size], customer)
 }
