@@ -8,6 +8,7 @@ import ./src/bill
 import ./src/credit
 import ./src/history
 import ./src/ledger
+import ./src/names { in_either }
 import ./src/pages
 import ./src/payment { Payments, statements_for }
 import ./src/pool
@@ -87,16 +88,6 @@ spec fn credits_since(credits: [Credit], earlier: [Settlement], rebuilt: Settlem
     and every owed in credits {
       payment.is_since(owed, earlier, statements_for(owed.customer, rebuilt))
     }
-}
-
-fn in_either(some_names: [Text], others: [Text]) -> List<Text> {
-  claim result.all_distinct(name => name)
-  claim every name in some_names { result.has(name) }
-  claim every name in others { result.has(name) }
-
-  var names = (some_names + others).sorted()
-  names.dedup()
-  names
 }
 
 fn credits_between(payments: Payments, rebuilt: Settlement) -> List<Credit> {
@@ -239,6 +230,20 @@ spec fn Resettlement.comes_after(self, past: Past, earlier: [Records]) -> Bool {
     and credits_since(@credits, past.settlements, @rebuilt)
 }
 
+spec fn is_outcome_of(outcome: Outcome, supplied: Records) -> Bool {
+  outcome.counts_settled_pages(supplied, history.in_date_order(supplied.history))
+}
+
+spec fn Resettlement.recounts(self, last: Records, latest: Records) -> Bool {
+  any before: Outcome, now: Outcome {
+    is_outcome_of(before, last)
+      and is_outcome_of(now, latest)
+      and identical(before.settlement, @billed)
+      and identical(now.settlement, @rebuilt)
+      and recount.are_recounts(@recounted, before.settled_pages, now.settled_pages)
+  }
+}
+
 // Rebuilds one set of earlier records, and has `payments` take its settlement in.
 fn replay(
   edit payments: Payments,
@@ -248,6 +253,7 @@ fn replay(
 ) -> Outcome {
   claim if succeeds { is_settlement_of(result.settlement, supplied) }
 
+  claim if succeeds { is_outcome_of(result, supplied) }
   claim if succeeds { are_comparable(result.settlement, rebuilt) }
   claim if succeeds {
     identical(payments.settlements, old payments.settlements + [result.settlement])
@@ -273,6 +279,7 @@ pub fn resettle_after(earlier: [Records], latest: Records) -> Resettlement
     any past: Past { result.comes_after(past, earlier) }
   }
 
+  claim if succeeds and earlier.size > 0 { result.recounts(earlier[earlier.size - 1], latest) }
   claim if succeeds and earlier.size == 0 {
     are_invoices_of(result.billed, latest)
       and credits_since(result.credits, [result.billed], result.rebuilt)

@@ -29,6 +29,13 @@ pub spec fn are_periods_of(contract: Contract, periods: [Span]) -> Bool {
     and every number, days in periods { is_period(contract, number, days) }
 }
 
+// One of the contract's periods has the day.
+pub spec fn is_in_term(contract: Contract, day: Day) -> Bool {
+  any number in 0..contract.periods {
+    any days: Span { is_period(contract, number, days) and days.has(day) }
+  }
+}
+
 pub fn periods_of(contract: Contract) -> List<Span> {
   claim if succeeds { are_periods_of(contract, result) }
 

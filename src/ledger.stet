@@ -2,7 +2,7 @@
 import time { Date }
 import ./bill { Bill, Usage }
 import ./calendar { end_of_time, Span }
-import ./contract { allowance_for, are_periods_of, is_allowance, is_period }
+import ./contract { allowance_for, are_periods_of, is_allowance, is_in_term, is_period }
 import ./history { allowance_days, Stint }
 import ./pages { Kind, no_pages, Pages }
 import ./pool { Balance }
@@ -140,6 +140,7 @@ pub fn Ledger.post(edit self, run: Run) -> Bool {
     }
   }
 
+  claim if succeeds { result == is_in_term(@contract, day) }
   claim if (old @tallies).any(tally => tally.days.has(day)) { @unsettled == old @unsettled }
 
   // No other department or period gets any of them.

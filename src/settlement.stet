@@ -3,7 +3,7 @@ part settlement_rules, proofs/settlement
 
 import time { Date }
 import ./calendar { are_in_order, Day, end_of_time, Span }
-import ./contract { are_periods_of, is_allowance, periods_of }
+import ./contract { are_periods_of, is_allowance, is_in_term, periods_of }
 import ./correction { Fault, faults_of, is_factor_on }
 import ./history { allowance_days, posting_on, Stint }
 import ./ledger { Ledger, Statement }
@@ -143,11 +143,18 @@ spec fn have_gained(before: Map<Text, Ledger>, after: Map<Text, Ledger>, runs: [
 
 // Returns the pages that are in their group's periods.
 fn post(edit ledgers: Map<Text, Ledger>, runs: [Run]) -> Pages {
+  spec contracts = (old ledgers).values().map(ledger => ledger.contract)
+  proved require every group, ledger in ledgers { ledger.contract.group == group }
   claim if succeeds { have_gained(old ledgers, ledgers, runs) }
+  claim if succeeds { are_settled_in(result, runs, contracts) }
 
   var settled = no_pages
-  for run in runs {
+  for at, run in runs {
+    invariant have_gained(old ledgers, ledgers, runs[..at])
+    invariant are_settled_in(settled, runs[..at], contracts)
+
     is_settled = ledgers[run.posting.group].post(run)
+    prove is_settled == is_in_a_period(run, contracts)
     if is_settled { settled = settled.plus(run.corrected) }
   }
 
@@ -187,6 +194,10 @@ pub fn rebuild(records: Records) -> Outcome {
     result.settlement.follows(records, history.in_date_order(records.history))
   }
 
+  claim if succeeds {
+    result.counts_settled_pages(records, history.in_date_order(records.history))
+  }
+
   // Reclassifying never changes a machine's total.
   claim if succeeds {
     every total in result.settlement.machines {
@@ -224,10 +235,18 @@ pub fn rebuild(records: Records) -> Outcome {
       total.corrected.black + total.corrected.color == total.counted.black + total.counted.color
     }
 
+    invariant has_settled_pages(
+      settled_pages,
+      records.machines[..at],
+      by_machine,
+      records.contracts,
+    )
+
     served = stints_by_serial.get(machine.serial) else []
     own_faults = faults.get(machine.model) else []
     runs = usage.runs_of(machine, served, periods, own_faults)
     proof runs_follow_records(runs, machine, records, changes, stints, served, periods, own_faults)
+    prove identical(ledgers.values().map(ledger => ledger.contract), records.contracts)
     settled_pages[machine.serial] = post(edit ledgers, runs)
     machines.push(total_for(machine, runs))
     spec by_machine += [runs]

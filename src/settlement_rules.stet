@@ -129,3 +129,44 @@ pub spec fn Settlement.follows(self, records: Records, changes: [Change]) -> Boo
   lists_each_once(records.machines, changes)
     and any printed: Printed { is_settled_by(self, records, changes, printed) }
 }
+
+spec fn is_in_a_period(run: Run, contracts: [Contract]) -> Bool {
+  any terms in contracts {
+    terms.group == run.posting.group and is_in_term(terms, run.days.from)
+  }
+}
+
+// These are the pages of the runs that are in their group's periods.
+spec fn are_settled_in(settled: Pages, runs: [Run], contracts: [Contract]) -> Bool {
+  every kind: Kind {
+    settled.of_kind(kind) == runs.sum(run => if is_in_a_period(run, contracts) {
+      run.corrected.of_kind(kind)
+    } else {
+      0
+    })
+  }
+}
+
+// Each machine has one entry, and there's no other.
+spec fn has_settled_pages(
+  by_serial: Map<Text, Pages>,
+  machines: [Machine],
+  by_machine: [List<Run>],
+  contracts: [Contract],
+) -> Bool {
+  by_serial.size == machines.size
+    and by_machine.size == machines.size
+    and every at, entry in by_serial.entry_list() {
+      entry.key == machines[at].serial and are_settled_in(entry.value, by_machine[at], contracts)
+    }
+}
+
+// The settled pages come from runs that also give the settlement.
+pub spec fn Outcome.counts_settled_pages(self, records: Records, changes: [Change]) -> Bool {
+  opaque
+
+  any printed: Printed {
+    is_settled_by(@settlement, records, changes, printed)
+      and has_settled_pages(@settled_pages, records.machines, printed.by_machine, records.contracts)
+  }
+}
