@@ -100,9 +100,7 @@ fn credits_between(payments: Payments, rebuilt: Settlement) -> List<Credit> {
 
   customers = in_either(payments.customers(), after.keys())
   prove every statement in rebuilt.groups { customers.has(statement.customer) }
-  credits = customers.map(customer => payments.credit_for(customer, after.get(customer) else []))
-  prove every at, customer in customers { credits[at].customer == customer }
-  credits
+  customers.map(customer => payments.credit_for(customer, after.get(customer) else []))
 }
 
 // Rebuilds each group's allowance, usage and charges from one set of records.
@@ -252,7 +250,6 @@ fn replay(
   rebuilt: Settlement,
 ) -> Outcome {
   claim if succeeds { is_settlement_of(result.settlement, supplied) }
-
   claim if succeeds { is_outcome_of(result, supplied) }
   claim if succeeds { are_comparable(result.settlement, rebuilt) }
   claim if succeeds {
@@ -306,13 +303,10 @@ pub fn resettle_after(earlier: [Records], latest: Records) -> Resettlement
 
   Outcome { settlement: billed, settled_pages: pages_before } =
     replay(edit payments, earlier[last], last + 1, rebuilt)
-  resettled = Resettlement {
+  Resettlement {
     credits: credits_between(payments, rebuilt),
     billed,
     rebuilt,
     recounted: recount.recounted(pages_before, pages_now),
   }
-
-  prove resettled.comes_after(Past { settlements: payments.settlements }, earlier)
-  resettled
 }

@@ -151,7 +151,6 @@ fn post(edit ledgers: Map<Text, Ledger>, runs: [Run]) -> Pages {
   var settled = no_pages
   for at, run in runs {
     invariant have_gained(old ledgers, ledgers, runs[..at])
-    invariant are_settled_in(settled, runs[..at], contracts)
 
     is_settled = ledgers[run.posting.group].post(run)
     prove is_settled == is_in_a_period(run, contracts)

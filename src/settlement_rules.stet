@@ -130,6 +130,7 @@ pub spec fn Settlement.follows(self, records: Records, changes: [Change]) -> Boo
     and any printed: Printed { is_settled_by(self, records, changes, printed) }
 }
 
+// A run lies in one period or in none, so its first day decides.
 spec fn is_in_a_period(run: Run, contracts: [Contract]) -> Bool {
   any terms in contracts {
     terms.group == run.posting.group and is_in_term(terms, run.days.from)

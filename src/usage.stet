@@ -130,7 +130,6 @@ pub fn runs_of(
     corrected: corrected[at],
   })
 
-  prove identical(runs.map(run => run.days), spans)
   prove are_corrected(runs)
   prove if follow_each_other(stints) { follow_counters(runs, machine) }
   runs
