@@ -104,8 +104,9 @@ None of them does any input or output. Each fails with a `Refusal` that says wha
 fault is in earlier records, `resettle_after` wraps it in an `EarlierRefusal` with their position.
 
 ## What's proved, and what's only tested
-The claims are on `settle`, `compare` and `resettle` themselves, and cover every call that returns an
-answer. src/settlement_rules.stet says what makes a settlement right. These are proved of one:
+The claims are on `settle`, `compare`, `resettle` and `resettle_after` themselves, and cover every
+call that returns an answer. src/settlement_rules.stet says what makes a settlement right. These are
+proved of one:
 
 - Every page that a machine's counters gained is counted once. The pages between two readings are
   spread evenly over its days in service between them, in whole pages.
@@ -132,20 +133,33 @@ These are proved of the credits:
 - A department's credit is the fall in its own charges, or zero if the customer has a shortfall. The
   departments' credits add up to the customer's.
 
+These are proved of resettling again:
+
+- Every earlier file has the same groups and periods as the new records.
+- Each customer in any of the files has one credit. Its billed figures, and its departments', are all
+  from the customer's lowest earlier settlement, or the latest such on a tie. `paid_under` names it.
+- However often the records are revised, such credits add up to exactly the customer's original
+  invoices less their lowest settlement.
+- A machine is listed as recounted, with both counts, exactly if its settled pages differ between the
+  last earlier file and the new records.
+
 The proofs stop here:
 
-- **They're about what was billed, and not what was paid.** "Credited exactly what they overpaid"
-  holds only if the earlier settlement was paid in full, including any shortfall in it.
+- **They take the files for the whole story of what was paid.** They can't see a shortfall that was
+  collected, a file that's left out or out of order, or an unpaid settlement that's given to `compare`.
+- That a change of factors alone never lists a machine as recounted is only tested, on generated
+  fleets whose corrections get other factors and dates.
 - They believe the records. With no reading on the day of a change, the split is an estimate.
 - Reading the date out of a change is only tested, since the claims and the code share that function.
 - `compare` believes the two settlements that it's given, even if a caller has edited them.
 - They don't say just which records are refused, or that nothing panics. That's tested, on generated
   fleets, on records that contradict themselves, and on extreme counts, prices and dates.
 
-Which department gets an odd cent, the date of a machine's last reading, and the order of the results
-are only tested.
+Which department gets an odd cent, the date of a machine's last reading, the order of the results,
+which file a refusal names, and that `recounted` is empty with no earlier file are only tested.
 
 Generated fleets are compared with a day-by-day model, down to each department's cents and credit,
-and so are pairs of fleets with different histories, factors, customers and prices. The reasons for
-refusals, the command and its output are tested by examples. test/large.py settles five years of
-20,000 machines. Ten times that, with 6 million readings, took 6 seconds and 1.7 GB.
+and so are runs of revisions to their histories, readings, factors, customers and prices. The reasons
+for refusals, the command and its output are tested by examples. test/large.py settles five years of
+20,000 machines, and then resettles them after two earlier files. Ten times that fleet, with 6 million
+readings, took 6 seconds and 1.7 GB, and each `--billed` file added about 3 seconds and 0.5 GB.
