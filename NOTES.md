@@ -7,25 +7,38 @@ None.
 1. Reclassifying pages never changes a machine's total page count.
 2. Each page is counted once, and draws on the group that its machine belonged to when it was printed.
 3. A warranty replacement inherits the old machine's allowance and never adds a second one.
-4. No prepaid page is lost or used twice, and nobody pays for extra pages while prepaid ones are left.
+4. Every prepaid page is used once, expires, or is still carried forward. None is used after it's due
+   to expire, none expires early, and nobody pays for extra pages while unexpired ones of that kind
+   are left.
 5. A customer is credited exactly what they overpaid, and a credit is never a demand for money.
 6. The departments' credits add up to the customer's, to the cent.
 7. However often the records are revised, a customer's credits add up to exactly their original
    invoices less their lowest settlement.
 8. A change of factors alone never lists a machine as recounted.
+9. An amendment or a resize never changes a period that ended before its date.
+10. Amendments, resizes and expiry never change how many pages of each kind a department printed in a
+    period.
 
 ## Other rules
 - A resettlement never raises a bill. One customer's groups are netted, and if they work out higher,
   the credit is zero and the increase is reported as a shortfall, not as a debt.
 - Black and color have an allowance each, and a price each. Neither covers the other's pages.
-- Unused pages never expire, and are never refunded. They stay with the group through its last
-  period. Only charges for extra pages are resettled, and never the prepaid fee.
+- A period's allowance can be used in that period and the next `carry_periods`, and what's left of it
+  then expires, even in the last period. Without that term it never expires. The oldest pages are
+  used first, and those that a correction gives back expire as if they had never been used.
+- Unused pages are never refunded, whether or not they expire. Only charges for extra pages are
+  resettled, and never the prepaid fee.
+- Each term that an amendment gives, for black and color both, lasts until a later one gives that term
+  again. A period's extra pages are all charged at the price in force on its first day.
+- A resized machine has its new allowance from that date, and keeps its group and department.
+- Each file is settled by its own terms, and the original invoices by the first file's.
 - The pages between two readings are spread evenly over the machine's days in service between them.
   A reading on the day of a move, a period's end or a correction's date makes the split exact.
 - A charge is shared by the pages of that kind that each department printed in that period. So a
   department with no faulty machine can gain or lose too.
 - A machine's allowance is prorated by its days in the group, and goes with it when it moves. Unused
-  pages stay behind. A group's allowance for a period is rounded down to a whole page.
+  pages stay behind. An amended or resized allowance is prorated by days too. A period's whole
+  allowance, the group's own and its machines' together, is rounded down once to a whole page.
 - A later period's allowance never covers an earlier period's extra pages.
 - A machine is corrected by its own model's factor, even if it replaced another model.
 - Half a reclassified page counts as black, and fractions are carried through a machine's whole life.
@@ -46,3 +59,6 @@ None.
   group or machine, a change that's impossible on its date, a missing opening reading, readings that
   conflict or go back, pages with no day in service, corrections that overlap or cover no day, a
   contract that reaches December 31, 9999, or a total that doesn't fit in 64 bits.
+- They're also refused for an amendment that's dated before its contract's start, gives neither term,
+  or has the date of another in that contract. The last two are refused even after the last period,
+  where any other amendment is accepted and changes nothing.
