@@ -28,6 +28,7 @@ pub type Addition = records.Addition
 pub type Move = records.Move
 pub type Retirement = records.Retirement
 pub type Replacement = records.Replacement
+pub type Resize = records.Resize
 pub type Correction = records.Correction
 
 // What it gets back.

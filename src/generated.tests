@@ -6,7 +6,7 @@ import ./model { Cents, Line, Owed }
 import ./pages { Kind, Pages }
 import ./records {
   Addition, Contract, Correction, Machine, Millionths, Move, Name, Prices, Reading, Records,
-  Replacement, Retirement,
+  Replacement, Resize, Retirement,
 }
 import ./samples { date }
 
@@ -47,6 +47,9 @@ fn add_change(edit rng: Rng, edit supplied: Records, edit serving: Set<Text>, to
       department,
       monthly_allowance,
     }))
+  } else if rng.below(4) == 0 {
+    monthly_allowance = any_pages(edit rng, 300)
+    supplied.history.push(:resized(Resize { date: today, serial, monthly_allowance }))
   } else if not serving.has(spare) {
     _ = serving.swap_remove(serial)
     serving.add(spare)

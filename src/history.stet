@@ -58,6 +58,10 @@ pub spec fn posting_on(changes: [Change], serial: Text, day: Day) -> Posting? {
     :replaced(replacement) if replacement.serial == serial => none
     :replaced(replacement) if replacement.by == serial =>
       posting_on(earlier, replacement.serial, day)
+    :resized(resize) if resize.serial == serial => Posting {
+      ..(try before),
+      monthly_allowance: resize.monthly_allowance,
+    }
     else => before
   }
 }
@@ -89,6 +93,11 @@ spec fn granted_by(change: Change, earlier: [Change], group: Text, kind: Kind, d
       if left.group == group { -(left.monthly_allowance.of_kind(kind) * days_left) } else { 0 }
     }
     :replaced(_) => 0
+    :resized(resize) => {
+      before = posting_on(earlier, resize.serial, day) else return 0
+      gain = resize.monthly_allowance.of_kind(kind) - before.monthly_allowance.of_kind(kind)
+      if before.group == group { gain * days_left } else { 0 }
+    }
   }
 }
 
@@ -253,6 +262,13 @@ fn Fleet.apply(edit self, change: Change) {
     }
     :retired(retirement) => _ = @leave_service(retirement.serial)
     :replaced(replacement) => @replace(replacement.serial, replacement.by)
+    :resized(resize) => {
+      posting = @leave_service(resize.serial)
+      @enter_service(resize.serial, Posting {
+        ..posting,
+        monthly_allowance: resize.monthly_allowance,
+      })
+    }
   }
 }
 

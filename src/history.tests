@@ -1,4 +1,4 @@
-import ./samples { added, date, moved, replaced, retired, span }
+import ./samples { added, date, moved, replaced, resized, retired, span }
 
 test "an allowance follows its machine through a move and a replacement, listed in any order" {
   stints = replay([
@@ -12,6 +12,19 @@ test "an allowance follows its machine through a move and a replacement, listed 
   expect stints.map(stint => stint.days)
     == [span("01-01", "02-01"), span("02-01", "03-01"), span("03-01", "04-01")]
   expect stints.all(stint => stint.posting.monthly_allowance == Pages { black: 500, color: 50 })
+}
+
+test "a resized machine stays where it is, and a move or a replacement keeps its new allowance" {
+  stints = replay([
+    added("01-01", "A", "north", "Sales", 500, 50),
+    resized("02-01", "A", 700, 0),
+    moved("03-01", "A", "south", "Legal"),
+    replaced("04-01", "A", "B"),
+  ])
+  expect stints.map(stint => "{stint.serial} {stint.posting.group} {stint.posting.department}")
+    == ["A north Sales", "A north Sales", "A south Legal", "B south Legal"]
+  expect stints[1].days == span("02-01", "03-01")
+  expect stints[1..].all(stint => stint.posting.monthly_allowance == Pages { black: 700, color: 0 })
 }
 
 test "a repaired machine that replaces another takes that one's allowance, and not its old one" {
@@ -46,6 +59,11 @@ test "a machine can't enter service twice" {
 test "only a machine in service can be changed" {
   served = [added("02-01", "A", "north", "Sales"), replaced("03-01", "A", "B")]
   on = each("01-31", "03-01")
-  change = each(moved(on, "A", "south", "Legal"), retired(on, "A"), replaced(on, "A", "C"))
+  change = each(
+    moved(on, "A", "south", "Legal"),
+    retired(on, "A"),
+    replaced(on, "A", "C"),
+    resized(on, "A"),
+  )
   expect replay(served + [change]) fails :not_in_service("A", _)
 }

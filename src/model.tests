@@ -50,6 +50,8 @@ fn diaries_of(supplied: Records) -> List<Diary> {
           places[swapped.by] = places[swapped.serial]
           _ = places.swap_remove(swapped.serial)
         }
+        :resized(resize) if resize.date == day =>
+          places[resize.serial].allowance = resize.monthly_allowance
         else => {}
       }
     }

@@ -46,7 +46,12 @@ pub type Factor = Millionths where 0 <= it <= 1
 pub data Correction { model: Name, factor: Factor, from: Date? = none, until: Date? = none }
 
 // An entry in the machines' history.
-pub type Change = added(Addition) | moved(Move) | retired(Retirement) | replaced(Replacement)
+pub type Change =
+  | added(Addition)
+  | moved(Move)
+  | retired(Retirement)
+  | replaced(Replacement)
+  | resized(Resize)
 
 pub Change is Json { tag = :member("type") }
 
@@ -68,12 +73,16 @@ pub data Retirement { date: Date, serial: Name }
 // A swap under warranty. The machine `by` takes over the group, department and allowance.
 pub data Replacement { date: Date, serial: Name, by: Name }
 
+// A machine gets this allowance in place of its old one, and keeps its group and department.
+pub data Resize { date: Date, serial: Name, monthly_allowance: Pages }
+
 pub fn Change.date(self) -> Date {
   match self {
     :added(addition) => addition.date
     :moved(move) => move.date
     :retired(retirement) => retirement.date
     :replaced(replacement) => replacement.date
+    :resized(resize) => resize.date
   }
 }
 

@@ -1,7 +1,7 @@
 // Tries records that nobody has kept consistent. Two machines and a few days make ties common.
 import random { Rng }
 import ../fleet { Change, Correction, Machine, Name, Records, resettle }
-import ./samples { added, date, monthly_contract, moved, reading, replaced, retired }
+import ./samples { added, date, monthly_contract, moved, reading, replaced, resized, retired }
 
 const days: List<Text> = ["01-30", "01-31", "02-01", "02-02"]
 
@@ -14,10 +14,11 @@ fn any_serial(edit rng: Rng) -> Name {
 fn any_change(edit rng: Rng) -> Change {
   on = any_day(edit rng)
   serial = any_serial(edit rng)
-  match rng.below(4) {
+  match rng.below(5) {
     0 => added(on, serial, "north", "Sales")
     1 => moved(on, serial, "north", "Legal")
     2 => retired(on, serial)
+    3 => resized(on, serial)
     else => replaced(on, serial, any_serial(edit rng))
   }
 }
@@ -59,6 +60,7 @@ fn service_in(history: [Change]) -> List<(Text, Date)>? {
       match change {
         :added(new) if not serving.has(new.serial) => serving.add(new.serial)
         :moved(move) if serving.has(move.serial) => {}
+        :resized(resize) if serving.has(resize.serial) => {}
         :retired(gone) if serving.has(gone.serial) => _ = serving.swap_remove(gone.serial)
         :replaced(swapped) if serving.has(swapped.serial) and not serving.has(swapped.by) => {
           _ = serving.swap_remove(swapped.serial)

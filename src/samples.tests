@@ -4,7 +4,7 @@ import ./calendar { Span }
 import ./pages { Count, Pages }
 import ./records {
   Addition, Change, Contract, Correction, Factor, Machine, Move, Name, Positive, Prices, Reading,
-  Records, Replacement, Retirement,
+  Records, Replacement, Resize, Retirement,
 }
 
 pub fn date(month_and_day: Text) -> Date {
@@ -40,6 +40,10 @@ pub fn retired(on: Text, serial: Name) -> Change { :retired(Retirement { date: d
 
 pub fn replaced(on: Text, serial: Name, by: Name) -> Change {
   :replaced(Replacement { date: date(on), serial, by })
+}
+
+pub fn resized(on: Text, serial: Name, black: Count = 0, color: Count = 0) -> Change {
+  :resized(Resize { date: date(on), serial, monthly_allowance: Pages { black, color } })
 }
 
 pub fn reading(on: Text, black: Count, color: Count) -> Reading {
@@ -117,4 +121,15 @@ pub fn one_month_with_birch(factor: Factor) -> Records {
   both.machines.push(Machine { ..one_month(factor, 100).machines[0], serial: "N" })
   both.history.push(added("01-01", "N", "south", "Sales", 1000, 100))
   both
+}
+
+// Acme's one machine, M, counts these color pages in January, February and March. Its allowance is
+// 1,000 black pages and 100 color ones.
+pub fn three_months(color: [Count; 3] = [0, 0, 0]) -> Records {
+  readings = List.filled_by(4, done => reading("0{done + 1}-01", 0, color[..done].sum()))
+  Records {
+    contracts: [monthly_contract("north", "Acme", 3)],
+    machines: [Machine { serial: "M", model: "CX", readings }],
+    history: [added("01-01", "M", "north", "Sales", 1000, 100)],
+  }
 }

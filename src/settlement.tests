@@ -1,5 +1,5 @@
 import ../fleet { settle }
-import ./samples { added, moved, reading, replaced, two_customers }
+import ./samples { added, moved, reading, replaced, resized, three_months, two_customers }
 
 test "pages freed by a correction stay with the old group after the machine has left" {
   color = settle(two_customers()).groups[0].periods.map(period => period.color.pages)
@@ -70,3 +70,17 @@ test "a name that's unknown or repeated is refused" {
 
 expect settle(Records { contracts: [], machines: [], history: [] })
   == Settlement { groups: [], machines: [] }
+
+fn color_allowances(records: Records) -> List<Int> {
+  settle(records).groups[0].periods.map(period => period.color.pages.allowance)
+}
+
+test "a machine can be resized and then replaced on one day, but not the other way around" {
+  var records = three_months()
+  records.machines.push(Machine { serial: "N", model: "CX", readings: [reading("02-01", 0, 0)] })
+  records.history += [resized("02-01", "M", 1000, 300), replaced("02-01", "M", "N")]
+  expect color_allowances(records) == [100, 300, 300]
+
+  records.history.swap(1, 2)
+  expect settle(records) fails :not_in_service("M", _)
+}
