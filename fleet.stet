@@ -20,6 +20,7 @@ import ./src/settlement { Outcome }
 // What a caller supplies.
 pub type Records = records.Records
 pub type Contract = records.Contract
+pub type Amendment = records.Amendment
 pub type Prices = records.Prices
 pub type Machine = records.Machine
 pub type Reading = records.Reading

@@ -5,6 +5,7 @@ import ./history { allowance_days, Stint }
 import ./pages { Count, Kind }
 import ./records { Contract }
 import ./refusal { Refusal }
+import ./schedule { own_days, Schedule }
 
 // Each period is measured from the contract's start, so one that starts on the 31st returns to the
 // 31st after a shorter month.
@@ -57,16 +58,21 @@ pub spec fn is_allowance(
   period: Span,
   page_days: Int,
 ) -> Bool {
-  months = contract.months_per_period
+  own = own_days(contract, kind, period.from, period.until)
   period.length() > 0
-    and allowance
-      == months * contract.monthly_allowance.of_kind(kind) + months * page_days / period.length()
+    and allowance == contract.months_per_period * (own + page_days) / period.length()
 }
 
-// Returns the contract's own allowance, plus each machine's for the share of the period that it
-// spent in the group. It's rounded down once for the whole group. Rounding for each machine would
+// Returns the contract's own allowances and the machines', each for the share of the period that
+// the group had it. It's rounded down once for the whole group. Rounding for each machine would
 // let a replacement change it.
-pub fn allowance_for(contract: Contract, stints: [Stint], kind: Kind, period: Span) -> Count {
+pub fn allowance_for(
+  contract: Contract,
+  schedule: Schedule,
+  stints: [Stint],
+  kind: Kind,
+  period: Span,
+) -> Count {
   require period.length() > 0
   claim if succeeds {
     is_allowance(
@@ -78,9 +84,11 @@ pub fn allowance_for(contract: Contract, stints: [Stint], kind: Kind, period: Sp
     )
   }
 
-  var page_days: i128 = 0
+  var page_days = schedule.page_days(kind, period)
   for at, stint in stints {
-    invariant page_days == allowance_days(stints[..at], contract.group, kind, period)
+    invariant page_days
+      == own_days(contract, kind, period.from, period.until)
+        + allowance_days(stints[..at], contract.group, kind, period)
 
     if stint.posting.group != contract.group { continue }
     monthly = i128(stint.posting.monthly_allowance.of_kind(kind))
@@ -88,7 +96,6 @@ pub fn allowance_for(contract: Contract, stints: [Stint], kind: Kind, period: Sp
   }
 
   months = contract.months_per_period
-  from_machines = page_days.mul_div(months, period.length(), :floor) else fail Refusal.too_large
-  from_contract = i128(contract.monthly_allowance.of_kind(kind)) * months
-  Count.of(from_contract + from_machines) else fail Refusal.too_large
+  allowance = page_days.mul_div(months, period.length(), :floor) else fail Refusal.too_large
+  Count.of(allowance) else fail Refusal.too_large
 }

@@ -5,7 +5,8 @@ fn north() -> Contract { monthly_contract("north", "Acme", 3) }
 
 fn black_allowances(contract: Contract, changes: [Change]) -> List<Count> {
   stints = history.replay(changes)
-  periods_of(contract).map(period => allowance_for(contract, stints, :black, period))
+  periods_of(contract)
+    .map(period => allowance_for(contract, Schedule(contract), stints, :black, period))
 }
 
 test "periods that start on the 31st return to it after February" {

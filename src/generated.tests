@@ -5,8 +5,8 @@ import ../fleet { compare, Credit, resettle, resettle_after, Resettlement, settl
 import ./model { Cents, Line, Owed }
 import ./pages { Kind, Pages }
 import ./records {
-  Addition, Contract, Correction, Machine, Millionths, Move, Name, Prices, Reading, Records,
-  Replacement, Resize, Retirement,
+  Addition, Amendment, Contract, Correction, Machine, Millionths, Move, Name, Prices, Reading,
+  Records, Replacement, Resize, Retirement,
 }
 import ./samples { date }
 
@@ -19,15 +19,38 @@ fn any_pages(edit rng: Rng, limit: Int) -> Pages {
 fn any_millionths(edit rng: Rng) -> Millionths { Millionths.units(rng.below(1_000_001)) }
 fn day_of_2026(number: Int) -> Date { date("01-01").plus_days(number) else panic("it's in 2026") }
 
+fn any_prices(edit rng: Rng) -> Prices {
+  Prices { black: any_millionths(edit rng), color: any_millionths(edit rng) }
+}
+
+// About half are a whole number of months after the start, where a period may begin.
+fn any_amendments(edit rng: Rng, start: Date) -> List<Amendment> {
+  var amendments = List<Amendment>()
+  for day in start.through(date("07-31")) {
+    if rng.below(if day.day == start.day { 5 } else { 120 }) > 0 { continue }
+    terms = rng.below(3)
+    amendments.push(Amendment {
+      date: day,
+      overage_price: if terms == 0 { none } else { any_prices(edit rng) },
+      monthly_allowance: if terms == 1 { none } else { any_pages(edit rng, 100) },
+    })
+  }
+
+  rng.shuffle(edit amendments)
+  amendments
+}
+
 fn any_contract(edit rng: Rng, group: Name) -> Contract {
+  start = day_of_2026(rng.below(35))
   Contract {
     group,
     customer: any_name(edit rng, "customer", 2),
-    start: day_of_2026(rng.below(35)),
+    start,
     periods: 1 + rng.below(5),
     months_per_period: 1 + rng.below(2),
     monthly_allowance: any_pages(edit rng, 20),
-    overage_price: Prices { black: any_millionths(edit rng), color: any_millionths(edit rng) },
+    overage_price: any_prices(edit rng),
+    amendments: any_amendments(edit rng, start),
   }
 }
 
@@ -166,6 +189,7 @@ fn revise(edit supplied: Records, revision: Revision, other: Records) {
     :terms => for at, edit terms in supplied.contracts {
       terms.monthly_allowance = other.contracts[at].monthly_allowance
       terms.overage_price = other.contracts[at].overage_price
+      terms.amendments = other.contracts[at].amendments.filter(listed => terms.start <= listed.date)
     }
   }
 }
@@ -307,6 +331,7 @@ test "the order of the records doesn't move a page or a cent" (seed: u32) {
   reordered.machines.reverse()
   reordered.corrections.reverse()
   reordered.history.sort_by(change => -change.date().day_number())
+  for edit terms in reordered.contracts { terms.amendments.reverse() }
   for edit machine in reordered.machines { machine.readings.reverse() }
   expect resettle(reordered) == resettle(supplied)
 }

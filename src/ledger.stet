@@ -7,6 +7,7 @@ import ./history { allowance_days, Stint }
 import ./pages { Kind, no_pages, Pages }
 import ./pool { Balance }
 import ./records { Contract, Price }
+import ./schedule { price_in_force, Schedule }
 import ./usage { Run }
 
 pub data Period { first_day: Date, last_day: Date, black: Bill, color: Bill }
@@ -34,8 +35,8 @@ pub spec fn Statement.follows(self, terms: Contract) -> Bool {
     and @periods.size == terms.periods
     and every at, period in @periods {
       is_period(terms, at, period.days())
-        and period.black.is_priced_at(terms.overage_price.black)
-        and period.color.is_priced_at(terms.overage_price.color)
+        and period.black.is_priced_at(price_in_force(terms, period.days().from).black)
+        and period.color.is_priced_at(price_in_force(terms, period.days().from).color)
         and every kind: Kind {
           period.bill(kind).pages.brought_forward
             == if at == 0 { 0 } else { @periods[at - 1].bill(kind).pages.carried_forward }
@@ -186,11 +187,11 @@ fn Tally.bill(self, balance: Balance, price: Price, kind: Kind) -> Bill {
   Bill(balance, price, @usages(kind))
 }
 
-fn Ledger.bills(self, stints: [Stint], kind: Kind) -> List<Bill> {
+fn Ledger.bills(self, schedule: Schedule, stints: [Stint], kind: Kind) -> List<Bill> {
   claim if succeeds { result.size == @tallies.size }
   claim if succeeds {
     every at, bill in result {
-      bill.is_priced_at(@contract.overage_price.of_kind(kind))
+      bill.is_priced_at(price_in_force(@contract, @tallies[at].days.from).of_kind(kind))
         and bill.pages.brought_forward
           == if at == 0 { 0 } else { result[at - 1].pages.carried_forward }
     }
@@ -212,7 +213,7 @@ fn Ledger.bills(self, stints: [Stint], kind: Kind) -> List<Bill> {
   }
 
   activities = @tallies.map(tally => pool.Activity {
-    allowance: allowance_for(@contract, stints, kind, tally.days),
+    allowance: allowance_for(@contract, schedule, stints, kind, tally.days),
     used: pages.add_up(tally.by_department.values()).of_kind(kind),
   })
 
@@ -222,11 +223,11 @@ fn Ledger.bills(self, stints: [Stint], kind: Kind) -> List<Bill> {
     is_allowance(activities[at].allowance, @contract, kind, tally.days, page_days)
   }
 
-  price = @contract.overage_price.of_kind(kind)
   var bills = List<Bill>()
   for at, tally in @tallies {
     invariant bills.size == at and every done, bill in bills { bill.pages == balances[done] }
 
+    price = schedule.price_on(tally.days.from).of_kind(kind)
     bills.push(tally.bill(balances[at], price, kind))
   }
 
@@ -248,8 +249,9 @@ pub fn Ledger.statement(self, stints: [Stint]) -> Statement {
   claim if succeeds { result.spans() == @spans() }
   claim if succeeds { @is_stated_by(result, stints) }
 
-  black = @bills(stints, :black)
-  color = @bills(stints, :color)
+  schedule = Schedule(@contract)
+  black = @bills(schedule, stints, :black)
+  color = @bills(schedule, stints, :color)
   periods = List.filled_by(@tallies.size, at => Period {
     first_day: Date.from_day_number(@tallies[at].days.from),
     last_day: Date.from_day_number(@tallies[at].days.until - 1),

@@ -120,6 +120,18 @@ fn shares_of(cents: Int, by_department: Map<Text, Int>) -> Map<Text, Int> {
   shares
 }
 
+// The contract as it reads on that day.
+fn as_amended(signed: Contract, day: Date) -> Contract {
+  var terms = Contract { ..signed, amendments: [] }
+  for amendment in signed.amendments.sorted_by(listed => listed.date) {
+    if day < amendment.date { break }
+    if amendment.overage_price is some(price) { terms.overage_price = price }
+    if amendment.monthly_allowance is some(allowance) { terms.monthly_allowance = allowance }
+  }
+
+  terms
+}
+
 fn lines_of(terms: Contract, kind: Kind, diaries: [Diary], printed: [Printed]) -> List<Line> {
   var lines = List<Line>(), left = 0
   months = terms.months_per_period
@@ -131,7 +143,8 @@ fn lines_of(terms: Contract, kind: Kind, diaries: [Diary], printed: [Printed]) -
     for diary in days {
       members = diary.places.values().filter(place => place.group == terms.group)
       for place in members { by_department[place.department] = 0 }
-      for monthly in members.map(place => place.allowance) + [terms.monthly_allowance] {
+      own = as_amended(terms, diary.day).monthly_allowance
+      for monthly in members.map(place => place.allowance) + [own] {
         page_days += pick(kind, monthly.black, monthly.color)
       }
     }
@@ -148,7 +161,8 @@ fn lines_of(terms: Contract, kind: Kind, diaries: [Diary], printed: [Printed]) -
     left += allowance - by_department.values().sum()
     extra = max(-left, 0)
     left += extra
-    price = pick(kind, terms.overage_price.black, terms.overage_price.color)
+    prices = as_amended(terms, first_day).overage_price
+    price = pick(kind, prices.black, prices.color)
     cents = (extra * price.units + 5000) / 10_000
     lines.push(Line {
       group: terms.group,

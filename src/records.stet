@@ -21,7 +21,7 @@ pub fn Prices.of_kind(self, kind: Kind) -> Price {
 }
 
 // The terms of one group. `periods` is how many billing periods to settle. `monthly_allowance` is
-// the group's own, and comes on top of what its machines bring.
+// the group's own, and comes on top of what its machines bring. The amendments may be in any order.
 pub data Contract {
   group: Name,
   customer: Name,
@@ -30,7 +30,11 @@ pub data Contract {
   months_per_period: Positive = 1,
   monthly_allowance: Pages = no_pages,
   overage_price: Prices,
+  amendments: List<Amendment> = [],
 }
+
+// It gives one term or both. Each replaces the earlier one, until a later amendment gives it again.
+pub data Amendment { date: Date, overage_price: Prices? = none, monthly_allowance: Pages? = none }
 
 // The readings may be in any order.
 pub data Machine { serial: Name, model: Name, readings: List<Reading> }

@@ -8,6 +8,9 @@ pub type Refusal =
   | unknown_machine(serial: Text)
   | unknown_model(model: Text)
   | contract_too_long(group: Text)
+  | early_amendment(group: Text, date: Date)
+  | empty_amendment(group: Text, date: Date)
+  | repeated_amendment(group: Text, date: Date)
   | already_in_service(serial: Text, date: Date)
   | not_in_service(serial: Text, date: Date)
   | no_opening_reading(serial: Text, date: Date)
@@ -28,6 +31,11 @@ pub Refusal is Shown {
       :unknown_machine(serial) => "machine {serial} is in the history, but isn't listed"
       :unknown_model(model) => "model {model} has a correction, but no machines"
       :contract_too_long(group) => "the contract for group {group} runs past the year 9999"
+      :early_amendment(group, date) =>
+        "group {group} has an amendment dated {date}, before its contract starts"
+      :empty_amendment(group, date) =>
+        "group {group} has an amendment dated {date} that gives neither a price nor an allowance"
+      :repeated_amendment(group, date) => "group {group} has two amendments dated {date}"
       :already_in_service(serial, date) =>
         "machine {serial} enters service on {date}, but is already in service"
       :not_in_service(serial, date) =>

@@ -3,8 +3,8 @@ import time { Date }
 import ./calendar { Span }
 import ./pages { Count, Pages }
 import ./records {
-  Addition, Change, Contract, Correction, Factor, Machine, Move, Name, Positive, Prices, Reading,
-  Records, Replacement, Resize, Retirement,
+  Addition, Amendment, Change, Contract, Correction, Factor, Machine, Move, Name, Positive, Price,
+  Prices, Reading, Records, Replacement, Resize, Retirement,
 }
 
 pub fn date(month_and_day: Text) -> Date {
@@ -59,6 +59,15 @@ pub fn monthly_contract(group: Name, customer: Name, periods: Positive) -> Contr
     periods,
     overage_price: Prices { black: 0.01, color: 0.1 },
   }
+}
+
+// The price of a black page stays at a cent.
+pub fn new_price(on: Text, color: Price) -> Amendment {
+  Amendment { date: date(on), overage_price: Prices { black: 0.01, color } }
+}
+
+pub fn new_allowance(on: Text, color: Count) -> Amendment {
+  Amendment { date: date(on), monthly_allowance: Pages { black: 0, color } }
 }
 
 // A, whose model miscounts, moves from Acme to Birch on February 1. B replaces it on March 16.
@@ -132,4 +141,12 @@ pub fn three_months(color: [Count; 3] = [0, 0, 0]) -> Records {
     machines: [Machine { serial: "M", model: "CX", readings }],
     history: [added("01-01", "M", "north", "Sales", 1000, 100)],
   }
+}
+
+// A quarter of M's color pages were really black, and their price rises twice.
+pub fn two_price_rises() -> Records {
+  var supplied = three_months([200, 200, 200])
+  supplied.contracts[0].amendments = [new_price("03-01", 0.15), new_price("01-15", 0.12)]
+  supplied.corrections = [Correction { model: "CX", factor: 0.25 }]
+  supplied
 }

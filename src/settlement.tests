@@ -1,5 +1,8 @@
-import ../fleet { settle }
-import ./samples { added, moved, reading, replaced, resized, three_months, two_customers }
+import ../fleet { Amendment, Money, Prices, settle }
+import ./samples {
+  added, moved, new_allowance, new_price, reading, replaced, resized, three_months, two_customers,
+  two_price_rises,
+}
 
 test "pages freed by a correction stay with the old group after the machine has left" {
   color = settle(two_customers()).groups[0].periods.map(period => period.color.pages)
@@ -83,4 +86,39 @@ test "a machine can be resized and then replaced on one day, but not the other w
 
   records.history.swap(1, 2)
   expect settle(records) fails :not_in_service("M", _)
+}
+
+fn color_charges(records: Records) -> List<Money> {
+  settle(records).groups[0].periods.map(period => period.color.charge)
+}
+
+test "a period's extra pages are charged at the price in force on its first day" {
+  expect color_charges(two_price_rises()) == [5, 6, 7.5]
+}
+
+// Rounded apart, January's would be 9 pages and 148.
+test "an amended allowance and a resized one are prorated, and rounded down together" {
+  var records = three_months()
+  records.contracts[0].amendments = [new_allowance("01-17", 20), new_price("03-01", 0.15)]
+  records.history.push(resized("01-17", "M", 1000, 200))
+  expect color_allowances(records) == [158, 220, 220]
+}
+
+test "an amendment on the contract's first day applies to all of its first period" {
+  var records = three_months([200, 0, 0])
+  records.contracts[0].amendments = [new_price("01-01", 0.2)]
+  records.contracts[0].amendments[0].monthly_allowance = Pages { black: 0, color: 31 }
+  expect color_allowances(records) == [131, 131, 131]
+  expect color_charges(records) == [13.8, 0, 0]
+}
+
+test "an amendment after the last period changes nothing" {
+  var records = two_price_rises()
+  records.contracts[0].amendments.push(Amendment {
+    date: Date.read(each("2026-04-01", "2027-01-01", "9999-12-31")) else panic("it's a date"),
+    overage_price: Prices { black: 9, color: 9 },
+    monthly_allowance: Pages { black: 900, color: 900 },
+  })
+
+  expect settle(records) == settle(two_price_rises())
 }

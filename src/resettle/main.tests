@@ -1,6 +1,6 @@
 // These tests run the real main on a simulated machine.
 import server/scenarios { CommandResult, run_command, start_command, write_file }
-import ../samples { one_month, one_month_with_birch, reading }
+import ../samples { one_month, one_month_with_birch, reading, three_months, two_price_rises }
 
 const demo: Str = embed "../../demo/records.json"
 
@@ -277,5 +277,50 @@ test "the JSON always lists the recounted machines" with scenarios {
     expect recounted_json([one_month(0.25)], one_month(0.4)) == "[]"
     expect recounted_json([one_month(0.25)], one_month(0.25, 240))
       == `[{"serial":"M","billed":1200,"rebuilt":1240}]`
+  })
+}
+
+test "the billed charges and the rebuilt ones both follow the amendments" with scenarios {
+  with_tool(() => {
+    expect rows_of(output_after([], two_price_rises()))
+      == ["Acme 37.00 18.50 18.50 0.00", "Sales 37.00 18.50 18.50"]
+  })
+}
+
+test "each file has its own terms, so a price that was billed wrongly is put right" with scenarios {
+  var latest = two_price_rises()
+  _ = latest.contracts[0].amendments.remove(0)
+  with_tool(() => {
+    expect rows_of(output_after([two_price_rises()], latest))
+      == ["Acme 18.50 17.00 1.50 0.00", "Sales 18.50 17.00 1.50"]
+    expect paid_under([two_price_rises()], latest) == [1]
+    expect recounted_json([two_price_rises()], latest) == "[]"
+  })
+}
+
+// Runs the command on Acme's three months, with these members in the contract's JSON.
+fn run_with_terms(members: Str) -> CommandResult {
+  run_command("-", input: json.encode(three_months()).replace(`"amendments":[]`, members))
+}
+
+test "a refused amendment exits with 1, and its group and date are named" with scenarios {
+  price = `"overage_price": {"black": 0.01, "color": 0.12}`
+  allowance = `"monthly_allowance": {"black": 0, "color": 20}`
+  cases: List<(Text, Text)> = [
+    (`"date": "2025-12-31", ` + price, "an amendment dated 2025-12-31, before its contract starts"),
+    (
+      `"date": "2026-02-01"`,
+      "an amendment dated 2026-02-01 that gives neither a price nor an allowance",
+    ),
+    (
+      `"date": "2026-02-01", ` + price + `}, {"date": "2026-02-01", ` + allowance,
+      "two amendments dated 2026-02-01",
+    ),
+  ]
+  with_tool(() => {
+    for (amendments, reason) in cases {
+      expect run_with_terms(`"amendments": [{` + amendments + `}]`)
+        == CommandResult { exit_code: 1, stderr: "resettle: group north has {reason}\n" }
+    }
   })
 }
