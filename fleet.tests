@@ -1,5 +1,6 @@
 import ./src/samples {
-  added, monthly_contract, moved, one_month, one_month_with_birch, reading, two_customers,
+  added, monthly_contract, moved, one_month, one_month_with_birch, reading, three_months,
+  two_customers,
 }
 
 fn summary(resettlement: Resettlement) -> List<Text> {
@@ -199,6 +200,11 @@ test "a resettlement that was saved by an older version still opens" {
   expect figures(json.decode_strict<Resettlement>(saved)) == ["Acme 0.00 0.00 0.00 under 0"]
 }
 
+test "a period's pages that were saved before any could expire still open" {
+  saved = `{"brought_forward":5,"allowance":100,"used":20,"overage":0,"carried_forward":85}`
+  expect json.decode_strict<Balance>(saved).expired == 0
+}
+
 test "a machine that one side lacks has no pages there, and machines are in order of serial" {
   var renamed = one_month(0.25)
   renamed.machines[0].serial = "L"
@@ -232,4 +238,33 @@ test "black and color pages are recounted even if their sum is too large for an 
   huge.contracts[0].overage_price = Prices { black: 0, color: 0 }
   huge.machines[0].readings[1].black = Int.max_value()
   expect resettle_after([huge], one_month(0)).recounted[0].billed == u64.max_value() - 1
+}
+
+fn expired_color(settled: Settlement) -> List<Int> {
+  settled.groups[0].periods.map(period => period.color.pages.expired)
+}
+
+test "without carry_periods, nothing expires" {
+  outcome = resettle(three_months([20, 30, 250]))
+  expect expired_color(outcome.rebuilt) == [0, 0, 0]
+  expect figures(outcome) == ["Acme 0.00 0.00 0.00 under 0"]
+}
+
+test "pages that a correction gives back expire as if they had never been used" {
+  var supplied = three_months([100, 100, 200])
+  supplied.corrections = [Correction { model: "CX", factor: 0.5, until: samples.date("02-01") }]
+  supplied.contracts[0].carry_periods = 0
+  expect expired_color(settle(supplied)) == [50, 0, 0]
+  expect figures(resettle(supplied)) == ["Acme 10.00 10.00 0.00 under 0"]
+
+  supplied.contracts[0].carry_periods = 1
+  expect expired_color(settle(supplied)) == [0, 0, 0]
+  expect figures(resettle(supplied)) == ["Acme 10.00 5.00 5.00 under 0"]
+}
+
+test "the original invoices follow the first file's terms, and not the new ones" {
+  latest = three_months([20, 30, 250])
+  var earlier = copy latest
+  earlier.contracts[0].carry_periods = 0
+  expect figures(resettle_after([earlier], latest)) == ["Acme 15.00 0.00 15.00 under 1"]
 }

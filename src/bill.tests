@@ -1,5 +1,5 @@
 fn bill_for(allowance: Count, price: Price, printed: [Count]) -> Bill {
-  balances = pool.carry_forward([pool.Activity { allowance, used: printed.sum() }])
+  balances = pool.carry_forward([pool.Activity { allowance, used: printed.sum() }], none)
   Bill(balances[0], price, printed.map(pages => Usage { department: "any", pages }))
 }
 

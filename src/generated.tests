@@ -51,6 +51,7 @@ fn any_contract(edit rng: Rng, group: Name) -> Contract {
     monthly_allowance: any_pages(edit rng, 20),
     overage_price: any_prices(edit rng),
     amendments: any_amendments(edit rng, start),
+    carry_periods: if rng.below(4) == 0 { none } else { rng.below(4) },
   }
 }
 
@@ -133,6 +134,7 @@ fn lines_of(settled: Settlement) -> List<Line> {
       first_day: period.first_day,
       allowance: bill.pages.allowance,
       by_department: Map.of(bill.departments, share => (share.department, Int(share.pages))),
+      expired: bill.pages.expired,
       left: bill.pages.carried_forward,
       cents: bill.charge.units,
       cents_by_department: Map.of(
@@ -189,6 +191,7 @@ fn revise(edit supplied: Records, revision: Revision, other: Records) {
     :terms => for at, edit terms in supplied.contracts {
       terms.monthly_allowance = other.contracts[at].monthly_allowance
       terms.overage_price = other.contracts[at].overage_price
+      terms.carry_periods = other.contracts[at].carry_periods
       terms.amendments = other.contracts[at].amendments.filter(listed => terms.start <= listed.date)
     }
   }

@@ -217,7 +217,7 @@ fn Ledger.bills(self, schedule: Schedule, stints: [Stint], kind: Kind) -> List<B
     used: pages.add_up(tally.by_department.values()).of_kind(kind),
   })
 
-  balances = pool.carry_forward(activities)
+  balances = pool.carry_forward(activities, @contract.carry_periods)
   prove every at, tally in @tallies {
     page_days = allowance_days(stints, @contract.group, kind, tally.days)
     is_allowance(activities[at].allowance, @contract, kind, tally.days, page_days)

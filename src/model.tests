@@ -17,6 +17,7 @@ pub data Line {
   first_day: Date,
   allowance: Int,
   by_department: Map<Text, Int>,
+  expired: Int,
   left: Int,
   cents: Int,
   cents_by_department: Map<Text, Int>,
@@ -133,7 +134,8 @@ fn as_amended(signed: Contract, day: Date) -> Contract {
 }
 
 fn lines_of(terms: Contract, kind: Kind, diaries: [Diary], printed: [Printed]) -> List<Line> {
-  var lines = List<Line>(), left = 0
+  // `unused` has what's left of each period's allowance, oldest first.
+  var lines = List<Line>(), unused = List<Int>()
   months = terms.months_per_period
   for number in 0..terms.periods {
     first_day = terms.start.plus_months(number * months) else panic("it's in 2026")
@@ -158,9 +160,15 @@ fn lines_of(terms: Contract, kind: Kind, diaries: [Diary], printed: [Printed]) -
     }
 
     allowance = page_days * months / days.size
-    left += allowance - by_department.values().sum()
-    extra = max(-left, 0)
-    left += extra
+    unused.push(allowance)
+    var extra = by_department.values().sum(), expired = 0
+    for granted_in, edit left in unused {
+      drawn = min(left, extra)
+      left -= drawn
+      extra -= drawn
+      if terms.carry_periods == number - granted_in { expired += replace(edit left, 0) }
+    }
+
     prices = as_amended(terms, first_day).overage_price
     price = pick(kind, prices.black, prices.color)
     cents = (extra * price.units + 5000) / 10_000
@@ -171,7 +179,8 @@ fn lines_of(terms: Contract, kind: Kind, diaries: [Diary], printed: [Printed]) -
       first_day,
       allowance,
       by_department,
-      left,
+      expired,
+      left: unused.sum(),
       cents,
       cents_by_department: shares_of(cents, by_department),
     })

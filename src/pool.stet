@@ -7,55 +7,69 @@ import ./refusal { Refusal }
 pub data Activity { allowance: Count, used: Count }
 
 // One period of a pool. `overage` is the pages that weren't prepaid, and are charged for.
+// `expired` has a default so that a settlement that was saved without it still opens.
 pub type Balance {
   pub readonly brought_forward: Count,
   pub readonly allowance: Count,
   pub readonly used: Count,
   pub readonly overage: Count,
+  pub readonly expired: Count = 0,
   pub readonly carried_forward: Count,
 }
-  // No prepaid page is lost or used twice.
-  claim @brought_forward + @allowance + @overage == @used + @carried_forward
+  // Every prepaid page is used once, expires, or is carried forward.
+  claim @brought_forward + @allowance + @overage == @used + @expired + @carried_forward
   // Nobody pays for extra pages while prepaid ones are left.
-  claim @overage == 0 or @carried_forward == 0
+  claim @overage == 0 or (@expired == 0 and @carried_forward == 0)
 
 pub Balance is Json
 
-fn draw(brought_forward: Count, activity: Activity) -> Balance {
+// `lasting` is the sum of the allowances that outlast this period. The oldest pages are used first,
+// so those that are left are always the newest, and only the ones beyond that sum are due to
+// expire.
+fn draw(brought_forward: Count, activity: Activity, lasting: i128) -> Balance {
   Activity { allowance, used } = activity
   prepaid = brought_forward.checked_add(allowance) else fail Refusal.too_large
   covered = min(prepaid, used)
+  left = prepaid - covered
+  carried_forward = Int(min(i128(left), lasting))
   Balance {
     brought_forward,
     allowance,
     used,
     overage: used - covered,
-    carried_forward: prepaid - covered,
+    expired: left - carried_forward,
+    carried_forward,
   }
 }
 
 // Returns the balance of each period in turn.
-pub fn carry_forward(periods: [Activity]) -> List<Balance> {
+pub fn carry_forward(periods: [Activity], carry_periods: Count?) -> List<Balance> {
   claim if periods.sum(period => period.allowance) <= Int.max_value() { succeeds }
   claim if succeeds {
     result.size == periods.size and accounts_for(result, periods)
   }
 
-  // Over a whole contract, the pages that were paid for are those printed plus those still left.
+  // Over a whole contract, the pages that were paid for are those printed, expired or still left.
   claim if succeeds {
     periods.sum(period => period.allowance) + result.sum(balance => balance.overage)
-      == periods.sum(period => period.used) + left_after(result)
+      == periods.sum(period => period.used)
+        + result.sum(balance => balance.expired)
+        + left_after(result)
   }
 
-  var balances = List<Balance>(), unused: Count = 0
+  var balances = List<Balance>(), unused: Count = 0, lasting: i128 = 0
   for at, activity in periods {
     invariant unused == left_after(balances)
     invariant unused <= periods[..at].sum(period => period.allowance)
     invariant periods[..at].sum(period => period.allowance)
         + balances.sum(balance => balance.overage)
-      == periods[..at].sum(period => period.used) + unused
+      == periods[..at].sum(period => period.used)
+        + balances.sum(balance => balance.expired)
+        + unused
 
-    balance = draw(unused, activity)
+    lasting += activity.allowance
+    if carry_periods is some(carry) and carry <= at { lasting -= periods[at - carry].allowance }
+    balance = draw(unused, activity, lasting)
     unused = balance.carried_forward
     balances.push(balance)
   }

@@ -22,6 +22,7 @@ pub fn Prices.of_kind(self, kind: Kind) -> Price {
 
 // The terms of one group. `periods` is how many billing periods to settle. `monthly_allowance` is
 // the group's own, and comes on top of what its machines bring. The amendments may be in any order.
+// `carry_periods` is how many more periods an allowance lasts. Without it, pages never expire.
 pub data Contract {
   group: Name,
   customer: Name,
@@ -31,6 +32,7 @@ pub data Contract {
   monthly_allowance: Pages = no_pages,
   overage_price: Prices,
   amendments: List<Amendment> = [],
+  carry_periods: Count? = none,
 }
 
 // It gives one term or both. Each replaces the earlier one, until a later amendment gives it again.

@@ -122,3 +122,18 @@ test "an amendment after the last period changes nothing" {
 
   expect settle(records) == settle(two_price_rises())
 }
+
+test "pages last for whole periods, and expire in the last one as in any other" {
+  var records = three_months()
+  records.contracts[0] = Contract {
+    ..records.contracts[0],
+    periods: 2,
+    months_per_period: 3,
+    amendments: [new_allowance("02-01", 30)],
+    carry_periods: 1,
+  }
+
+  color = settle(records).groups[0].periods.map(period => period.color.pages)
+  expect color.map(pool => (pool.allowance, pool.expired, pool.carried_forward))
+    == [(359, 0, 359), (390, 359, 390)]
+}

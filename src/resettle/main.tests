@@ -324,3 +324,52 @@ test "a refused amendment exits with 1, and its group and date are named" with s
     }
   })
 }
+
+test "a carry_periods that isn't a whole number from 0 up, or is amended, exits with 2"
+    with scenarios {
+  with_tool(() => {
+    for (members, place) in [
+      (`"carry_periods": -1`, "contracts[0].carry_periods"),
+      (`"carry_periods": 1.5`, "contracts[0].carry_periods"),
+      (`"amendments": [{"date": "2026-02-01", "carry_periods": 1}]`, "contracts[0].amendments[0]"),
+    ] {
+      outcome = run_with_terms(members)
+      expect outcome.exit_code == 2 and outcome.stderr.contains(place)
+    }
+  })
+}
+
+fn carried_for_a_month() -> Records {
+  var supplied = three_months([20, 30, 250])
+  supplied.contracts[0].carry_periods = 1
+  supplied
+}
+
+test "--detail shows each kind's expired pages, and doesn't count them as carried" with scenarios {
+  with_tool(() => {
+    expect rows_of(output_after([], carried_for_a_month(), " --detail"))[..10] == [
+      "Acme 5.00 5.00 0.00 0.00",
+      "Sales 5.00 5.00 0.00",
+      "",
+      "Group Kind From Brought Allowance Used Expired Carried Extra Charge",
+      "north black 2026-01-01 0 1000 0 0 1000 0 0.00",
+      "north black 2026-02-01 1000 1000 0 1000 1000 0 0.00",
+      "north black 2026-03-01 1000 1000 0 1000 1000 0 0.00",
+      "north color 2026-01-01 0 100 20 0 80 0 0.00",
+      "north color 2026-02-01 80 100 30 50 100 0 0.00",
+      "north color 2026-03-01 100 100 250 0 0 50 5.00",
+    ]
+  })
+}
+
+test "the JSON always has a period's expired pages" with scenarios {
+  with_tool(() => {
+    for (supplied, expired) in [(carried_for_a_month(), 50), (three_months(), 0)] {
+      output = json.parse(output_after([], supplied, " --json"))
+      for side in ["billed", "rebuilt"] {
+        february = output.at(side).at("groups").item(0).at("periods").item(1)
+        expect february.at("color").at("pages").at("expired").int() == expired
+      }
+    }
+  })
+}

@@ -42,6 +42,7 @@ pub fn pools(settlement: Settlement) -> Text {
           "{pool.brought_forward}",
           "{pool.allowance}",
           "{pool.used}",
+          "{pool.expired}",
           "{pool.carried_forward}",
           "{pool.overage}",
           "{bill.charge}",
@@ -52,7 +53,7 @@ pub fn pools(settlement: Settlement) -> Text {
 
   format(
     ["Group", "Kind", "From"],
-    ["Brought", "Allowance", "Used", "Carried", "Extra", "Charge"],
+    ["Brought", "Allowance", "Used", "Expired", "Carried", "Extra", "Charge"],
     rows,
   )
 }
