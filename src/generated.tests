@@ -1,7 +1,9 @@
 // Tries the whole library on generated fleets.
 import random { Rng }
 import time { Date }
-import ../fleet { compare, Credit, resettle, resettle_after, Resettlement, settle, Settlement }
+import ../fleet {
+  compare, Credit, Period, resettle, resettle_after, Resettlement, settle, Settlement,
+}
 import ./model { Cents, Line, Owed }
 import ./pages { Kind, Pages }
 import ./records {
@@ -327,6 +329,36 @@ test "replacing a machine under warranty, and swapping it back, changes no state
   expect settle(swapped).groups == settle(supplied).groups
 }
 
+fn periods_ended_before(day: Date, settled: Settlement) -> List<Period> {
+  settled.groups.flat_map(statement => statement.periods.filter(period => period.last_day < day))
+}
+
+test "an amendment or a resize never changes a period that ended before its date" (seed: u32) {
+  supplied = any_records(seed)
+  settled = settle(supplied)
+  for day in supplied.contracts.flat_map(terms => terms.amendments.map(listed => listed.date))
+      + supplied.history.filter(change => change is :resized(_)).map(change => change.date()) {
+    var so_far = copy supplied
+    so_far.history.retain(change => change is not :resized(_) or change.date() < day)
+    for edit terms in so_far.contracts { terms.amendments.retain(listed => listed.date < day) }
+    expect periods_ended_before(day, settle(so_far)) == periods_ended_before(day, settled)
+  }
+}
+
+test "amendments, resizes and expiry never change what a department printed" (seed: u32) {
+  supplied = any_records(seed)
+  var plain = copy supplied
+  plain.history.retain(change => change is not :resized(_))
+  for edit terms in plain.contracts {
+    terms = Contract { ..terms, amendments: [], carry_periods: none }
+  }
+
+  outcome = resettle_after([plain], supplied)
+  expect lines_of(outcome.rebuilt).map(line => line.by_department)
+    == lines_of(outcome.billed).map(line => line.by_department)
+  expect outcome.recounted == []
+}
+
 test "the order of the records doesn't move a page or a cent" (seed: u32) {
   supplied = any_records(seed)
   var reordered = copy supplied
@@ -347,6 +379,8 @@ test "extreme values are settled or refused, and never panic" (
   overage_price: Prices,
   months_per_period: records.Positive,
   factor: records.Factor,
+  carry_periods: pages.Count?,
+  new_terms: (Prices, Pages)?,
 ) {
   (start, first, last) = (days[0], min(days[1], days[2]), max(days[1], days[2]))
   readings: List<Reading> = [
@@ -354,7 +388,7 @@ test "extreme values are settled or refused, and never panic" (
     Reading { date: last, black: printed.black, color: printed.color },
   ]
   serials: List<Name> = ["A", "B"]
-  outcome = resettle(Records {
+  var supplied = Records {
     contracts: [
       Contract {
         group: "north",
@@ -363,6 +397,7 @@ test "extreme values are settled or refused, and never panic" (
         periods: 2,
         months_per_period,
         overage_price,
+        carry_periods,
       },
     ],
     machines: serials.map(serial => Machine { serial, model: "CX", readings }),
@@ -374,7 +409,20 @@ test "extreme values are settled or refused, and never panic" (
       monthly_allowance,
     })),
     corrections: [Correction { model: "CX", factor }],
-  }) catch refusal {
+  }
+
+  if new_terms is some((prices, allowance)) {
+    supplied.contracts[0].amendments = [
+      Amendment { date: max(start, last), overage_price: prices, monthly_allowance: allowance },
+    ]
+    supplied.history.push(:resized(Resize {
+      date: last,
+      serial: "A",
+      monthly_allowance: allowance,
+    }))
+  }
+
+  outcome = resettle(supplied) catch refusal {
     expect refusal is :too_large | :contract_too_long(_)
       or (first == last and refusal is :conflicting_readings(_, _))
     return

@@ -79,3 +79,20 @@ with tempfile.TemporaryDirectory() as folder:
         ["Machine", "Billed", "Rebuilt"],
         ["old0", "46800", "46807"],
     ], table
+
+    # Color pages cost a cent more each year, and each machine is resized to 400 for the second.
+    # That year carries 400 pages into the next month, and what that month leaves of them expires.
+    # So 30 pages are credited for 12 months at 10 cents and 11 at 12, and cost a cent for all 36.
+    machines[0]["readings"][-1]["black"] -= 7
+    for contract in records["contracts"]:
+        contract["carry_periods"] = 1
+        contract["amendments"] = [
+            {"date": month(12 * year), "overage_price": {"black": 0.01, "color": (10 + year) / 100}}
+            for year in range(1, 5)
+        ]
+    for lease in range(LEASES):
+        for number, color in [(12, 400), (24, 200)]:
+            resize = {"serial": f"old{lease}", "monthly_allowance": {"black": 1000, "color": color}}
+            history.append({"type": "resized", "date": month(number), **resize})
+    table = run(save(folder, "amended", 0.1))
+    assert cents_credited(table) == LEASES * 30 * (12 * 10 + 11 * 12 - 36), table
