@@ -74,6 +74,7 @@ pub fn allowance_for(
   period: Span,
 ) -> Count {
   require period.length() > 0
+  proved require schedule.contract == contract
   claim if succeeds {
     is_allowance(
       result,

@@ -188,6 +188,7 @@ fn Tally.bill(self, balance: Balance, price: Price, kind: Kind) -> Bill {
 }
 
 fn Ledger.bills(self, schedule: Schedule, stints: [Stint], kind: Kind) -> List<Bill> {
+  proved require schedule.contract == @contract
   claim if succeeds { result.size == @tallies.size }
   claim if succeeds {
     every at, bill in result {

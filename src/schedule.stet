@@ -1,4 +1,6 @@
 // Applies a contract's amendments, to find its price and its own allowance on each day.
+part proofs/schedule
+
 import ./calendar { Day, end_of_time, Span, start_of_time }
 import ./pages { Kind, Pages }
 import ./records { Amendment, Contract, Prices }
@@ -6,6 +8,13 @@ import ./refusal { Refusal }
 
 // The latest of the amendments that have taken effect by that day.
 spec fn latest_by(day: Int, amendments: [Amendment]) -> Amendment? {
+  claim if result is some(latest) { amendments.has(latest) and latest.date.day_number() <= day }
+  claim every other in amendments {
+    if other.date.day_number() <= day {
+      result is some(latest) and other.date.day_number() <= latest.date.day_number()
+    }
+  }
+
   amendments
     .filter(amendment => amendment.date.day_number() <= day)
     .max_by(amendment => amendment.date.day_number())
@@ -29,11 +38,45 @@ pub spec fn own_days(contract: Contract, kind: Kind, from: Int, until: Int) -> I
 // These are in force until the next ones begin.
 data Terms { from: Day, overage_price: Prices, monthly_allowance: Pages }
 
+spec fn Terms.are_in_force(self, contract: Contract, day: Int) -> Bool {
+  @overage_price == price_in_force(contract, day)
+    and @monthly_allowance == allowance_in_force(contract, day)
+}
+
 // The terms as they were signed, and then as each amendment left them, in order of date.
-pub type Schedule { versions: List<Terms> }
+pub type Schedule { pub readonly contract: ProofOnly<Contract>, versions: List<Terms> }
+  claim @versions.size > 0 and @versions[0].from == start_of_time
+  claim every at, terms in @versions {
+    every day: Day {
+      if terms.from <= day and (at + 1 == @versions.size or day < @versions[at + 1].from) {
+        terms.are_in_force(@contract, day)
+      }
+    }
+  }
+
+spec fn has_valid_amendments(contract: Contract) -> Bool {
+  contract.amendments.all_distinct(amendment => amendment.date)
+    and every amendment in contract.amendments {
+      contract.start <= amendment.date
+        and (amendment.overage_price is not none or amendment.monthly_allowance is not none)
+    }
+}
+
+spec fn are_in_date_order(amendments: [Amendment]) -> Bool {
+  every later in 0..amendments.size {
+    every earlier in 0..later {
+      amendments[earlier].date.day_number() < amendments[later].date.day_number()
+    }
+  }
+}
 
 // Two amendments of one date are refused, since their order in the records mustn't matter.
 fn checked_amendments(contract: Contract) -> List<Amendment> {
+  claim succeeds == has_valid_amendments(contract)
+  claim if succeeds {
+    is_permutation(result, contract.amendments) and are_in_date_order(result)
+  }
+
   amendments = contract.amendments.sorted_by(amendment => amendment.date.day_number())
   for at, amendment in amendments {
     date = amendment.date
@@ -51,6 +94,9 @@ fn checked_amendments(contract: Contract) -> List<Amendment> {
 }
 
 pub fn Schedule.new(contract: Contract) -> Schedule {
+  claim succeeds == has_valid_amendments(contract)
+  claim if succeeds { result.contract == contract }
+
   var terms = Terms {
     from: start_of_time,
     overage_price: contract.overage_price,
@@ -58,7 +104,13 @@ pub fn Schedule.new(contract: Contract) -> Schedule {
   }
 
   var versions: List<Terms> = [terms]
-  for amendment in checked_amendments(contract) {
+  amendments = checked_amendments(contract)
+  for at, amendment in amendments {
+    invariant versions.size == at + 1 and terms == terms_after(contract, amendments[..at])
+    invariant every done, version in versions {
+      version == terms_after(contract, amendments[..done])
+    }
+
     terms = Terms {
       from: amendment.date.day_number(),
       overage_price: amendment.overage_price else terms.overage_price,
@@ -68,22 +120,44 @@ pub fn Schedule.new(contract: Contract) -> Schedule {
     versions.push(terms)
   }
 
-  Schedule { versions }
+  prove every done, version in versions {
+    every day: Day {
+      if version.from <= day and (done + 1 == versions.size or day < versions[done + 1].from) {
+        version.are_in_force(contract, day)
+      }
+    }
+  } by {
+    last_price_stays(contract, amendments, done, day, done)
+    last_allowance_stays(contract, amendments, done, day, done)
+  }
+
+  Schedule { contract: proof_only(contract), versions }
 }
 
 fn Schedule.version_on(self, day: Day) -> Size {
   @versions.partition_point(terms => terms.from <= day) - 1
 }
 
-pub fn Schedule.price_on(self, day: Day) -> Prices { @versions[@version_on(day)].overage_price }
+pub fn Schedule.price_on(self, day: Day) -> Prices {
+  claim result == price_in_force(@contract, day)
+
+  @versions[@version_on(day)].overage_price
+}
 
 // Adds up the group's own monthly allowance over each of the days.
 pub fn Schedule.page_days(self, kind: Kind, days: Span) -> i128 {
+  claim result == own_days(@contract, kind, days.from, days.until)
+
   var page_days: i128 = 0, from = days.from
   while from < days.until {
+    invariant days.from <= from <= days.until
+    invariant page_days == own_days(@contract, kind, days.from, from)
+
     at = @version_on(from)
     until = min(days.until, @versions.get(at + 1)?.from else end_of_time)
-    page_days += i128(@versions[at].monthly_allowance.of_kind(kind)) * (until - from)
+    monthly = @versions[at].monthly_allowance.of_kind(kind)
+    proof steady_days_add_up(@contract, kind, days.from, from, until, monthly)
+    page_days += i128(monthly) * (until - from)
     from = until
   }
 
