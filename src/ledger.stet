@@ -27,12 +27,14 @@ pub spec fn Period.bill(self, kind: Kind) -> Bill {
 
 internal spec fn Statement.spans(self) -> [Span] { @periods.map(period => period.days()) }
 
-// The statement has the contract's names, periods and prices, and each period begins with the pages
-// that the one before it left.
+// The statement has the contract's names, periods and prices. Each period begins with the pages
+// that the one before it left, and they expire as the contract says.
 pub spec fn Statement.follows(self, terms: Contract) -> Bool {
   @group == terms.group
     and @customer == terms.customer
     and @periods.size == terms.periods
+    and pool.expire_when_due(@periods.map(period => period.black.pages), terms.carry_periods)
+    and pool.expire_when_due(@periods.map(period => period.color.pages), terms.carry_periods)
     and every at, period in @periods {
       is_period(terms, at, period.days())
         and period.black.is_priced_at(price_in_force(terms, period.days().from).black)
@@ -191,6 +193,10 @@ fn Ledger.bills(self, schedule: Schedule, stints: [Stint], kind: Kind) -> List<B
   proved require schedule.contract == @contract
   claim if succeeds { result.size == @tallies.size }
   claim if succeeds {
+    pool.expire_when_due(result.map(bill => bill.pages), @contract.carry_periods)
+  }
+
+  claim if succeeds {
     every at, bill in result {
       bill.is_priced_at(price_in_force(@contract, @tallies[at].days.from).of_kind(kind))
         and bill.pages.brought_forward
@@ -232,6 +238,7 @@ fn Ledger.bills(self, schedule: Schedule, stints: [Stint], kind: Kind) -> List<B
     bills.push(tally.bill(balances[at], price, kind))
   }
 
+  prove bills.map(bill => bill.pages) == balances
   bills
 }
 
@@ -260,5 +267,7 @@ pub fn Ledger.statement(self, stints: [Stint]) -> Statement {
     color: color[at],
   })
 
+  prove periods.map(period => period.black.pages) == black.map(bill => bill.pages)
+  prove periods.map(period => period.color.pages) == color.map(bill => bill.pages)
   Statement { group: @contract.group, customer: @contract.customer, periods, unsettled: @unsettled }
 }

@@ -1,4 +1,6 @@
 // A group's prepaid pages of one kind, from one billing period to the next.
+part proofs/pool
+
 import json { Json }
 import ./pages { Count }
 import ./refusal { Refusal }
@@ -49,6 +51,8 @@ pub fn carry_forward(periods: [Activity], carry_periods: Count?) -> List<Balance
     result.size == periods.size and accounts_for(result, periods)
   }
 
+  claim if succeeds { expire_when_due(result, carry_periods) }
+
   // Over a whole contract, the pages that were paid for are those printed, expired or still left.
   claim if succeeds {
     periods.sum(period => period.allowance) + result.sum(balance => balance.overage)
@@ -60,6 +64,13 @@ pub fn carry_forward(periods: [Activity], carry_periods: Count?) -> List<Balance
   var balances = List<Balance>(), unused: Count = 0, lasting: i128 = 0
   for at, activity in periods {
     invariant unused == left_after(balances)
+    invariant lasting
+      == periods[oldest_lasting(at, carry_periods)..at].sum(period => period.allowance)
+    invariant unused == unused_by_period(periods[..at], carry_periods).sum()
+    invariant every done, earlier in balances {
+      earlier.carried_forward == unused_by_period(periods[..done + 1], carry_periods).sum()
+    }
+
     invariant unused <= periods[..at].sum(period => period.allowance)
     invariant periods[..at].sum(period => period.allowance)
         + balances.sum(balance => balance.overage)
@@ -70,10 +81,12 @@ pub fn carry_forward(periods: [Activity], carry_periods: Count?) -> List<Balance
     lasting += activity.allowance
     if carry_periods is some(carry) and carry <= at { lasting -= periods[at - carry].allowance }
     balance = draw(unused, activity, lasting)
+    proof newest_pages_are_left(periods[..at + 1], carry_periods)
     unused = balance.carried_forward
     balances.push(balance)
   }
 
+  prove activities_of(balances) == periods
   balances
 }
 
@@ -85,5 +98,46 @@ spec fn accounts_for(balances: [Balance], periods: [Activity]) -> Bool {
     balance.allowance == periods[at].allowance
       and balance.used == periods[at].used
       and balance.brought_forward == left_after(balances[..at])
+  }
+}
+
+// `unused` has what's left of each period's allowance, oldest first. Each is drawn on only for the
+// pages that the older ones don't cover.
+spec fn after_printing(unused: [Int], printed: Int) -> [Int] {
+  claim result.size == unused.size
+
+  newest = unused.last() else return []
+  older = unused[..unused.size - 1]
+  after_printing(older, printed) + [max(0, newest - max(0, printed - older.sum()))]
+}
+
+// What's left of each period's allowance when the last of them has ended. An allowance expires at
+// the end of the period that's `carry_periods` after its own.
+spec fn unused_by_period(periods: [Activity], carry_periods: Count?) -> [Int] {
+  claim result.size == periods.size
+
+  last = periods.last() else return []
+  now = periods.size - 1
+  left =
+    after_printing(unused_by_period(periods[..now], carry_periods) + [last.allowance], last.used)
+  if carry_periods is some(carry) and carry <= now {
+    left.with_item_at(now - carry, 0)
+  } else {
+    left
+  }
+}
+
+spec fn activities_of(balances: [Balance]) -> [Activity] {
+  balances.map(balance => Activity { allowance: balance.allowance, used: balance.used })
+}
+
+// Each period carries forward just the pages that are neither used nor due to expire. With the
+// claims on Balance, that also decides its expired pages and its extra ones.
+pub spec fn expire_when_due(balances: [Balance], carry_periods: Count?) -> Bool {
+  opaque
+
+  every at, balance in balances {
+    balance.carried_forward
+      == unused_by_period(activities_of(balances)[..at + 1], carry_periods).sum()
   }
 }
