@@ -297,3 +297,20 @@ pub fn replay(changes: [Change]) -> List<Stint> {
 
   fleet.stints
 }
+
+// A resize, like any other change, leaves the allowance for the days before its date alone.
+pub proof fn later_changes_grant_nothing(
+  changes: [Change],
+  done: Size,
+  group: Text,
+  kind: Kind,
+  days: Span,
+) {
+  require done <= changes.size
+  require every change in changes[done..] { days.until <= change.date().day_number() }
+  claim granted_days(changes, group, kind, days) == granted_days(changes[..done], group, kind, days)
+
+  if done < changes.size {
+    later_changes_grant_nothing(changes[..changes.size - 1], done, group, kind, days)
+  }
+}

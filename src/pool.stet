@@ -52,6 +52,11 @@ pub fn carry_forward(periods: [Activity], carry_periods: Count?) -> List<Balance
   }
 
   claim if succeeds { expire_when_due(result, carry_periods) }
+  claim if succeeds {
+    every at, balance in result {
+      balance.is_within_allowances(periods[..at + 1], carry_periods)
+    }
+  }
 
   // Over a whole contract, the pages that were paid for are those printed, expired or still left.
   claim if succeeds {
@@ -63,7 +68,11 @@ pub fn carry_forward(periods: [Activity], carry_periods: Count?) -> List<Balance
 
   var balances = List<Balance>(), unused: Count = 0, lasting: i128 = 0
   for at, activity in periods {
-    invariant unused == left_after(balances)
+    invariant unused == left_after(balances) and unused <= lasting
+    invariant every done, earlier in balances {
+      earlier.is_within_allowances(periods[..done + 1], carry_periods)
+    }
+
     invariant lasting
       == periods[oldest_lasting(at, carry_periods)..at].sum(period => period.allowance)
     invariant unused == unused_by_period(periods[..at], carry_periods).sum()
@@ -99,6 +108,15 @@ spec fn accounts_for(balances: [Balance], periods: [Activity]) -> Bool {
       and balance.used == periods[at].used
       and balance.brought_forward == left_after(balances[..at])
   }
+}
+
+// The last of the periods draws no more than the allowances that are still good, and loses no more
+// than the one that's due.
+spec fn Balance.is_within_allowances(self, periods: [Activity], carry_periods: Count?) -> Bool {
+  due = periods.size - 1 - (carry_periods else periods.size)
+  if due < 0 { return @expired == 0 }
+  @used - @overage <= periods[due..].sum(period => period.allowance)
+    and @expired <= periods[due].allowance
 }
 
 // `unused` has what's left of each period's allowance, oldest first. Each is drawn on only for the
