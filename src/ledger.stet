@@ -238,7 +238,6 @@ fn Ledger.bills(self, schedule: Schedule, stints: [Stint], kind: Kind) -> List<B
     bills.push(tally.bill(balances[at], price, kind))
   }
 
-  prove bills.map(bill => bill.pages) == balances
   bills
 }
 

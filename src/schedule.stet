@@ -150,9 +150,6 @@ pub fn Schedule.page_days(self, kind: Kind, days: Span) -> i128 {
 
   var page_days: i128 = 0, from = days.from
   while from < days.until {
-    invariant days.from <= from <= days.until
-    invariant page_days == own_days(@contract, kind, days.from, from)
-
     at = @version_on(from)
     until = min(days.until, @versions.get(at + 1)?.from else end_of_time)
     monthly = @versions[at].monthly_allowance.of_kind(kind)

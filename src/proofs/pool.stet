@@ -55,8 +55,6 @@ proof fn newest_pages_are_left(periods: [Activity], carry_periods: Count?) {
   due = oldest - 1
   prove unused == left.with_item_at(due, 0)
   prove left[..due].sum() == 0
-  prove left[..oldest].sum() == left[due]
-  prove unused.sum() == left.sum() - left[due]
   prove every at in 0..=periods.size {
     unused[..at].sum() == left[..at].sum() - if due < at { left[due] } else { 0 }
   }

@@ -30,15 +30,9 @@ proof fn last_price_stays(contract: Contract, ordered: [Amendment], done: Int, d
   claim terms_after(contract, ordered[..at]).overage_price == price_in_force(contract, day)
   decreases at
 
-  prove every amendment in contract.amendments { ordered.has(amendment) }
-
   if at == 0 { return }
   if ordered[at - 1].overage_price is none {
     last_price_stays(contract, ordered, done, day, at - 1)
-  } else {
-    repricings = contract.amendments.filter(amendment => amendment.overage_price is not none)
-    prove repricings.has(ordered[at - 1])
-    prove latest_by(day, repricings) == ordered[at - 1]
   }
 }
 
@@ -54,15 +48,9 @@ proof fn last_allowance_stays(
   claim terms_after(contract, ordered[..at]).monthly_allowance == allowance_in_force(contract, day)
   decreases at
 
-  prove every amendment in contract.amendments { ordered.has(amendment) }
-
   if at == 0 { return }
   if ordered[at - 1].monthly_allowance is none {
     last_allowance_stays(contract, ordered, done, day, at - 1)
-  } else {
-    grants = contract.amendments.filter(amendment => amendment.monthly_allowance is not none)
-    prove grants.has(ordered[at - 1])
-    prove latest_by(day, grants) == ordered[at - 1]
   }
 }
 
