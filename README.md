@@ -1,9 +1,10 @@
 # Printer fleet contract changes
 
-A library that resettles pooled page allowances when printers are added, moved, retired, replaced or
-found to have counted black pages as color. From contracts, counters, machine histories and
-correction factors, it rebuilds each group's allowance and usage, with unused pages carried forward.
-It returns each customer's credit, broken down by department. A small command drives it.
+A library that resettles pooled page allowances when printers are added, moved, resized, retired,
+replaced or found to have counted black pages as color. From contracts, counters, machine histories
+and correction factors, it rebuilds each group's allowance and usage, with unused pages carried forward
+until they expire. It returns each customer's credit, broken down by department. A small command
+drives it.
 
 ## The command
 
@@ -31,7 +32,8 @@ It exits with 1 if the records can't be settled, 2 for a bad file or option, and
 ## Resettling again
 When a change is recorded late or a factor is revised, give `--billed` once for each earlier
 resettlement, oldest first. Every file needs the same groups and periods as the new records, and a
-refusal that's about an earlier file names it.
+refusal that's about an earlier file names it. Each file is settled by its own terms, so a price that
+was billed wrongly can be put right.
 
     $ tmp/resettle june.json --billed april.json --billed may.json
 
@@ -65,9 +67,9 @@ reading dated February 1 closes January. Allowances and prices are `{"black": â€
 
 | List | Each entry has |
 |-|-|
-| `contracts` | `group`, `customer`, `start`, the number of `periods` to settle, and the `overage_price` of one extra page. Optional: `months_per_period` (1), and a `monthly_allowance` on top of the machines' own. |
+| `contracts` | `group`, `customer`, `start`, the number of `periods` to settle, and the `overage_price` of one extra page. Optional: `months_per_period` (1), a `monthly_allowance` on top of the machines' own, `amendments` and `carry_periods`. |
 | `machines` | `serial`, `model`, and `readings` of its lifetime counters, each with `date`, `black` and `color`. One must be dated on or before its first day in service. |
-| `history` | `date`, `serial` and `type`: `added` (with `group`, `department` and `monthly_allowance`), `moved` (with `group` and `department`), `retired`, or `replaced` under warranty (with the new serial in `by`). |
+| `history` | `date`, `serial` and `type`: `added` (with `group`, `department` and `monthly_allowance`), `moved` (with `group` and `department`), `resized` (with `monthly_allowance`), `retired`, or `replaced` under warranty (with the new serial in `by`). |
 | `corrections` | `model`, and `factor`: the share, from 0 to 1, of its color count that was really black. Optional: `from`, and `until`, the day of the fix. |
 
 For a swap outside warranty, retire one machine and add the other. For two that trade groups, move both.
@@ -76,6 +78,42 @@ For a swap outside warranty, retire one machine and add the other. For two that 
 readings.** The test pages are then counted for nobody. If an earlier reading shows them, the records
 are refused, since pages with no day in service could also mean that a history entry is missing. If
 the spare has only an earlier reading, the pages since then are charged to the customer.
+
+## Terms that change, and pages that expire
+Billed and Rebuilt both follow these three. The examples are from demo/terms.json.
+
+**Amendments** give a contract a new `overage_price`, a new `monthly_allowance` of the group's own, or
+both. They may be in any order, and each term lasts until a later one gives it again.
+
+    "amendments": [
+      {"date": "2026-01-15", "overage_price": {"black": 0.01, "color": 0.12}},
+      {"date": "2026-03-01", "monthly_allowance": {"black": 0, "color": 20}}
+    ]
+
+A period's extra pages all cost the price in force on its first day, so this rise first applies to
+February. An allowance changes on the date itself, and is prorated by days. An amendment is refused if
+it gives neither term, is dated before the contract's start, or has the date of another.
+
+**A resized machine** has a new allowance from that date, prorated in the same way. It must be in
+service. A later move takes the new allowance along, and a warranty replacement inherits it.
+
+    {"type": "resized", "date": "2026-03-01", "serial": "M",
+     "monthly_allowance": {"black": 1000, "color": 200}}
+
+**Pages expire** if the contract has `carry_periods`, which can't be amended. A period's allowance can
+be used in that period and in that many more, so with 0 nothing is carried forward.
+
+    "carry_periods": 1
+
+The oldest pages are used first. Here February uses 30 of the 80 that January left, and the other 50
+expire. `--detail` shows them, as below, and `--json` has them as `expired` in each period's `pages`.
+
+    Group  Kind   From        Brought  Allowance  Used  Expired  Carried  Extra  Charge
+    north  color  2026-01-01        0        100    20        0       80      0    0.00
+    north  color  2026-02-01       80        100    30       50      100      0    0.00
+    north  color  2026-03-01      100        220   400        0        0     80    9.60
+
+Expired pages are never refunded, even if it's a correction that gave them back.
 
 ## The library
 In your own project, run `stet add THIS_FOLDER leasing/fleet`. fleet.stet has all that you can use.
@@ -115,14 +153,17 @@ proved of one:
 - Reclassifying never changes a machine's total. The pages moved to black are what its model's factors
   for those days call for: to the nearest page over its life, and to within a page in each of the
   stretches that its service is cut into.
-- A period's allowance is the contract's own, plus what additions, moves and retirements grant the
-  group. A warranty replacement takes over the old machine's group, department and allowance, and
-  adds nothing.
+- A period's allowance is the contract's own, as amended on each day, plus what additions, moves,
+  resizes and retirements grant the group, rounded down once. A warranty replacement takes over the
+  old machine's group, department and allowance, and adds nothing.
 - Each contract has one statement, with its customer and periods. Each period begins with the pages
-  that the one before left. No prepaid page is lost or used twice, and nothing is charged while
-  prepaid pages of that kind are left.
-- A charge is the extra pages times the contract's price, to the nearest cent. Departments pay all of
-  it between them, each for its share of the pages, to within a cent.
+  that the one before left. Every prepaid page is used once, expires or is carried forward, and nothing
+  is charged while unexpired pages of that kind are left.
+- The oldest pages are used first. What's left of an allowance expires at the end of its last period,
+  and no sooner. Without `carry_periods`, nothing expires.
+- A charge is the extra pages times the price in force on the period's first day, to the nearest cent.
+  Departments pay all of it between them, each for its share of the pages, to within a cent.
+- An amendment or a resize never changes the price or the allowance of a period that ended before it.
 
 These are proved of the credits:
 
@@ -149,6 +190,8 @@ The proofs stop here:
   collected, a file that's left out or out of order, or an unpaid settlement that's given to `compare`.
 - That a change of factors alone never lists a machine as recounted is only tested, on generated
   fleets whose corrections get other factors and dates.
+- That an amendment or a resize leaves the rest of an earlier period alone is only tested, on generated
+  fleets. So is the rule that neither they nor expiry change what a department printed in a period.
 - They believe the records. With no reading on the day of a change, the split is an estimate.
 - Reading the date out of a change is only tested, since the claims and the code share that function.
 - `compare` believes the two settlements that it's given, even if a caller has edited them.
@@ -159,7 +202,8 @@ Which department gets an odd cent, the date of a machine's last reading, the ord
 which file a refusal names, and that `recounted` is empty with no earlier file are only tested.
 
 Generated fleets are compared with a day-by-day model, down to each department's cents and credit,
-and so are runs of revisions to their histories, readings, factors, customers and prices. The reasons
+and so are runs of revisions to their histories, readings, factors, customers and terms. The reasons
 for refusals, the command and its output are tested by examples. test/large.py settles five years of
-20,000 machines, and then resettles them after two earlier files. Ten times that fleet, with 6 million
-readings, took 6 seconds and 1.7 GB, and each `--billed` file added about 3 seconds and 0.5 GB.
+20,000 machines, resettles them after two earlier files, and settles them with amendments, resizes and
+expiry. Ten times that fleet, with 6 million readings, took about 5 seconds and 1.7 GB with or without
+those terms, and each `--billed` file added about 3 seconds and 0.5 GB.
