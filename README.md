@@ -163,7 +163,7 @@ proved of one:
   and no sooner. Without `carry_periods`, nothing expires.
 - A charge is the extra pages times the price in force on the period's first day, to the nearest cent.
   Departments pay all of it between them, each for its share of the pages, to within a cent.
-- An amendment or a resize never changes the price or the allowance of a period that ended before it.
+- An amendment or a resize never changes the price or the allowance in force on a day before its date.
 
 These are proved of the credits:
 
