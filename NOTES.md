@@ -1,12 +1,17 @@
 # Notes
 
 ## Open questions
-None.
+- **Does a replaced machine keep its allowance until it's collected?** The ticket for `collected` says
+  that it stays in service "just as it was", and none of its cases gives the machine an allowance. But
+  the new machine inherits that allowance on `date`, so keeping it would add a second one, against
+  SPEC.md and rule 3. For now the old machine brings none, and prints from its group's pool.
 
 ## Rules that must always hold
 1. Reclassifying pages never changes a machine's total page count.
-2. Each page is counted once, and draws on the group that its machine belonged to when it was printed.
-3. A warranty replacement inherits the old machine's allowance and never adds a second one.
+2. Each page is counted once, in the group and department that its machine belonged to when it was
+   printed, and draws on that group. That goes for both machines while a replaced one awaits collection.
+3. A warranty replacement inherits the old machine's allowance and never adds a second one, even while
+   both machines are in service.
 4. Every prepaid page is used once, expires, or is still carried forward. None is used after it's due
    to expire, none expires early, and nobody pays for extra pages while unexpired ones of that kind
    are left.
@@ -18,6 +23,7 @@ None.
 9. An amendment or a resize never changes a period that ended before its date.
 10. Amendments, resizes and expiry never change how many pages of each kind a department printed in a
     period.
+11. Once it has been collected, a replaced machine is charged for no day unless it returns to service.
 
 ## Other rules
 - A resettlement never raises a bill. One customer's groups are netted, and if they work out higher,
@@ -31,6 +37,9 @@ None.
 - Each term that an amendment gives, for black and color both, lasts until a later one gives that term
   again. A period's extra pages are all charged at the price in force on its first day.
 - A resized machine has its new allowance from that date, and keeps its group and department.
+- A replaced machine stays in its group and department until the start of its `collected` day, whatever
+  happens to the new one. The allowance is the new machine's from `date`, so it moves, changes or ends
+  with that machine alone.
 - Each file is settled by its own terms, and the original invoices by the first file's.
 - The pages between two readings are spread evenly over the machine's days in service between them.
   A reading on the day of a move, a period's end or a correction's date makes the split exact.
@@ -51,7 +60,8 @@ None.
 - `compare` refuses a settlement that lists a group twice.
 - Pages outside their group's periods are reported as unsettled, and aren't charged. Nothing is
   estimated after a machine's last reading.
-- Records may be in any order, except that one day's changes take effect in the order listed.
+- Records may be in any order, except that one day's changes take effect in the order listed. A
+  collection comes before all of that day's changes, so the machine may return to service that day.
 - A machine that left service may return. If its counters were reset, or ran between two readings
   with no day in service, it has to be listed again under another serial.
 - Names are compared exactly, so "Acme" and "ACME" are two customers.
@@ -62,3 +72,6 @@ None.
 - They're also refused for an amendment that's dated before its contract's start, gives neither term,
   or has the date of another in that contract. The last two are refused even after the last period,
   where any other amendment is accepted and changes nothing.
+- They're also refused for a `collected` that's before its replacement's `date`, or for an entry that
+  names a replaced machine, as `serial` or as `by`, before it's collected. An entry on the day of the
+  replacement counts if it's listed after it. Both are refused even after the last period.
