@@ -1,7 +1,7 @@
 // Replays the machines' history, to find where each one was on each day.
 import time { Date }
 import ./calendar { Day, end_of_time, Span, start_of_time }
-import ./pages { Kind, Pages }
+import ./pages { Kind, no_pages, Pages }
 import ./records { Change, Replacement }
 import ./refusal { Refusal }
 
@@ -36,6 +36,10 @@ pub spec fn days_in_both(a: Span, b: Span) -> Int {
   max(0, min(a.until, b.until) - max(a.from, b.from))
 }
 
+spec fn is_uncollected(replacement: Replacement, day: Day) -> Bool {
+  replacement.collected is some(collected) and day < collected.day_number()
+}
+
 // Where the history puts a machine on a day, if it's in service. The changes are in order of date.
 pub spec fn posting_on(changes: [Change], serial: Text, day: Day) -> Posting? {
   last = try changes.last()
@@ -55,7 +59,11 @@ pub spec fn posting_on(changes: [Change], serial: Text, day: Day) -> Posting? {
       department: move.department,
     }
     :retired(retirement) if retirement.serial == serial => none
-    :replaced(replacement) if replacement.serial == serial => none
+    :replaced(replacement) if replacement.serial == serial => if is_uncollected(replacement, day) {
+      Posting { ..(try before), monthly_allowance: no_pages }
+    } else {
+      none
+    }
     :replaced(replacement) if replacement.by == serial =>
       posting_on(earlier, replacement.serial, day)
     :resized(resize) if resize.serial == serial => Posting {
@@ -102,14 +110,23 @@ spec fn granted_by(change: Change, earlier: [Change], group: Text, kind: Kind, d
 }
 
 // The history up to `today`. For each machine in service, `current` has the position of its stint,
-// which lasts until a later change ends it.
-type Fleet { today: Day, stints: List<Stint>, current: Map<Text, Size> }
+// which lasts until a later change ends it. One that was replaced and left to be collected is in
+// `collections` instead, with the day that its last stint ends.
+type Fleet {
+  today: Day,
+  stints: List<Stint>,
+  current: Map<Text, Size>,
+  collections: Map<Text, Day>,
+}
   claim never_overlap(@stints)
   claim every serial, at in @current {
     at < @stints.size and @stints[at].serial == serial and @stints[at].days.until == end_of_time
   }
   claim every at, stint in @stints {
-    stint.days.from <= @today and (stint.days.until <= @today or @current.get(stint.serial) == at)
+    stint.days.from <= @today
+      and (stint.days.until <= @today
+        or @current.get(stint.serial) == at
+        or @collections.get(stint.serial) == stint.days.until)
   }
 
 spec fn Fleet.posting_of(self, serial: Text) -> Posting? {
@@ -136,6 +153,16 @@ pub spec fn have_granted_allowance(stints: [Stint], changes: [Change]) -> Bool {
   }
 }
 
+fn Fleet.awaits_collection(self, serial: Text) -> Bool {
+  @collections.get(serial) is some(collected) and @today < collected
+}
+
+fn Fleet.check_collected(self, serial: Text) {
+  if @awaits_collection(serial) {
+    fail Refusal.awaiting_collection(serial, Date.from_day_number(@today))
+  }
+}
+
 fn Fleet.enter_service(edit self, serial: Text, posting: Posting) {
   claim if succeeds {
     every other: Text, day: Day, place: Posting {
@@ -156,6 +183,7 @@ fn Fleet.enter_service(edit self, serial: Text, posting: Posting) {
     }
   }
 
+  @check_collected(serial)
   if @current.has(serial) {
     fail Refusal.already_in_service(serial, Date.from_day_number(@today))
   }
@@ -187,14 +215,20 @@ fn Fleet.leave_service(edit self, serial: Text) -> Posting {
     }
   }
 
+  @check_collected(serial)
   at = @current.swap_remove(serial)
     else fail Refusal.not_in_service(serial, Date.from_day_number(@today))
   @stints[at].days.until = @today
   @stints[at].posting
 }
 
-fn Fleet.replace(edit self, serial: Text, by: Text) {
-  claim if (old @current).has(serial) and not (old @current).has(by) { succeeds }
+fn Fleet.replace(edit self, serial: Text, by: Text, collected: Day) {
+  claim if (old @current).has(serial)
+      and not (old @current).has(by)
+      and not (old self).awaits_collection(by)
+      and old @today <= collected {
+    succeeds
+  }
 
   // The replacement inherits the old machine's allowance.
   claim if succeeds { @posting_of(by) == (old self).posting_of(serial) }
@@ -211,11 +245,18 @@ fn Fleet.replace(edit self, serial: Text, by: Text) {
       is_posted(@stints, other, day, place)
         == if day < @today {
           is_posted(old @stints, other, day, place)
+        } else if other == serial {
+          day < collected
+            and (old self).posting_of(serial) is some(left)
+            and place == Posting { ..left, monthly_allowance: no_pages }
         } else {
-          other != serial
-            and is_posted(old @stints, if other == by { serial } else { other }, day, place)
+          is_posted(old @stints, if other == by { serial } else { other }, day, place)
         }
     }
+  }
+
+  if collected < @today {
+    fail Refusal.early_collection(serial, Date.from_day_number(@today))
   }
 
   if by == serial {
@@ -224,6 +265,16 @@ fn Fleet.replace(edit self, serial: Text, by: Text) {
 
   posting = @leave_service(serial)
   @enter_service(by, posting)
+  if @today < collected {
+    // The allowance has gone to the new machine, and mustn't be counted twice.
+    @stints.push(Stint {
+      serial,
+      posting: Posting { ..posting, monthly_allowance: no_pages },
+      days: Span { from: @today, until: collected },
+    })
+
+    @collections[serial] = collected
+  }
 }
 
 fn Fleet.apply(edit self, change: Change) {
@@ -261,7 +312,10 @@ fn Fleet.apply(edit self, change: Change) {
       })
     }
     :retired(retirement) => _ = @leave_service(retirement.serial)
-    :replaced(replacement) => @replace(replacement.serial, replacement.by)
+    :replaced(replacement) => {
+      collected = replacement.collected else replacement.date
+      @replace(replacement.serial, replacement.by, collected.day_number())
+    }
     :resized(resize) => {
       posting = @leave_service(resize.serial)
       @enter_service(resize.serial, Posting {
@@ -286,7 +340,7 @@ pub fn replay(changes: [Change]) -> List<Stint> {
   claim if succeeds { match_history(result, in_date_order(changes)) }
   claim if succeeds { have_granted_allowance(result, in_date_order(changes)) }
 
-  var fleet = Fleet { today: start_of_time, stints: [], current: Map() }
+  var fleet = Fleet { today: start_of_time, stints: [], current: Map(), collections: Map() }
   ordered = in_date_order(changes)
   for at, change in ordered {
     invariant match_history(fleet.stints, ordered[..at])

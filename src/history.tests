@@ -67,3 +67,37 @@ test "only a machine in service can be changed" {
   )
   expect replay(served + [change]) fails :not_in_service("A", _)
 }
+
+test "a replacement can itself be replaced before the first machine is collected" {
+  stints = replay([
+    added("01-01", "A", "north", "Sales", 500),
+    replaced("02-01", "A", "B", collected: "04-01"),
+    moved("02-10", "B", "south", "Legal"),
+    replaced("02-20", "B", "C", collected: "03-01"),
+  ])
+  expect stints
+      .filter(stint => stint.days.has(date("02-28").day_number()))
+      .map(stint => "{stint.serial} {stint.posting.group} {stint.posting.monthly_allowance.black}")
+    == ["A north 0", "C south 500", "B south 0"]
+}
+
+test "on the day of its replacement, a machine can be changed before it but not after" {
+  first = added("01-01", "A", "north", "Sales")
+  (move, swapped) = (moved("02-01", "A", "south", "Legal"), replaced("02-01", "A", "B", "03-01"))
+  expect replay([first, move, swapped]).last()?.posting.group == "south"
+  expect replay([first, swapped, move]) fails :awaiting_collection("A", _)
+}
+
+test "from the day that it's collected, a machine is like any other that has left" {
+  served = [added("01-01", "A", "north", "Sales"), replaced("02-01", "A", "B", collected: "03-01")]
+  expect replay(served + [retired("03-01", "A")]) fails :not_in_service("A", _)
+
+  back = served[..] + [replaced("03-01", "B", "A"), replaced("04-01", "A", "B", collected: "05-01")]
+  expect replay(back).filter(stint => stint.serial == "A").map(stint => stint.days) == [
+    span("01-01", "02-01"),
+    span("02-01", "03-01"),
+    span("03-01", "04-01"),
+    span("04-01", "05-01"),
+  ]
+  expect replay(back + [added("04-30", "A", "north", "Sales")]) fails :awaiting_collection("A", _)
+}

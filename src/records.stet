@@ -76,8 +76,10 @@ pub data Move { date: Date, serial: Name, group: Name, department: Name }
 // A machine leaves service, and its allowance ends.
 pub data Retirement { date: Date, serial: Name }
 
-// A swap under warranty. The machine `by` takes over the group, department and allowance.
-pub data Replacement { date: Date, serial: Name, by: Name }
+// A swap under warranty. The machine `by` takes over the group, department and allowance. The
+// old one stays in service, with no allowance, until it's `collected`. Without that, it leaves at
+// once.
+pub data Replacement { date: Date, serial: Name, by: Name, collected: Date? = none }
 
 // A machine gets this allowance in place of its old one, and keeps its group and department.
 pub data Resize { date: Date, serial: Name, monthly_allowance: Pages }

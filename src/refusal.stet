@@ -13,6 +13,8 @@ pub type Refusal =
   | repeated_amendment(group: Text, date: Date)
   | already_in_service(serial: Text, date: Date)
   | not_in_service(serial: Text, date: Date)
+  | early_collection(serial: Text, date: Date)
+  | awaiting_collection(serial: Text, date: Date)
   | no_opening_reading(serial: Text, date: Date)
   | conflicting_readings(serial: Text, date: Date)
   | counter_went_back(serial: Text, date: Date)
@@ -40,6 +42,10 @@ pub Refusal is Shown {
         "machine {serial} enters service on {date}, but is already in service"
       :not_in_service(serial, date) =>
         "machine {serial} has a change on {date}, but isn't in service"
+      :early_collection(serial, date) =>
+        "machine {serial} is replaced on {date}, but is collected before that"
+      :awaiting_collection(serial, date) =>
+        "machine {serial} has a change on {date}, but has been replaced and isn't collected yet"
       :no_opening_reading(serial, date) =>
         "machine {serial} needs a reading on or before {date}, when it enters service"
       :conflicting_readings(serial, date) => "machine {serial} has different readings for {date}"

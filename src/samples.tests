@@ -38,8 +38,8 @@ pub fn moved(on: Text, serial: Name, group: Name, department: Name) -> Change {
 
 pub fn retired(on: Text, serial: Name) -> Change { :retired(Retirement { date: date(on), serial }) }
 
-pub fn replaced(on: Text, serial: Name, by: Name) -> Change {
-  :replaced(Replacement { date: date(on), serial, by })
+pub fn replaced(on: Text, serial: Name, by: Name, collected: Text? = none) -> Change {
+  :replaced(Replacement { date: date(on), serial, by, collected: collected.map(day => date(day)) })
 }
 
 pub fn resized(on: Text, serial: Name, black: Count = 0, color: Count = 0) -> Change {
@@ -149,4 +149,35 @@ pub fn two_price_rises() -> Records {
   supplied.contracts[0].amendments = [new_price("03-01", 0.15), new_price("01-15", 0.12)]
   supplied.corrections = [Correction { model: "CX", factor: 0.25 }]
   supplied
+}
+
+// N replaces M on January 22, and M prints 10 color pages a day until February 11. Neither has an
+// allowance, and the group's own is 100 color pages.
+pub fn late_collection(collected: Text? = "02-11") -> Records {
+  Records {
+    contracts: [
+      Contract {
+        ..monthly_contract("north", "Acme", 3),
+        monthly_allowance: Pages { black: 0, color: 100 },
+      },
+    ],
+    machines: [
+      Machine {
+        serial: "M",
+        model: "CX",
+        readings: [reading("01-01", 0, 0), reading("01-22", 0, 210), reading("02-11", 0, 410)],
+      },
+      Machine {
+        serial: "N",
+        model: "DX",
+        readings: [
+          reading("01-22", 0, 0),
+          reading("02-01", 0, 50),
+          reading("03-01", 0, 200),
+          reading("04-01", 0, 300),
+        ],
+      },
+    ],
+    history: [added("01-01", "M", "north", "Sales"), replaced("01-22", "M", "N", collected)],
+  }
 }

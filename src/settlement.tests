@@ -1,7 +1,7 @@
-import ../fleet { Amendment, Money, Prices, settle }
+import ../fleet { Amendment, Money, Prices, Replacement, settle }
 import ./samples {
-  added, moved, new_allowance, new_price, reading, replaced, resized, three_months, two_customers,
-  two_price_rises,
+  added, late_collection, monthly_contract, moved, new_allowance, new_price, reading, replaced,
+  resized, retired, three_months, two_customers, two_price_rises,
 }
 
 test "pages freed by a correction stay with the old group after the machine has left" {
@@ -136,4 +136,75 @@ test "pages last for whole periods, and expire in the last one as in any other" 
   color = settle(records).groups[0].periods.map(period => period.color.pages)
   expect color.map(pool => (pool.allowance, pool.expired, pool.carried_forward))
     == [(359, 0, 359), (390, 359, 390)]
+}
+
+fn color_used(records: Records) -> List<Int> {
+  settle(records).groups[0].periods.map(period => period.color.pages.used)
+}
+
+test "a replaced machine prints until it's collected" {
+  expect color_used(late_collection()) == [360, 250, 100]
+  expect color_charges(late_collection()) == [26, 15, 0]
+  expect settle(late_collection(none)) fails :printed_out_of_service("M", _)
+}
+
+test "a machine that's read only at collection has its pages spread up to that day" {
+  var collected = late_collection(), uncollected = late_collection(none)
+  _ = collected.machines[0].readings.remove(1)
+  uncollected.machines = collected.machines
+  expect color_used(collected) == [360, 250, 100]
+  expect color_used(uncollected) == [460, 150, 100]
+}
+
+test "a machine that awaits collection is corrected by its own model's factor" {
+  var records = late_collection()
+  records.corrections = [Correction { model: "CX", factor: 0.5 }]
+  expect color_used(records) == [205, 200, 100]
+  expect settle(records).groups[0].periods.map(period => period.black.pages.used) == [155, 50, 0]
+}
+
+test "a collection on the day of the replacement is the same as none" {
+  var same_day = late_collection("01-22"), without = late_collection(none)
+  same_day.machines[0].readings.truncate(2)
+  without.machines = same_day.machines
+  expect color_used(same_day) == [260, 150, 100]
+  expect settle(same_day) == settle(without)
+}
+
+test "a collected machine's pages are refused, unless it returns to service" {
+  var records = late_collection()
+  records.machines[0].readings.push(reading("03-01", 0, 460))
+  expect settle(records) fails :printed_out_of_service("M", _)
+
+  records.history.push(added("02-11", "M", "north", "Design"))
+  expect color_used(records) == [360, 300, 100]
+}
+
+test "a machine may be collected after the last period, and its pages then are unsettled" {
+  var records = late_collection()
+  records.machines[0].readings.push(reading("04-11", 0, 1000))
+  collected = Date.read(each("2026-04-11", "9999-12-31")) else panic("it's a date")
+  records.history[1] =
+    :replaced(Replacement { date: samples.date("01-22"), serial: "M", by: "N", collected })
+  expect color_used(records) == [360, 430, 410]
+  expect settle(records).groups[0].unsettled == Pages { black: 0, color: 100 }
+}
+
+test "a machine that awaits collection adds no second allowance" {
+  var records = late_collection()
+  records.history[0] = added("01-01", "M", "north", "Sales", 0, 280)
+  expect color_allowances(records) == [380, 380, 380]
+
+  records.history.push(retired("02-01", "N"))
+  records.machines[1].readings.truncate(2)
+  expect color_allowances(records) == [380, 100, 100]
+}
+
+test "the allowance moves with the new machine, and the old one's pages stay behind" {
+  var records = late_collection()
+  records.contracts.push(monthly_contract("south", "Birch", 3))
+  records.history[0] = added("01-01", "M", "north", "Sales", 0, 280)
+  records.history.push(moved("02-01", "N", "south", "Legal"))
+  february = settle(records).groups.map(statement => statement.periods[1].color.pages)
+  expect february.map(pool => (pool.allowance, pool.used)) == [(100, 100), (280, 150)]
 }

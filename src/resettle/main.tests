@@ -1,6 +1,9 @@
 // These tests run the real main on a simulated machine.
 import server/scenarios { CommandResult, run_command, start_command, write_file }
-import ../samples { one_month, one_month_with_birch, reading, three_months, two_price_rises }
+import ../samples {
+  added, late_collection, moved, one_month, one_month_with_birch, reading, replaced, resized,
+  retired, three_months, two_price_rises,
+}
 
 const demo: Str = embed "../../demo/records.json"
 
@@ -371,5 +374,78 @@ test "the JSON always has a period's expired pages" with scenarios {
         expect february.at("color").at("pages").at("expired").int() == expired
       }
     }
+  })
+}
+
+test "the billed charges and the rebuilt ones both have the pages up to a collection"
+    with scenarios {
+  var corrected = late_collection()
+  corrected.corrections = [fleet.Correction { model: "CX", factor: 0.5 }]
+  with_tool(() => {
+    expect rows_of(output_after([], late_collection()))[0] == "Acme 41.00 41.00 0.00 0.00"
+    expect rows_of(output_after([], corrected))[0] == "Acme 41.00 22.55 18.45 0.00"
+  })
+}
+
+test "a replaced machine stays in its department when the new one moves" with scenarios {
+  var supplied = late_collection()
+  supplied.history.push(moved("02-01", "N", "north", "Design"))
+  with_tool(() => {
+    expect rows_of(output_after([], supplied))[1..]
+      == ["Design 9.00 9.00 0.00", "Sales 32.00 32.00 0.00"]
+  })
+}
+
+test "a machine that returns on the day it's collected is charged to its new department"
+    with scenarios {
+  var supplied = late_collection()
+  supplied.machines[0].readings.push(reading("03-01", 0, 460))
+  supplied.history.push(added("02-11", "M", "north", "Design"))
+  with_tool(() => {
+    expect rows_of(output_after([], supplied))[1..]
+      == ["Design 3.33 3.33 0.00", "Sales 42.67 42.67 0.00"]
+  })
+}
+
+test "a collection before the replacement exits with 1, and the entry is named" with scenarios {
+  var supplied = late_collection("01-21")
+  supplied.machines[0].readings.truncate(2)
+  with_tool(() => {
+    expect run_command("-", input: json.encode(supplied)) == CommandResult {
+      exit_code: 1,
+      stderr: "resettle: machine M is replaced on 2026-01-22, but is collected before that\n",
+    }
+  })
+}
+
+test "an entry for a machine that awaits collection exits with 1, and is named" with scenarios {
+  reason = "machine M has a change on 2026-02-10, but has been replaced and isn't collected yet"
+  with_tool(() => {
+    for change in [
+      moved("02-10", "M", "north", "Design"),
+      resized("02-10", "M", 0, 50),
+      retired("02-10", "M"),
+      replaced("02-10", "M", "N"),
+      replaced("02-10", "M", "spare"),
+      added("02-10", "M", "north", "Design"),
+      replaced("02-10", "N", "M"),
+    ] {
+      var supplied = late_collection()
+      supplied.history.push(change)
+      expect run_command("-", input: json.encode(supplied))
+        == CommandResult { exit_code: 1, stderr: "resettle: {reason}\n" }
+    }
+  })
+}
+
+test "a collection that's recorded late recounts the old machine" with scenarios {
+  var earlier = late_collection(none)
+  earlier.machines[0].readings.truncate(2)
+  with_tool(() => {
+    output = output_after([earlier], late_collection())
+    expect rows_of(output)[0] == "Acme 21.00 41.00 0.00 20.00"
+    expect output.ends_with(
+      recounted_heading + "Machine  Billed  Rebuilt\nM           210      410\n"
+    )
   })
 }
