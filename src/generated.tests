@@ -57,12 +57,28 @@ fn any_contract(edit rng: Rng, group: Name) -> Contract {
   }
 }
 
+// It may be on the day of the replacement, a few days later, or after every period.
+fn any_collection(edit rng: Rng, replaced_on: Date) -> Date? {
+  if rng.below(3) == 0 { return none }
+  replaced_on.plus_days(rng.below([3, 20, 20, 500][rng.below(4)]))
+}
+
+fn awaits_collection(supplied: Records, serial: Text, today: Date) -> Bool {
+  supplied.history.any(
+    change => change is :replaced(swapped)
+      and swapped.serial == serial
+      and today < (swapped.collected else today)
+  )
+}
+
 // Adds a change that's possible, given which machines are in service.
 fn add_change(edit rng: Rng, edit supplied: Records, edit serving: Set<Text>, today: Date) {
   serial = any_name(edit rng, "serial", supplied.machines.size)
   spare = any_name(edit rng, "serial", supplied.machines.size)
   group = any_name(edit rng, "group", supplied.contracts.size)
   department = any_name(edit rng, "department", 3)
+  if awaits_collection(supplied, serial, today) { return }
+
   if not serving.has(serial) {
     serving.add(serial)
     monthly_allowance = any_pages(edit rng, 300)
@@ -76,10 +92,11 @@ fn add_change(edit rng: Rng, edit supplied: Records, edit serving: Set<Text>, to
   } else if rng.below(4) == 0 {
     monthly_allowance = any_pages(edit rng, 300)
     supplied.history.push(:resized(Resize { date: today, serial, monthly_allowance }))
-  } else if not serving.has(spare) {
+  } else if not serving.has(spare) and not awaits_collection(supplied, spare, today) {
     _ = serving.swap_remove(serial)
     serving.add(spare)
-    supplied.history.push(:replaced(Replacement { date: today, serial, by: spare }))
+    collected = any_collection(edit rng, today)
+    supplied.history.push(:replaced(Replacement { date: today, serial, by: spare, collected }))
   } else if rng.below(3) == 0 {
     _ = serving.swap_remove(serial)
     supplied.history.push(:retired(Retirement { date: today, serial }))
@@ -111,13 +128,15 @@ fn any_records(seed: u32) -> Records {
   for number in 0..180 {
     today = day_of_2026(number)
     while rng.below(6) == 0 { add_change(edit rng, edit supplied, edit serving, today) }
+    uncollected =
+      supplied.machines.map(machine => awaits_collection(supplied, machine.serial, today))
     for at, edit machine in supplied.machines {
       Pages { black, color } = counters[at]
       if number == 0 or rng.below(20) == 0 {
         machine.readings.push(Reading { date: today, black, color })
       }
 
-      if serving.has(machine.serial) {
+      if serving.has(machine.serial) or uncollected[at] {
         counters[at] = Pages { black: black + rng.below(15), color: color + rng.below(15) }
       }
     }
@@ -329,6 +348,19 @@ test "replacing a machine under warranty, and swapping it back, changes no state
   expect settle(swapped).groups == settle(supplied).groups
 }
 
+test "however late the old machines are collected, no group's allowance changes" (seed: u32) {
+  supplied = any_records(seed)
+  var at_once = copy supplied
+  for edit change in at_once.history {
+    if edit change is :replaced(swapped) { swapped.collected = none }
+  }
+
+  // Their pages would be refused, with no day in service.
+  for edit machine in at_once.machines { machine.readings.truncate(1) }
+  expect lines_of(settle(supplied)).map(line => line.allowance)
+    == lines_of(settle(at_once)).map(line => line.allowance)
+}
+
 fn periods_ended_before(day: Date, settled: Settlement) -> List<Period> {
   settled.groups.flat_map(statement => statement.periods.filter(period => period.last_day < day))
 }
@@ -381,6 +413,7 @@ test "extreme values are settled or refused, and never panic" (
   factor: records.Factor,
   carry_periods: pages.Count?,
   new_terms: (Prices, Pages)?,
+  collected: Date?,
 ) {
   (start, first, last) = (days[0], min(days[1], days[2]), max(days[1], days[2]))
   readings: List<Reading> = [
@@ -420,6 +453,11 @@ test "extreme values are settled or refused, and never panic" (
       serial: "A",
       monthly_allowance: allowance,
     }))
+  }
+
+  if collected is some(day) and first < day {
+    supplied.machines.push(Machine { serial: "C", model: "CX", readings })
+    supplied.history.push(:replaced(Replacement { date: first, serial: "B", by: "C", collected }))
   }
 
   outcome = resettle(supplied) catch refusal {

@@ -35,6 +35,12 @@ fn diaries_of(supplied: Records) -> List<Diary> {
   var diaries = List<Diary>(), places = Map<Text, Place>()
   for day in date("01-01").through(date("12-31")) {
     for change in supplied.history {
+      if change is :replaced(swapped) and swapped.date < day and swapped.collected == day {
+        _ = places.swap_remove(swapped.serial)
+      }
+    }
+
+    for change in supplied.history {
       match change {
         :added(new) if new.date == day => places[new.serial] = Place {
           group: new.group,
@@ -49,7 +55,8 @@ fn diaries_of(supplied: Records) -> List<Diary> {
         :retired(gone) if gone.date == day => _ = places.swap_remove(gone.serial)
         :replaced(swapped) if swapped.date == day => {
           places[swapped.by] = places[swapped.serial]
-          _ = places.swap_remove(swapped.serial)
+          places[swapped.serial].allowance = Pages { black: 0, color: 0 }
+          if (swapped.collected else day) == day { _ = places.swap_remove(swapped.serial) }
         }
         :resized(resize) if resize.date == day =>
           places[resize.serial].allowance = resize.monthly_allowance

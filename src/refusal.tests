@@ -19,7 +19,10 @@ fn any_change(edit rng: Rng) -> Change {
     1 => moved(on, serial, "north", "Legal")
     2 => retired(on, serial)
     3 => resized(on, serial)
-    else => replaced(on, serial, any_serial(edit rng))
+    else => {
+      collected = if rng.below(3) == 0 { none } else { any_day(edit rng) }
+      replaced(on, serial, any_serial(edit rng), collected)
+    }
   }
 }
 
@@ -54,15 +57,20 @@ fn week() -> List<Date> { date("01-28").through(date("02-03")) }
 
 // Which machine served on which day, or none if a change is impossible.
 fn service_in(history: [Change]) -> List<(Text, Date)>? {
-  var served = List<(Text, Date)>(), serving = Set<Text>()
+  var served = List<(Text, Date)>(), serving = Set<Text>(), left_behind = Map<Text, Date>()
   for day in week() {
+    left_behind.retain((_, collected) => day < collected)
     for change in history.filter(listed => listed.date() == day) {
       match change {
-        :added(new) if not serving.has(new.serial) => serving.add(new.serial)
+        :added(new) if not serving.has(new.serial) and not left_behind.has(new.serial) =>
+          serving.add(new.serial)
         :moved(move) if serving.has(move.serial) => {}
         :resized(resize) if serving.has(resize.serial) => {}
         :retired(gone) if serving.has(gone.serial) => _ = serving.swap_remove(gone.serial)
         :replaced(swapped) if serving.has(swapped.serial) and not serving.has(swapped.by) => {
+          collected = swapped.collected else day
+          if collected < day or left_behind.has(swapped.by) { return none }
+          if day < collected { left_behind[swapped.serial] = collected }
           _ = serving.swap_remove(swapped.serial)
           serving.add(swapped.by)
         }
@@ -70,7 +78,7 @@ fn service_in(history: [Change]) -> List<(Text, Date)>? {
       }
     }
 
-    for serial in serving { served.push((serial, day)) }
+    for serial in serving.keys() + left_behind.keys() { served.push((serial, day)) }
   }
 
   served

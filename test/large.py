@@ -96,3 +96,13 @@ with tempfile.TemporaryDirectory() as folder:
             history.append({"type": "resized", "date": month(number), **resize})
     table = run(save(folder, "amended", 0.1))
     assert cents_credited(table) == LEASES * 30 * (12 * 10 + 11 * 12 - 36), table
+
+    # Each old machine prints for a month after it's replaced. So 30 more pages are credited, at 13
+    # cents less 1.
+    for old in machines[::2]:
+        old["readings"].append({"date": month(37), "black": 1000 * 37, "color": 300 * 37})
+    for change in history:
+        if change["type"] == "replaced":
+            change["collected"] = month(37)
+    table = run(save(folder, "collected", 0.1))
+    assert cents_credited(table) == LEASES * 30 * (12 * 10 + 11 * 12 - 36 + 12), table
