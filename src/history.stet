@@ -122,6 +122,7 @@ type Fleet {
   claim every serial, at in @current {
     at < @stints.size and @stints[at].serial == serial and @stints[at].days.until == end_of_time
   }
+  claim every serial, collected in @collections { collected <= @today or not @current.has(serial) }
   claim every at, stint in @stints {
     stint.days.from <= @today
       and (stint.days.until <= @today
