@@ -109,6 +109,35 @@ spec fn granted_by(change: Change, earlier: [Change], group: Text, kind: Kind, d
   }
 }
 
+spec fn brings_into_service(change: Change, serial: Text) -> Bool {
+  match change {
+    :added(new) => new.serial == serial
+    :replaced(replacement) => replacement.by == serial
+    else => false
+  }
+}
+
+spec fn names(change: Change, serial: Text) -> Bool {
+  match change {
+    :added(new) => new.serial == serial
+    :moved(move) => move.serial == serial
+    :retired(retirement) => retirement.serial == serial
+    :replaced(replacement) => replacement.serial == serial or replacement.by == serial
+    :resized(resize) => resize.serial == serial
+  }
+}
+
+// No machine is collected before it's replaced, and no change names it in between.
+pub spec fn wait_for_collections(changes: [Change]) -> Bool {
+  every at, change in changes {
+    if change is :replaced(replacement) and replacement.collected is some(collected) {
+      replacement.date <= collected and every later in at + 1..changes.size {
+        collected <= changes[later].date() or not names(changes[later], replacement.serial)
+      }
+    }
+  }
+}
+
 // The history up to `today`. For each machine in service, `current` has the position of its stint,
 // which lasts until a later change ends it. One that was replaced and left to be collected is in
 // `collections` instead, with the day that its last stint ends.
@@ -132,6 +161,11 @@ type Fleet {
 
 spec fn Fleet.posting_of(self, serial: Text) -> Posting? {
   @stints[try @current.get(serial)].posting
+}
+
+// The collection is on record, unless its day has come.
+spec fn Fleet.expects(self, serial: Text, collected: Day) -> Bool {
+  collected <= @today or @collections.get(serial) == collected
 }
 
 pub spec fn is_posted(stints: [Stint], serial: Text, day: Day, posting: Posting) -> Bool {
@@ -298,6 +332,18 @@ fn Fleet.apply(edit self, change: Change) {
     }
   }
 
+  claim if succeeds {
+    every serial, collected in old @collections {
+      collected <= @today or (not names(change, serial) and @collections.get(serial) == collected)
+    }
+  }
+
+  claim if succeeds
+      and change is :replaced(replacement)
+      and replacement.collected is some(collected) {
+    replacement.date <= collected and @expects(replacement.serial, collected.day_number())
+  }
+
   @today = change.date().day_number()
   match change {
     :added(addition) => {
@@ -340,12 +386,19 @@ pub fn replay(changes: [Change]) -> List<Stint> {
   claim if succeeds { never_overlap(result) }
   claim if succeeds { match_history(result, in_date_order(changes)) }
   claim if succeeds { have_granted_allowance(result, in_date_order(changes)) }
+  claim if succeeds { wait_for_collections(in_date_order(changes)) }
 
   var fleet = Fleet { today: start_of_time, stints: [], current: Map(), collections: Map() }
   ordered = in_date_order(changes)
   for at, change in ordered {
     invariant match_history(fleet.stints, ordered[..at])
     invariant have_granted_allowance(fleet.stints, ordered[..at])
+    invariant wait_for_collections(ordered[..at])
+    invariant every done in ordered[..at] {
+      if done is :replaced(replacement) and replacement.collected is some(collected) {
+        fleet.expects(replacement.serial, collected.day_number())
+      }
+    }
 
     fleet.apply(change)
   }
@@ -367,5 +420,45 @@ pub proof fn later_changes_grant_nothing(
 
   if done < changes.size {
     later_changes_grant_nothing(changes[..changes.size - 1], done, group, kind, days)
+  }
+}
+
+// Until it's collected, a replaced machine stays where it was, with no allowance, whatever happens
+// to the new one.
+pub proof fn stays_until_collected(
+  changes: [Change],
+  at: Size,
+  replacement: Replacement,
+  day: Day,
+) {
+  require at < changes.size, changes[at] == :replaced(replacement), wait_for_collections(changes)
+  require replacement.date.day_number() <= day, is_uncollected(replacement, day)
+  claim if posting_on(changes[..at], replacement.serial, day) is some(left) {
+    posting_on(changes, replacement.serial, day) == Posting { ..left, monthly_allowance: no_pages }
+  }
+
+  if at + 1 < changes.size {
+    stays_until_collected(changes[..changes.size - 1], at, replacement, day)
+  }
+}
+
+// Once it's collected, it's in no group, and so has no pages, unless a later change brings it back.
+pub proof fn is_gone_once_collected(
+  changes: [Change],
+  at: Size,
+  replacement: Replacement,
+  day: Day,
+) {
+  require at < changes.size, changes[at] == :replaced(replacement)
+  require replacement.date.day_number() <= day
+  require (replacement.collected else replacement.date).day_number() <= day
+  require every later in changes[at + 1..] {
+    day < later.date().day_number() or not brings_into_service(later, replacement.serial)
+  }
+
+  claim posting_on(changes, replacement.serial, day) is none
+
+  if at + 1 < changes.size {
+    is_gone_once_collected(changes[..changes.size - 1], at, replacement, day)
   }
 }

@@ -127,6 +127,7 @@ pub spec fn Settlement.follows(self, records: Records, changes: [Change]) -> Boo
   opaque
 
   lists_each_once(records.machines, changes)
+    and history.wait_for_collections(changes)
     and any printed: Printed { is_settled_by(self, records, changes, printed) }
 }
 
