@@ -69,7 +69,7 @@ reading dated February 1 closes January. Allowances and prices are `{"black": â€
 |-|-|
 | `contracts` | `group`, `customer`, `start`, the number of `periods` to settle, and the `overage_price` of one extra page. Optional: `months_per_period` (1), a `monthly_allowance` on top of the machines' own, `amendments` and `carry_periods`. |
 | `machines` | `serial`, `model`, and `readings` of its lifetime counters, each with `date`, `black` and `color`. One must be dated on or before its first day in service. |
-| `history` | `date`, `serial` and `type`: `added` (with `group`, `department` and `monthly_allowance`), `moved` (with `group` and `department`), `resized` (with `monthly_allowance`), `retired`, or `replaced` under warranty (with the new serial in `by`). |
+| `history` | `date`, `serial` and `type`: `added` (with `group`, `department` and `monthly_allowance`), `moved` (with `group` and `department`), `resized` (with `monthly_allowance`), `retired`, or `replaced` under warranty (with the new serial in `by`, and optionally `collected`). |
 | `corrections` | `model`, and `factor`: the share, from 0 to 1, of its color count that was really black. Optional: `from`, and `until`, the day of the fix. |
 
 For a swap outside warranty, retire one machine and add the other. For two that trade groups, move both.
@@ -78,6 +78,26 @@ For a swap outside warranty, retire one machine and add the other. For two that 
 readings.** The test pages are then counted for nobody. If an earlier reading shows them, the records
 are refused, since pages with no day in service could also mean that a history entry is missing. If
 the spare has only an earlier reading, the pages since then are charged to the customer.
+
+## A replaced machine that's collected later
+If the customer prints on both machines for a while, give the `replaced` entry the day that the old one
+was taken away. This example is from demo/collection.json.
+
+    {"type": "replaced", "date": "2026-01-22", "serial": "M", "by": "N", "collected": "2026-02-11"}
+
+N takes over on January 22. M stays in its group and department until the start of February 11,
+whatever happens to N, and its pages are corrected and charged like any others. **There's still only
+one allowance, which is N's from January 22.** Here M prints 200 color pages after the swap, and they
+fall half in January and half in February. The allowance that it handed over is 100 a month.
+
+    Group  Kind   From        Brought  Allowance  Used  Expired  Carried  Extra  Charge
+    north  color  2026-01-01        0        100   360        0        0    260   26.00
+    north  color  2026-02-01        0        100   250        0        0    150   15.00
+    north  color  2026-03-01        0        100   100        0        0      0    0.00
+
+Once M has been replaced, an entry that names it, as `serial` or as `by`, is refused if it's dated
+before the collection. From the day of the collection, M may return to service. A `collected` that
+equals `date` is the same as none, an earlier one is refused, and one after the last period is accepted.
 
 ## Terms that change, and pages that expire
 Billed and Rebuilt both follow these three. The examples are from demo/terms.json.
@@ -155,7 +175,11 @@ proved of one:
   stretches that its service is cut into.
 - A period's allowance is the contract's own, as amended on each day, plus what additions, moves,
   resizes and retirements grant the group, rounded down once. A warranty replacement takes over the
-  old machine's group, department and allowance, and adds nothing.
+  old machine's group, department and allowance, and adds nothing, even while the old one awaits
+  collection.
+- A replaced machine stays in its group and department until it's collected, whatever happens to the
+  new one. After that it has no pages for any day, unless a later entry returns it to service.
+- No machine is collected before it's replaced, and no entry names it in between.
 - Each contract has one statement, with its customer and periods. Each period begins with the pages
   that the one before left. Every prepaid page is used once, expires or is carried forward, and nothing
   is charged while unexpired pages of that kind are left.
@@ -204,6 +228,7 @@ which file a refusal names, and that `recounted` is empty with no earlier file a
 Generated fleets are compared with a day-by-day model, down to each department's cents and credit,
 and so are runs of revisions to their histories, readings, factors, customers and terms. The reasons
 for refusals, the command and its output are tested by examples. test/large.py settles five years of
-20,000 machines, resettles them after two earlier files, and settles them with amendments, resizes and
-expiry. Ten times that fleet, with 6 million readings, took about 5 seconds and 1.7 GB with or without
-those terms, and each `--billed` file added about 3 seconds and 0.5 GB.
+20,000 machines, resettles them after two earlier files, and settles them with amendments, resizes,
+expiry and late collections. Ten times that fleet, with 6 million readings, took 5 to 12 seconds,
+depending on the computer, and 1.7 GB, with or without those. Each `--billed` file added about 60% to
+the time, and 0.5 GB.
