@@ -230,5 +230,5 @@ and so are runs of revisions to their histories, readings, factors, customers an
 for refusals, the command and its output are tested by examples. test/large.py settles five years of
 20,000 machines, resettles them after two earlier files, and settles them with amendments, resizes,
 expiry and late collections. Ten times that fleet, with 6 million readings, took 5 to 12 seconds,
-depending on the computer, and 1.7 GB, with or without those. Each `--billed` file added about 60% to
-the time, and 0.5 GB.
+depending on the computer, and 1.7 GB, with or without those. With one `--billed` file, it took about
+two thirds longer, and 2.5 GB.
