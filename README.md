@@ -162,24 +162,24 @@ None of them does any input or output. Each fails with a `Refusal` that says wha
 fault is in earlier records, `resettle_after` wraps it in an `EarlierRefusal` with their position.
 
 ## What's proved, and what's only tested
-The claims are on `settle`, `compare`, `resettle` and `resettle_after` themselves, and cover every
-call that returns an answer. src/settlement_rules.stet says what makes a settlement right. These are
-proved of one:
+The proofs cover every call of `settle`, `compare`, `resettle` and `resettle_after` that returns an
+answer. src/settlement_rules.stet says what makes a settlement right. These are proved of each
+settlement:
 
 - Every page that a machine's counters gained is counted once. The pages between two readings are
   spread evenly over its days in service between them, in whole pages.
 - Each page draws on the group that the history puts its machine in on that day, under that department
   and billing period. It's unsettled only if none of the group's periods has that day.
-- Reclassifying never changes a machine's total. The pages moved to black are what its model's factors
-  for those days call for: to the nearest page over its life, and to within a page in each of the
-  stretches that its service is cut into.
-- A period's allowance is the contract's own, as amended on each day, plus what additions, moves,
-  resizes and retirements grant the group, rounded down once. A warranty replacement takes over the
-  old machine's group, department and allowance, and adds nothing, even while the old one awaits
-  collection.
+- Reclassifying never changes a machine's total. Over its life, the pages moved to black are what its
+  model's factors call for, to the nearest page. None is moved on a day that has no correction.
+- A period's allowance is the group's own plus its machines', each for the days that the group had it,
+  rounded down once.
+- A warranty replacement takes over the old machine's group, department and allowance. It adds no
+  second allowance, even while the old machine awaits collection.
 - A replaced machine stays in its group and department until it's collected, whatever happens to the
-  new one. After that it has no pages for any day, unless a later entry returns it to service.
-- No machine is collected before it's replaced, and no entry names it in between.
+  new one. It's charged for no day after that, unless a later entry returns it to service.
+- Records are never accepted if a machine is collected before it's replaced, or if a history entry
+  names a machine that's awaiting collection.
 - Each contract has one statement, with its customer and periods. Each period begins with the pages
   that the one before left. Every prepaid page is used once, expires or is carried forward, and nothing
   is charged while unexpired pages of that kind are left.
@@ -216,8 +216,15 @@ The proofs stop here:
   fleets whose corrections get other factors and dates.
 - That an amendment or a resize leaves the rest of an earlier period alone is only tested, on generated
   fleets. So is the rule that neither they nor expiry change what a department printed in a period.
-- They believe the records. With no reading on the day of a change, the split is an estimate.
-- Reading the date out of a change is only tested, since the claims and the code share that function.
+- They believe the records. With no reading on the day of a change, the split is an estimate. **If a
+  machine isn't read on the day that it's collected or retired, pages can be lost or wrongly charged.**
+  With no later reading, its last pages aren't counted. With one, pages that it printed after it left,
+  such as a workshop's test pages, are spread over its days in service.
+- In a single period, they let a machine's reclassified pages be off by up to a page for each day. The
+  exact rounding is only tested. So is that an earlier file is rounded as it was the first time, which
+  the credits need in order to add up exactly.
+- That a history entry takes effect on its own `date` is only tested, since the claims and the code
+  share the function that reads it.
 - `compare` believes the two settlements that it's given, even if a caller has edited them.
 - They don't say just which records are refused, or that nothing panics. That's tested, on generated
   fleets, on records that contradict themselves, and on extreme counts, prices and dates.
