@@ -40,3 +40,42 @@ means with a factor of 0.5 for CX, which credits Acme 18.45.
 7. **A machine that awaits collection has no allowance,** which is NOTES.md's open question. Retire N
    on February 1, and drop its later readings. M's 100 pages that month cost 10.00, though its old
    allowance would have covered them.
+
+## 2027-01-08, at c66e8df: no bug found in a second look
+
+### What was tried
+- 2,000 fleets built from known daily printing, across a leap day, with late collections. Each
+  department's pages and odd cents were right, as were the unsettled pages. The tables of credits and
+  periods agreed with `--json`.
+- The same fleets, with few readings, written another way: shuffled, with readings doubled, a correction
+  cut in two, and moves and amendments that change nothing. No figure changed.
+- Seven resettlements in a row of each, with new factors and departments. Each department's credits
+  added up to its original invoices less its share of the customer's lowest settlement.
+- Names with control characters, wide letters or right-to-left text, other encodings, numbers with
+  exponents or in quotes, escaped field names, and misused options. Each was read rightly or refused.
+- A file of 1.2 GB took 12 seconds. Five years of 20,000 machines took 20 with 24 `--billed` files, and
+  21 with a separate correction for every day, against 2.4 with one for every week.
+
+### For the owner to decide
+These too follow README.md and NOTES.md, and are numbered after the seven above. "The demo" is
+demo/records.json. The other examples change demo/collection.json, as above.
+
+8. **Lost or mistyped records are refunded with no warning if the machine's total stays the same.**
+   Each of these has the original as `--billed`, and lists no machine as recounted. Putting the records
+   right later gives only a shortfall, so the money is never recovered. Should a machine be pointed
+   out when its counted pages change kind, period or group?
+   - The demo without A's reading of February 1 credits Birch 10.10. Acme has a shortfall of 8.60.
+   - The demo without A's move credits Birch all of its 16.50. Acme has a shortfall of 15.00.
+   - With M's black and color counts swapped, Acme is credited 36.90 of its 41.00, and nobody has a
+     shortfall to hint at it.
+9. **Settling only the later periods loses the pages that were carried into them.** That's the third
+   way around item 4, and it's wrong too. The demo credits Acme 5.00. January alone credits 0.00, and
+   so do two periods with a `start` of February 1. A contract that's renewed under another group's name
+   can't keep its pages either. Should a contract be able to give an opening balance?
+10. **A fix has one date for a whole model.** Say that N is a CX that arrived already fixed, and CX's
+    factor is 0.5 until February 11, when M leaves. N's pages are corrected too, and Acme is credited
+    23.13 where 18.45 is due. Listing N under another model's name gives 18.45, but README.md doesn't
+    suggest it. Should a correction be able to name machines?
+11. **A correction that touches no page is accepted with no warning.** With CX's factor of 0.5, and an
+    `until` of 2025-02-11 typed for 2026-02-11, Acme is credited 0.00 where 18.45 is due. A mistyped
+    model is refused. Should a correction that's outside every period be pointed out?
