@@ -1,10 +1,7 @@
 # Notes
 
 ## Open questions
-- **Does a replaced machine keep its allowance until it's collected?** The ticket for `collected` says
-  that it stays in service "just as it was", and none of its cases gives the machine an allowance. But
-  the new machine inherits that allowance on `date`, so keeping it would add a second one, against
-  SPEC.md and rule 3. For now the old machine brings none, and prints from its group's pool.
+None.
 
 ## Rules that must always hold
 1. Reclassifying pages never changes a machine's total page count.
@@ -39,7 +36,7 @@
 - A resized machine has its new allowance from that date, and keeps its group and department.
 - A replaced machine stays in its group and department until the start of its `collected` day, whatever
   happens to the new one. The allowance is the new machine's from `date`, so it moves, changes or ends
-  with that machine alone.
+  with that machine alone. The old one brings none meanwhile, and prints from its group's pool.
 - Each file is settled by its own terms, and the original invoices by the first file's.
 - The pages between two readings are spread evenly over the machine's days in service between them.
   A reading on the day of a move, a period's end or a correction's date makes the split exact.
