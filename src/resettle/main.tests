@@ -6,6 +6,7 @@ import ../samples {
 }
 
 const demo: Str = embed "../../demo/records.json"
+const collection: Str = embed "../../demo/collection.json"
 
 fn with_tool(scene: fn()) {
   scenarios.run(main, autostart: false, files: [("demo", demo)], scene)
@@ -447,5 +448,80 @@ test "a collection that's recorded late recounts the old machine" with scenarios
     expect output.ends_with(
       recounted_heading + "Machine  Billed  Rebuilt\nM           210      410\n"
     )
+  })
+}
+
+fn the_swap() -> Records { json.decode_strict<Records>(collection) }
+
+fn corrected_swap() -> Records {
+  Records { ..the_swap(), corrections: [fleet.Correction { model: "CX", factor: 0.5 }] }
+}
+
+// Each customer's Billed, Rebuilt and Credit, and then each of the JSON's lists that isn't empty.
+fn findings(earlier: [Records], latest: Records) -> List<Text> {
+  output = output_after(earlier, latest, " --json")
+  var found: List<Text> = json.decode_strict<Resettlement>(output).credits
+    .map(owed => "{owed.customer} {owed.billed} {owed.rebuilt} {owed.credit}")
+  for name in ["recounted", "shifted"] {
+    listed = json.parse(output).at(name).json()
+    if listed != "[]" { found.push("{name} {listed}") }
+  }
+
+  found
+}
+
+fn with_kinds_exchanged() -> Records {
+  var supplied = the_swap()
+  for edit counters in supplied.machines[0].readings {
+    swap(edit counters.black, edit counters.color)
+  }
+
+  supplied
+}
+
+test "a machine whose black and color counts were exchanged is shifted" with scenarios {
+  with_tool(() => {
+    expect output_after([the_swap()], with_kinds_exchanged()) == """
+      Customer  Billed  Rebuilt  Credit  Shortfall
+      Acme       41.00     4.10   36.90       0.00
+        Sales    41.00     4.10   36.90
+
+      These machines' pages have another group, period or kind in the billed records:
+      Machine  Pages
+      M          410
+
+      """
+    expect findings([the_swap()], with_kinds_exchanged())
+      == ["Acme 41.00 4.10 36.90", `shifted [{"serial":"M","pages":410}]`]
+  })
+}
+
+test "neither a correction nor a move within the group shifts a machine" with scenarios {
+  var latest = the_swap()
+  latest.history.push(moved("02-01", "N", "north", "Design"))
+  with_tool(() => {
+    expect findings([the_swap()], corrected_swap()) == ["Acme 41.00 22.55 18.45"]
+    expect findings([the_swap()], latest) == ["Acme 41.00 41.00 0.00"]
+  })
+}
+
+test "a lost middle reading shifts pages between periods" with scenarios {
+  var latest = demo_records()
+  _ = latest.machines[0].readings.remove(1)
+  with_tool(() => {
+    expect findings([demo_records()], latest)
+      == ["Acme 5.00 13.60 0.00", "Birch 16.50 6.40 10.10", `shifted [{"serial":"A","pages":403}]`]
+  })
+}
+
+test "a lost move shifts the machine's pages and its replacement's" with scenarios {
+  var latest = demo_records()
+  latest.history.retain(change => change is not :moved(_))
+  with_tool(() => {
+    expect findings([demo_records()], latest) == [
+      "Acme 5.00 20.00 0.00",
+      "Birch 16.50 0.00 16.50",
+      `shifted [{"serial":"A","pages":2100},{"serial":"B","pages":600}]`,
+    ]
   })
 }
