@@ -36,6 +36,7 @@ pub type Correction = records.Correction
 pub type Credit = credit.Credit
 pub type DepartmentCredit = credit.DepartmentCredit
 pub type Recount = recount.Recount
+pub type Shift = recount.Shift
 pub type Settlement = settlement.Settlement
 pub type MachineTotal = settlement.MachineTotal
 pub type Statement = ledger.Statement
@@ -57,13 +58,14 @@ pub type Count = pages.Count
 pub type Kind = pages.Kind
 pub type Pages = pages.Pages
 
-// There's a credit for every customer, in order of name, even if it's zero. `recounted` is in
-// order of serial number, and only `resettle_after` puts anything in it.
+// There's a credit for every customer, in order of name, even if it's zero. `recounted` and
+// `shifted` are in order of serial number, and only `resettle_after` puts anything in them.
 pub data Resettlement is Json {
   credits: List<Credit>,
   billed: Settlement,
   rebuilt: Settlement,
   recounted: List<Recount> = [],
+  shifted: List<Shift> = [],
 }
 
 spec fn covers(credits: [Credit], settled: Settlement) -> Bool {

@@ -309,11 +309,71 @@ test "no page leaves the bills or joins them without a recounted machine to expl
   }
 }
 
-// The other fleet's corrections have other dates too, so the machines' service is cut differently.
-test "a change of factors alone never lists a machine as recounted" (seed: u32) {
+type Slip = exchanged_kinds | lost_middle_reading | lost_moves
+
+// Each of these leaves a machine's total the same, unless it takes pages into or out of a term.
+fn with_slip(edit rng: Rng, take supplied: Records, slip: Slip) -> Records {
+  edit machine = supplied.machines[rng.below(supplied.machines.size)]
+  match slip {
+    :exchanged_kinds => for edit counters in machine.readings {
+      swap(edit counters.black, edit counters.color)
+    }
+    :lost_middle_reading => if machine.readings.size > 2 {
+      _ = machine.readings.remove(1 + rng.below(machine.readings.size - 2))
+    }
+    :lost_moves =>
+      supplied.history.retain(change => change is not :moved(move) or move.serial != machine.serial)
+  }
+
+  supplied
+}
+
+test "the shifted machines match the model, whatever the corrections are" (seed: u32) {
   earlier = any_records(seed)
-  for corrections in [any_records(seed +% 1).corrections, []] {
-    expect resettle_after([earlier], Records { ..earlier, corrections }).recounted == []
+  billed = model.counted_pages(earlier)
+  revised = Records { ..earlier, corrections: any_records(seed +% 1).corrections }
+  var rng = random.new(seed)
+  for slip in Slip.all {
+    latest = with_slip(edit rng, revised, slip)
+    shifted = resettle_after([latest, earlier], latest).shifted
+    expect shifted.map(machine => (machine.serial, Int(machine.pages)))
+      == model.shifted(billed, model.counted_pages(latest))
+  }
+}
+
+fn uncorrected_pages(supplied: Records) -> List<Int> {
+  lines_of(settle(Records { ..supplied, corrections: [] }))
+    .map(line => line.by_department.values().sum())
+}
+
+test "unless a machine is pointed out, each group has the same pages in each billed period" (
+  seed: u32,
+) {
+  earlier = any_records(seed)
+  var rng = random.new(seed)
+  for slip in Slip.all {
+    latest = with_slip(edit rng, earlier, slip)
+    outcome = resettle_after([earlier], latest)
+    if outcome.recounted.is_empty() and outcome.shifted.is_empty() {
+      expect uncorrected_pages(latest) == uncorrected_pages(earlier)
+    }
+  }
+}
+
+// The other fleet's corrections have other dates too, so the machines' service is cut differently.
+test "a change of factors or terms alone never lists a machine as recounted or shifted" (
+  seed: u32,
+) {
+  (earlier, other) = (any_records(seed), any_records(seed +% 1))
+  var amended = copy earlier
+  revise(edit amended, :terms, other)
+  for latest in [
+    Records { ..earlier, corrections: other.corrections },
+    Records { ..earlier, corrections: [] },
+    amended,
+  ] {
+    outcome = resettle_after([earlier], latest)
+    expect outcome.recounted == [] and outcome.shifted == []
   }
 }
 
@@ -388,7 +448,7 @@ test "amendments, resizes and expiry never change what a department printed" (se
   outcome = resettle_after([plain], supplied)
   expect lines_of(outcome.rebuilt).map(line => line.by_department)
     == lines_of(outcome.billed).map(line => line.by_department)
-  expect outcome.recounted == []
+  expect outcome.recounted == [] and outcome.shifted == []
 }
 
 test "the order of the records doesn't move a page or a cent" (seed: u32) {

@@ -262,3 +262,35 @@ pub fn recounted(billed: Map<Text, Int>, rebuilt: Map<Text, Int>) -> List<(Text,
     .map(serial => (serial, billed.get(serial) else 0, rebuilt.get(serial) else 0))
     .filter(line => line.1 != line.2)
 }
+
+// Counts by serial, group, period and kind.
+pub type Counted = Map<(Text, Text, Int, Kind), Int>
+
+// The settled pages, before any correction.
+pub fn counted_pages(supplied: Records) -> Counted {
+  diaries = diaries_of(supplied)
+  var counted: Counted = Map()
+  for machine in supplied.machines {
+    for entry in printed_by(Records { ..supplied, corrections: [] }, machine, diaries) {
+      for terms in supplied.contracts {
+        if terms.group != entry.place.group or not is_in_term(terms, entry.day) { continue }
+        var periods = 1
+        while not is_in_term(Contract { ..terms, periods }, entry.day) { periods += 1 }
+        counted.get_or_insert((machine.serial, terms.group, periods, :black), 0) += entry.black
+        counted.get_or_insert((machine.serial, terms.group, periods, :color), 0) += entry.color
+      }
+    }
+  }
+
+  counted
+}
+
+pub fn shifted(billed: Counted, rebuilt: Counted) -> List<(Text, Int)> {
+  var falls = Map<Text, List<Int>>()
+  for key in Set.of(billed.keys() + rebuilt.keys()) {
+    falls.get_or_insert(key.0, []).push((billed.get(key) else 0) - (rebuilt.get(key) else 0))
+  }
+
+  falls.retain((_, own) => own.sum() == 0 and own.any(fall => fall != 0))
+  falls.map((serial, own) => (serial, own.sum(fall => max(fall, 0)))).sorted()
+}

@@ -6,6 +6,9 @@ import ./pages { no_pages, Pages }
 // fits in an Int, so their sum needs a u64.
 pub data Recount { serial: Text, billed: u64, rebuilt: u64 }
 
+// The machine has the same total, but this many of its pages have another group, period or kind.
+pub data Shift { serial: Text, pages: u64 }
+
 spec fn count_of(serial: Text, settled: Map<Text, Pages>) -> Int {
   if settled.get(serial) is some(own) { own.black + own.color } else { 0 }
 }
