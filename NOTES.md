@@ -16,11 +16,13 @@ None.
 6. The departments' credits add up to the customer's, to the cent.
 7. However often the records are revised, a customer's credits add up to exactly their original
    invoices less their lowest settlement.
-8. A change of factors alone never lists a machine as recounted.
+8. A change of factors or terms never by itself lists a machine as recounted or shifted.
 9. An amendment or a resize never changes a period that ended before its date.
 10. Amendments, resizes and expiry never change how many pages of each kind a department printed in a
     period.
 11. Once it has been collected, a replaced machine is charged for no day unless it returns to service.
+12. If no machine is recounted or shifted, each group has the same pages of each kind, before
+    correction, in each of the last earlier file's periods.
 
 ## Other rules
 - A resettlement never raises a bill. One customer's groups are netted, and if they work out higher,

@@ -23,7 +23,7 @@ machine left Acme's Sales after January, but the color pages that it didn't real
 forward, and cover half of Design's extra pages in February.
 
 - `--detail` adds each group's rebuilt periods and each machine's pages, as in demo/detail.txt.
-- `--json` prints the credits, both settlements in full, and the recounted machines.
+- `--json` prints the credits, both settlements in full, and all that's pointed out.
 - `--billed FILE` names the records of an earlier resettlement, as described below.
 - `-` in place of the records reads standard input.
 
@@ -59,7 +59,20 @@ are still given, the exit code is 0, and the output ends with a table to check b
     Machine  Billed  Rebuilt
     A          2800        0
 
-`--json` always has that list as `recounted`, even if it's empty.
+A machine is *shifted* if it isn't recounted, but its settled pages, before any correction, differ
+in some group, period or kind. Exchanged black and color counts do that, and so does a lost reading or
+move. Pages is the sum of the falls in its counts for each group, period and kind.
+
+    These machines' pages have another group, period or kind in the billed records:
+    Machine  Pages
+    M          410
+
+`--json` always has those lists, even if they're empty:
+
+| List | Each entry has | In order of |
+|-|-|-|
+| `recounted` | `serial`, `billed`, `rebuilt` | serial |
+| `shifted` | `serial`, `pages` | serial |
 
 ## The records
 demo/records.json is a whole example. Whatever has a date happens at the start of that day, so a

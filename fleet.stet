@@ -5,6 +5,7 @@ pub module
 import json { Json }
 import time { Date }
 import ./src/bill
+import ./src/contract { Extent, extent_of }
 import ./src/credit
 import ./src/history
 import ./src/ledger
@@ -232,14 +233,15 @@ spec fn Resettlement.comes_after(self, past: Past, earlier: [Records]) -> Bool {
     and credits_since(@credits, past.settlements, @rebuilt)
 }
 
-spec fn is_outcome_of(outcome: Outcome, supplied: Records) -> Bool {
-  outcome.counts_settled_pages(supplied, history.in_date_order(supplied.history))
+spec fn is_outcome_of(outcome: Outcome, supplied: Records, compared: Extent) -> Bool {
+  outcome.counts_settled_pages(supplied, history.in_date_order(supplied.history), compared)
 }
 
 spec fn Resettlement.recounts(self, last: Records, latest: Records) -> Bool {
-  any before: Outcome, now: Outcome {
-    is_outcome_of(before, last)
-      and is_outcome_of(now, latest)
+  any before: Outcome, now: Outcome, compared: Extent {
+    compared.is_of(last.contracts)
+      and is_outcome_of(before, last, compared)
+      and is_outcome_of(now, latest, compared)
       and identical(before.settlement, @billed)
       and identical(now.settlement, @rebuilt)
       and recount.are_recounts(@recounted, before.settled_pages, now.settled_pages)
@@ -252,16 +254,17 @@ fn replay(
   supplied: Records,
   position: Size,
   rebuilt: Settlement,
+  compared: Extent = Extent {},
 ) -> Outcome {
   claim if succeeds { is_settlement_of(result.settlement, supplied) }
-  claim if succeeds { is_outcome_of(result, supplied) }
+  claim if succeeds { is_outcome_of(result, supplied, compared) }
   claim if succeeds { are_comparable(result.settlement, rebuilt) }
   claim if succeeds {
     identical(payments.settlements, old payments.settlements + [result.settlement])
   }
 
   {
-    billed = settlement.rebuild(supplied)
+    billed = settlement.rebuild(supplied, compared)
     check_same_periods(billed.settlement, rebuilt)
     payments.revise(billed.settlement)
     billed
@@ -271,8 +274,8 @@ fn replay(
 }
 
 // Credits customers who have been resettled before, and points out the machines that were recounted
-// since the last time. `earlier` has the records of each of those resettlements, oldest first. If
-// there were none, this is the same as `resettle`.
+// or shifted since the last time. `earlier` has the records of each of those resettlements, oldest
+// first. If there were none, this is the same as `resettle`.
 pub fn resettle_after(earlier: [Records], latest: Records) -> Resettlement
     fails Refusal | EarlierRefusal {
   claim if succeeds { is_settlement_of(result.rebuilt, latest) }
@@ -287,13 +290,14 @@ pub fn resettle_after(earlier: [Records], latest: Records) -> Resettlement
   }
 
   first = earlier.first() else return resettle(latest)
-  Outcome { settlement: rebuilt, settled_pages: pages_now } = settlement.rebuild(latest)
+  last = earlier.size - 1
+  compared = extent_of(earlier[last].contracts)
+  Outcome { settlement: rebuilt, settled_pages: pages_now } = settlement.rebuild(latest, compared)
   var payments = Payments(settle(Records { ..first, corrections: [] })) catch cause {
     fail EarlierRefusal { position: 1, cause }
   }
 
   // Settlements are large, so only the last is kept.
-  last = earlier.size - 1
   for at in 0..last {
     invariant payments.settlements.size == at + 1
       and are_invoices_of(payments.settlements[0], first)
@@ -306,11 +310,12 @@ pub fn resettle_after(earlier: [Records], latest: Records) -> Resettlement
   }
 
   Outcome { settlement: billed, settled_pages: pages_before } =
-    replay(edit payments, earlier[last], last + 1, rebuilt)
+    replay(edit payments, earlier[last], last + 1, rebuilt, compared)
   Resettlement {
     credits: credits_between(payments, rebuilt),
     billed,
     rebuilt,
     recounted: recount.recounted(pages_before, pages_now),
+    shifted: recount.shifted(pages_before, pages_now),
   }
 }

@@ -240,6 +240,32 @@ test "black and color pages are recounted even if their sum is too large for an 
   expect resettle_after([huge], one_month(0)).recounted[0].billed == u64.max_value() - 1
 }
 
+test "shifted pages are added up even if their sum is too large for an Int" {
+  most = Int.max_value()
+  var earlier = three_months()
+  earlier.contracts[0].overage_price = Prices { black: 0, color: 0 }
+  earlier.machines[0].readings[3] = reading("04-01", most, most)
+  var latest = copy earlier
+  latest.machines[0].readings[2] = reading("03-01", most, most)
+  expect resettle_after([earlier], latest).shifted
+    == [Shift { serial: "M", pages: u64.max_value() - 1 }]
+}
+
+// M prints 10 pages a day, and spends ten days of January in south.
+fn lent_to_south(from: Text, until: Text) -> Records {
+  var supplied = three_months([310, 0, 0])
+  supplied.contracts.push(monthly_contract("south", "Birch", 1))
+  supplied.history += [moved(from, "M", "south", "Legal"), moved(until, "M", "north", "Sales")]
+  supplied
+}
+
+test "a machine that's in a group twice in one period has one count there" {
+  earlier = [lent_to_south("01-11", "01-21")]
+  expect resettle_after(earlier, lent_to_south("01-01", "01-11")).shifted == []
+  expect resettle_after(earlier, lent_to_south("01-02", "01-13")).shifted
+    == [Shift { serial: "M", pages: 10 }]
+}
+
 fn expired_color(settled: Settlement) -> List<Int> {
   settled.groups[0].periods.map(period => period.color.pages.expired)
 }

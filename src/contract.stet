@@ -3,7 +3,7 @@ import time { Date }
 import ./calendar { are_in_order, Day, Span }
 import ./history { allowance_days, Stint }
 import ./pages { Count, Kind }
-import ./records { Contract }
+import ./records { Contract, Positive }
 import ./refusal { Refusal }
 import ./schedule { own_days, Schedule }
 
@@ -30,12 +30,30 @@ pub spec fn are_periods_of(contract: Contract, periods: [Span]) -> Bool {
     and every number, days in periods { is_period(contract, number, days) }
 }
 
-// One of the contract's periods has the day.
-pub spec fn is_in_term(contract: Contract, day: Day) -> Bool {
-  any number in 0..contract.periods {
-    any days: Span { is_period(contract, number, days) and days.has(day) }
-  }
+// The contract has a period with this number, and that period has the day.
+pub spec fn is_in_period(contract: Contract, number: Int, day: Day) -> Bool {
+  0 <= number < contract.periods
+    and any days: Span { is_period(contract, number, days) and days.has(day) }
 }
+
+// A number of periods for each group, from the start of its contract.
+pub data Extent { by_group: Map<Text, Positive> = Map() }
+
+// It has all of the contracts' periods, and no others.
+pub spec fn Extent.is_of(self, contracts: [Contract]) -> Bool {
+  (every terms in contracts { @by_group.get(terms.group) == terms.periods })
+    and every group, _ in @by_group {
+      any terms in contracts { terms.group == group }
+    }
+}
+
+pub fn extent_of(contracts: [Contract]) -> Extent {
+  claim if contracts.all_distinct(terms => terms.group) { result.is_of(contracts) }
+
+  Extent { by_group: Map.of(contracts, terms => (terms.group, terms.periods)) }
+}
+
+pub fn Extent.periods_in(self, group: Text) -> Count { @by_group.get(group) else 0 }
 
 pub fn periods_of(contract: Contract) -> List<Span> {
   claim if succeeds { are_periods_of(contract, result) }

@@ -2,7 +2,7 @@
 import time { Date }
 import ./bill { Bill, Usage }
 import ./calendar { end_of_time, Span }
-import ./contract { allowance_for, are_periods_of, is_allowance, is_in_term, is_period }
+import ./contract { allowance_for, are_periods_of, is_allowance, is_in_period, is_period }
 import ./history { allowance_days, Stint }
 import ./pages { Kind, no_pages, Pages }
 import ./pool { Balance }
@@ -116,8 +116,8 @@ spec fn Ledger.accounted_for(self, department: Text, kind: Kind) -> Int {
   @tallies.sum(tally => tally.printed_by(department, kind)) + @unsettled.of_kind(kind)
 }
 
-// Returns whether the run is in one of the periods.
-pub fn Ledger.post(edit self, run: Run) -> Bool {
+// Returns the number of the period that the run is in, if there is one.
+pub fn Ledger.post(edit self, run: Run) -> Size? {
   spec department = run.posting.department
   spec day = run.days.from
   claim @contract == old @contract and @spans() == (old self).spans()
@@ -143,7 +143,10 @@ pub fn Ledger.post(edit self, run: Run) -> Bool {
     }
   }
 
-  claim if succeeds { result == is_in_term(@contract, day) }
+  claim if succeeds {
+    every number: Size { (result == number) == is_in_period(@contract, number, day) }
+  }
+
   claim if (old @tallies).any(tally => tally.days.has(day)) { @unsettled == old @unsettled }
 
   // No other department or period gets any of them.
@@ -165,7 +168,7 @@ pub fn Ledger.post(edit self, run: Run) -> Bool {
   }
 
   @posted = proof_only(@posted + [run])
-  is_settled
+  if is_settled { at } else { none }
 }
 
 // Departments are in order of name, so that the order of the records can't move an odd cent.

@@ -3,12 +3,13 @@ part settlement_rules, proofs/settlement
 
 import time { Date }
 import ./calendar { are_in_order, Day, end_of_time, Span }
-import ./contract { are_periods_of, is_allowance, is_in_term, periods_of }
+import ./contract { are_periods_of, Extent, is_allowance, is_in_period, periods_of }
 import ./correction { Fault, faults_of, is_factor_on }
 import ./history { allowance_days, posting_on, Stint }
 import ./ledger { Ledger, Statement }
 import ./pages { Kind, no_pages, Pages }
 import ./records { Change, Contract, Correction, Machine, Records }
+import ./recount { Counts, Place }
 import ./refusal { Refusal }
 import ./usage { Run }
 
@@ -18,8 +19,8 @@ pub data MachineTotal { serial: Text, counted: Pages, corrected: Pages, last_rea
 // Groups are in order of name, and machines in order of serial number.
 pub data Settlement { groups: List<Statement>, machines: List<MachineTotal> }
 
-// `settled_pages` has each machine's pages in its groups' periods, by serial number.
-pub data Outcome { settlement: Settlement, settled_pages: Map<Text, Pages> }
+// `settled_pages` has each machine's pages in the periods that were asked for, by serial number.
+pub data Outcome { settlement: Settlement, settled_pages: Map<Text, Counts> }
 
 // A name that's misspelled or repeated would silently drop pages or count them twice.
 fn check_names(records: Records, stints: [Stint]) {
@@ -141,20 +142,21 @@ spec fn have_gained(before: Map<Text, Ledger>, after: Map<Text, Ledger>, runs: [
   }
 }
 
-// Returns the pages that are in their group's periods.
-fn post(edit ledgers: Map<Text, Ledger>, runs: [Run]) -> Pages {
+// Returns the pages that are in the compared periods.
+fn post(edit ledgers: Map<Text, Ledger>, runs: [Run], compared: Extent) -> Counts {
   spec contracts = (old ledgers).values().map(ledger => ledger.contract)
   proved require every group, ledger in ledgers { ledger.contract.group == group }
   claim if succeeds { have_gained(old ledgers, ledgers, runs) }
-  claim if succeeds { are_settled_in(result, runs, contracts) }
+  claim if succeeds { are_settled_in(result, runs, contracts, compared) }
 
-  var settled = no_pages
+  var settled = Counts()
   for at, run in runs {
     invariant have_gained(old ledgers, ledgers, runs[..at])
 
-    is_settled = ledgers[run.posting.group].post(run)
-    prove is_settled == is_in_a_period(run, contracts)
-    if is_settled { settled = settled.plus(run.corrected) }
+    group = run.posting.group
+    if ledgers[group].post(run) is some(period) and period < compared.periods_in(group) {
+      settled.add(group, period, run.counted)
+    }
   }
 
   settled
@@ -188,13 +190,14 @@ fn statements(ledgers: Map<Text, Ledger>, stints: [Stint]) -> List<Statement> {
   groups
 }
 
-pub fn rebuild(records: Records) -> Outcome {
+// Each machine's pages take room, so they're kept only for the periods that will be compared.
+pub fn rebuild(records: Records, compared: Extent = Extent {}) -> Outcome {
   claim if succeeds {
     result.settlement.follows(records, history.in_date_order(records.history))
   }
 
   claim if succeeds {
-    result.counts_settled_pages(records, history.in_date_order(records.history))
+    result.counts_settled_pages(records, history.in_date_order(records.history), compared)
   }
 
   // Reclassifying never changes a machine's total.
@@ -212,7 +215,7 @@ pub fn rebuild(records: Records) -> Outcome {
   periods = periods_by_group(records.contracts)
   faults = faults_by_model(records.corrections)
   var ledgers = open_ledgers(records.contracts, periods), machines = List<MachineTotal>()
-  var settled_pages = Map<Text, Pages>()
+  var settled_pages = Map<Text, Counts>()
   stints_by_serial = stints.group_by(stint => stint.serial)
   prove every serial: Text {
     identical(stints_by_serial.get(serial) else [], stints.filter(stint => stint.serial == serial))
@@ -239,6 +242,7 @@ pub fn rebuild(records: Records) -> Outcome {
       records.machines[..at],
       by_machine,
       records.contracts,
+      compared,
     )
 
     served = stints_by_serial.get(machine.serial) else []
@@ -246,7 +250,7 @@ pub fn rebuild(records: Records) -> Outcome {
     runs = usage.runs_of(machine, served, periods, own_faults)
     proof runs_follow_records(runs, machine, records, changes, stints, served, periods, own_faults)
     prove identical(ledgers.values().map(ledger => ledger.contract), records.contracts)
-    settled_pages[machine.serial] = post(edit ledgers, runs)
+    settled_pages[machine.serial] = post(edit ledgers, runs, compared)
     machines.push(total_for(machine, runs))
     spec by_machine += [runs]
   }

@@ -132,43 +132,70 @@ pub spec fn Settlement.follows(self, records: Records, changes: [Change]) -> Boo
 }
 
 // A run lies in one period or in none, so its first day decides.
-spec fn is_in_a_period(run: Run, contracts: [Contract]) -> Bool {
-  any terms in contracts {
-    terms.group == run.posting.group and is_in_term(terms, run.days.from)
-  }
+spec fn is_at(run: Run, place: Place, contracts: [Contract], compared: Extent) -> Bool {
+  place.group == run.posting.group
+    and place.period < compared.periods_in(place.group)
+    and any terms in contracts {
+      terms.group == place.group and is_in_period(terms, place.period, run.days.from)
+    }
 }
 
-// These are the pages of the runs that are in their group's periods.
-spec fn are_settled_in(settled: Pages, runs: [Run], contracts: [Contract]) -> Bool {
-  every kind: Kind {
-    settled.of_kind(kind) == runs.sum(run => if is_in_a_period(run, contracts) {
-      run.corrected.of_kind(kind)
+spec fn is_compared(run: Run, contracts: [Contract], compared: Extent) -> Bool {
+  any place: Place { is_at(run, place, contracts, compared) }
+}
+
+// These are the pages that the runs counted in the compared periods, in all and in each.
+spec fn are_settled_in(
+  settled: Counts,
+  runs: [Run],
+  contracts: [Contract],
+  compared: Extent,
+) -> Bool {
+  (every kind: Kind {
+    settled.total.of_kind(kind) == runs.sum(run => if is_compared(run, contracts, compared) {
+      run.counted.of_kind(kind)
     } else {
       0
     })
-  }
+  })
+    and every place: Place, kind: Kind {
+      settled.count_at(place, kind) == runs.sum(run => if is_at(run, place, contracts, compared) {
+        run.counted.of_kind(kind)
+      } else {
+        0
+      })
+    }
 }
 
 // Each machine has one entry, and there's no other.
 spec fn has_settled_pages(
-  by_serial: Map<Text, Pages>,
+  by_serial: Map<Text, Counts>,
   machines: [Machine],
   by_machine: [List<Run>],
   contracts: [Contract],
+  compared: Extent,
 ) -> Bool {
   by_serial.size == machines.size
     and by_machine.size == machines.size
     and every at, entry in by_serial.entry_list() {
-      entry.key == machines[at].serial and are_settled_in(entry.value, by_machine[at], contracts)
+      entry.key == machines[at].serial
+        and are_settled_in(entry.value, by_machine[at], contracts, compared)
     }
 }
 
 // The settled pages come from runs that also give the settlement.
-pub spec fn Outcome.counts_settled_pages(self, records: Records, changes: [Change]) -> Bool {
+pub spec fn Outcome.counts_settled_pages(
+  self,
+  records: Records,
+  changes: [Change],
+  compared: Extent,
+) -> Bool {
   opaque
 
   any printed: Printed {
     is_settled_by(@settlement, records, changes, printed)
-      and has_settled_pages(@settled_pages, records.machines, printed.by_machine, records.contracts)
+      and has_settled_pages(
+        @settled_pages, records.machines, printed.by_machine, records.contracts, compared,
+      )
   }
 }

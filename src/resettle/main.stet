@@ -33,6 +33,7 @@ fn render(resettlement: Resettlement, options: Options) -> Text {
   if options.detail { tables += [report.pools(rebuilt), report.machines(rebuilt)] }
   if report.unsettled(rebuilt) is some(warning) { tables.push(warning) }
   if report.recounted(resettlement.recounted) is some(warning) { tables.push(warning) }
+  if report.shifted(resettlement.shifted) is some(warning) { tables.push(warning) }
   tables.join("\n")
 }
 

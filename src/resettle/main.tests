@@ -106,6 +106,7 @@ test "every earlier file is checked, and the one at fault is named" with scenari
       (`"by": "B"`, `"by": "Z"`, 1, "machine Z is in the history, but isn't listed"),
       (`"CX", "factor"`, `"cx", "factor"`, 1, "model cx has a correction, but no machines"),
       (`"periods": 3`, `"periods": 2`, 1, periods),
+      ("north", "south", 1, "group south has two contracts"),
       ("north", "east", 1, periods.replace("north", "east")),
       ("0.25", "1.25", 2, `"corrections[0].factor": must be 0 to 1`),
     ] {

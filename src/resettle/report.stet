@@ -1,5 +1,5 @@
 // Lays a resettlement out as tables for people to read.
-import fleet { Credit, Kind, Recount, Settlement }
+import fleet { Credit, Kind, Recount, Settlement, Shift }
 import unicode { Align, format_table }
 
 type Row = List<Text>
@@ -91,4 +91,12 @@ pub fn recounted(all: [Recount]) -> Text? {
   rows: List<Row> = all.map(machine => [machine.serial, "{machine.billed}", "{machine.rebuilt}"])
   "These machines' settled pages differ from the billed records:\n"
     + format(["Machine"], ["Billed", "Rebuilt"], rows)
+}
+
+// Returns none if no machine was shifted.
+pub fn shifted(all: [Shift]) -> Text? {
+  if all.is_empty() { return none }
+  rows: List<Row> = all.map(machine => [machine.serial, "{machine.pages}"])
+  "These machines' pages have another group, period or kind in the billed records:\n"
+    + format(["Machine"], ["Pages"], rows)
 }
