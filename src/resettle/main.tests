@@ -463,7 +463,7 @@ fn findings(earlier: [Records], latest: Records) -> List<Text> {
   output = output_after(earlier, latest, " --json")
   var found: List<Text> = json.decode_strict<Resettlement>(output).credits
     .map(owed => "{owed.customer} {owed.billed} {owed.rebuilt} {owed.credit}")
-  for name in ["recounted", "shifted"] {
+  for name in ["recounted", "shifted", "reassigned"] {
     listed = json.parse(output).at(name).json()
     if listed != "[]" { found.push("{name} {listed}") }
   }
@@ -524,5 +524,23 @@ test "a lost move shifts the machine's pages and its replacement's" with scenari
       "Birch 16.50 0.00 16.50",
       `shifted [{"serial":"A","pages":2100},{"serial":"B","pages":600}]`,
     ]
+  })
+}
+
+fn respelled(take supplied: Records) -> Records {
+  supplied.contracts[0].customer = "ACME"
+  supplied
+}
+
+const north_reassigned = `reassigned [{"group":"north","billed":"Acme","rebuilt":"ACME"}]`
+
+test "a respelled customer is still refunded, and their group is reassigned" with scenarios {
+  with_tool(() => {
+    expect output_after([the_swap()], respelled(the_swap())).ends_with(
+      "\n\nThese groups have another customer in the billed records:\n"
+        + "Group  Billed  Rebuilt\nnorth  Acme    ACME\n"
+    )
+    expect findings([the_swap()], respelled(the_swap()))
+      == ["ACME 0.00 41.00 0.00", "Acme 41.00 0.00 41.00", north_reassigned]
   })
 }
