@@ -13,6 +13,7 @@ import ./src/names { in_either }
 import ./src/pages
 import ./src/payment { Payments, statements_for }
 import ./src/pool
+import ./src/reassignment
 import ./src/records
 import ./src/recount
 import ./src/refusal
@@ -38,6 +39,7 @@ pub type Credit = credit.Credit
 pub type DepartmentCredit = credit.DepartmentCredit
 pub type Recount = recount.Recount
 pub type Shift = recount.Shift
+pub type Reassignment = reassignment.Reassignment
 pub type Settlement = settlement.Settlement
 pub type MachineTotal = settlement.MachineTotal
 pub type Statement = ledger.Statement
@@ -59,14 +61,15 @@ pub type Count = pages.Count
 pub type Kind = pages.Kind
 pub type Pages = pages.Pages
 
-// There's a credit for every customer, in order of name, even if it's zero. `recounted` and
-// `shifted` are in order of serial number, and only `resettle_after` puts anything in them.
+// There's a credit for every customer, in order of name, even if it's zero. The other lists are in
+// order of serial number or group, and only `resettle_after` puts anything in them.
 pub data Resettlement is Json {
   credits: List<Credit>,
   billed: Settlement,
   rebuilt: Settlement,
   recounted: List<Recount> = [],
   shifted: List<Shift> = [],
+  reassigned: List<Reassignment> = [],
 }
 
 spec fn covers(credits: [Credit], settled: Settlement) -> Bool {

@@ -2,7 +2,7 @@
 import random { Rng }
 import time { Date }
 import ../fleet {
-  compare, Credit, Period, resettle, resettle_after, Resettlement, settle, Settlement,
+  compare, Credit, Period, Reassignment, resettle, resettle_after, Resettlement, settle, Settlement,
 }
 import ./model { Cents, Line, Owed }
 import ./pages { Kind, Pages }
@@ -374,6 +374,20 @@ test "a change of factors or terms alone never lists a machine as recounted or s
   ] {
     outcome = resettle_after([earlier], latest)
     expect outcome.recounted == [] and outcome.shifted == []
+  }
+}
+
+test "a group is reassigned exactly if its customer differs from the last file's" (seed: u32) {
+  files = any_revisions(seed)
+  for at in 1..files.size {
+    expected = files[at].contracts.filter_map(now => {
+      was = try files[at - 1].contracts.first_where(terms => terms.group == now.group)
+      if was.customer == now.customer { return none }
+      Reassignment { group: now.group, billed: was.customer, rebuilt: now.customer }
+    })
+
+    reordered = Records { ..files[at], contracts: files[at].contracts.reversed() }
+    expect resettle_after(files[..at], reordered).reassigned == expected
   }
 }
 
