@@ -67,12 +67,20 @@ move. Pages is the sum of the falls in its counts for each group, period and kin
     Machine  Pages
     M          410
 
+A group is *reassigned* if its customer differs from the last earlier file's. Names are compared
+exactly, so a customer who's only respelled is refunded all that they paid for the group.
+
+    These groups have another customer in the billed records:
+    Group  Billed  Rebuilt
+    north  Acme    ACME
+
 `--json` always has those lists, even if they're empty:
 
 | List | Each entry has | In order of |
 |-|-|-|
 | `recounted` | `serial`, `billed`, `rebuilt` | serial |
 | `shifted` | `serial`, `pages` | serial |
+| `reassigned` | `group`, `billed`, `rebuilt` | group |
 
 ## The records
 demo/records.json is a whole example. Whatever has a date happens at the start of that day, so a

@@ -276,9 +276,9 @@ fn replay(
   }
 }
 
-// Credits customers who have been resettled before, and points out the machines that were recounted
-// or shifted since the last time. `earlier` has the records of each of those resettlements, oldest
-// first. If there were none, this is the same as `resettle`.
+// Credits customers who have been resettled before, and points out the machines and groups whose
+// records have changed since the last time. `earlier` has the records of each of those
+// resettlements, oldest first. If there were none, this is the same as `resettle`.
 pub fn resettle_after(earlier: [Records], latest: Records) -> Resettlement
     fails Refusal | EarlierRefusal {
   claim if succeeds { is_settlement_of(result.rebuilt, latest) }
@@ -316,9 +316,10 @@ pub fn resettle_after(earlier: [Records], latest: Records) -> Resettlement
     replay(edit payments, earlier[last], last + 1, rebuilt, compared)
   Resettlement {
     credits: credits_between(payments, rebuilt),
-    billed,
-    rebuilt,
     recounted: recount.recounted(pages_before, pages_now),
     shifted: recount.shifted(pages_before, pages_now),
+    reassigned: reassignment.reassigned(billed.groups, rebuilt.groups),
+    billed,
+    rebuilt,
   }
 }

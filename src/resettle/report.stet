@@ -1,5 +1,5 @@
 // Lays a resettlement out as tables for people to read.
-import fleet { Credit, Kind, Recount, Settlement, Shift }
+import fleet { Credit, Kind, Reassignment, Recount, Settlement, Shift }
 import unicode { Align, format_table }
 
 type Row = List<Text>
@@ -99,4 +99,12 @@ pub fn shifted(all: [Shift]) -> Text? {
   rows: List<Row> = all.map(machine => [machine.serial, "{machine.pages}"])
   "These machines' pages have another group, period or kind in the billed records:\n"
     + format(["Machine"], ["Pages"], rows)
+}
+
+// Returns none if no group was reassigned.
+pub fn reassigned(all: [Reassignment]) -> Text? {
+  if all.is_empty() { return none }
+  rows: List<Row> = all.map(listed => [listed.group, listed.billed, listed.rebuilt])
+  "These groups have another customer in the billed records:\n"
+    + format(["Group", "Billed", "Rebuilt"], [], rows)
 }
