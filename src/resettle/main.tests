@@ -544,3 +544,62 @@ test "a respelled customer is still refunded, and their group is reassigned" wit
       == ["ACME 0.00 41.00 0.00", "Acme 41.00 0.00 41.00", north_reassigned]
   })
 }
+
+fn with_periods(periods: fleet.Positive, take supplied: Records) -> Records {
+  for edit terms in supplied.contracts { terms.periods = periods }
+  supplied
+}
+
+fn january() -> Records { with_periods(1, corrected_swap()) }
+
+fn through_february() -> Records {
+  var supplied = with_periods(2, corrected_swap())
+  supplied.corrections[0].factor = 0.25
+  supplied
+}
+
+test "a running contract is credited only what its earlier resettlements weren't" with scenarios {
+  with_tool(() => {
+    expect findings([], january()) == ["Acme 26.00 12.05 13.95"]
+    expect findings([january()], through_february()) == ["Acme 27.05 31.73 0.00"]
+    for files in 1..=2 {
+      earlier = [january(), through_february()]
+      expect findings(earlier[..files], corrected_swap()) == ["Acme 27.05 22.55 4.50"]
+      expect paid_under(earlier[..files], corrected_swap()) == [1]
+    }
+  })
+}
+
+// January's correction carried 50 pages into Acme's February, but its invoice didn't have them.
+test "added periods were invoiced with no correction, even to the pages carried into them"
+    with scenarios {
+  with_tool(() => {
+    expect findings([with_periods(1, demo_records())], demo_records())
+      == ["Acme 10.00 5.00 5.00", "Birch 30.00 16.50 13.50"]
+  })
+}
+
+test "added periods were invoiced to the customer in the first file that has them" with scenarios {
+  with_tool(() => {
+    expect findings([january()], respelled(corrected_swap()))
+      == ["ACME 15.00 22.55 0.00", "Acme 12.05 0.00 12.05", north_reassigned]
+  })
+}
+
+test "a group can't lose periods from one file to the next" with scenarios {
+  with_tool(() => {
+    write_file("one", json.encode(january()))
+    write_file("two", json.encode(through_february()))
+    write_file("three", json.encode(corrected_swap()))
+    expect run_command("three --billed two --billed one") == CommandResult {
+      exit_code: 1,
+      stderr: "resettle: one: group north has fewer periods than in the billed records before these\n",
+    }
+
+    expect run_command("one --billed three") == CommandResult {
+      exit_code: 1,
+      stderr: "resettle: three: "
+        + "group north must have the same periods in the billed records and the new ones\n",
+    }
+  })
+}
