@@ -231,7 +231,7 @@ test "credits between two sets of records match the model, as revisions pile up"
 }
 
 // Five sets of records. Each revises one part of an older set, or goes back to it, which makes
-// ties.
+// ties. About half of the contracts are running, and gain periods along the way.
 fn any_revisions(seed: u32) -> List<Records> {
   var files: List<Records> = [any_records(seed)], rng = random.new(seed)
   for number in 1..5 {
@@ -249,24 +249,41 @@ fn any_revisions(seed: u32) -> List<Records> {
     files.push(next)
   }
 
+  for group in 0..files[0].contracts.size {
+    if rng.below(2) == 0 { continue }
+    periods = List.filled_by(files.size, _ => 1 + rng.below(5)).sorted()
+    for at, edit file in files { file.contracts[group].periods = periods[at] }
+  }
+
   files
 }
 
-fn cents_charged(customer: Text, settled: Settlement) -> Int {
-  lines_of(settled).filter(line => line.customer == customer).sum(line => line.cents)
+fn with_periods_of(earlier: Records, take latest: Records) -> Records {
+  for at, edit terms in latest.contracts { terms.periods = earlier.contracts[at].periods }
+  latest
+}
+
+fn with_more_periods(edit rng: Rng, take supplied: Records) -> Records {
+  for edit terms in supplied.contracts { terms.periods += rng.below(3) }
+  supplied
+}
+
+fn cents_charged(customer: Text, lines: [Line]) -> Int {
+  lines.filter(line => line.customer == customer).sum(line => line.cents)
 }
 
 test "a customer's credits add up to their original invoices less their lowest settlement" (
   seed: u32,
 ) {
   files = any_revisions(seed)
-  invoices = settle(Records { ..files[0], corrections: [] })
-  var settlements: List<Settlement> = [invoices], paid_out = List<Credit>()
+  var invoices = List<Line>(), settlements = List<List<Line>>(), paid_out = List<Credit>()
   for at, latest in files {
-    settlements.push(settle(latest))
+    invoices = model.filled_from(invoices, lines_of(settle(Records { ..latest, corrections: [] })))
+    settlements.push(lines_of(settle(latest)))
+    all = [invoices] + settlements.map(lines => model.filled_from(lines, invoices))
     paid_out += resettle_after(files[..at], latest).credits
     for customer in ["customer0", "customer1"] {
-      lowest = settlements.map(settled => cents_charged(customer, settled)).min() else panic("some")
+      lowest = all.map(lines => cents_charged(customer, lines)).min() else panic("some")
       expect paid_out.filter(owed => owed.customer == customer).sum(owed => owed.credit.units)
         == cents_charged(customer, invoices) - lowest
     }
@@ -275,22 +292,26 @@ test "a customer's credits add up to their original invoices less their lowest s
 
 test "credits after several resettlements match the model" (seed: u32) {
   files = any_revisions(seed)
-  settlements = ([Records { ..files[0], corrections: [] }] + files).map(file => model.settle(file))
+  settlements = files.map(file => model.settle(file))
+  var invoices = List<Line>()
   for at, latest in files {
+    invoices = model.filled_from(invoices, model.settle(Records { ..latest, corrections: [] }))
+    earlier = [invoices] + settlements[..at].map(lines => model.filled_from(lines, invoices))
     outcome = resettle_after(files[..at], latest)
-    expect owed_in(outcome) == model.compare_after(settlements[..at + 1], settlements[at + 1])
-    expect lines_of(outcome.billed) == settlements[at]
-    expect lines_of(outcome.rebuilt) == settlements[at + 1]
+    expect owed_in(outcome) == model.compare_after(earlier, settlements[at])
+    expect lines_of(outcome.billed) == if at == 0 { invoices } else { settlements[at - 1] }
+    expect lines_of(outcome.rebuilt) == settlements[at]
   }
 }
 
 test "the recounted machines match the model" (seed: u32) {
   files = any_revisions(seed)
-  settled = files.map(file => model.settled_pages(file))
   for at in 1..files.size {
+    billed = model.settled_pages(files[at - 1])
+    rebuilt = model.settled_pages(with_periods_of(files[at - 1], files[at]))
     recounted = resettle_after(files[..at], files[at]).recounted
     expect recounted.map(machine => (machine.serial, Int(machine.billed), Int(machine.rebuilt)))
-      == model.recounted(settled[at - 1], settled[at])
+      == model.recounted(billed, rebuilt)
   }
 }
 
@@ -305,7 +326,7 @@ test "no page leaves the bills or joins them without a recounted machine to expl
   for at in 1..files.size {
     outcome = resettle_after(files[..at], files[at])
     expect outcome.recounted.sum(machine => Int(machine.billed) - Int(machine.rebuilt))
-      == pages_used(outcome.billed) - pages_used(outcome.rebuilt)
+      == pages_used(outcome.billed) - pages_used(settle(with_periods_of(files[at - 1], files[at])))
   }
 }
 
@@ -335,7 +356,7 @@ test "the shifted machines match the model, whatever the corrections are" (seed:
   var rng = random.new(seed)
   for slip in Slip.all {
     latest = with_slip(edit rng, revised, slip)
-    shifted = resettle_after([latest, earlier], latest).shifted
+    shifted = resettle_after([latest, earlier], with_more_periods(edit rng, latest)).shifted
     expect shifted.map(machine => (machine.serial, Int(machine.pages)))
       == model.shifted(billed, model.counted_pages(latest))
   }
@@ -353,7 +374,7 @@ test "unless a machine is pointed out, each group has the same pages in each bil
   var rng = random.new(seed)
   for slip in Slip.all {
     latest = with_slip(edit rng, earlier, slip)
-    outcome = resettle_after([earlier], latest)
+    outcome = resettle_after([earlier], with_more_periods(edit rng, latest))
     if outcome.recounted.is_empty() and outcome.shifted.is_empty() {
       expect uncorrected_pages(latest) == uncorrected_pages(earlier)
     }
@@ -361,16 +382,18 @@ test "unless a machine is pointed out, each group has the same pages in each bil
 }
 
 // The other fleet's corrections have other dates too, so the machines' service is cut differently.
-test "a change of factors or terms alone never lists a machine as recounted or shifted" (
+test "other factors, other terms and more periods never list a machine as recounted or shifted" (
   seed: u32,
 ) {
   (earlier, other) = (any_records(seed), any_records(seed +% 1))
-  var amended = copy earlier
+  var amended = copy earlier, rng = random.new(seed)
   revise(edit amended, :terms, other)
   for latest in [
     Records { ..earlier, corrections: other.corrections },
     Records { ..earlier, corrections: [] },
     amended,
+    with_more_periods(edit rng, earlier),
+    with_more_periods(edit rng, Records { ..amended, corrections: other.corrections }),
   ] {
     outcome = resettle_after([earlier], latest)
     expect outcome.recounted == [] and outcome.shifted == []

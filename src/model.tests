@@ -227,6 +227,13 @@ pub fn compare(billed: [Line], rebuilt: [Line]) -> List<Owed> {
   customers.map(customer => owed_to(customer, billed, rebuilt))
 }
 
+// Takes each period that `lines` lacks from `others`.
+pub fn filled_from(lines: [Line], others: [Line]) -> List<Line> {
+  lines + others.filter(
+    other => not lines.any(line => line.group == other.group and line.first_day == other.first_day)
+  )
+}
+
 // `earlier` has the original invoices, and then each later settlement.
 pub fn compare_after(earlier: [List<Line>], rebuilt: [Line]) -> List<Owed> {
   all_lines = earlier.flat_map(lines => lines) + rebuilt
