@@ -14,9 +14,10 @@ None.
    are left.
 5. A customer is credited exactly what they overpaid, and a credit is never a demand for money.
 6. The departments' credits add up to the customer's, to the cent.
-7. However often the records are revised, a customer's credits add up to exactly their original
-   invoices less their lowest settlement.
-8. A change of factors or terms never by itself lists a machine as recounted or shifted.
+7. However often the records are revised or periods are added, a customer's credits add up to exactly
+   their original invoices less their lowest settlement.
+8. Changing factors or terms, or adding periods, never by itself lists a machine as recounted or
+   shifted.
 9. An amendment or a resize never changes a period that ended before its date.
 10. Amendments, resizes and expiry never change how many pages of each kind a department printed in a
     period.
@@ -39,7 +40,8 @@ None.
 - A replaced machine stays in its group and department until the start of its `collected` day, whatever
   happens to the new one. The allowance is the new machine's from `date`, so it moves, changes or ends
   with that machine alone. The old one brings none meanwhile, and prints from its group's pool.
-- Each file is settled by its own terms, and the original invoices by the first file's.
+- Each file is settled by its own terms, and a period's original invoices by those of the first file
+  that has it.
 - The pages between two readings are spread evenly over the machine's days in service between them.
   A reading on the day of a move, a period's end or a correction's date makes the split exact.
 - A charge is shared by the pages of that kind that each department printed in that period. So a
@@ -56,6 +58,7 @@ None.
 - If a group has another customer in the billed records, its billed charges count for that customer
   and its rebuilt ones for the new one, in all of its periods.
 - A customer who has a group in any of the files is listed, even if they have none now.
+- If an earlier file has fewer periods than the one before it, the refusal names the shorter file.
 - `compare` refuses a settlement that lists a group twice.
 - Pages outside their group's periods are reported as unsettled, and aren't charged. Nothing is
   estimated after a machine's last reading.

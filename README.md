@@ -30,20 +30,25 @@ forward, and cover half of Design's extra pages in February.
 It exits with 1 if the records can't be settled, 2 for a bad file or option, and 3 if output was lost.
 
 ## Resettling again
-When a change is recorded late or a factor is revised, give `--billed` once for each earlier
-resettlement, oldest first. Every file needs the same groups and periods as the new records, and a
-refusal that's about an earlier file names it. Each file is settled by its own terms, so a price that
-was billed wrongly can be put right.
+When a change is recorded late, a factor is revised or a contract has run on, give `--billed` once for
+each earlier resettlement, oldest first. A group may gain periods at its end, from each file to the
+next, counting the new records as the last file. Any other difference in groups or periods is refused,
+and a refusal that's about an earlier file names it. Each file is settled by its own terms, so a price
+that was billed wrongly can be put right.
 
     $ tmp/resettle june.json --billed april.json --billed may.json
 
-The original invoices are the first file's settlement without its corrections, and each file with its
-corrections is a later settlement. Credits are always paid out and shortfalls are never collected, so
-a customer has paid the lowest of their totals in those settlements. A total is over all of their
-groups, and is zero if they had none. On a tie, the latest is taken. The customer's Billed and their
-departments' come from that one settlement. In `--json`, a credit's `paid_under` says which it is: 0
-for the original invoices, or else the file's position, from 1. `billed` is the last file's
-settlement, whichever was paid.
+A period's original invoices come from the first file that has it, without its corrections, and count
+for that file's customer. Each earlier file with its corrections is a later settlement, which takes
+those invoices for any period that it lacks. Credits are always paid out and shortfalls are never
+collected, so a customer has paid the lowest of their totals in the invoices and those settlements. A
+total is over all of their groups, and is zero if they had none. On a tie, the latest is taken. The
+customer's Billed and their departments' come from that one settlement. In `--json`, a credit's
+`paid_under` says which it is: 0 for the original invoices, or else the file's position, from 1.
+`billed` is the last earlier file's settlement, with only its own periods, whichever was paid.
+
+**Added periods are taken as invoiced with no correction, even to the pages carried into them.** If
+their real invoices already allowed for a correction, it's credited a second time.
 
 **The program doesn't know of a shortfall that was collected after all, or of a resettlement whose
 file is left out.** The first can make a credit too small. The second can pay a credit twice, or, if
@@ -51,8 +56,8 @@ it's the first file, put the wrong original invoices in place of the real ones.
 
 Readings may differ from the earlier files', so that a misread counter can be put right. But readings
 that were lost by mistake are refunded too. So a machine is pointed out as *recounted* if its settled
-pages, black and color together, differ between the last earlier file and the new records. Pages
-outside their group's periods don't count, and a machine that one side lacks has 0 there. The credits
+pages, black and color together, differ between the last earlier file and the new records. Only that
+file's periods count, here and below, and a machine that one side lacks has 0 there. The credits
 are still given, the exit code is 0, and the output ends with a table to check before you pay them:
 
     These machines' settled pages differ from the billed records:

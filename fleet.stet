@@ -8,10 +8,11 @@ import ./src/bill
 import ./src/contract { Extent, extent_of }
 import ./src/credit
 import ./src/history
+import ./src/invoice
 import ./src/ledger
 import ./src/names { in_either }
 import ./src/pages
-import ./src/payment { Payments, statements_for }
+import ./src/payment { each_with, Payments, Round, settlements_after, statements_for }
 import ./src/pool
 import ./src/reassignment
 import ./src/records
@@ -72,8 +73,8 @@ pub data Resettlement is Json {
   reassigned: List<Reassignment> = [],
 }
 
-spec fn covers(credits: [Credit], settled: Settlement) -> Bool {
-  every statement in settled.groups {
+spec fn covers(credits: [Credit], statements: [Statement]) -> Bool {
+  every statement in statements {
     any owed in credits { owed.customer == statement.customer }
   }
 }
@@ -81,20 +82,23 @@ spec fn covers(credits: [Credit], settled: Settlement) -> Bool {
 // Each customer on either side has one credit, which comes from their own groups and no others.
 spec fn credits_each_customer(credits: [Credit], billed: Settlement, rebuilt: Settlement) -> Bool {
   credits.all_distinct(owed => owed.customer)
-    and covers(credits, billed)
-    and covers(credits, rebuilt)
+    and covers(credits, billed.groups)
+    and covers(credits, rebuilt.groups)
     and every owed in credits {
-      owed.is_between(statements_for(owed.customer, billed), statements_for(owed.customer, rebuilt))
+      owed.is_between(
+        statements_for(owed.customer, billed.groups),
+        statements_for(owed.customer, rebuilt.groups),
+      )
     }
 }
 
 // Each customer in any of the settlements has one credit, for the fall from what they had paid.
-spec fn credits_since(credits: [Credit], earlier: [Settlement], rebuilt: Settlement) -> Bool {
+spec fn credits_since(credits: [Credit], earlier: [List<Statement>], rebuilt: Settlement) -> Bool {
   credits.all_distinct(owed => owed.customer)
     and (every settled in earlier { covers(credits, settled) })
-    and covers(credits, rebuilt)
+    and covers(credits, rebuilt.groups)
     and every owed in credits {
-      payment.is_since(owed, earlier, statements_for(owed.customer, rebuilt))
+      payment.is_since(owed, earlier, statements_for(owed.customer, rebuilt.groups))
     }
 }
 
@@ -103,7 +107,7 @@ fn credits_between(payments: Payments, rebuilt: Settlement) -> List<Credit> {
 
   after = rebuilt.groups.group_by(statement => statement.customer)
   prove every name: Text {
-    identical(after.get(name) else [], statements_for(name, rebuilt))
+    identical(after.get(name) else [], statements_for(name, rebuilt.groups))
   }
 
   customers = in_either(payments.customers(), after.keys())
@@ -180,6 +184,40 @@ fn check_same_periods(billed: Settlement, rebuilt: Settlement) {
   }
 }
 
+// The later statement is for the same group, and begins with the same periods.
+spec fn is_continued_by(statement: Statement, later: Statement) -> Bool {
+  later.group == statement.group
+    and statement.periods.size <= later.periods.size
+    and every at, period in statement.periods {
+      period.first_day == later.periods[at].first_day
+        and period.last_day == later.periods[at].last_day
+    }
+}
+
+// Both have the same groups, once each, and a group may have gained periods at its end.
+spec fn is_continued(billed: Settlement, rebuilt: Settlement) -> Bool {
+  billed.groups.all_distinct(statement => statement.group)
+    and rebuilt.groups.all_distinct(statement => statement.group)
+    and (every was in billed.groups {
+      any now in rebuilt.groups { is_continued_by(was, now) }
+    })
+    and every now in rebuilt.groups {
+      any was in billed.groups { was.group == now.group }
+    }
+}
+
+fn check_continued(billed: Settlement, rebuilt: Settlement) {
+  claim succeeds == is_continued(billed, rebuilt)
+
+  before = periods_by_group(billed)
+  after = periods_by_group(rebuilt)
+  for group in before.keys() + after.keys() {
+    was = before.get(group) else fail Refusal.different_periods(group)
+    now = after.get(group) else fail Refusal.different_periods(group)
+    if now.first_items(was.size) != was { fail Refusal.different_periods(group) }
+  }
+}
+
 // Credits customers for whatever differs between two settlements of the same periods, such as a
 // move that was recorded late or a factor that was revised. It takes `billed` as paid in full.
 pub fn compare(take billed: Settlement, take rebuilt: Settlement) -> Resettlement fails Refusal {
@@ -195,7 +233,7 @@ pub fn compare(take billed: Settlement, take rebuilt: Settlement) -> Resettlemen
   }
 
   check_same_periods(billed, rebuilt)
-  Resettlement { credits: credits_between(Payments(billed), rebuilt), billed, rebuilt }
+  Resettlement { credits: credits_between(Payments(billed.groups), rebuilt), billed, rebuilt }
 }
 
 // Credits customers who were billed by these records, but without the corrections.
@@ -221,19 +259,37 @@ spec fn are_invoices_of(settled: Settlement, supplied: Records) -> Bool {
   settled.follows(Records { ..supplied, corrections: [] }, history.in_date_order(supplied.history))
 }
 
-// The original invoices, and then the settlement of each earlier set of records.
-spec data Past { settlements: List<Settlement> }
+// The contracts of the last of these records, if there are any.
+fn last_contracts(earlier: [Records]) -> [Contract] {
+  if earlier.last() is some(last) { last.contracts } else { [] }
+}
 
-spec fn Resettlement.comes_after(self, past: Past, earlier: [Records]) -> Bool {
+// A round for each earlier set of records, and the invoices for the periods that the new ones add.
+spec data Past { rounds: List<Round>, added: List<Statement> }
+
+spec fn is_round_of(
+  round: Round,
+  before: [Contract],
+  supplied: Records,
+  rebuilt: Settlement,
+) -> Bool {
+  opaque
+
+  invoice.are_added(round.added, before, supplied)
+    and invoice.keeps_periods(before, supplied.contracts)
+    and is_settlement_of(round.settled, supplied)
+    and is_continued(round.settled, rebuilt)
+}
+
+spec fn Resettlement.comes_after(self, past: Past, earlier: [Records], latest: Records) -> Bool {
   earlier.size > 0
-    and past.settlements.size == earlier.size + 1
-    and are_invoices_of(past.settlements[0], earlier[0])
-    and (every at, supplied in earlier {
-      is_settlement_of(past.settlements[at + 1], supplied)
-        and are_comparable(past.settlements[at + 1], @rebuilt)
+    and past.rounds.size == earlier.size
+    and (every at, round in past.rounds {
+      is_round_of(round, last_contracts(earlier[..at]), earlier[at], @rebuilt)
     })
-    and identical(@billed, past.settlements[earlier.size])
-    and credits_since(@credits, past.settlements, @rebuilt)
+    and invoice.are_added(past.added, last_contracts(earlier), latest)
+    and identical(@billed, past.rounds[earlier.size - 1].settled)
+    and credits_since(@credits, each_with(settlements_after(past.rounds), past.added), @rebuilt)
 }
 
 spec fn is_outcome_of(outcome: Outcome, supplied: Records, compared: Extent) -> Bool {
@@ -251,28 +307,38 @@ spec fn Resettlement.recounts(self, last: Records, latest: Records) -> Bool {
   }
 }
 
-// Rebuilds one set of earlier records, and has `payments` take its settlement in.
+// Rebuilds the earlier records at this index, and has `payments` take in their invoices and their
+// settlement.
 fn replay(
   edit payments: Payments,
-  supplied: Records,
-  position: Size,
+  earlier: [Records],
+  at: Size,
   rebuilt: Settlement,
   compared: Extent = Extent {},
 ) -> Outcome {
-  claim if succeeds { is_settlement_of(result.settlement, supplied) }
-  claim if succeeds { is_outcome_of(result, supplied, compared) }
-  claim if succeeds { are_comparable(result.settlement, rebuilt) }
+  require at < earlier.size
+  claim if succeeds { is_outcome_of(result, earlier[at], compared) }
   claim if succeeds {
-    identical(payments.settlements, old payments.settlements + [result.settlement])
+    any round: Round {
+      is_round_of(round, last_contracts(earlier[..at]), earlier[at], rebuilt)
+        and identical(round.settled, result.settlement)
+        and identical(
+          payments.settlements,
+          each_with(old payments.settlements, round.added) + [round.settled.groups],
+        )
+    }
   }
 
+  before = last_contracts(earlier[..at])
   {
-    billed = settlement.rebuild(supplied, compared)
-    check_same_periods(billed.settlement, rebuilt)
-    payments.revise(billed.settlement)
+    payments.add_invoices(invoice.added_by(earlier[at], before))
+    billed = settlement.rebuild(earlier[at], compared)
+    check_continued(billed.settlement, rebuilt)
+    invoice.check_keeps_periods(before, earlier[at].contracts)
+    payments.revise(billed.settlement.groups)
     billed
   } catch cause {
-    fail EarlierRefusal { position, cause }
+    fail EarlierRefusal { position: at + 1, cause }
   }
 }
 
@@ -283,37 +349,28 @@ pub fn resettle_after(earlier: [Records], latest: Records) -> Resettlement
     fails Refusal | EarlierRefusal {
   claim if succeeds { is_settlement_of(result.rebuilt, latest) }
   claim if succeeds and earlier.size > 0 {
-    any past: Past { result.comes_after(past, earlier) }
+    any past: Past { result.comes_after(past, earlier, latest) }
   }
 
   claim if succeeds and earlier.size > 0 { result.recounts(earlier[earlier.size - 1], latest) }
   claim if succeeds and earlier.size == 0 {
     are_invoices_of(result.billed, latest)
-      and credits_since(result.credits, [result.billed], result.rebuilt)
+      and credits_since(result.credits, [result.billed.groups], result.rebuilt)
   }
 
-  first = earlier.first() else return resettle(latest)
+  if earlier.is_empty() { return resettle(latest) }
+
   last = earlier.size - 1
   compared = extent_of(earlier[last].contracts)
   Outcome { settlement: rebuilt, settled_pages: pages_now } = settlement.rebuild(latest, compared)
-  var payments = Payments(settle(Records { ..first, corrections: [] })) catch cause {
-    fail EarlierRefusal { position: 1, cause }
-  }
 
   // Settlements are large, so only the last is kept.
-  for at in 0..last {
-    invariant payments.settlements.size == at + 1
-      and are_invoices_of(payments.settlements[0], first)
-    invariant every done in 0..at {
-      is_settlement_of(payments.settlements[done + 1], earlier[done])
-        and are_comparable(payments.settlements[done + 1], rebuilt)
-    }
-
-    _ = replay(edit payments, earlier[at], at + 1, rebuilt)
-  }
+  var payments = Payments([])
+  for at in 0..last { _ = replay(edit payments, earlier, at, rebuilt) }
 
   Outcome { settlement: billed, settled_pages: pages_before } =
-    replay(edit payments, earlier[last], last + 1, rebuilt, compared)
+    replay(edit payments, earlier, last, rebuilt, compared)
+  payments.add_invoices(invoice.added_by(latest, last_contracts(earlier)))
   Resettlement {
     credits: credits_between(payments, rebuilt),
     recounted: recount.recounted(pages_before, pages_now),

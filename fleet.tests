@@ -153,6 +153,32 @@ test "a refusal of earlier records says which they are" {
   }
 }
 
+test "records with fewer periods are refused unless they come first" {
+  var shorter = two_customers()
+  shorter.contracts[0].periods = 2
+  whole = two_customers()
+  expect resettle_after([shorter, whole, whole], whole) succeeds
+  expect resettle_after([whole, shorter, whole], whole) fails EarlierRefusal {
+    position: 2,
+    cause: :lost_periods("south"),
+  }
+
+  expect resettle_after([whole, whole, shorter], whole) fails EarlierRefusal {
+    position: 3,
+    cause: :lost_periods("south"),
+  }
+}
+
+test "a group can't be added or dropped between resettlements" {
+  var wider = two_customers()
+  wider.contracts.push(monthly_contract("east", "Acme", 1))
+  (earlier, latest) = each((two_customers(), wider), (wider, two_customers()))
+  expect resettle_after([earlier], latest) fails EarlierRefusal {
+    position: 1,
+    cause: :different_periods("east"),
+  }
+}
+
 expect EarlierRefusal { position: 2, cause: :too_large }.text()
   == "in set 2 of the earlier records, a total of pages or cents doesn't fit in 64 bits"
 
@@ -191,6 +217,14 @@ test "a customer's total that's too large is blamed on the records that have it"
   }
 
   expect resettle_after([small], huge) fails Refusal(:too_large)
+}
+
+test "invoices are refused if they're too large only with the added periods" {
+  var earlier = three_months([Int.max_value() / 10, 0, 0]), latest = three_months([0, 1000, 0])
+  earlier.contracts[0].periods = 1
+  expect resettle_after([earlier], earlier) succeeds
+  latest.contracts[0].periods = 2
+  expect resettle_after([earlier], latest) fails Refusal(:too_large)
 }
 
 test "a resettlement that was saved by an older version still opens" {

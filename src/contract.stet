@@ -41,14 +41,13 @@ pub data Extent { by_group: Map<Text, Positive> = Map() }
 
 // It has all of the contracts' periods, and no others.
 pub spec fn Extent.is_of(self, contracts: [Contract]) -> Bool {
-  (every terms in contracts { @by_group.get(terms.group) == terms.periods })
-    and every group, _ in @by_group {
-      any terms in contracts { terms.group == group }
-    }
+  (every terms in contracts { @by_group.has(terms.group) }) and every group, periods in @by_group {
+    any terms in contracts { terms.group == group and terms.periods == periods }
+  }
 }
 
 pub fn extent_of(contracts: [Contract]) -> Extent {
-  claim if contracts.all_distinct(terms => terms.group) { result.is_of(contracts) }
+  claim result.is_of(contracts)
 
   Extent { by_group: Map.of(contracts, terms => (terms.group, terms.periods)) }
 }

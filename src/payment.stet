@@ -1,21 +1,22 @@
 // Works out what customers have paid. Credits are always paid out and shortfalls are never
-// collected, so a customer has paid the lowest of their totals in the settlements so far.
+// collected, so a customer has paid the lowest of their totals in the settlements so far. Here a
+// settlement is a list of statements, and a group that has gained periods has more than one.
 import ./bill { Money }
 import ./credit { cents_charged, Credit }
 import ./ledger { Statement }
 import ./refusal { Refusal }
 import ./settlement { Settlement }
 
-pub spec fn statements_for(customer: Text, settled: Settlement) -> [Statement] {
-  settled.groups.filter(statement => statement.customer == customer)
+pub spec fn statements_for(customer: Text, settled: [Statement]) -> [Statement] {
+  settled.filter(statement => statement.customer == customer)
 }
 
-spec fn cents_in(settled: Settlement, customer: Text) -> Int {
+spec fn cents_in(settled: [Statement], customer: Text) -> Int {
   cents_charged(statements_for(customer, settled))
 }
 
 // No settlement charged the customer less than this one, and each later one charged them more.
-spec fn is_paid_under(position: Int, customer: Text, settlements: [Settlement]) -> Bool {
+spec fn is_paid_under(position: Int, customer: Text, settlements: [List<Statement>]) -> Bool {
   0 <= position < settlements.size and every at, other in settlements {
     paid = cents_in(settlements[position], customer)
     if at <= position {
@@ -27,7 +28,7 @@ spec fn is_paid_under(position: Int, customer: Text, settlements: [Settlement]) 
 }
 
 // All of the credit's billed figures come from the settlement that the customer paid.
-pub spec fn is_since(owed: Credit, earlier: [Settlement], rebuilt: [Statement]) -> Bool {
+pub spec fn is_since(owed: Credit, earlier: [List<Statement>], rebuilt: [Statement]) -> Bool {
   is_paid_under(owed.paid_under, owed.customer, earlier)
     and owed.is_between(statements_for(owed.customer, earlier[owed.paid_under]), rebuilt)
 }
@@ -35,25 +36,33 @@ pub spec fn is_since(owed: Credit, earlier: [Settlement], rebuilt: [Statement]) 
 // A customer's part of one settlement. The original invoices are at position 0.
 data Paid { position: Size, total: Money, statements: List<Statement> }
 
-spec fn Paid.is_from(self, settled: Settlement, customer: Text) -> Bool {
+spec fn Paid.is_from(self, settled: [Statement], customer: Text) -> Bool {
   identical(@statements, statements_for(customer, settled))
     and @total.units == cents_in(settled, customer)
 }
 
-spec fn Paid.is_lowest(self, customer: Text, settlements: [Settlement]) -> Bool {
+spec fn Paid.is_lowest(self, customer: Text, settlements: [List<Statement>]) -> Bool {
   is_paid_under(@position, customer, settlements) and @is_from(settlements[@position], customer)
+}
+
+fn Paid.plus(self, more: Paid) -> Paid {
+  Paid {
+    position: @position,
+    total: @total.checked_add(more.total) else fail Refusal.too_large,
+    statements: @statements + more.statements,
+  }
 }
 
 // A customer who isn't listed has had no group, and so a total of zero, in every settlement.
 pub type Payments {
   last_position: Size,
   by_customer: Map<Text, Paid>,
-  pub readonly settlements: ProofOnly<List<Settlement>>,
+  pub readonly settlements: ProofOnly<List<List<Statement>>>,
 }
   claim @settlements.size == @last_position + 1
   claim every customer, paid in @by_customer { paid.is_lowest(customer, @settlements) }
   claim every settled in @settlements {
-    every statement in settled.groups { @by_customer.has(statement.customer) }
+    every statement in settled { @by_customer.has(statement.customer) }
   }
 
 fn total_of(statements: [Statement]) -> Money {
@@ -70,7 +79,7 @@ fn total_of(statements: [Statement]) -> Money {
   total
 }
 
-fn totals_in(settled: Settlement, position: Size) -> Map<Text, Paid> {
+fn totals_in(settled: [Statement], position: Size) -> Map<Text, Paid> {
   claim if succeeds {
     every customer, paid in result {
       paid.position == position and paid.is_from(settled, customer)
@@ -78,11 +87,11 @@ fn totals_in(settled: Settlement, position: Size) -> Map<Text, Paid> {
   }
 
   claim if succeeds {
-    every statement in settled.groups { result.has(statement.customer) }
+    every statement in settled { result.has(statement.customer) }
   }
 
   var totals = Map<Text, Paid>()
-  for customer, statements in take settled.groups.group_by(statement => statement.customer) {
+  for customer, statements in take settled.group_by(statement => statement.customer) {
     totals[customer] = Paid { position, total: total_of(statements), statements }
   }
 
@@ -92,7 +101,7 @@ fn totals_in(settled: Settlement, position: Size) -> Map<Text, Paid> {
 fn nothing_at(position: Size) -> Paid { Paid { position, total: 0, statements: [] } }
 
 // The original invoices were paid in full.
-pub fn Payments.new(invoices: Settlement) -> Payments {
+pub fn Payments.new(invoices: [Statement]) -> Payments {
   claim if succeeds { identical(result.settlements, [invoices]) }
 
   Payments {
@@ -102,8 +111,26 @@ pub fn Payments.new(invoices: Settlement) -> Payments {
   }
 }
 
+pub spec fn each_with(settlements: [List<Statement>], added: [Statement]) -> [List<Statement>] {
+  settlements.map(settled => settled + added)
+}
+
+// Takes in the original invoices for periods that no settlement has had. Every settlement gains the
+// same charges, so each customer's lowest is still the same one.
+pub fn Payments.add_invoices(edit self, added: [Statement]) {
+  claim if succeeds { identical(@settlements, each_with(old @settlements, added)) }
+
+  var totals = totals_in(added, @last_position)
+  for customer, edit more in totals {
+    if @by_customer.get(customer) is some(paid) { more = paid.plus(more) }
+  }
+
+  for customer, paid in take totals { @by_customer[customer] = paid }
+  @settlements = proof_only(each_with(@settlements, added))
+}
+
 // Takes in the next settlement. On a tie, it replaces the earlier one.
-pub fn Payments.revise(edit self, settled: Settlement) {
+pub fn Payments.revise(edit self, settled: [Statement]) {
   claim if succeeds { identical(@settlements, old @settlements + [settled]) }
 
   position = @last_position + 1
@@ -135,7 +162,7 @@ pub fn Payments.revise(edit self, settled: Settlement) {
 // Everyone who has had a group in any of the settlements.
 pub fn Payments.customers(self) -> List<Text> {
   claim every settled in @settlements {
-    every statement in settled.groups { result.has(statement.customer) }
+    every statement in settled { result.has(statement.customer) }
   }
 
   @by_customer.keys()
@@ -151,21 +178,34 @@ pub fn Payments.credit_for(self, customer: Text, rebuilt: [Statement]) -> Credit
   credit.credit_for(customer, paid.position, paid.statements, rebuilt)
 }
 
-// However often the records are revised, a customer's credits add up to their original invoices
-// less their lowest settlement. `paid_out` has their credit from each resettlement in turn.
-pub proof fn credits_add_up(customer: Text, paid_out: [Credit], settlements: [Settlement]) {
-  require settlements.size == paid_out.size + 1
+// One resettlement: the original invoices for the periods that it added, and its own settlement.
+pub spec data Round { added: List<Statement>, settled: Settlement }
+
+// The original invoices, and then each round's settlement with the invoices for what it lacks.
+pub spec fn settlements_after(rounds: [Round]) -> [List<Statement>] {
+  claim result.size == rounds.size + 1
+
+  last = rounds.last() else return [[]]
+  each_with(settlements_after(rounds[..rounds.size - 1]), last.added) + [last.settled.groups]
+}
+
+// However often the records are revised or periods are added, a customer's credits add up to their
+// original invoices less their lowest settlement. `paid_out` has their credit from each round.
+pub proof fn credits_add_up(customer: Text, paid_out: [Credit], rounds: [Round]) {
+  require rounds.size == paid_out.size
   require every at, owed in paid_out {
+    earlier = each_with(settlements_after(rounds[..at]), rounds[at].added)
     owed.customer == customer
-      and is_since(owed, settlements[..at + 1], statements_for(customer, settlements[at + 1]))
+      and is_since(owed, earlier, statements_for(customer, rounds[at].settled.groups))
   }
 
-  spec kept = cents_in(settlements[0], customer) - paid_out.sum(owed => owed.credit.units)
-  claim every settled in settlements { kept <= cents_in(settled, customer) }
-  claim any settled in settlements { kept == cents_in(settled, customer) }
+  spec invoiced = rounds.sum(round => cents_in(round.added, customer))
+  spec kept = invoiced - paid_out.sum(owed => owed.credit.units)
+  claim every settled in settlements_after(rounds) { kept <= cents_in(settled, customer) }
+  claim any settled in settlements_after(rounds) { kept == cents_in(settled, customer) }
 
   owed = paid_out.last() else return
-  credits_add_up(customer, paid_out[..paid_out.size - 1], settlements[..paid_out.size])
-  prove owed.billed.units == cents_in(settlements[owed.paid_under], customer)
-  prove owed.rebuilt.units == cents_in(settlements[paid_out.size], customer)
+  last = rounds.size - 1
+  credits_add_up(customer, paid_out[..last], rounds[..last])
+  prove owed.rebuilt.units == cents_in(rounds[last].settled.groups, customer)
 }

@@ -22,6 +22,7 @@ pub type Refusal =
   | empty_correction(model: Text)
   | overlapping_corrections(model: Text, date: Date)
   | different_periods(group: Text)
+  | lost_periods(group: Text)
   | too_large
 
 pub Refusal is Shown {
@@ -56,6 +57,8 @@ pub Refusal is Shown {
       :overlapping_corrections(model, date) => "model {model} has two corrections for {date}"
       :different_periods(group) =>
         "group {group} must have the same periods in the billed records and the new ones"
+      :lost_periods(group) =>
+        "group {group} has fewer periods than in the billed records before these"
       :too_large => "a total of pages or cents doesn't fit in 64 bits"
     }
   }

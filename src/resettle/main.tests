@@ -105,7 +105,9 @@ test "every earlier file is checked, and the one at fault is named" with scenari
     for (good, bad, exit_code, reason) in [
       (`"by": "B"`, `"by": "Z"`, 1, "machine Z is in the history, but isn't listed"),
       (`"CX", "factor"`, `"cx", "factor"`, 1, "model cx has a correction, but no machines"),
-      (`"periods": 3`, `"periods": 2`, 1, periods),
+      (`"periods": 3`, `"periods": 4`, 1, periods),
+      (`"periods": 3`, `"periods": 1, "months_per_period": 3`, 1, periods),
+      (`"2026-01-01", "periods": 3`, `"2026-02-01", "periods": 2`, 1, periods),
       ("north", "south", 1, "group south has two contracts"),
       ("north", "east", 1, periods.replace("north", "east")),
       ("0.25", "1.25", 2, `"corrections[0].factor": must be 0 to 1`),

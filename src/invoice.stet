@@ -1,0 +1,68 @@
+// Finds the original invoices for the periods that a set of records is the first to have. `before`
+// is the contracts of the set before it, and is empty for the first.
+import ./contract { Extent, extent_of }
+import ./history
+import ./ledger { Statement }
+import ./records { Contract, Records }
+import ./refusal { Refusal }
+import ./settlement { Settlement }
+
+pub spec fn keeps_periods(before: [Contract], contracts: [Contract]) -> Bool {
+  every was in before {
+    every terms in contracts { terms.group != was.group or was.periods <= terms.periods }
+  }
+}
+
+// A period that was dropped, and then added again, would be invoiced twice.
+pub fn check_keeps_periods(before: [Contract], contracts: [Contract]) {
+  claim if before.all_distinct(terms => terms.group) {
+    succeeds == keeps_periods(before, contracts)
+  }
+
+  invoiced = extent_of(before)
+  for terms in contracts {
+    if terms.periods < invoiced.periods_in(terms.group) { fail Refusal.lost_periods(terms.group) }
+  }
+}
+
+// Each statement is its twin among the invoices, without the periods that were invoiced before.
+spec fn are_rest_of(added: [Statement], invoices: [Statement], invoiced: Extent) -> Bool {
+  added.size == invoices.size and every at, whole in invoices {
+    done = min(invoiced.periods_in(whole.group), whole.periods.size)
+    added[at].customer == whole.customer and identical(added[at].periods, whole.periods[done..])
+  }
+}
+
+// These are the added periods of the records' settlement without its corrections.
+pub spec fn are_added(added: [Statement], before: [Contract], supplied: Records) -> Bool {
+  opaque
+
+  any invoiced: Extent {
+    invoiced.is_of(before)
+      and if supplied.contracts.all(terms => terms.periods <= invoiced.periods_in(terms.group)) {
+        added.size == 0
+      } else {
+        any invoices: Settlement {
+          invoices.follows(
+            Records { ..supplied, corrections: [] },
+            history.in_date_order(supplied.history),
+          ) and are_rest_of(added, invoices.groups, invoiced)
+        }
+      }
+  }
+}
+
+pub fn added_by(supplied: Records, before: [Contract]) -> List<Statement> {
+  claim if succeeds { are_added(result, before, supplied) }
+
+  invoiced = extent_of(before)
+  if supplied.contracts.all(terms => terms.periods <= invoiced.periods_in(terms.group)) {
+    return []
+  }
+
+  invoices = settlement.rebuild(Records { ..supplied, corrections: [] }).settlement
+  invoices.groups.map(whole => {
+    gained = max(whole.periods.size - invoiced.periods_in(whole.group), 0)
+    Statement { ..whole, periods: whole.periods.last_items(gained) }
+  })
+}
