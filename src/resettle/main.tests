@@ -465,7 +465,7 @@ fn findings(earlier: [Records], latest: Records) -> List<Text> {
   output = output_after(earlier, latest, " --json")
   var found: List<Text> = json.decode_strict<Resettlement>(output).credits
     .map(owed => "{owed.customer} {owed.billed} {owed.rebuilt} {owed.credit}")
-  for name in ["recounted", "shifted", "reassigned"] {
+  for name in ["recounted", "shifted", "reassigned", "unread"] {
     listed = json.parse(output).at(name).json()
     if listed != "[]" { found.push("{name} {listed}") }
   }
@@ -603,5 +603,34 @@ test "a group can't lose periods from one file to the next" with scenarios {
       stderr: "resettle: three: "
         + "group north must have the same periods in the billed records and the new ones\n",
     }
+  })
+}
+
+test "a machine whose readings stop before it's collected is unread" with scenarios {
+  var supplied = corrected_swap()
+  _ = supplied.machines[0].readings.pop()
+  with_tool(() => {
+    expect output_after([], supplied) == """
+      Customer  Billed  Rebuilt  Credit  Shortfall
+      Acme       21.00    11.55    9.45       0.00
+        Sales    21.00    11.55    9.45
+
+      These machines weren't read on these days, so pages may be missing or wrongly charged:
+      Machine  Date
+      M        2026-02-11
+
+      """
+    expect findings([], supplied)
+      == ["Acme 21.00 11.55 9.45", `unread [{"serial":"M","date":"2026-02-11"}]`]
+  })
+}
+
+test "a machine that's still in service is unread only if its readings stop within the periods"
+    with scenarios {
+  var supplied = corrected_swap()
+  _ = supplied.machines[1].readings.pop()
+  with_tool(() => {
+    expect findings([], supplied)[1..] == [`unread [{"serial":"N","date":"2026-04-01"}]`]
+    expect findings([], with_periods(2, supplied))[1..] == []
   })
 }
