@@ -19,6 +19,7 @@ import ./src/records
 import ./src/recount
 import ./src/refusal
 import ./src/settlement { Outcome }
+import ./src/unread
 
 // What a caller supplies.
 pub type Records = records.Records
@@ -41,6 +42,7 @@ pub type DepartmentCredit = credit.DepartmentCredit
 pub type Recount = recount.Recount
 pub type Shift = recount.Shift
 pub type Reassignment = reassignment.Reassignment
+pub type Unread = unread.Unread
 pub type Settlement = settlement.Settlement
 pub type MachineTotal = settlement.MachineTotal
 pub type Statement = ledger.Statement
@@ -63,7 +65,8 @@ pub type Kind = pages.Kind
 pub type Pages = pages.Pages
 
 // There's a credit for every customer, in order of name, even if it's zero. The other lists are in
-// order of serial number or group, and only `resettle_after` puts anything in them.
+// order of serial number or group, and then date. `compare` leaves them empty, and `resettle` fills
+// only `unread`.
 pub data Resettlement is Json {
   credits: List<Credit>,
   billed: Settlement,
@@ -71,6 +74,7 @@ pub data Resettlement is Json {
   recounted: List<Recount> = [],
   shifted: List<Shift> = [],
   reassigned: List<Reassignment> = [],
+  unread: List<Unread> = [],
 }
 
 spec fn covers(credits: [Credit], statements: [Statement]) -> Bool {

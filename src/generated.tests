@@ -414,6 +414,32 @@ test "a group is reassigned exactly if its customer differs from the last file's
   }
 }
 
+test "the unread machines match the model, whatever the earlier records were" (seed: u32) {
+  files = any_revisions(seed)
+  for at, latest in files {
+    unread = resettle_after(files[..at], latest).unread
+    expect unread.map(listed => (listed.serial, listed.date)) == model.unread(latest)
+  }
+}
+
+test "unless a machine is unread, no later reading can change its settled pages" (seed: u32) {
+  var supplied = any_records(seed)
+  for edit terms in supplied.contracts { terms.periods = min(terms.periods, 2) }
+  outcome = resettle(supplied)
+  for at, machine in supplied.machines {
+    if outcome.unread.any(listed => listed.serial == machine.serial) { continue }
+    var read_again = copy supplied
+    read_again.machines[at].readings.push(Reading {
+      date: date("12-31"),
+      black: 99_999,
+      color: 99_999,
+    })
+
+    settled = settle(read_again) catch :printed_out_of_service(_, _) { continue }
+    expect lines_of(settled) == lines_of(outcome.rebuilt)
+  }
+}
+
 test "the groups account for every page on the counters" (seed: u32) {
   supplied = any_records(seed)
   on_counters = supplied.machines.map(machine => {

@@ -301,3 +301,21 @@ pub fn shifted(billed: Counted, rebuilt: Counted) -> List<(Text, Int)> {
   falls.retain((_, own) => own.sum() == 0 and own.any(fall => fall != 0))
   falls.map((serial, own) => (serial, own.sum(fall => max(fall, 0)))).sorted()
 }
+
+pub fn unread(supplied: Records) -> List<(Text, Date)> {
+  diaries = diaries_of(supplied)
+  var found = List<(Text, Date)>()
+  for machine in supplied.machines {
+    last_settled = diaries.find_last_where(
+      diary => diary.places.get(machine.serial) is some(place)
+        and supplied.contracts.any(terms => terms.group == place.group and is_in_term(terms, diary.day))
+    )
+    for at, diary in diaries {
+      if last_settled == at - 1 and machine.readings.all(reading => reading.date < diary.day) {
+        found.push((machine.serial, diary.day))
+      }
+    }
+  }
+
+  found.sorted()
+}
