@@ -54,19 +54,22 @@ their real invoices already allowed for a correction, it's credited a second tim
 file is left out.** The first can make a credit too small. The second can pay a credit twice, or, if
 it's the first file, put the wrong original invoices in place of the real ones.
 
-Readings may differ from the earlier files', so that a misread counter can be put right. But readings
-that were lost by mistake are refunded too. So a machine is pointed out as *recounted* if its settled
-pages, black and color together, differ between the last earlier file and the new records. Only that
-file's periods count, here and below, and a machine that one side lacks has 0 there. The credits
-are still given, the exit code is 0, and the output ends with a table to check before you pay them:
+## What's pointed out
+Records may differ from the earlier files', so that a mistake can be put right. But records that were
+lost or mistyped are refunded too. So the output ends with a table for each of these four lists that
+isn't empty. **Check them before you pay the credits.** They change no figure, and the exit code is 0.
+
+A machine is *recounted* if its settled pages, black and color together, differ between the last
+earlier file and the new records. Only that file's periods count, and a machine that one side lacks
+has 0 there.
 
     These machines' settled pages differ from the billed records:
     Machine  Billed  Rebuilt
     A          2800        0
 
-A machine is *shifted* if it isn't recounted, but its settled pages, before any correction, differ
-in some group, period or kind. Exchanged black and color counts do that, and so does a lost reading or
-move. Pages is the sum of the falls in its counts for each group, period and kind.
+A machine is *shifted* if it isn't recounted, but those pages, before any correction, differ in some
+group, period or kind. Exchanged black and color counts do that, and so can a lost reading or move.
+Pages is the sum of the falls in its counts for each group, period and kind.
 
     These machines' pages have another group, period or kind in the billed records:
     Machine  Pages
@@ -78,6 +81,14 @@ exactly, so a customer who's only respelled is refunded all that they paid for t
     These groups have another customer in the billed records:
     Group  Billed  Rebuilt
     north  Acme    ACME
+
+A machine is *unread* on the day after its last settled day, if it has no reading then or later, since
+its last pages are missing. A settled day is a day in service within the periods of the group that it
+was in. This comes from the new records alone, with or without `--billed`.
+
+    These machines weren't read on these days, so pages may be missing or wrongly charged:
+    Machine  Date
+    M        2026-02-11
 
 `--json` always has those lists, even if they're empty:
 

@@ -240,7 +240,8 @@ pub fn compare(take billed: Settlement, take rebuilt: Settlement) -> Resettlemen
   Resettlement { credits: credits_between(Payments(billed.groups), rebuilt), billed, rebuilt }
 }
 
-// Credits customers who were billed by these records, but without the corrections.
+// Credits customers who were billed by these records, but without the corrections, and points out
+// the machines that are unread.
 pub fn resettle(latest: Records) -> Resettlement fails Refusal {
   claim if succeeds {
     changes = history.in_date_order(latest.history)
@@ -252,7 +253,9 @@ pub fn resettle(latest: Records) -> Resettlement fails Refusal {
     credits_each_customer(result.credits, result.billed, result.rebuilt)
   }
 
-  compare(settle(Records { ..latest, corrections: [] }), settle(latest))
+  billed = settle(Records { ..latest, corrections: [] })
+  Outcome { settlement: rebuilt, unread_days, .. } = settlement.rebuild(latest)
+  Resettlement { ..compare(billed, rebuilt), unread: unread.in_order(unread_days) }
 }
 
 spec fn is_settlement_of(settled: Settlement, supplied: Records) -> Bool {
@@ -366,13 +369,14 @@ pub fn resettle_after(earlier: [Records], latest: Records) -> Resettlement
 
   last = earlier.size - 1
   compared = extent_of(earlier[last].contracts)
-  Outcome { settlement: rebuilt, settled_pages: pages_now } = settlement.rebuild(latest, compared)
+  Outcome { settlement: rebuilt, settled_pages: pages_now, unread_days } =
+    settlement.rebuild(latest, compared)
 
   // Settlements are large, so only the last is kept.
   var payments = Payments([])
   for at in 0..last { _ = replay(edit payments, earlier, at, rebuilt) }
 
-  Outcome { settlement: billed, settled_pages: pages_before } =
+  Outcome { settlement: billed, settled_pages: pages_before, .. } =
     replay(edit payments, earlier, last, rebuilt, compared)
   payments.add_invoices(invoice.added_by(latest, last_contracts(earlier)))
   Resettlement {
@@ -380,6 +384,7 @@ pub fn resettle_after(earlier: [Records], latest: Records) -> Resettlement
     recounted: recount.recounted(pages_before, pages_now),
     shifted: recount.shifted(pages_before, pages_now),
     reassigned: reassignment.reassigned(billed.groups, rebuilt.groups),
+    unread: unread.in_order(unread_days),
     billed,
     rebuilt,
   }

@@ -308,7 +308,9 @@ pub fn unread(supplied: Records) -> List<(Text, Date)> {
   for machine in supplied.machines {
     last_settled = diaries.find_last_where(
       diary => diary.places.get(machine.serial) is some(place)
-        and supplied.contracts.any(terms => terms.group == place.group and is_in_term(terms, diary.day))
+        and supplied.contracts.any(
+          terms => terms.group == place.group and is_in_term(terms, diary.day)
+        )
     )
     for at, diary in diaries {
       if last_settled == at - 1 and machine.readings.all(reading => reading.date < diary.day) {

@@ -11,6 +11,7 @@ import ./pages { Kind, no_pages, Pages }
 import ./records { Change, Contract, Correction, Machine, Records }
 import ./recount { Counts, Place }
 import ./refusal { Refusal }
+import ./unread
 import ./usage { Run }
 
 // A machine's pages, from its first reading to its last.
@@ -19,8 +20,12 @@ pub data MachineTotal { serial: Text, counted: Pages, corrected: Pages, last_rea
 // Groups are in order of name, and machines in order of serial number.
 pub data Settlement { groups: List<Statement>, machines: List<MachineTotal> }
 
-// `settled_pages` has each machine's pages in the periods that were asked for, by serial number.
-pub data Outcome { settlement: Settlement, settled_pages: Map<Text, Counts> }
+// Both Maps are by serial number. `settled_pages` has only the periods that were asked for.
+pub data Outcome {
+  settlement: Settlement,
+  settled_pages: Map<Text, Counts>,
+  unread_days: Map<Text, List<Day>>,
+}
 
 // A name that's misspelled or repeated would silently drop pages or count them twice.
 fn check_names(records: Records, stints: [Stint]) {
@@ -142,24 +147,24 @@ spec fn have_gained(before: Map<Text, Ledger>, after: Map<Text, Ledger>, runs: [
   }
 }
 
-// Returns the pages that are in the compared periods.
-fn post(edit ledgers: Map<Text, Ledger>, runs: [Run], compared: Extent) -> Counts {
+// Returns the pages that are in the compared periods, and the day after the last settled run.
+fn post(edit ledgers: Map<Text, Ledger>, runs: [Run], compared: Extent) -> (Counts, Day?) {
   spec contracts = (old ledgers).values().map(ledger => ledger.contract)
   proved require every group, ledger in ledgers { ledger.contract.group == group }
   claim if succeeds { have_gained(old ledgers, ledgers, runs) }
-  claim if succeeds { are_settled_in(result, runs, contracts, compared) }
+  claim if succeeds { are_settled_in(result.0, runs, contracts, compared) }
 
-  var settled = Counts()
+  var settled = Counts(), settled_until: Day? = none
   for at, run in runs {
     invariant have_gained(old ledgers, ledgers, runs[..at])
 
     group = run.posting.group
-    if ledgers[group].post(run) is some(period) and period < compared.periods_in(group) {
-      settled.add(group, period, run.counted)
-    }
+    period = ledgers[group].post(run) else continue
+    settled_until = run.days.until
+    if period < compared.periods_in(group) { settled.add(group, period, run.counted) }
   }
 
-  settled
+  (settled, settled_until)
 }
 
 fn statements(ledgers: Map<Text, Ledger>, stints: [Stint]) -> List<Statement> {
@@ -215,7 +220,7 @@ pub fn rebuild(records: Records, compared: Extent = Extent {}) -> Outcome {
   periods = periods_by_group(records.contracts)
   faults = faults_by_model(records.corrections)
   var ledgers = open_ledgers(records.contracts, periods), machines = List<MachineTotal>()
-  var settled_pages = Map<Text, Counts>()
+  var settled_pages = Map<Text, Counts>(), unread_days = Map<Text, List<Day>>()
   stints_by_serial = stints.group_by(stint => stint.serial)
   prove every serial: Text {
     identical(stints_by_serial.get(serial) else [], stints.filter(stint => stint.serial == serial))
@@ -250,7 +255,9 @@ pub fn rebuild(records: Records, compared: Extent = Extent {}) -> Outcome {
     runs = usage.runs_of(machine, served, periods, own_faults)
     proof runs_follow_records(runs, machine, records, changes, stints, served, periods, own_faults)
     prove identical(ledgers.values().map(ledger => ledger.contract), records.contracts)
-    settled_pages[machine.serial] = post(edit ledgers, runs, compared)
+    (counts, settled_until) = post(edit ledgers, runs, compared)
+    settled_pages[machine.serial] = counts
+    unread_days[machine.serial] = unread.unread_days(machine, settled_until)
     machines.push(total_for(machine, runs))
     spec by_machine += [runs]
   }
@@ -267,5 +274,5 @@ pub fn rebuild(records: Records, compared: Extent = Extent {}) -> Outcome {
     joined(by_machine),
   )
   prove is_settled_by(settled, records, changes, Printed { by_machine })
-  Outcome { settlement: settled, settled_pages }
+  Outcome { settlement: settled, settled_pages, unread_days }
 }

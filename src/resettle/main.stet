@@ -35,6 +35,7 @@ fn render(resettlement: Resettlement, options: Options) -> Text {
   if report.recounted(resettlement.recounted) is some(warning) { tables.push(warning) }
   if report.shifted(resettlement.shifted) is some(warning) { tables.push(warning) }
   if report.reassigned(resettlement.reassigned) is some(warning) { tables.push(warning) }
+  if report.unread(resettlement.unread) is some(warning) { tables.push(warning) }
   tables.join("\n")
 }
 

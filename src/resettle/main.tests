@@ -221,6 +221,9 @@ test "the JSON says which settlement was paid, and has the last file's in full" 
 
 const recounted_heading = "\n\nThese machines' settled pages differ from the billed records:\n"
 
+const unread_heading =
+  "\n\nThese machines weren't read on these days, so pages may be missing or wrongly charged:\n"
+
 fn demo_records() -> Records { json.decode_strict<Records>(demo) }
 
 test "a machine whose readings were lost is pointed out, and is still refunded" with scenarios {
@@ -231,7 +234,10 @@ test "a machine whose readings were lost is pointed out, and is still refunded" 
     expect rows_of(output).has("Acme 5.00 0.00 5.00 0.00")
     expect rows_of(output).has("Birch 16.50 0.00 16.50 0.00")
     expect output.ends_with(
-      recounted_heading + "Machine  Billed  Rebuilt\nA          2800        0\n"
+      recounted_heading
+        + "Machine  Billed  Rebuilt\nA          2800        0"
+        + unread_heading
+        + "Machine  Date\nA        2026-03-16\n"
     )
   })
 }
@@ -406,8 +412,10 @@ test "a machine that returns on the day it's collected is charged to its new dep
   supplied.machines[0].readings.push(reading("03-01", 0, 460))
   supplied.history.push(added("02-11", "M", "north", "Design"))
   with_tool(() => {
-    expect rows_of(output_after([], supplied))[1..]
-      == ["Design 3.33 3.33 0.00", "Sales 42.67 42.67 0.00"]
+    output = output_after([], supplied)
+    (credits, unread) = output.cut_text(unread_heading)
+    expect rows_of(credits)[1..] == ["Design 3.33 3.33 0.00", "Sales 42.67 42.67 0.00"]
+    expect unread == "Machine  Date\nM        2026-04-01\n"
   })
 }
 

@@ -1,5 +1,5 @@
 // Lays a resettlement out as tables for people to read.
-import fleet { Credit, Kind, Reassignment, Recount, Settlement, Shift }
+import fleet { Credit, Kind, Reassignment, Recount, Settlement, Shift, Unread }
 import unicode { Align, format_table }
 
 type Row = List<Text>
@@ -107,4 +107,12 @@ pub fn reassigned(all: [Reassignment]) -> Text? {
   rows: List<Row> = all.map(listed => [listed.group, listed.billed, listed.rebuilt])
   "These groups have another customer in the billed records:\n"
     + format(["Group", "Billed", "Rebuilt"], [], rows)
+}
+
+// Returns none if no machine is unread.
+pub fn unread(all: [Unread]) -> Text? {
+  if all.is_empty() { return none }
+  rows: List<Row> = all.map(machine => [machine.serial, "{machine.date}"])
+  "These machines weren't read on these days, so pages may be missing or wrongly charged:\n"
+    + format(["Machine", "Date"], [], rows)
 }
