@@ -642,3 +642,35 @@ test "a machine that's still in service is unread only if its readings stop with
     expect findings([], with_periods(2, supplied))[1..] == []
   })
 }
+
+test "a machine that's read only after its workshop pages is unread on the day it left"
+    with scenarios {
+  var supplied = the_swap()
+  with_tool(() => {
+    supplied.machines[0].readings[2] = reading("03-01", 0, 910)
+    expect findings([], supplied)
+      == ["Acme 91.00 91.00 0.00", `unread [{"serial":"M","date":"2026-02-11"}]`]
+
+    supplied.machines[0].readings[2] = reading("03-01", 0, 210)
+    expect findings([], supplied) == ["Acme 21.00 21.00 0.00"]
+  })
+}
+
+test "a spare that's read only before its first day is unread on that day" with scenarios {
+  var supplied = the_swap()
+  supplied.machines[1].readings[0] = reading("01-10", 0, 0)
+  with_tool(() => {
+    expect findings([], supplied)[1..] == [`unread [{"serial":"N","date":"2026-01-22"}]`]
+  })
+}
+
+test "a machine that leaves and returns between two readings is unread on both days"
+    with scenarios {
+  var supplied = the_swap()
+  supplied.machines[0].readings[2] = reading("04-01", 0, 410)
+  supplied.history.push(added("03-01", "M", "north", "Design"))
+  with_tool(() => {
+    expect findings([], supplied)[1..]
+      == [`unread [{"serial":"M","date":"2026-02-11"},{"serial":"M","date":"2026-03-01"}]`]
+  })
+}
