@@ -302,6 +302,14 @@ pub fn shifted(billed: Counted, rebuilt: Counted) -> List<(Text, Int)> {
   falls.map((serial, own) => (serial, own.sum(fall => max(fall, 0)))).sorted()
 }
 
+// The machine isn't read on that day, and the nearest readings on each side of it differ.
+fn is_estimated_on(day: Date, machine: Machine) -> Bool {
+  readings = machine.readings.sorted_by(reading => reading.date)
+  before = readings.last_where(reading => reading.date <= day) else return false
+  after = readings.first_where(reading => day <= reading.date) else return false
+  (before.black, before.color) != (after.black, after.color)
+}
+
 pub fn unread(supplied: Records) -> List<(Text, Date)> {
   diaries = diaries_of(supplied)
   var found = List<(Text, Date)>()
@@ -313,7 +321,11 @@ pub fn unread(supplied: Records) -> List<(Text, Date)> {
         )
     )
     for at, diary in diaries {
-      if last_settled == at - 1 and machine.readings.all(reading => reading.date < diary.day) {
+      stops_early =
+        last_settled == at - 1 and machine.readings.all(reading => reading.date < diary.day)
+      was_serving = at > 0 and diaries[at - 1].places.has(machine.serial)
+      enters_or_leaves = was_serving != diary.places.has(machine.serial)
+      if stops_early or (enters_or_leaves and is_estimated_on(diary.day, machine)) {
         found.push((machine.serial, diary.day))
       }
     }

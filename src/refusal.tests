@@ -1,6 +1,7 @@
 // Tries records that nobody has kept consistent. Two machines and a few days make ties common.
 import random { Rng }
 import ../fleet { Change, Correction, Machine, Name, Records, resettle }
+import ./model
 import ./samples { added, date, monthly_contract, moved, reading, replaced, resized, retired }
 
 const days: List<Text> = ["01-30", "01-31", "02-01", "02-02"]
@@ -117,5 +118,15 @@ test "records are refused exactly when they contradict themselves" (seed: u32) {
     } else {
       expect resettle(supplied) fails _
     }
+  }
+}
+
+test "the unread machines match the model when changes and readings share their days" (seed: u32) {
+  var rng = random.new(seed)
+  for _ in 0..100 {
+    supplied = Records { ..any_records(edit rng), corrections: [] }
+    if not are_consistent(supplied) { continue }
+    expect resettle(supplied).unread.map(listed => (listed.serial, listed.date))
+      == model.unread(supplied)
   }
 }
