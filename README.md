@@ -82,9 +82,13 @@ exactly, so a customer who's only respelled is refunded all that they paid for t
     Group  Billed  Rebuilt
     north  Acme    ACME
 
-A machine is *unread* on the day after its last settled day, if it has no reading then or later, since
-its last pages are missing. A settled day is a day in service within the periods of the group that it
-was in. This comes from the new records alone, with or without `--billed`.
+*Unread* machines come from the new records alone, with or without `--billed`. A machine is unread:
+
+- On the day after its last settled day, if it has no reading then or later. Its last pages aren't
+  counted. A settled day is a day in service within the periods of the group that it's in that day.
+- On each day that it enters or leaves service without a reading, if the nearest readings on each side
+  differ, even outside every period. Any pages that it printed out of service, as in a workshop, are
+  spread over its days in service. A machine that leaves and returns on the same day does neither.
 
     These machines weren't read on these days, so pages may be missing or wrongly charged:
     Machine  Date

@@ -257,7 +257,8 @@ pub fn rebuild(records: Records, compared: Extent = Extent {}) -> Outcome {
     prove identical(ledgers.values().map(ledger => ledger.contract), records.contracts)
     (counts, settled_until) = post(edit ledgers, runs, compared)
     settled_pages[machine.serial] = counts
-    unread_days[machine.serial] = unread.unread_days(machine, settled_until)
+    unread_days[machine.serial] =
+      unread.unread_days(machine, runs.map(run => run.days), settled_until)
     machines.push(total_for(machine, runs))
     spec by_machine += [runs]
   }

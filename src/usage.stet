@@ -92,7 +92,7 @@ fn cut(stints: [Stint], periods_by_group: Map<Text, List<Span>>, faults: [Fault]
   pieces
 }
 
-fn in_date_order(readings: [Reading]) -> List<Reading> {
+pub fn in_date_order(readings: [Reading]) -> List<Reading> {
   claim is_permutation(result, readings)
   claim every at in 1..result.size { result[at - 1].date <= result[at].date }
 
