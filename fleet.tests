@@ -95,6 +95,15 @@ test "compare refunds pages that were billed if the new records have lost their 
     == [5, 16.5]
 }
 
+test "compare points nothing out" {
+  var latest = two_customers()
+  latest.contracts[0].customer = "Cedar"
+  latest.machines[0].readings.truncate(1)
+  outcome = compare(settle(two_customers()), settle(latest))
+  expect outcome
+    == Resettlement { credits: outcome.credits, billed: outcome.billed, rebuilt: outcome.rebuilt }
+}
+
 test "settlements of different periods or groups can't be compared" {
   var longer = two_customers(), wider = two_customers()
   longer.contracts[0].periods = 4

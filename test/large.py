@@ -55,6 +55,11 @@ def save(folder, name, factor):
     return path
 
 
+def set_periods(periods):
+    for contract in records["contracts"]:
+        contract["periods"] = periods
+
+
 def run(*arguments):
     return subprocess.check_output([os.environ["PROGRAM"], *arguments], text=True).splitlines()
 
@@ -80,10 +85,18 @@ with tempfile.TemporaryDirectory() as folder:
         ["old0", "46800", "46807"],
     ], table
 
+    # The first resettlement had only 30 periods, so the 6 faulty months after them are still due.
+    machines[0]["readings"][-1]["black"] -= 7
+    set_periods(30)
+    half = save(folder, "half", 0.1)
+    set_periods(60)
+    table = run(first, "--billed", half)
+    assert cents_credited(table) == LEASES * 6 * 30 * 9, table
+    assert "" not in table, table
+
     # Color pages cost a cent more each year, and each machine is resized to 400 for the second.
     # That year carries 400 pages into the next month, and what that month leaves of them expires.
     # So 30 pages are credited for 12 months at 10 cents and 11 at 12, and cost a cent for all 36.
-    machines[0]["readings"][-1]["black"] -= 7
     for contract in records["contracts"]:
         contract["carry_periods"] = 1
         contract["amendments"] = [
@@ -104,5 +117,17 @@ with tempfile.TemporaryDirectory() as folder:
     for change in history:
         if change["type"] == "replaced":
             change["collected"] = month(37)
-    table = run(save(folder, "collected", 0.1))
+    collected = save(folder, "collected", 0.1)
+    table = run(collected)
     assert cents_credited(table) == LEASES * 30 * (12 * 10 + 11 * 12 - 36 + 12), table
+
+    # Every old machine has its black and color counts exchanged, and is last read a month late.
+    for old in machines[::2]:
+        old["readings"][-1]["date"] = month(38)
+        for reading in old["readings"]:
+            reading["black"], reading["color"] = reading["color"], reading["black"]
+    output = json.loads(run(save(folder, "mistyped", 0.1), "--billed", collected, "--json")[0])
+    serials = sorted(old["serial"] for old in machines[::2])
+    assert output["recounted"] == []
+    assert output["shifted"] == [{"serial": serial, "pages": 37 * 700} for serial in serials]
+    assert output["unread"] == [{"serial": serial, "date": month(37)} for serial in serials]

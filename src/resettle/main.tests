@@ -674,3 +674,13 @@ test "a machine that leaves and returns between two readings is unread on both d
       == [`unread [{"serial":"M","date":"2026-02-11"},{"serial":"M","date":"2026-03-01"}]`]
   })
 }
+
+test "the four lists end the output, one table after another" with scenarios {
+  var latest = respelled(with_kinds_exchanged())
+  _ = latest.machines[1].readings.pop()
+  with_tool(() => {
+    tables = output_after([the_swap()], latest, " --detail").split_text("\n\n").list()
+    expect tables[3..].flat_map(listed => rows_of(listed)[1..])
+      == ["N 300 200", "M 410", "north Acme ACME", "N 2026-04-01"]
+  })
+}
