@@ -274,26 +274,21 @@ fn last_contracts(earlier: [Records]) -> [Contract] {
 // A round for each earlier set of records, and the invoices for the periods that the new ones add.
 spec data Past { rounds: List<Round>, added: List<Statement> }
 
-spec fn is_round_of(
-  round: Round,
-  before: [Contract],
-  supplied: Records,
-  rebuilt: Settlement,
-) -> Bool {
-  opaque
-
-  invoice.are_added(round.added, before, supplied)
-    and invoice.keeps_periods(before, supplied.contracts)
-    and is_settlement_of(round.settled, supplied)
-    and is_continued(round.settled, rebuilt)
+// These are the rounds of the first of the earlier records.
+spec fn are_rounds_of(rounds: [Round], earlier: [Records], rebuilt: Settlement) -> Bool {
+  rounds.size <= earlier.size and every at, round in rounds {
+    before = last_contracts(earlier[..at])
+    invoice.are_added(round.added, before, earlier[at])
+      and invoice.keeps_periods(before, earlier[at].contracts)
+      and is_settlement_of(round.settled, earlier[at])
+      and is_continued(round.settled, rebuilt)
+  }
 }
 
 spec fn Resettlement.comes_after(self, past: Past, earlier: [Records], latest: Records) -> Bool {
   earlier.size > 0
     and past.rounds.size == earlier.size
-    and (every at, round in past.rounds {
-      is_round_of(round, last_contracts(earlier[..at]), earlier[at], @rebuilt)
-    })
+    and are_rounds_of(past.rounds, earlier, @rebuilt)
     and invoice.are_added(past.added, last_contracts(earlier), latest)
     and identical(@billed, past.rounds[earlier.size - 1].settled)
     and credits_since(@credits, each_with(settlements_after(past.rounds), past.added), @rebuilt)
@@ -318,31 +313,32 @@ spec fn Resettlement.recounts(self, last: Records, latest: Records) -> Bool {
 // settlement.
 fn replay(
   edit payments: Payments,
+  edit rounds: ProofOnly<List<Round>>,
   earlier: [Records],
   at: Size,
   rebuilt: Settlement,
   compared: Extent = Extent {},
 ) -> Outcome {
   require at < earlier.size
-  claim if succeeds { is_outcome_of(result, earlier[at], compared) }
+  proved require are_rounds_of(rounds, earlier, rebuilt) and rounds.size == at
+  proved require identical(payments.settlements, settlements_after(rounds))
   claim if succeeds {
-    any round: Round {
-      is_round_of(round, last_contracts(earlier[..at]), earlier[at], rebuilt)
-        and identical(round.settled, result.settlement)
-        and identical(
-          payments.settlements,
-          each_with(old payments.settlements, round.added) + [round.settled.groups],
-        )
-    }
+    are_rounds_of(rounds, earlier, rebuilt) and rounds.size == at + 1
   }
+
+  claim if succeeds { identical(payments.settlements, settlements_after(rounds)) }
+  claim if succeeds { identical(rounds[at].settled, result.settlement) }
+  claim if succeeds { is_outcome_of(result, earlier[at], compared) }
 
   before = last_contracts(earlier[..at])
   {
-    payments.add_invoices(invoice.added_by(earlier[at], before))
+    added = invoice.added_by(earlier[at], before)
+    payments.add_invoices(added)
     billed = settlement.rebuild(earlier[at], compared)
     check_continued(billed.settlement, rebuilt)
     invoice.check_keeps_periods(before, earlier[at].contracts)
     payments.revise(billed.settlement.groups)
+    rounds = proof_only(rounds + [Round { added, settled: billed.settlement }])
     billed
   } catch cause {
     fail EarlierRefusal { position: at + 1, cause }
@@ -373,13 +369,19 @@ pub fn resettle_after(earlier: [Records], latest: Records) -> Resettlement
     settlement.rebuild(latest, compared)
 
   // Settlements are large, so only the last is kept.
-  var payments = Payments([])
-  for at in 0..last { _ = replay(edit payments, earlier, at, rebuilt) }
+  var payments = Payments([]), rounds: ProofOnly<List<Round>> = proof_only([])
+  for at in 0..last {
+    invariant are_rounds_of(rounds, earlier, rebuilt) and rounds.size == at
+    invariant identical(payments.settlements, settlements_after(rounds))
+
+    _ = replay(edit payments, edit rounds, earlier, at, rebuilt)
+  }
 
   Outcome { settlement: billed, settled_pages: pages_before, .. } =
-    replay(edit payments, earlier, last, rebuilt, compared)
-  payments.add_invoices(invoice.added_by(latest, last_contracts(earlier)))
-  Resettlement {
+    replay(edit payments, edit rounds, earlier, last, rebuilt, compared)
+  added = invoice.added_by(latest, last_contracts(earlier))
+  payments.add_invoices(added)
+  resettlement = Resettlement {
     credits: credits_between(payments, rebuilt),
     recounted: recount.recounted(pages_before, pages_now),
     shifted: recount.shifted(pages_before, pages_now),
@@ -388,4 +390,7 @@ pub fn resettle_after(earlier: [Records], latest: Records) -> Resettlement
     billed,
     rebuilt,
   }
+
+  prove resettlement.comes_after(Past { rounds, added }, earlier, latest)
+  resettlement
 }

@@ -7,8 +7,9 @@ import ./records { Contract, Records }
 import ./refusal { Refusal }
 import ./settlement { Settlement }
 
+// No group has fewer periods than it had. A group that's repeated is refused for that.
 pub spec fn keeps_periods(before: [Contract], contracts: [Contract]) -> Bool {
-  every was in before {
+  not before.all_distinct(terms => terms.group) or every was in before {
     every terms in contracts { terms.group != was.group or was.periods <= terms.periods }
   }
 }

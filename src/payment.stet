@@ -115,17 +115,57 @@ pub spec fn each_with(settlements: [List<Statement>], added: [Statement]) -> [Li
   settlements.map(settled => settled + added)
 }
 
-// Takes in the original invoices for periods that no settlement has had. Every settlement gains the
-// same charges, so each customer's lowest is still the same one.
+// Every settlement gains the same charges, so a customer's lowest is still the same one.
+proof fn lowest_stays_lowest(
+  position: Int,
+  customer: Text,
+  settlements: [List<Statement>],
+  added: [Statement],
+) {
+  require is_paid_under(position, customer, settlements)
+  claim is_paid_under(position, customer, each_with(settlements, added))
+  claim every at, settled in settlements {
+    cents_in(each_with(settlements, added)[at], customer)
+      == cents_in(settled, customer) + cents_in(added, customer)
+  }
+
+  claim identical(
+    statements_for(customer, each_with(settlements, added)[position]),
+    statements_for(customer, settlements[position]) + statements_for(customer, added),
+  )
+}
+
+// Takes in the original invoices for periods that no settlement has had.
 pub fn Payments.add_invoices(edit self, added: [Statement]) {
   claim if succeeds { identical(@settlements, each_with(old @settlements, added)) }
 
-  var totals = totals_in(added, @last_position)
-  for customer, edit more in totals {
-    if @by_customer.get(customer) is some(paid) { more = paid.plus(more) }
+  var raised = Map<Text, Paid>()
+  totals = totals_in(added, @last_position)
+  for customer, more in totals {
+    invariant every name, paid in raised { paid.is_lowest(name, each_with(@settlements, added)) }
+    invariant every name, _ in totals { _rest.has(name) or raised.has(name) }
+
+    paid = @by_customer.get(customer) else nothing_at(@last_position)
+    prove paid.is_lowest(customer, @settlements)
+    proof lowest_stays_lowest(paid.position, customer, @settlements, added)
+    raised[customer] = paid.plus(more)
   }
 
-  for customer, paid in take totals { @by_customer[customer] = paid }
+  prove every name, paid in @by_customer {
+    if not raised.has(name) { paid.is_lowest(name, each_with(@settlements, added)) }
+  } by {
+    prove statements_for(name, added).size == 0
+    lowest_stays_lowest(paid.position, name, @settlements, added)
+  }
+
+  for customer, paid in raised {
+    invariant every name, entry in @by_customer {
+      _rest.has(name) or entry.is_lowest(name, each_with(@settlements, added))
+    }
+
+    @by_customer[customer] = paid
+  }
+
   @settlements = proof_only(each_with(@settlements, added))
 }
 

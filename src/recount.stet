@@ -31,6 +31,19 @@ pub spec fn Counts.count_at(self, place: Place, kind: Kind) -> Int {
 }
 
 pub fn Counts.add(edit self, group: Text, period: Size, counted: Pages) {
+  claim if succeeds {
+    every kind: Kind {
+      @total.of_kind(kind) == (old @total).of_kind(kind) + counted.of_kind(kind)
+    }
+  }
+
+  claim if succeeds {
+    every place: Place, kind: Kind {
+      @count_at(place, kind) - (old self).count_at(place, kind)
+        == if place == Place { group, period } { counted.of_kind(kind) } else { 0 }
+    }
+  }
+
   @total = @total.plus(counted)
   if edit @stays.last() is some(stay) and stay.group == group {
     at = period - stay.first_period

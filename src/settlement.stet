@@ -157,9 +157,16 @@ fn post(edit ledgers: Map<Text, Ledger>, runs: [Run], compared: Extent) -> (Coun
   var settled = Counts(), settled_until: Day? = none
   for at, run in runs {
     invariant have_gained(old ledgers, ledgers, runs[..at])
+    invariant are_settled_in(settled, runs[..at], contracts, compared)
 
     group = run.posting.group
     period = ledgers[group].post(run) else continue
+    prove is_at(run, Place { group, period }, contracts, compared)
+      == (period < compared.periods_in(group))
+    prove every place: Place {
+      if is_at(run, place, contracts, compared) { place == Place { group, period } }
+    }
+
     settled_until = run.days.until
     if period < compared.periods_in(group) { settled.add(group, period, run.counted) }
   }
