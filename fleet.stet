@@ -254,8 +254,8 @@ pub fn resettle(latest: Records) -> Resettlement fails Refusal {
   }
 
   billed = settle(Records { ..latest, corrections: [] })
-  Outcome { settlement: rebuilt, unread_days, .. } = settlement.rebuild(latest)
-  Resettlement { ..compare(billed, rebuilt), unread: unread.in_order(unread_days) }
+  Outcome { settlement: rebuilt, unread: missed, .. } = settlement.rebuild(latest)
+  Resettlement { ..compare(billed, rebuilt), unread: missed }
 }
 
 spec fn is_settlement_of(settled: Settlement, supplied: Records) -> Bool {
@@ -365,7 +365,7 @@ pub fn resettle_after(earlier: [Records], latest: Records) -> Resettlement
 
   last = earlier.size - 1
   compared = extent_of(earlier[last].contracts)
-  Outcome { settlement: rebuilt, settled_pages: pages_now, unread_days } =
+  Outcome { settlement: rebuilt, settled_pages: pages_now, unread: missed } =
     settlement.rebuild(latest, compared)
 
   // Settlements are large, so only the last is kept.
@@ -386,7 +386,7 @@ pub fn resettle_after(earlier: [Records], latest: Records) -> Resettlement
     recounted: recount.recounted(pages_before, pages_now),
     shifted: recount.shifted(pages_before, pages_now),
     reassigned: reassignment.reassigned(billed.groups, rebuilt.groups),
-    unread: unread.in_order(unread_days),
+    unread: missed,
     billed,
     rebuilt,
   }

@@ -133,7 +133,7 @@ fn pages_shifted(serial: Text, billed: Map<Text, Counts>, rebuilt: Map<Text, Cou
 }
 
 pub fn shifted(billed: Map<Text, Counts>, rebuilt: Map<Text, Counts>) -> List<Shift> {
-  machines = in_either(billed.keys(), rebuilt.keys())
-    .map(serial => Shift { serial, pages: pages_shifted(serial, billed, rebuilt) })
-  machines.filter(machine => machine.pages > 0)
+  machines =
+    billed.keys().map(serial => Shift { serial, pages: pages_shifted(serial, billed, rebuilt) })
+  machines.filter(machine => machine.pages > 0).sorted_by(machine => machine.serial[..])
 }

@@ -11,7 +11,7 @@ import ./pages { Kind, no_pages, Pages }
 import ./records { Change, Contract, Correction, Machine, Records }
 import ./recount { Counts, Place }
 import ./refusal { Refusal }
-import ./unread
+import ./unread { missed_readings, Unread }
 import ./usage { Run }
 
 // A machine's pages, from its first reading to its last.
@@ -20,12 +20,8 @@ pub data MachineTotal { serial: Text, counted: Pages, corrected: Pages, last_rea
 // Groups are in order of name, and machines in order of serial number.
 pub data Settlement { groups: List<Statement>, machines: List<MachineTotal> }
 
-// Both Maps are by serial number. `settled_pages` has only the periods that were asked for.
-pub data Outcome {
-  settlement: Settlement,
-  settled_pages: Map<Text, Counts>,
-  unread_days: Map<Text, List<Day>>,
-}
+// `settled_pages` has each machine's pages in the periods that were asked for, by serial number.
+pub data Outcome { settlement: Settlement, settled_pages: Map<Text, Counts>, unread: List<Unread> }
 
 // A name that's misspelled or repeated would silently drop pages or count them twice.
 fn check_names(records: Records, stints: [Stint]) {
@@ -227,7 +223,7 @@ pub fn rebuild(records: Records, compared: Extent = Extent {}) -> Outcome {
   periods = periods_by_group(records.contracts)
   faults = faults_by_model(records.corrections)
   var ledgers = open_ledgers(records.contracts, periods), machines = List<MachineTotal>()
-  var settled_pages = Map<Text, Counts>(), unread_days = Map<Text, List<Day>>()
+  var settled_pages = Map<Text, Counts>(), missed = List<Unread>()
   stints_by_serial = stints.group_by(stint => stint.serial)
   prove every serial: Text {
     identical(stints_by_serial.get(serial) else [], stints.filter(stint => stint.serial == serial))
@@ -264,14 +260,14 @@ pub fn rebuild(records: Records, compared: Extent = Extent {}) -> Outcome {
     prove identical(ledgers.values().map(ledger => ledger.contract), records.contracts)
     (counts, settled_until) = post(edit ledgers, runs, compared)
     settled_pages[machine.serial] = counts
-    unread_days[machine.serial] =
-      unread.unread_days(machine, runs.map(run => run.days), settled_until)
+    missed.append(missed_readings(machine, runs.map(run => run.days), settled_until))
     machines.push(total_for(machine, runs))
     spec by_machine += [runs]
   }
 
   groups = statements(ledgers, stints)
   machines.sort_by(machine => machine.serial[..])
+  missed.sort_by(listed => (listed.serial[..], listed.date))
   settled = Settlement { groups, machines }
   proof statements_follow_records(
     settled.groups,
@@ -282,5 +278,5 @@ pub fn rebuild(records: Records, compared: Extent = Extent {}) -> Outcome {
     joined(by_machine),
   )
   prove is_settled_by(settled, records, changes, Printed { by_machine })
-  Outcome { settlement: settled, settled_pages, unread_days }
+  Outcome { settlement: settled, settled_pages, unread: missed }
 }

@@ -27,22 +27,13 @@ fn is_estimated_on(day: Day, readings: [Reading]) -> Bool {
 }
 
 // `settled_until` is the day after the machine's last settled day, if it has one.
-pub fn unread_days(machine: Machine, served: [Span], settled_until: Day?) -> List<Day> {
+pub fn missed_readings(machine: Machine, served: [Span], settled_until: Day?) -> List<Unread> {
   readings = usage.in_date_order(machine.readings)
   var days = entries_and_exits(served).filter(day => is_estimated_on(day, readings))
-  if settled_until is some(day) and readings.all(reading => reading.date.day_number() < day) {
+  if settled_until is some(day)
+      and (readings.last() is not some(last) or last.date.day_number() < day) {
     days.push(day)
   }
 
-  days
-}
-
-// Takes each machine's unread days by serial number.
-pub fn in_order(by_serial: Map<Text, List<Day>>) -> List<Unread> {
-  var all = List<Unread>()
-  for serial, days in by_serial {
-    for day in days { all.push(Unread { serial, date: Date.from_day_number(day) }) }
-  }
-
-  all.sorted_by(listed => (listed.serial[..], listed.date))
+  days.map(day => Unread { serial: machine.serial, date: Date.from_day_number(day) })
 }

@@ -96,7 +96,7 @@ pub fn in_date_order(readings: [Reading]) -> List<Reading> {
   claim is_permutation(result, readings)
   claim every at in 1..result.size { result[at - 1].date <= result[at].date }
 
-  readings.sorted_by(reading => reading.date.day_number())
+  readings.sorted_by(reading => reading.date)
 }
 
 // `stints` are this machine's, in order, and `faults` are its model's.
