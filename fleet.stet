@@ -306,6 +306,7 @@ spec fn Resettlement.recounts(self, last: Records, latest: Records) -> Bool {
       and identical(before.settlement, @billed)
       and identical(now.settlement, @rebuilt)
       and recount.are_recounts(@recounted, before.settled_pages, now.settled_pages)
+      and recount.are_shifts(@shifted, before.settled_pages, now.settled_pages)
   }
 }
 
@@ -356,6 +357,10 @@ pub fn resettle_after(earlier: [Records], latest: Records) -> Resettlement
   }
 
   claim if succeeds and earlier.size > 0 { result.recounts(earlier[earlier.size - 1], latest) }
+  claim if succeeds and earlier.size > 0 {
+    reassignment.are_reassignments(result.reassigned, result.billed.groups, result.rebuilt.groups)
+  }
+
   claim if succeeds and earlier.size == 0 {
     are_invoices_of(result.billed, latest)
       and credits_since(result.credits, [result.billed.groups], result.rebuilt)
