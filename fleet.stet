@@ -240,6 +240,15 @@ pub fn compare(take billed: Settlement, take rebuilt: Settlement) -> Resettlemen
   Resettlement { credits: credits_between(Payments(billed.groups), rebuilt), billed, rebuilt }
 }
 
+spec fn Resettlement.has_unread_of(self, latest: Records) -> Bool {
+  settlement.are_unread(
+    @unread,
+    latest.machines,
+    latest.contracts,
+    history.in_date_order(latest.history),
+  )
+}
+
 // Credits customers who were billed by these records, but without the corrections, and points out
 // the machines that are unread.
 pub fn resettle(latest: Records) -> Resettlement fails Refusal {
@@ -252,6 +261,8 @@ pub fn resettle(latest: Records) -> Resettlement fails Refusal {
   claim if succeeds {
     credits_each_customer(result.credits, result.billed, result.rebuilt)
   }
+
+  claim if succeeds { result.has_unread_of(latest) }
 
   billed = settle(Records { ..latest, corrections: [] })
   Outcome { settlement: rebuilt, unread: missed, .. } = settlement.rebuild(latest)
@@ -352,6 +363,7 @@ fn replay(
 pub fn resettle_after(earlier: [Records], latest: Records) -> Resettlement
     fails Refusal | EarlierRefusal {
   claim if succeeds { is_settlement_of(result.rebuilt, latest) }
+  claim if succeeds { result.has_unread_of(latest) }
   claim if succeeds and earlier.size > 0 {
     any past: Past { result.comes_after(past, earlier, latest) }
   }

@@ -253,7 +253,7 @@ spec fn divides(day: Int, spans: [Span], done: Int) -> Bool {
   }
 }
 
-spec fn is_in_date_order(readings: [Reading]) -> Bool {
+pub spec fn is_in_date_order(readings: [Reading]) -> Bool {
   every later, reading in readings {
     every earlier in 0..later {
       readings[earlier].date.day_number() <= reading.date.day_number()

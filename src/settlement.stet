@@ -2,7 +2,7 @@
 part settlement_rules, proofs/settlement
 
 import time { Date }
-import ./calendar { are_in_order, Day, end_of_time, Span }
+import ./calendar { are_in_order, Day, end_of_time, Span, start_of_time }
 import ./contract { are_periods_of, Extent, is_allowance, is_in_period, periods_of }
 import ./correction { Fault, faults_of, is_factor_on }
 import ./history { allowance_days, posting_on, Stint }
@@ -143,17 +143,32 @@ spec fn have_gained(before: Map<Text, Ledger>, after: Map<Text, Ledger>, runs: [
   }
 }
 
+// It's the day after the last of the runs that are in their group's periods, if any of them is.
+spec fn is_settled_until(until: Day?, runs: [Run], contracts: [Contract]) -> Bool {
+  (until is none or any run in runs {
+    run.days.until == until and is_in_term(run.days.from, run.posting.group, contracts)
+  })
+    and every run in runs {
+      if is_in_term(run.days.from, run.posting.group, contracts) {
+        until is some(day) and run.days.until <= day
+      }
+    }
+}
+
 // Returns the pages that are in the compared periods, and the day after the last settled run.
 fn post(edit ledgers: Map<Text, Ledger>, runs: [Run], compared: Extent) -> (Counts, Day?) {
   spec contracts = (old ledgers).values().map(ledger => ledger.contract)
   proved require every group, ledger in ledgers { ledger.contract.group == group }
+  proved require are_in_order(runs.map(run => run.days))
   claim if succeeds { have_gained(old ledgers, ledgers, runs) }
   claim if succeeds { are_settled_in(result.0, runs, contracts, compared) }
+  claim if succeeds { is_settled_until(result.1, runs, contracts) }
 
   var settled = Counts(), settled_until: Day? = none
   for at, run in runs {
     invariant have_gained(old ledgers, ledgers, runs[..at])
     invariant are_settled_in(settled, runs[..at], contracts, compared)
+    invariant is_settled_until(settled_until, runs[..at], contracts)
 
     group = run.posting.group
     period = ledgers[group].post(run) else continue
@@ -208,6 +223,15 @@ pub fn rebuild(records: Records, compared: Extent = Extent {}) -> Outcome {
     result.counts_settled_pages(records, history.in_date_order(records.history), compared)
   }
 
+  claim if succeeds {
+    are_unread(
+      result.unread,
+      records.machines,
+      records.contracts,
+      history.in_date_order(records.history),
+    )
+  }
+
   // Reclassifying never changes a machine's total.
   claim if succeeds {
     every total in result.settlement.machines {
@@ -253,6 +277,8 @@ pub fn rebuild(records: Records, compared: Extent = Extent {}) -> Outcome {
       compared,
     )
 
+    invariant are_unread(missed, records.machines[..at], records.contracts, changes)
+
     served = stints_by_serial.get(machine.serial) else []
     own_faults = faults.get(machine.model) else []
     runs = usage.runs_of(machine, served, periods, own_faults)
@@ -260,6 +286,7 @@ pub fn rebuild(records: Records, compared: Extent = Extent {}) -> Outcome {
     prove identical(ledgers.values().map(ledger => ledger.contract), records.contracts)
     (counts, settled_until) = post(edit ledgers, runs, compared)
     settled_pages[machine.serial] = counts
+    proof missed_days_are_unread(runs, settled_until, machine, records, changes)
     missed.append(missed_readings(machine, runs.map(run => run.days), settled_until))
     machines.push(total_for(machine, runs))
     spec by_machine += [runs]
