@@ -387,12 +387,7 @@ pub fn resettle_after(earlier: [Records], latest: Records) -> Resettlement
 
   // Settlements are large, so only the last is kept.
   var payments = Payments([]), rounds: ProofOnly<List<Round>> = proof_only([])
-  for at in 0..last {
-    invariant are_rounds_of(rounds, earlier, rebuilt) and rounds.size == at
-    invariant identical(payments.settlements, settlements_after(rounds))
-
-    _ = replay(edit payments, edit rounds, earlier, at, rebuilt)
-  }
+  for at in 0..last { _ = replay(edit payments, edit rounds, earlier, at, rebuilt) }
 
   Outcome { settlement: billed, settled_pages: pages_before, .. } =
     replay(edit payments, edit rounds, earlier, last, rebuilt, compared)

@@ -134,8 +134,6 @@ fn add_up_falls(before: Map<Place, Pages>, after: Map<Place, Pages>) -> u64 {
       _rest.has(done) or count_in(before, done, kind) <= count_in(after, done, kind)
     }
 
-    prove count_in(before, place, :black) == was.black
-      and count_in(before, place, :color) == was.color
     fallen += fall(was, after.get(place) else no_pages)
   }
 

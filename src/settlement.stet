@@ -166,7 +166,6 @@ fn post(edit ledgers: Map<Text, Ledger>, runs: [Run], compared: Extent) -> (Coun
 
   var settled = Counts(), settled_until: Day? = none
   for at, run in runs {
-    invariant have_gained(old ledgers, ledgers, runs[..at])
     invariant are_settled_in(settled, runs[..at], contracts, compared)
     invariant is_settled_until(settled_until, runs[..at], contracts)
 

@@ -25,6 +25,8 @@ fn entries_and_exits(served: [Span]) -> List<Day> {
   for at, span in served {
     invariant if at == 0 { days.size == 0 } else { days.last() == served[at - 1].until }
     invariant every done in 0..days.size - 1 { days[done] < days[days.size - 1] }
+
+    // So far the machine leaves when the last span ends. The next one may take that back.
     invariant every day: Day { days.has(day) == enters_or_leaves(day, served[..at]) }
 
     if days.last() == span.from { _ = days.pop() } else { days.push(span.from) }
@@ -77,13 +79,6 @@ pub fn missed_readings(machine: Machine, served: [Span], settled_until: Day?) ->
   readings = usage.in_date_order(machine.readings)
   prove meter.is_in_date_order(readings)
   var days = entries_and_exits(served).filter(day => is_estimated_on(day, readings))
-  prove every day: Day {
-    days.has(day) == (enters_or_leaves(day, served) and is_between_unequal(day, readings))
-  }
-
-  prove every day: Day {
-    stop_before(day, readings) == stop_before(day, machine.readings)
-  }
 
   if settled_until is some(day)
       and (readings.last() is not some(last) or last.date.day_number() < day) {

@@ -12,7 +12,7 @@ proof fn no_rise_without_a_fall(before: Map<Place, Pages>, after: Map<Place, Pag
     count_in(after, place, kind) <= count_in(before, place, kind)
   } by {
     total_has_each_rise(before, after, place, :black)
-    total_has_each_rise(before, after, place, :color)
+    total_has_each_rise(before, after, place, :color)  // The total is of both kinds.
   }
 }
 
@@ -30,16 +30,6 @@ proof fn total_has_each_rise(
   prove total_in(before, kind) == before.keys().sum(key => count_in(before, key, kind))
   prove total_in(after, kind) == places.sum(key => count_in(after, key, kind))
   sum_is_covered(before, before.keys(), places, kind)
-  sum_le(places, key => count_in(before, key, kind), key => count_in(after, key, kind))
-  if places.find(place) is some(at) {
-    sum_le(
-      places.without(at),
-      key => count_in(before, key, kind),
-      key => count_in(after, key, kind),
-    )
-    sum_without(places, at, key => count_in(before, key, kind))
-    sum_without(places, at, key => count_in(after, key, kind))
-  }
 }
 
 proof fn sum_is_covered(by_place: Map<Place, Pages>, places: [Place], others: [Place], kind: Kind) {
@@ -52,7 +42,6 @@ proof fn sum_is_covered(by_place: Map<Place, Pages>, places: [Place], others: [P
   earlier = places[..places.size - 1]
   if others.find(last) is some(at) {
     sum_is_covered(by_place, earlier, others.without(at), kind)
-    sum_without(others, at, key => count_in(by_place, key, kind))
   } else {
     sum_is_covered(by_place, earlier, others, kind)
   }

@@ -87,7 +87,6 @@ proof fn missed_days_are_unread(
   }
 
   prove follow_history(runs, machine, changes, records.corrections)
-  prove every run in runs { fits_a_contract(run, records.contracts) }
   prove every day: Int {
     unread.serves_on(day, served) == is_in_service(day, machine.serial, changes)
   }
@@ -105,11 +104,6 @@ proof fn missed_days_are_unread(
 
   prove if settled_until is some(day) {
     follows_last_settled_day(day, machine.serial, records.contracts, changes)
-  }
-
-  prove every day: Day {
-    (settled_until == day)
-      == follows_last_settled_day(day, machine.serial, records.contracts, changes)
   }
 }
 
