@@ -56,7 +56,8 @@ None.
 - An odd cent that departments have an equal claim to is charged to the first by name.
 - A department's credit can be negative. If the customer has a shortfall, every department's is zero.
 - If a group has another customer in the billed records, its billed charges count for that customer
-  and its rebuilt ones for the new one, in all of its periods.
+  and its rebuilt ones for the new one. Only the periods that the new records add are billed to the
+  new one.
 - A customer who has a group in any of the files is listed, even if they have none now.
 - If an earlier file has fewer periods than the one before it, the refusal names the shorter file.
 - `compare` refuses a settlement that lists a group twice.

@@ -48,7 +48,7 @@ customer's Billed and their departments' come from that one settlement. In `--js
 `billed` is the last earlier file's settlement, with only its own periods, whichever was paid.
 
 **Added periods are taken as invoiced with no correction, even to the pages carried into them.** If
-their real invoices already allowed for a correction, it's credited a second time.
+their real invoices already allowed for a correction, it can be credited a second time.
 
 **The program doesn't know of a shortfall that was collected after all, or of a resettlement whose
 file is left out.** The first can make a credit too small. The second can pay a credit twice, or, if
@@ -193,11 +193,11 @@ fn main() {
 }
 ```
 
-`resettle` is made of `settle(records)`, which rebuilds one set of records, and
-`compare(billed, rebuilt)`, which credits the difference between two settlements. **`compare` takes
-its first settlement as paid,** even a shortfall in it. Its `paid_under` is always 0, and it doesn't
-look for recounted machines. So to resettle again, call `resettle_after(earlier, latest)`, which does
-all that `--billed` does.
+`settle(records)` rebuilds one set of records, and `compare(billed, rebuilt)` credits the difference
+between two settlements of the same periods. `resettle` does both, and lists the `unread` machines.
+**`compare` takes its first settlement as paid,** even a shortfall in it. Its `paid_under` is always 0,
+and it points nothing out. So to resettle again, call `resettle_after(earlier, latest)`, which does all
+that `--billed` does, and returns all four lists.
 
 None of them does any input or output. Each fails with a `Refusal` that says what's wrong. If the
 fault is in earlier records, `resettle_after` wraps it in an `EarlierRefusal` with their position.
@@ -241,26 +241,34 @@ These are proved of the credits:
 
 These are proved of resettling again:
 
-- Every earlier file has the same groups and periods as the new records.
+- Every earlier file has the same groups as the new records, and its periods are the first of theirs.
+  No file has fewer periods than the one before it.
 - Each customer in any of the files has one credit. Its billed figures, and its departments', are all
   from the customer's lowest earlier settlement, or the latest such on a tie. `paid_under` names it.
-- However often the records are revised, such credits add up to exactly the customer's original
-  invoices less their lowest settlement.
-- A machine is listed as recounted, with both counts, exactly if its settled pages differ between the
-  last earlier file and the new records.
+  For a period that it lacks, a settlement has the uncorrected charges of the first file with that
+  period, under that file's customer.
+- However often the records are revised or periods are added, such credits add up to exactly the
+  customer's original invoices less their lowest settlement.
+
+These are proved of what's pointed out:
+
+- A machine is listed as recounted, with both counts, exactly if its pages in the last earlier file's
+  periods differ between that file and the new records. Otherwise it's listed as shifted exactly if its
+  uncorrected count differs in some group, period or kind. How many pages shifted is only tested.
+- A group is listed as reassigned, with both names, exactly if its customer differs from that file's.
+- `resettle` and `resettle_after` list a machine as unread on exactly the days that the two rules give.
 
 The proofs stop here:
 
 - **They take the files for the whole story of what was paid.** They can't see a shortfall that was
   collected, a file that's left out or out of order, or an unpaid settlement that's given to `compare`.
-- That a change of factors alone never lists a machine as recounted is only tested, on generated
-  fleets whose corrections get other factors and dates.
+- That changing factors or terms, or adding periods, never lists a machine as recounted or shifted is
+  only tested, on generated fleets. So is the rule that if none is listed, each group has the same
+  uncorrected pages in each of the last earlier file's periods.
 - That an amendment or a resize leaves the rest of an earlier period alone is only tested, on generated
   fleets. So is the rule that neither they nor expiry change what a department printed in a period.
-- They believe the records. With no reading on the day of a change, the split is an estimate. **If a
-  machine isn't read on the day that it's collected or retired, pages can be lost or wrongly charged.**
-  With no later reading, its last pages aren't counted. With one, pages that it printed after it left,
-  such as a workshop's test pages, are spread over its days in service.
+- They believe the records. With no reading on the day of a change, the split is an estimate. **An
+  unread machine's pages can be lost or wrongly charged.** It's pointed out, but isn't put right.
 - In a single period, they let a machine's reclassified pages be off by up to a page for each day. The
   exact rounding is only tested. So is that an earlier file is rounded as it was the first time, which
   the credits need in order to add up exactly.
@@ -271,12 +279,13 @@ The proofs stop here:
   fleets, on records that contradict themselves, and on extreme counts, prices and dates.
 
 Which department gets an odd cent, the date of a machine's last reading, the order of the results,
-which file a refusal names, and that `recounted` is empty with no earlier file are only tested.
+which file a refusal names, that no unread day is listed twice, and that the other three lists are
+empty with no earlier file are only tested.
 
 Generated fleets are compared with a day-by-day model, down to each department's cents and credit,
-and so are runs of revisions to their histories, readings, factors, customers and terms. The reasons
-for refusals, the command and its output are tested by examples. test/large.py settles five years of
-20,000 machines, resettles them after two earlier files, and settles them with amendments, resizes,
-expiry and late collections. Ten times that fleet, with 6 million readings, took 5 to 12 seconds,
-depending on the computer, and 1.7 GB, with or without those. With one `--billed` file, it took about
-two thirds longer, and 2.5 GB.
+and so are runs of revisions to their histories, readings, factors, customers, terms and periods. The
+reasons for refusals, the command and its output are tested by examples. test/large.py settles five
+years of 20,000 machines, resettles them after two earlier files, after half of their periods and with
+mistyped readings, and settles them with amendments, resizes, expiry and late collections. Ten times
+that fleet, with 6 million readings, took 5 to 12 seconds, depending on the computer, and 1.7 GB. With
+one `--billed` file, it took nearly twice as long, and 2.9 GB.
