@@ -1,6 +1,6 @@
 import ./src/samples {
   added, monthly_contract, moved, one_month, one_month_with_birch, reading, three_months,
-  two_customers,
+  untidy_demo,
 }
 
 fn summary(resettlement: Resettlement) -> List<Text> {
@@ -13,12 +13,12 @@ fn summary(resettlement: Resettlement) -> List<Text> {
 // Acme had 100 extra color pages in February, and 50 carried forward now cover half of them. Birch
 // has 150 fewer extra color pages, and 150 more black ones.
 test "each customer is credited for the time that they had the faulty machine" {
-  expect summary(resettle(two_customers()))
+  expect summary(resettle(untidy_demo()))
     == ["Acme 5.00: Design 5.00, Sales 0.00", "Birch 13.50: Legal 13.50"]
 }
 
 test "without a correction there's nothing to credit" {
-  expect resettle(Records { ..two_customers(), corrections: [] }).credits
+  expect resettle(Records { ..untidy_demo(), corrections: [] }).credits
     .all(owed => owed.credit == 0 and owed.shortfall == 0)
 }
 
@@ -57,24 +57,24 @@ test "one department's share can rise while the customer's total falls" {
 }
 
 test "a revised factor credits only what wasn't credited before" {
-  revised = Records { ..two_customers(), corrections: [Correction { model: "CX", factor: 0.3 }] }
-  expect summary(compare(settle(two_customers()), settle(revised)))
+  revised = Records { ..untidy_demo(), corrections: [Correction { model: "CX", factor: 0.3 }] }
+  expect summary(compare(settle(untidy_demo()), settle(revised)))
     == ["Acme 1.00: Design 1.00, Sales 0.00", "Birch 2.70: Legal 2.70"]
 }
 
 // Acme was billed for 300 extra color pages in February, and had only 100. Birch was billed
 // nothing.
 test "a move that was recorded late takes its pages off the old customer's bill" {
-  latest = Records { ..two_customers(), corrections: [] }
+  latest = Records { ..untidy_demo(), corrections: [] }
   earlier = Records { ..latest, history: latest.history.filter(change => change is not :moved(_)) }
   credits = compare(settle(earlier), settle(latest)).credits
   expect credits[0].credit == 20 and credits[1].shortfall == 30
 }
 
 test "a group that was billed to the wrong customer is refunded, and is the right one's shortfall" {
-  var latest = two_customers()
+  var latest = untidy_demo()
   latest.contracts[0].customer = "Cedar"
-  resettlement = compare(settle(two_customers()), settle(latest))
+  resettlement = compare(settle(untidy_demo()), settle(latest))
   expect summary(resettlement)
     == ["Acme 0.00: Design 0.00, Sales 0.00", "Birch 16.50: Legal 16.50", "Cedar 0.00: Legal 0.00"]
   expect resettlement.credits.map(owed => owed.shortfall) == [0, 0, 16.5]
@@ -89,32 +89,32 @@ test "compare takes its first settlement as paid, even a shortfall in it" {
 }
 
 test "compare refunds pages that were billed if the new records have lost their readings" {
-  var latest = two_customers()
+  var latest = untidy_demo()
   latest.machines[0].readings.truncate(1)
-  expect compare(settle(two_customers()), settle(latest)).credits.map(owed => owed.credit)
+  expect compare(settle(untidy_demo()), settle(latest)).credits.map(owed => owed.credit)
     == [5, 16.5]
 }
 
 test "compare points nothing out" {
-  var latest = two_customers()
+  var latest = untidy_demo()
   latest.contracts[0].customer = "Cedar"
   latest.machines[0].readings.truncate(1)
-  outcome = compare(settle(two_customers()), settle(latest))
+  outcome = compare(settle(untidy_demo()), settle(latest))
   expect outcome
     == Resettlement { credits: outcome.credits, billed: outcome.billed, rebuilt: outcome.rebuilt }
 }
 
 test "settlements of different periods or groups can't be compared" {
-  var longer = two_customers(), wider = two_customers()
+  var longer = untidy_demo(), wider = untidy_demo()
   longer.contracts[0].periods = 4
   wider.contracts.push(monthly_contract("east", "Acme", 1))
   other = settle(each(longer, wider))
-  expect compare(settle(two_customers()), other) fails :different_periods(_)
-  expect compare(other, settle(two_customers())) fails :different_periods(_)
+  expect compare(settle(untidy_demo()), other) fails :different_periods(_)
+  expect compare(other, settle(untidy_demo())) fails :different_periods(_)
 }
 
 test "a month can't be compared with a quarter that starts on the same day" {
-  var month = two_customers()
+  var month = untidy_demo()
   month.contracts[0].periods = 1
   var quarter = copy month
   quarter.contracts[0].months_per_period = 3
@@ -123,7 +123,7 @@ test "a month can't be compared with a quarter that starts on the same day" {
 
 // A caller can join settlements by hand. The second copy's charges would be refunded in full.
 test "a settlement that lists a group twice can't be compared" {
-  once = settle(two_customers())
+  once = settle(untidy_demo())
   twice = Settlement { ..once, groups: once.groups + [once.groups[1]] }
   expect compare(twice, once) fails :repeated_group("south")
   expect compare(once, twice) fails :repeated_group("south")
@@ -150,22 +150,22 @@ test "a group's pages or a customer's charges are refused if only their total is
   expect compare(small, huge) fails :too_large
 }
 
-expect resettle_after([], two_customers()) == resettle(two_customers())
+expect resettle_after([], untidy_demo()) == resettle(untidy_demo())
 
 test "a refusal of earlier records says which they are" {
-  var longer = two_customers()
+  var longer = untidy_demo()
   longer.contracts[0].periods = 4
-  earlier = [two_customers(), longer, two_customers()]
-  expect resettle_after(earlier, two_customers()) fails EarlierRefusal {
+  earlier = [untidy_demo(), longer, untidy_demo()]
+  expect resettle_after(earlier, untidy_demo()) fails EarlierRefusal {
     position: 2,
     cause: :different_periods("south"),
   }
 }
 
 test "records with fewer periods are refused unless they come first" {
-  var shorter = two_customers()
+  var shorter = untidy_demo()
   shorter.contracts[0].periods = 2
-  whole = two_customers()
+  whole = untidy_demo()
   expect resettle_after([shorter, whole, whole], whole) succeeds
   expect resettle_after([whole, shorter, whole], whole) fails EarlierRefusal {
     position: 2,
@@ -179,9 +179,9 @@ test "records with fewer periods are refused unless they come first" {
 }
 
 test "a group can't be added or dropped between resettlements" {
-  var wider = two_customers()
+  var wider = untidy_demo()
   wider.contracts.push(monthly_contract("east", "Acme", 1))
-  (earlier, latest) = each((two_customers(), wider), (wider, two_customers()))
+  (earlier, latest) = each((untidy_demo(), wider), (wider, untidy_demo()))
   expect resettle_after([earlier], latest) fails EarlierRefusal {
     position: 1,
     cause: :different_periods("east"),
@@ -267,7 +267,7 @@ test "only the last earlier records count, and black and color count together" {
 
 // South isn't settled for March, so A's pages then are unsettled only if it's in that group.
 test "a move can recount a machine whose readings are the same" {
-  var latest = two_customers()
+  var latest = untidy_demo()
   latest.contracts[0].periods = 2
   earlier = Records { ..latest, history: latest.history.filter(change => change is not :moved(_)) }
   expect resettle_after([earlier], latest).recounted == [

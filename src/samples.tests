@@ -1,4 +1,5 @@
 // Short ways to write records in tests. A date such as "02-15" is in 2026.
+import json
 import time { Date }
 import ./calendar { Span }
 import ./pages { Count, Pages }
@@ -70,40 +71,46 @@ pub fn new_allowance(on: Text, color: Count) -> Amendment {
   Amendment { date: date(on), monthly_allowance: Pages { black: 0, color } }
 }
 
-// A, whose model miscounts, moves from Acme to Birch on February 1. B replaces it on March 16.
-pub fn two_customers() -> Records {
-  Records {
-    contracts: [monthly_contract("south", "Birch", 3), monthly_contract("north", "Acme", 3)],
-    machines: [
-      Machine {
-        serial: "A",
-        model: "CX",
-        readings: [
-          reading("01-01", 0, 0),
-          reading("02-01", 500, 200),
-          reading("03-01", 1500, 600),
-          reading("03-16", 2000, 800),
-        ],
-      },
-      Machine {
-        serial: "B",
-        model: "DX",
-        readings: [reading("03-16", 7, 7), reading("04-01", 507, 107)],
-      },
-      Machine {
-        serial: "C",
-        model: "DX",
-        readings: [reading("01-01", 0, 0), reading("02-01", 0, 100), reading("03-01", 0, 300)],
-      },
-    ],
-    history: [
-      added("01-01", "A", "north", "Sales", 1000, 200),
-      added("01-01", "C", "north", "Design", 0, 100),
-      moved("02-01", "A", "south", "Legal"),
-      replaced("03-16", "A", "B"),
-    ],
-    corrections: [Correction { model: "CX", factor: 0.25 }],
-  }
+pub fn with_periods(periods: Positive, take supplied: Records) -> Records {
+  for edit terms in supplied.contracts { terms.periods = periods }
+  supplied
+}
+
+pub const demo_json: Str = embed "../demo/records.json"
+const swap_json: Str = embed "../demo/collection.json"
+
+// A, whose model miscounts, moves from Acme's north to Birch's south on February 1, and B replaces
+// it on March 16. C prints in north until it's retired on March 1.
+pub fn the_demo() -> Records {
+  json.decode_strict<Records>(demo_json) catch _ { panic("the demo is valid") }
+}
+
+// The demo with two differences. Its contracts are out of order, with south first. And C is never
+// retired, so its allowance lasts through March, and it's unread on April 1.
+pub fn untidy_demo() -> Records {
+  var supplied = the_demo()
+  supplied.contracts.reverse()
+  supplied.history.retain(change => change is not :retired(_))
+  supplied
+}
+
+// N replaces Acme's M on January 22, and inherits its allowance of 100 color pages. M prints 10
+// color pages a day until it's collected on February 11.
+pub fn the_swap() -> Records {
+  json.decode_strict<Records>(swap_json) catch _ { panic("the swap is valid") }
+}
+
+// Half of M's color pages were really black.
+pub fn corrected_swap() -> Records {
+  Records { ..the_swap(), corrections: [Correction { model: "CX", factor: 0.5 }] }
+}
+
+// The swap, but the allowance is the group's own, so it stays whatever happens to the machines.
+pub fn swap_with_group_allowance(collected: Text? = "02-11") -> Records {
+  var supplied = the_swap()
+  supplied.contracts[0].monthly_allowance = Pages { black: 0, color: 100 }
+  supplied.history = [added("01-01", "M", "north", "Sales"), replaced("01-22", "M", "N", collected)]
+  supplied
 }
 
 // Acme's one machine, M, prints 1,000 black pages in January, which use up that allowance. Its
@@ -149,35 +156,4 @@ pub fn two_price_rises() -> Records {
   supplied.contracts[0].amendments = [new_price("03-01", 0.15), new_price("01-15", 0.12)]
   supplied.corrections = [Correction { model: "CX", factor: 0.25 }]
   supplied
-}
-
-// N replaces M on January 22, and M prints 10 color pages a day until February 11. Neither has an
-// allowance, and the group's own is 100 color pages.
-pub fn late_collection(collected: Text? = "02-11") -> Records {
-  Records {
-    contracts: [
-      Contract {
-        ..monthly_contract("north", "Acme", 3),
-        monthly_allowance: Pages { black: 0, color: 100 },
-      },
-    ],
-    machines: [
-      Machine {
-        serial: "M",
-        model: "CX",
-        readings: [reading("01-01", 0, 0), reading("01-22", 0, 210), reading("02-11", 0, 410)],
-      },
-      Machine {
-        serial: "N",
-        model: "DX",
-        readings: [
-          reading("01-22", 0, 0),
-          reading("02-01", 0, 50),
-          reading("03-01", 0, 200),
-          reading("04-01", 0, 300),
-        ],
-      },
-    ],
-    history: [added("01-01", "M", "north", "Sales"), replaced("01-22", "M", "N", collected)],
-  }
 }

@@ -1,17 +1,17 @@
 import ../fleet { Amendment, Money, Prices, Replacement, settle }
 import ./samples {
-  added, late_collection, monthly_contract, moved, new_allowance, new_price, reading, replaced,
-  resized, retired, three_months, two_customers, two_price_rises,
+  added, swap_with_group_allowance, monthly_contract, moved, new_allowance, new_price, reading,
+  replaced, resized, retired, three_months, untidy_demo, two_price_rises,
 }
 
 test "pages freed by a correction stay with the old group after the machine has left" {
-  color = settle(two_customers()).groups[0].periods.map(period => period.color.pages)
+  color = settle(untidy_demo()).groups[0].periods.map(period => period.color.pages)
   expect color.map(pool => (pool.allowance, pool.used, pool.overage, pool.carried_forward))
     == [(300, 250, 0, 50), (100, 200, 50, 0), (100, 0, 0, 100)]
 }
 
 test "a replacement has the old machine's allowance, and its own model's factor" {
-  march = settle(two_customers()).groups[1].periods[2]
+  march = settle(untidy_demo()).groups[1].periods[2]
   expect "{march.first_day} {march.last_day}" == "2026-03-01 2026-03-31"
   expect (march.black.pages.allowance, march.color.pages.allowance) == (1000, 200)
   expect (march.black.pages.used, march.color.pages.used) == (1050, 250)
@@ -19,22 +19,22 @@ test "a replacement has the old machine's allowance, and its own model's factor"
 }
 
 test "a machine's total is the same after correction" {
-  machine = settle(two_customers()).machines[0]
+  machine = settle(untidy_demo()).machines[0]
   expect machine.counted == Pages { black: 2000, color: 800 }
   expect machine.corrected == Pages { black: 2200, color: 600 }
 }
 
 test "pages after the last period are reported, and not charged" {
-  var records = two_customers()
+  var records = untidy_demo()
   records.machines[1].readings.push(reading("04-09", 9507, 108))
   south = settle(records).groups[1]
   expect south.unsettled == Pages { black: 9000, color: 1 }
-  expect south.periods == settle(two_customers()).groups[1].periods
+  expect south.periods == settle(untidy_demo()).groups[1].periods
 }
 
 // B enters service on March 16 with 7 pages of each kind. README.md says how to record a spare.
 test "a spare's earlier pages are refused, or charged if it wasn't read on its first day" {
-  var records = two_customers()
+  var records = untidy_demo()
   records.machines[1].readings.push(reading("01-01", 0, 0))
   expect settle(records) fails :printed_out_of_service("B", _)
 
@@ -44,7 +44,7 @@ test "a spare's earlier pages are refused, or charged if it wasn't read on its f
 }
 
 test "a name that's unknown or repeated is refused" {
-  good = two_customers()
+  good = untidy_demo()
   expect settle(Records {
     ..good,
     contracts: good.contracts + good.contracts,
@@ -143,13 +143,13 @@ fn color_used(records: Records) -> List<Int> {
 }
 
 test "a replaced machine prints until it's collected" {
-  expect color_used(late_collection()) == [360, 250, 100]
-  expect color_charges(late_collection()) == [26, 15, 0]
-  expect settle(late_collection(none)) fails :printed_out_of_service("M", _)
+  expect color_used(swap_with_group_allowance()) == [360, 250, 100]
+  expect color_charges(swap_with_group_allowance()) == [26, 15, 0]
+  expect settle(swap_with_group_allowance(none)) fails :printed_out_of_service("M", _)
 }
 
 test "a machine that's read only at collection has its pages spread up to that day" {
-  var collected = late_collection(), uncollected = late_collection(none)
+  var collected = swap_with_group_allowance(), uncollected = swap_with_group_allowance(none)
   _ = collected.machines[0].readings.remove(1)
   uncollected.machines = collected.machines
   expect color_used(collected) == [360, 250, 100]
@@ -157,14 +157,14 @@ test "a machine that's read only at collection has its pages spread up to that d
 }
 
 test "a machine that awaits collection is corrected by its own model's factor" {
-  var records = late_collection()
+  var records = swap_with_group_allowance()
   records.corrections = [Correction { model: "CX", factor: 0.5 }]
   expect color_used(records) == [205, 200, 100]
   expect settle(records).groups[0].periods.map(period => period.black.pages.used) == [155, 50, 0]
 }
 
 test "a collection on the day of the replacement is the same as none" {
-  var same_day = late_collection("01-22"), without = late_collection(none)
+  var same_day = swap_with_group_allowance("01-22"), without = swap_with_group_allowance(none)
   same_day.machines[0].readings.truncate(2)
   without.machines = same_day.machines
   expect color_used(same_day) == [260, 150, 100]
@@ -172,7 +172,7 @@ test "a collection on the day of the replacement is the same as none" {
 }
 
 test "a collected machine's pages are refused, unless it returns to service" {
-  var records = late_collection()
+  var records = swap_with_group_allowance()
   records.machines[0].readings.push(reading("03-01", 0, 460))
   expect settle(records) fails :printed_out_of_service("M", _)
 
@@ -181,7 +181,7 @@ test "a collected machine's pages are refused, unless it returns to service" {
 }
 
 test "a machine may be collected after the last period, and its pages then are unsettled" {
-  var records = late_collection()
+  var records = swap_with_group_allowance()
   records.machines[0].readings.push(reading("04-11", 0, 1000))
   collected = Date.read(each("2026-04-11", "9999-12-31")) else panic("it's a date")
   records.history[1] =
@@ -191,7 +191,7 @@ test "a machine may be collected after the last period, and its pages then are u
 }
 
 test "a machine that awaits collection adds no second allowance" {
-  var records = late_collection()
+  var records = swap_with_group_allowance()
   records.history[0] = added("01-01", "M", "north", "Sales", 0, 280)
   expect color_allowances(records) == [380, 380, 380]
 
@@ -201,7 +201,7 @@ test "a machine that awaits collection adds no second allowance" {
 }
 
 test "the allowance moves with the new machine, and the old one's pages stay behind" {
-  var records = late_collection()
+  var records = swap_with_group_allowance()
   records.contracts.push(monthly_contract("south", "Birch", 3))
   records.history[0] = added("01-01", "M", "north", "Sales", 0, 280)
   records.history.push(moved("02-01", "N", "south", "Legal"))

@@ -1,15 +1,13 @@
 // These tests run the real main on a simulated machine.
 import server/scenarios { CommandResult, run_command, start_command, write_file }
 import ../samples {
-  added, late_collection, moved, one_month, one_month_with_birch, reading, replaced, resized,
-  retired, three_months, two_price_rises,
+  added, corrected_swap, demo_json, moved, one_month, one_month_with_birch, reading, replaced,
+  resized, retired, swap_with_group_allowance, the_demo, the_swap, three_months, two_price_rises,
+  with_periods,
 }
 
-const demo: Str = embed "../../demo/records.json"
-const collection: Str = embed "../../demo/collection.json"
-
 fn with_tool(scene: fn()) {
-  scenarios.run(main, autostart: false, files: [("demo", demo)], scene)
+  scenarios.run(main, autostart: false, files: [("demo", demo_json)], scene)
 }
 
 test "the credits are printed as a table" with scenarios {
@@ -29,7 +27,7 @@ test "the credits are printed as a table" with scenarios {
 
 test "pages outside the periods are always pointed out" with scenarios {
   with_tool(() => {
-    output = run_command("-", input: demo.replace(`"periods": 3`, `"periods": 2`)).stdout
+    output = run_command("-", input: demo_json.replace(`"periods": 3`, `"periods": 2`)).stdout
     expect output.ends_with("weren't settled:\nGroup  Black  Color\nsouth   1050    250\n")
   })
 }
@@ -38,7 +36,7 @@ test "unsettled pages are pointed out even if they're all of one kind" with scen
   with_tool(() => {
     for (black, color) in [(1, 0), (0, 1)] {
       later = `107}, {"date": "2026-04-09", "black": ` + "{507 + black}, \"color\": {107 + color}"
-      expect run_command("-", input: demo.replace("107", later)).stdout
+      expect run_command("-", input: demo_json.replace("107", later)).stdout
         .ends_with("south      {black}      {color}\n")
     }
   })
@@ -60,7 +58,7 @@ test "the JSON has the credits and both settlements" with scenarios {
 
 test "records that contradict themselves exit with 1" with scenarios {
   with_tool(() => {
-    expect run_command("-", input: demo.replace(`"by": "B"`, `"by": "Z"`)) == CommandResult {
+    expect run_command("-", input: demo_json.replace(`"by": "B"`, `"by": "Z"`)) == CommandResult {
       exit_code: 1,
       stderr: "resettle: machine Z is in the history, but isn't listed\n",
     }
@@ -79,7 +77,7 @@ test "a bad value or a misspelled field exits with 2, and is named" with scenari
       ("Birch", " ", "contracts[1].customer"),
       ("corrections", "corections", "corections"),
     ] {
-      outcome = run_command("-", input: demo.replace(good, bad))
+      outcome = run_command("-", input: demo_json.replace(good, bad))
       expect outcome.exit_code == 2 and outcome.stdout == "" and outcome.stderr.contains(field)
     }
   })
@@ -88,10 +86,10 @@ test "a bad value or a misspelled field exits with 2, and is named" with scenari
 test "--billed names the records to compare with, and a refusal says if they're at fault"
     with scenarios {
   with_tool(() => {
-    write_file("earlier", demo.replace("0.25", "0.1"))
+    write_file("earlier", demo_json.replace("0.25", "0.1"))
     expect run_command("demo --billed earlier").stdout.contains("Birch      24.60    16.50    8.10")
 
-    write_file("earlier", demo.replace(`"by": "B"`, `"by": "Z"`))
+    write_file("earlier", demo_json.replace(`"by": "B"`, `"by": "Z"`))
     expect run_command("demo --billed earlier") == CommandResult {
       exit_code: 1,
       stderr: "resettle: earlier: machine Z is in the history, but isn't listed\n",
@@ -112,7 +110,7 @@ test "every earlier file is checked, and the one at fault is named" with scenari
       ("north", "east", 1, periods.replace("north", "east")),
       ("0.25", "1.25", 2, `"corrections[0].factor": must be 0 to 1`),
     ] {
-      write_file("bad", demo.replace(good, bad))
+      write_file("bad", demo_json.replace(good, bad))
       for files in [["bad", "demo", "demo"], ["demo", "bad", "demo"], ["demo", "demo", "bad"]] {
         expect run_command("demo --billed {files.join(" --billed ")}")
           == CommandResult { exit_code, stderr: "resettle: bad: {reason}\n" }
@@ -123,7 +121,7 @@ test "every earlier file is checked, and the one at fault is named" with scenari
 
 test "a fault in the new records isn't blamed on an earlier file" with scenarios {
   with_tool(() => {
-    expect run_command("- --billed demo", input: demo.replace(`"by": "B"`, `"by": "Z"`)).stderr
+    expect run_command("- --billed demo", input: demo_json.replace(`"by": "B"`, `"by": "Z"`)).stderr
       == "resettle: machine Z is in the history, but isn't listed\n"
   })
 }
@@ -224,13 +222,11 @@ const recounted_heading = "\n\nThese machines' settled pages differ from the bil
 const unread_heading =
   "\n\nThese machines weren't read on these days, so pages may be missing or wrongly charged:\n"
 
-fn demo_records() -> Records { json.decode_strict<Records>(demo) }
-
 test "a machine whose readings were lost is pointed out, and is still refunded" with scenarios {
-  var latest = demo_records()
+  var latest = the_demo()
   latest.machines[0].readings.truncate(1)
   with_tool(() => {
-    output = output_after([demo_records()], latest)
+    output = output_after([the_demo()], latest)
     expect rows_of(output).has("Acme 5.00 0.00 5.00 0.00")
     expect rows_of(output).has("Birch 16.50 0.00 16.50 0.00")
     expect output.ends_with(
@@ -243,10 +239,10 @@ test "a machine whose readings were lost is pointed out, and is still refunded" 
 }
 
 test "a reading after the last period doesn't make a machine recounted" with scenarios {
-  var latest = demo_records()
+  var latest = the_demo()
   latest.machines[1].readings.push(reading("05-01", 907, 207))
   with_tool(() => {
-    output = output_after([demo_records()], latest)
+    output = output_after([the_demo()], latest)
     expect rows_of(output).has("Acme 5.00 5.00 0.00 0.00")
     expect rows_of(output).has("Birch 16.50 16.50 0.00 0.00")
     expect output.ends_with("weren't settled:\nGroup  Black  Color\nsouth    400    100\n")
@@ -389,16 +385,16 @@ test "the JSON always has a period's expired pages" with scenarios {
 
 test "the billed charges and the rebuilt ones both have the pages up to a collection"
     with scenarios {
-  var corrected = late_collection()
+  var corrected = swap_with_group_allowance()
   corrected.corrections = [fleet.Correction { model: "CX", factor: 0.5 }]
   with_tool(() => {
-    expect rows_of(output_after([], late_collection()))[0] == "Acme 41.00 41.00 0.00 0.00"
+    expect rows_of(output_after([], swap_with_group_allowance()))[0] == "Acme 41.00 41.00 0.00 0.00"
     expect rows_of(output_after([], corrected))[0] == "Acme 41.00 22.55 18.45 0.00"
   })
 }
 
 test "a replaced machine stays in its department when the new one moves" with scenarios {
-  var supplied = late_collection()
+  var supplied = swap_with_group_allowance()
   supplied.history.push(moved("02-01", "N", "north", "Design"))
   with_tool(() => {
     expect rows_of(output_after([], supplied))[1..]
@@ -408,7 +404,7 @@ test "a replaced machine stays in its department when the new one moves" with sc
 
 test "a machine that returns on the day it's collected is charged to its new department"
     with scenarios {
-  var supplied = late_collection()
+  var supplied = swap_with_group_allowance()
   supplied.machines[0].readings.push(reading("03-01", 0, 460))
   supplied.history.push(added("02-11", "M", "north", "Design"))
   with_tool(() => {
@@ -420,7 +416,7 @@ test "a machine that returns on the day it's collected is charged to its new dep
 }
 
 test "a collection before the replacement exits with 1, and the entry is named" with scenarios {
-  var supplied = late_collection("01-21")
+  var supplied = swap_with_group_allowance("01-21")
   supplied.machines[0].readings.truncate(2)
   with_tool(() => {
     expect run_command("-", input: json.encode(supplied)) == CommandResult {
@@ -442,7 +438,7 @@ test "an entry for a machine that awaits collection exits with 1, and is named" 
       added("02-10", "M", "north", "Design"),
       replaced("02-10", "N", "M"),
     ] {
-      var supplied = late_collection()
+      var supplied = swap_with_group_allowance()
       supplied.history.push(change)
       expect run_command("-", input: json.encode(supplied))
         == CommandResult { exit_code: 1, stderr: "resettle: {reason}\n" }
@@ -451,21 +447,15 @@ test "an entry for a machine that awaits collection exits with 1, and is named" 
 }
 
 test "a collection that's recorded late recounts the old machine" with scenarios {
-  var earlier = late_collection(none)
+  var earlier = swap_with_group_allowance(none)
   earlier.machines[0].readings.truncate(2)
   with_tool(() => {
-    output = output_after([earlier], late_collection())
+    output = output_after([earlier], swap_with_group_allowance())
     expect rows_of(output)[0] == "Acme 21.00 41.00 0.00 20.00"
     expect output.ends_with(
       recounted_heading + "Machine  Billed  Rebuilt\nM           210      410\n"
     )
   })
-}
-
-fn the_swap() -> Records { json.decode_strict<Records>(collection) }
-
-fn corrected_swap() -> Records {
-  Records { ..the_swap(), corrections: [fleet.Correction { model: "CX", factor: 0.5 }] }
 }
 
 // Each customer's Billed, Rebuilt and Credit, and then each of the JSON's lists that isn't empty.
@@ -517,19 +507,19 @@ test "neither a correction nor a move within the group shifts a machine" with sc
 }
 
 test "a lost middle reading shifts pages between periods" with scenarios {
-  var latest = demo_records()
+  var latest = the_demo()
   _ = latest.machines[0].readings.remove(1)
   with_tool(() => {
-    expect findings([demo_records()], latest)
+    expect findings([the_demo()], latest)
       == ["Acme 5.00 13.60 0.00", "Birch 16.50 6.40 10.10", `shifted [{"serial":"A","pages":403}]`]
   })
 }
 
 test "a lost move shifts the machine's pages and its replacement's" with scenarios {
-  var latest = demo_records()
+  var latest = the_demo()
   latest.history.retain(change => change is not :moved(_))
   with_tool(() => {
-    expect findings([demo_records()], latest) == [
+    expect findings([the_demo()], latest) == [
       "Acme 5.00 20.00 0.00",
       "Birch 16.50 0.00 16.50",
       `shifted [{"serial":"A","pages":2100},{"serial":"B","pages":600}]`,
@@ -553,11 +543,6 @@ test "a respelled customer is still refunded, and their group is reassigned" wit
     expect findings([the_swap()], respelled(the_swap()))
       == ["ACME 0.00 41.00 0.00", "Acme 41.00 0.00 41.00", north_reassigned]
   })
-}
-
-fn with_periods(periods: fleet.Positive, take supplied: Records) -> Records {
-  for edit terms in supplied.contracts { terms.periods = periods }
-  supplied
 }
 
 fn january() -> Records { with_periods(1, corrected_swap()) }
@@ -584,7 +569,7 @@ test "a running contract is credited only what its earlier resettlements weren't
 test "added periods were invoiced with no correction, even to the pages carried into them"
     with scenarios {
   with_tool(() => {
-    expect findings([with_periods(1, demo_records())], demo_records())
+    expect findings([with_periods(1, the_demo())], the_demo())
       == ["Acme 10.00 5.00 5.00", "Birch 30.00 16.50 13.50"]
   })
 }
