@@ -1,20 +1,16 @@
+import ./src/findings { departments, figures, paid_under }
 import ./src/samples {
   added, monthly_contract, moved, one_month, one_month_with_birch, reading, three_months,
   untidy_demo,
 }
 
-fn summary(resettlement: Resettlement) -> List<Text> {
-  resettlement.credits.map(owed => {
-    departments = owed.departments.map(line => "{line.department} {line.credit}")
-    "{owed.customer} {owed.credit}: {departments.join(", ")}"
-  })
-}
-
 // Acme had 100 extra color pages in February, and 50 carried forward now cover half of them. Birch
 // has 150 fewer extra color pages, and 150 more black ones.
 test "each customer is credited for the time that they had the faulty machine" {
-  expect summary(resettle(untidy_demo()))
-    == ["Acme 5.00: Design 5.00, Sales 0.00", "Birch 13.50: Legal 13.50"]
+  outcome = resettle(untidy_demo())
+  expect figures(outcome) == ["Acme 10.00 5.00 5.00", "Birch 30.00 16.50 13.50"]
+  expect departments(outcome)
+    == ["Acme Design 10.00 5.00 5.00", "Acme Sales 0.00 0.00 0.00", "Birch Legal 30.00 16.50 13.50"]
 }
 
 test "without a correction there's nothing to credit" {
@@ -47,19 +43,23 @@ fn with_color_allowance(pages: Size) -> Records {
 }
 
 test "a correction that would raise the bill gives a shortfall, and no negative credit" {
-  resettlement = resettle(with_color_allowance(200))
-  expect summary(resettlement) == ["Acme 0.00: Legal 0.00, Sales 0.00"]
-  expect resettlement.credits[0].shortfall == 1
+  outcome = resettle(with_color_allowance(200))
+  expect figures(outcome) == ["Acme 0.00 1.00 0.00 short 1.00"]
+  expect departments(outcome) == ["Acme Legal 0.00 0.90 0.00", "Acme Sales 0.00 0.10 0.00"]
 }
 
 test "one department's share can rise while the customer's total falls" {
-  expect summary(resettle(with_color_allowance(100))) == ["Acme 9.00: Legal -0.90, Sales 9.90"]
+  outcome = resettle(with_color_allowance(100))
+  expect figures(outcome) == ["Acme 10.00 1.00 9.00"]
+  expect departments(outcome) == ["Acme Legal 0.00 0.90 -0.90", "Acme Sales 10.00 0.10 9.90"]
 }
 
 test "a revised factor credits only what wasn't credited before" {
   revised = Records { ..untidy_demo(), corrections: [Correction { model: "CX", factor: 0.3 }] }
-  expect summary(compare(settle(untidy_demo()), settle(revised)))
-    == ["Acme 1.00: Design 1.00, Sales 0.00", "Birch 2.70: Legal 2.70"]
+  outcome = compare(settle(untidy_demo()), settle(revised))
+  expect figures(outcome) == ["Acme 5.00 4.00 1.00", "Birch 16.50 13.80 2.70"]
+  expect departments(outcome)
+    == ["Acme Design 5.00 4.00 1.00", "Acme Sales 0.00 0.00 0.00", "Birch Legal 16.50 13.80 2.70"]
 }
 
 // Acme was billed for 300 extra color pages in February, and had only 100. Birch was billed
@@ -74,10 +74,15 @@ test "a move that was recorded late takes its pages off the old customer's bill"
 test "a group that was billed to the wrong customer is refunded, and is the right one's shortfall" {
   var latest = untidy_demo()
   latest.contracts[0].customer = "Cedar"
-  resettlement = compare(settle(untidy_demo()), settle(latest))
-  expect summary(resettlement)
-    == ["Acme 0.00: Design 0.00, Sales 0.00", "Birch 16.50: Legal 16.50", "Cedar 0.00: Legal 0.00"]
-  expect resettlement.credits.map(owed => owed.shortfall) == [0, 0, 16.5]
+  outcome = compare(settle(untidy_demo()), settle(latest))
+  expect figures(outcome)
+    == ["Acme 5.00 5.00 0.00", "Birch 16.50 0.00 16.50", "Cedar 0.00 16.50 0.00 short 16.50"]
+  expect departments(outcome) == [
+    "Acme Design 5.00 5.00 0.00",
+    "Acme Sales 0.00 0.00 0.00",
+    "Birch Legal 16.50 0.00 16.50",
+    "Cedar Legal 0.00 16.50 0.00",
+  ]
 }
 
 // Acme paid nothing. A correction gave it a shortfall of 1.00, and is now withdrawn.
@@ -191,30 +196,31 @@ test "a group can't be added or dropped between resettlements" {
 expect EarlierRefusal { position: 2, cause: :too_large }.text()
   == "in set 2 of the earlier records, a total of pages or cents doesn't fit in 64 bits"
 
-fn figures(resettlement: Resettlement) -> List<Text> {
-  resettlement.credits.map(
-    owed => "{owed.customer} {owed.billed} {owed.rebuilt} {owed.credit} under {owed.paid_under}"
-  )
-}
-
 // The correction takes north from 10.00 to 1.50, and south from 0.00 to 0.75.
 test "a customer's groups are added up before the lowest settlement is chosen" {
   var earlier = one_month_with_birch(0.75)
   earlier.contracts[1].customer = "Acme"
   latest = Records { ..earlier, corrections: [Correction { model: "CX", factor: 0.5 }] }
-  expect figures(resettle_after([earlier], latest)) == ["Acme 2.25 1.50 0.75 under 1"]
+  outcome = resettle_after([earlier], latest)
+  expect figures(outcome) == ["Acme 2.25 1.50 0.75"] and paid_under(outcome) == [1]
 }
 
 test "a customer who has once had no group has paid nothing" {
   acme = one_month(0.25)
   var cedar = copy acme
   cedar.contracts[0].customer = "Cedar"
-  expect figures(resettle_after([acme, acme], cedar))
-    == ["Acme 5.50 0.00 5.50 under 2", "Cedar 0.00 5.50 0.00 under 2"]
-  expect figures(resettle_after([acme, cedar, acme], acme))
-    == ["Acme 0.00 5.50 0.00 under 2", "Cedar 0.00 0.00 0.00 under 3"]
-  expect figures(resettle_after([acme, acme, cedar], cedar))
-    == ["Acme 0.00 0.00 0.00 under 3", "Cedar 0.00 5.50 0.00 under 2"]
+
+  leaves = resettle_after([acme, acme], cedar)
+  expect figures(leaves) == ["Acme 5.50 0.00 5.50", "Cedar 0.00 5.50 0.00 short 5.50"]
+  expect paid_under(leaves) == [2, 2]
+
+  comes_back = resettle_after([acme, cedar, acme], acme)
+  expect figures(comes_back) == ["Acme 0.00 5.50 0.00 short 5.50", "Cedar 0.00 0.00 0.00"]
+  expect paid_under(comes_back) == [2, 3]
+
+  stays_away = resettle_after([acme, acme, cedar], cedar)
+  expect figures(stays_away) == ["Acme 0.00 0.00 0.00", "Cedar 0.00 5.50 0.00 short 5.50"]
+  expect paid_under(stays_away) == [3, 2]
 }
 
 test "a customer's total that's too large is blamed on the records that have it" {
@@ -240,7 +246,8 @@ test "a resettlement that was saved by an older version still opens" {
   saved = `{"credits":[{"customer":"Acme","billed":0.00,"rebuilt":0.00,"credit":0.00,`
     + `"shortfall":0.00,"departments":[]}],"billed":{"groups":[],"machines":[]},`
     + `"rebuilt":{"groups":[],"machines":[]}}`
-  expect figures(json.decode_strict<Resettlement>(saved)) == ["Acme 0.00 0.00 0.00 under 0"]
+  opened = json.decode_strict<Resettlement>(saved)
+  expect figures(opened) == ["Acme 0.00 0.00 0.00"] and paid_under(opened) == [0]
 }
 
 test "a period's pages that were saved before any could expire still open" {
@@ -316,7 +323,7 @@ fn expired_color(settled: Settlement) -> List<Int> {
 test "without carry_periods, nothing expires" {
   outcome = resettle(three_months([20, 30, 250]))
   expect expired_color(outcome.rebuilt) == [0, 0, 0]
-  expect figures(outcome) == ["Acme 0.00 0.00 0.00 under 0"]
+  expect figures(outcome) == ["Acme 0.00 0.00 0.00"] and paid_under(outcome) == [0]
 }
 
 test "pages that a correction gives back expire as if they had never been used" {
@@ -324,16 +331,19 @@ test "pages that a correction gives back expire as if they had never been used" 
   supplied.corrections = [Correction { model: "CX", factor: 0.5, until: samples.date("02-01") }]
   supplied.contracts[0].carry_periods = 0
   expect expired_color(settle(supplied)) == [50, 0, 0]
-  expect figures(resettle(supplied)) == ["Acme 10.00 10.00 0.00 under 0"]
+  expect figures(resettle(supplied)) == ["Acme 10.00 10.00 0.00"]
+  expect paid_under(resettle(supplied)) == [0]
 
   supplied.contracts[0].carry_periods = 1
   expect expired_color(settle(supplied)) == [0, 0, 0]
-  expect figures(resettle(supplied)) == ["Acme 10.00 5.00 5.00 under 0"]
+  expect figures(resettle(supplied)) == ["Acme 10.00 5.00 5.00"]
+  expect paid_under(resettle(supplied)) == [0]
 }
 
 test "the original invoices follow the first file's terms, and not the new ones" {
   latest = three_months([20, 30, 250])
   var earlier = copy latest
   earlier.contracts[0].carry_periods = 0
-  expect figures(resettle_after([earlier], latest)) == ["Acme 15.00 0.00 15.00 under 1"]
+  outcome = resettle_after([earlier], latest)
+  expect figures(outcome) == ["Acme 15.00 0.00 15.00"] and paid_under(outcome) == [1]
 }
