@@ -1,7 +1,7 @@
-import ./src/findings { departments, figures, paid_under }
+import ./src/findings { departments, figures, paid_under, pointed_out }
 import ./src/samples {
-  added, monthly_contract, moved, one_month, one_month_with_birch, reading, three_months,
-  untidy_demo,
+  added, corrected_swap, date, the_demo, with_periods, monthly_contract, moved, one_month,
+  one_month_with_birch, reading, three_months, untidy_demo,
 }
 
 // Acme had 100 extra color pages in February, and 50 carried forward now cover half of them. Birch
@@ -52,6 +52,38 @@ test "one department's share can rise while the customer's total falls" {
   outcome = resettle(with_color_allowance(100))
   expect figures(outcome) == ["Acme 10.00 1.00 9.00"]
   expect departments(outcome) == ["Acme Legal 0.00 0.90 -0.90", "Acme Sales 10.00 0.10 9.90"]
+}
+
+// Acme's credit in the corrected swap, if N is of this model and CX was fixed on this day.
+fn credit_in_swap(model: Name, fixed: Text? = none) -> Money {
+  var supplied = corrected_swap()
+  supplied.machines[1].model = model
+  supplied.corrections[0].until = fixed.map(day => Date.read(day) else panic("it's a date"))
+  outcome = resettle(supplied)
+  expect pointed_out(outcome) == []
+  outcome.credits[0].credit
+}
+
+test "models are compared exactly" {
+  expect credit_in_swap("CX") == 26.95
+  expect credit_in_swap("cx") == 18.45
+}
+
+test "a fix has one date for a whole model" {
+  expect credit_in_swap("CX", fixed: "2026-02-11") == 23.13
+  expect credit_in_swap("DX", fixed: "2026-02-11") == 18.45
+}
+
+test "a correction whose dates miss every period is accepted, and credits nothing" {
+  expect credit_in_swap(each("CX", "DX"), fixed: "2025-02-11") == 0
+}
+
+test "a contract has no opening balance, so a later start loses the pages that were carried" {
+  var supplied = with_periods(2, the_demo())
+  for edit terms in supplied.contracts { terms.start = date("02-01") }
+  outcome = resettle(supplied)
+  expect figures(outcome) == ["Acme 10.00 10.00 0.00", "Birch 30.00 16.50 13.50"]
+  expect outcome.rebuilt.groups[0].unsettled == Pages { black: 550, color: 250 }
 }
 
 test "a revised factor credits only what wasn't credited before" {
@@ -183,6 +215,20 @@ test "records with fewer periods are refused unless they come first" {
   }
 }
 
+// South's contract is listed first, and north's statement is.
+test "of several groups at fault, lost periods name the first listed, and others the first by name" {
+  (shorter, whole) = (with_periods(2, untidy_demo()), the_demo())
+  expect resettle_after([whole, shorter], whole) fails EarlierRefusal {
+    position: 2,
+    cause: :lost_periods("south"),
+  }
+
+  expect resettle_after([untidy_demo()], shorter) fails EarlierRefusal {
+    position: 1,
+    cause: :different_periods("north"),
+  }
+}
+
 test "a group can't be added or dropped between resettlements" {
   var wider = untidy_demo()
   wider.contracts.push(monthly_contract("east", "Acme", 1))
@@ -221,6 +267,17 @@ test "a customer who has once had no group has paid nothing" {
   stays_away = resettle_after([acme, acme, cedar], cedar)
   expect figures(stays_away) == ["Acme 0.00 0.00 0.00", "Cedar 0.00 5.50 0.00 short 5.50"]
   expect paid_under(stays_away) == [3, 2]
+}
+
+test "one group can gain periods while another doesn't" {
+  (group, acme, birch) = each(
+    (0, "Acme 10.00 5.00 5.00", "Birch 16.50 16.50 0.00"),
+    (1, "Acme 5.00 5.00 0.00", "Birch 30.00 16.50 13.50"),
+  )
+  var earlier = the_demo()
+  earlier.contracts[group].periods = 1
+  outcome = resettle_after([earlier], the_demo())
+  expect figures(outcome) == [acme, birch] and pointed_out(outcome) == []
 }
 
 test "a customer's total that's too large is blamed on the records that have it" {
@@ -328,7 +385,7 @@ test "without carry_periods, nothing expires" {
 
 test "pages that a correction gives back expire as if they had never been used" {
   var supplied = three_months([100, 100, 200])
-  supplied.corrections = [Correction { model: "CX", factor: 0.5, until: samples.date("02-01") }]
+  supplied.corrections = [Correction { model: "CX", factor: 0.5, until: date("02-01") }]
   supplied.contracts[0].carry_periods = 0
   expect expired_color(settle(supplied)) == [50, 0, 0]
   expect figures(resettle(supplied)) == ["Acme 10.00 10.00 0.00"]

@@ -1,13 +1,17 @@
 // These tests run the real main on a simulated machine.
 import server/scenarios { CommandResult, run_command, start_command, write_file }
 import ../samples {
-  added, corrected_swap, demo_json, moved, one_month, one_month_with_birch, reading, replaced,
+  added, corrected_swap, date, demo_json, moved, one_month, one_month_with_birch, reading, replaced,
   resized, retired, swap_with_group_allowance, the_demo, the_swap, three_months, two_price_rises,
   with_periods,
 }
 
 fn with_tool(scene: fn()) {
   scenarios.run(main, autostart: false, files: [("demo", demo_json)], scene)
+}
+
+fn refused(message: Str) -> CommandResult {
+  CommandResult { exit_code: 1, stderr: "resettle: {message}\n" }
 }
 
 test "the credits are printed as a table" with scenarios {
@@ -56,11 +60,52 @@ test "the JSON has the credits and both settlements" with scenarios {
   })
 }
 
+test "--detail lists a machine that was never read, which changes no credit" with scenarios {
+  var supplied = the_demo()
+  supplied.machines.push(fleet.Machine { serial: "S", model: "DX", readings: [] })
+  with_tool(() => {
+    expect output_after([], supplied) == output_after([], the_demo())
+    expect rows_of(output_after([], supplied, " --detail")).last() == "S never 0 0 0"
+  })
+}
+
+test "empty records print only the heading of the credits" with scenarios {
+  with_tool(() => {
+    expect run_command("-", input: `{"contracts": [], "machines": [], "history": []}`)
+      == CommandResult { stdout: "Customer  Billed  Rebuilt  Credit  Shortfall\n" }
+  })
+}
+
+test "--detail adds nothing to the JSON" with scenarios {
+  with_tool(() => {
+    expect output_after([], the_demo(), " --json --detail")
+      == output_after([], the_demo(), " --json")
+  })
+}
+
 test "records that contradict themselves exit with 1" with scenarios {
   with_tool(() => {
     expect run_command("-", input: demo_json.replace(`"by": "B"`, `"by": "Z"`)) == CommandResult {
       exit_code: 1,
       stderr: "resettle: machine Z is in the history, but isn't listed\n",
+    }
+  })
+}
+
+test "a refused reading exits with 1, and its machine and date are named" with scenarios {
+  var unopened = the_demo(), conflicting = the_demo(), lower = the_demo(), idle = the_demo()
+  _ = unopened.machines[1].readings.remove(0)
+  conflicting.machines[0].readings.push(reading("02-01", 501, 200))
+  lower.machines[0].readings[2].color = 100
+  idle.machines[2].readings.push(reading("04-01", 0, 301))
+  with_tool(() => {
+    for (supplied, reason) in [
+      (unopened, "B needs a reading on or before 2026-03-16, when it enters service"),
+      (conflicting, "A has different readings for 2026-02-01"),
+      (lower, "A has a lower count on 2026-03-01 than before"),
+      (idle, "C shows new pages on 2026-04-01, with no day in service since its last reading"),
+    ] {
+      expect run_command("-", input: json.encode(supplied)) == refused("machine {reason}")
     }
   })
 }
@@ -123,6 +168,30 @@ test "a fault in the new records isn't blamed on an earlier file" with scenarios
   with_tool(() => {
     expect run_command("- --billed demo", input: demo_json.replace(`"by": "B"`, `"by": "Z"`)).stderr
       == "resettle: machine Z is in the history, but isn't listed\n"
+  })
+}
+
+test "the new records are refused first, and then the oldest earlier file that's at fault"
+    with scenarios {
+  with_tool(() => {
+    write_file("one", demo_json.replace(`"by": "B"`, `"by": "Z"`))
+    write_file("two", demo_json.replace(`"color": 600`, `"color": 100`))
+    write_file("new", demo_json.replace(`"CX", "factor"`, `"cx", "factor"`))
+    expect run_command("new --billed one") == refused("model cx has a correction, but no machines")
+    expect run_command("demo --billed one --billed two")
+      == refused("one: machine Z is in the history, but isn't listed")
+  })
+}
+
+test "a file whose periods are both different and fewer is refused for the first" with scenarios {
+  var shorter = with_periods(1, the_demo())
+  shorter.contracts[0].start = date("01-02")
+  with_tool(() => {
+    write_file("one", json.encode(with_periods(2, the_demo())))
+    write_file("two", json.encode(shorter))
+    expect run_command("demo --billed one --billed two") == refused(
+      "two: group north must have the same periods in the billed records and the new ones"
+    )
   })
 }
 
