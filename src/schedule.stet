@@ -160,17 +160,3 @@ pub fn Schedule.page_days(self, kind: Kind, days: Span) -> i128 {
 
   page_days
 }
-
-// Amendments never reach back. Contracts that differ only in those dated after a day have the same
-// terms on that day.
-pub proof fn later_amendments_change_nothing(contract: Contract, amended: Contract, day: Day) {
-  require amended == Contract { ..contract, amendments: amended.amendments }
-  require has_valid_amendments(contract)
-  require every amendment: Amendment {
-    day < amendment.date.day_number()
-      or contract.amendments.has(amendment) == amended.amendments.has(amendment)
-  }
-
-  claim price_in_force(amended, day) == price_in_force(contract, day)
-  claim allowance_in_force(amended, day) == allowance_in_force(contract, day)
-}

@@ -72,3 +72,17 @@ proof fn steady_days_add_up(
     steady_days_add_up(contract, kind, start, from, until - 1, monthly)
   }
 }
+
+// Amendments never reach back. Contracts that differ only in those dated after a day have the same
+// terms on that day.
+pub proof fn later_amendments_change_nothing(contract: Contract, amended: Contract, day: Day) {
+  require amended == Contract { ..contract, amendments: amended.amendments }
+  require has_valid_amendments(contract)
+  require every amendment: Amendment {
+    day < amendment.date.day_number()
+      or contract.amendments.has(amendment) == amended.amendments.has(amendment)
+  }
+
+  claim price_in_force(amended, day) == price_in_force(contract, day)
+  claim allowance_in_force(amended, day) == allowance_in_force(contract, day)
+}
