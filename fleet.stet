@@ -10,9 +10,10 @@ import ./src/credit
 import ./src/history
 import ./src/invoice
 import ./src/ledger
-import ./src/names { in_either }
 import ./src/pages
-import ./src/payment { each_with, Payments, Round, settlements_after, statements_for }
+import ./src/payment {
+  billings_after, credits_each_customer, credits_since, each_with, Payments, Round,
+}
 import ./src/pool
 import ./src/reassignment
 import ./src/records
@@ -75,48 +76,6 @@ pub data Resettlement is Json {
   shifted: List<Shift> = [],
   reassigned: List<Reassignment> = [],
   unread: List<Unread> = [],
-}
-
-spec fn covers(credits: [Credit], statements: [Statement]) -> Bool {
-  every statement in statements {
-    any owed in credits { owed.customer == statement.customer }
-  }
-}
-
-// Each customer on either side has one credit, which comes from their own groups and no others.
-spec fn credits_each_customer(credits: [Credit], billed: Settlement, rebuilt: Settlement) -> Bool {
-  credits.all_distinct(owed => owed.customer)
-    and covers(credits, billed.groups)
-    and covers(credits, rebuilt.groups)
-    and every owed in credits {
-      owed.is_between(
-        statements_for(owed.customer, billed.groups),
-        statements_for(owed.customer, rebuilt.groups),
-      )
-    }
-}
-
-// Each customer in any of the settlements has one credit, for the fall from what they had paid.
-spec fn credits_since(credits: [Credit], earlier: [List<Statement>], rebuilt: Settlement) -> Bool {
-  credits.all_distinct(owed => owed.customer)
-    and (every settled in earlier { covers(credits, settled) })
-    and covers(credits, rebuilt.groups)
-    and every owed in credits {
-      payment.is_since(owed, earlier, statements_for(owed.customer, rebuilt.groups))
-    }
-}
-
-fn credits_between(payments: Payments, rebuilt: Settlement) -> List<Credit> {
-  claim if succeeds { credits_since(result, payments.settlements, rebuilt) }
-
-  after = rebuilt.groups.group_by(statement => statement.customer)
-  prove every name: Text {
-    identical(after.get(name) else [], statements_for(name, rebuilt.groups))
-  }
-
-  customers = in_either(payments.customers(), after.keys())
-  prove every statement in rebuilt.groups { customers.has(statement.customer) }
-  customers.map(customer => payments.credit_for(customer, after.get(customer) else []))
 }
 
 // Rebuilds each group's allowance, usage and charges from one set of records.
@@ -237,7 +196,7 @@ pub fn compare(take billed: Settlement, take rebuilt: Settlement) -> Resettlemen
   }
 
   check_same_periods(billed, rebuilt)
-  Resettlement { credits: credits_between(Payments(billed.groups), rebuilt), billed, rebuilt }
+  Resettlement { credits: Payments(billed.groups).credits(rebuilt), billed, rebuilt }
 }
 
 spec fn Resettlement.has_unread_of(self, latest: Records) -> Bool {
@@ -302,7 +261,7 @@ spec fn Resettlement.comes_after(self, past: Past, earlier: [Records], latest: R
     and are_rounds_of(past.rounds, earlier, @rebuilt)
     and invoice.are_added(past.added, last_contracts(earlier), latest)
     and identical(@billed, past.rounds[earlier.size - 1].settled)
-    and credits_since(@credits, each_with(settlements_after(past.rounds), past.added), @rebuilt)
+    and credits_since(@credits, each_with(billings_after(past.rounds), past.added), @rebuilt)
 }
 
 spec fn is_outcome_of(outcome: Outcome, supplied: Records, compared: Extent) -> Bool {
@@ -333,12 +292,12 @@ fn replay(
 ) -> Outcome {
   require at < earlier.size
   proved require are_rounds_of(rounds, earlier, rebuilt) and rounds.size == at
-  proved require identical(payments.settlements, settlements_after(rounds))
+  proved require identical(payments.billings, billings_after(rounds))
   claim if succeeds {
     are_rounds_of(rounds, earlier, rebuilt) and rounds.size == at + 1
   }
 
-  claim if succeeds { identical(payments.settlements, settlements_after(rounds)) }
+  claim if succeeds { identical(payments.billings, billings_after(rounds)) }
   claim if succeeds { identical(rounds[at].settled, result.settlement) }
   claim if succeeds { is_outcome_of(result, earlier[at], compared) }
 
@@ -394,7 +353,7 @@ pub fn resettle_after(earlier: [Records], latest: Records) -> Resettlement
   added = invoice.added_by(latest, last_contracts(earlier))
   payments.add_invoices(added)
   resettlement = Resettlement {
-    credits: credits_between(payments, rebuilt),
+    credits: payments.credits(rebuilt),
     recounted: recount.recounted(pages_before, pages_now),
     shifted: recount.shifted(pages_before, pages_now),
     reassigned: reassignment.reassigned(billed.groups, rebuilt.groups),
