@@ -20,6 +20,7 @@ import ./src/records
 import ./src/recount
 import ./src/refusal
 import ./src/settlement { Outcome }
+import ./src/shift
 import ./src/unread
 
 // What a caller supplies.
@@ -41,7 +42,7 @@ pub type Correction = records.Correction
 pub type Credit = credit.Credit
 pub type DepartmentCredit = credit.DepartmentCredit
 pub type Recount = recount.Recount
-pub type Shift = recount.Shift
+pub type Shift = shift.Shift
 pub type Reassignment = reassignment.Reassignment
 pub type Unread = unread.Unread
 pub type Settlement = settlement.Settlement
@@ -276,7 +277,7 @@ spec fn Resettlement.recounts(self, last: Records, latest: Records) -> Bool {
       and identical(before.settlement, @billed)
       and identical(now.settlement, @rebuilt)
       and recount.are_recounts(@recounted, before.settled_pages, now.settled_pages)
-      and recount.are_shifts(@shifted, before.settled_pages, now.settled_pages)
+      and shift.are_shifts(@shifted, before.settled_pages, now.settled_pages)
   }
 }
 
@@ -355,7 +356,7 @@ pub fn resettle_after(earlier: [Records], latest: Records) -> Resettlement
   resettlement = Resettlement {
     credits: payments.credits(rebuilt),
     recounted: recount.recounted(pages_before, pages_now),
-    shifted: recount.shifted(pages_before, pages_now),
+    shifted: shift.shifted(pages_before, pages_now),
     reassigned: reassignment.reassigned(billed.groups, rebuilt.groups),
     unread: missed,
     billed,

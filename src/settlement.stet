@@ -5,11 +5,11 @@ import time { Date }
 import ./calendar { are_in_order, Day, end_of_time, Span, start_of_time }
 import ./contract { are_periods_of, Extent, is_allowance, is_in_period, periods_of }
 import ./correction { Fault, faults_of, is_factor_on }
+import ./counts { Counts, Place }
 import ./history { allowance_days, posting_on, Stint }
 import ./ledger { Ledger, Statement }
-import ./pages { Kind, no_pages, Pages }
+import ./pages { Kind, Pages }
 import ./records { Change, Contract, Correction, Machine, Records }
-import ./recount { Counts, Place }
 import ./refusal { Refusal }
 import ./unread { missed_readings, Unread }
 import ./usage { Run }

@@ -159,7 +159,7 @@ spec fn are_settled_in(
     })
   })
     and every place: Place, kind: Kind {
-      settled.count_at(place, kind) == runs.sum(run => if is_at(run, place, contracts, compared) {
+      settled.pages_at(place, kind) == runs.sum(run => if is_at(run, place, contracts, compared) {
         run.counted.of_kind(kind)
       } else {
         0
