@@ -200,15 +200,6 @@ pub fn compare(take billed: Settlement, take rebuilt: Settlement) -> Resettlemen
   Resettlement { credits: Payments(billed.groups).credits(rebuilt), billed, rebuilt }
 }
 
-spec fn Resettlement.has_unread_of(self, latest: Records) -> Bool {
-  settlement.are_unread(
-    @unread,
-    latest.machines,
-    latest.contracts,
-    history.in_date_order(latest.history),
-  )
-}
-
 // Credits customers who were billed by these records, but without the corrections, and points out
 // the machines that are unread.
 pub fn resettle(latest: Records) -> Resettlement fails Refusal {
@@ -222,11 +213,11 @@ pub fn resettle(latest: Records) -> Resettlement fails Refusal {
     credits_each_customer(result.credits, result.billed, result.rebuilt)
   }
 
-  claim if succeeds { result.has_unread_of(latest) }
+  claim if succeeds { unread.are_unread(result.unread, latest) }
 
   billed = settle(Records { ..latest, corrections: [] })
-  Outcome { settlement: rebuilt, unread: missed, .. } = settlement.rebuild(latest)
-  Resettlement { ..compare(billed, rebuilt), unread: missed }
+  rebuilt = settle(latest)
+  Resettlement { ..compare(billed, rebuilt), unread: unread.machines_in(latest) }
 }
 
 spec fn is_settlement_of(settled: Settlement, supplied: Records) -> Bool {
@@ -323,7 +314,7 @@ fn replay(
 pub fn resettle_after(earlier: [Records], latest: Records) -> Resettlement
     fails Refusal | EarlierRefusal {
   claim if succeeds { is_settlement_of(result.rebuilt, latest) }
-  claim if succeeds { result.has_unread_of(latest) }
+  claim if succeeds { unread.are_unread(result.unread, latest) }
   claim if succeeds and earlier.size > 0 {
     any past: Past { result.comes_after(past, earlier, latest) }
   }
@@ -342,8 +333,7 @@ pub fn resettle_after(earlier: [Records], latest: Records) -> Resettlement
 
   last = earlier.size - 1
   compared = extent_of(earlier[last].contracts)
-  Outcome { settlement: rebuilt, settled_pages: pages_now, unread: missed } =
-    settlement.rebuild(latest, compared)
+  Outcome { settlement: rebuilt, settled_pages: pages_now } = settlement.rebuild(latest, compared)
 
   // Settlements are large, so only the last is kept.
   var payments = Payments([]), rounds: ProofOnly<List<Round>> = proof_only([])
@@ -358,7 +348,7 @@ pub fn resettle_after(earlier: [Records], latest: Records) -> Resettlement
     recounted: recount.recounted(pages_before, pages_now),
     shifted: shift.shifted(pages_before, pages_now),
     reassigned: reassignment.reassigned(billed.groups, rebuilt.groups),
-    unread: missed,
+    unread: unread.machines_in(latest),
     billed,
     rebuilt,
   }

@@ -4,7 +4,7 @@ part proofs/history
 import time { Date }
 import ./calendar { Day, end_of_time, Span, start_of_time }
 import ./pages { Kind, no_pages, Pages }
-import ./records { Change, Replacement }
+import ./records { Change, Records, Replacement }
 import ./refusal { Refusal }
 
 // Where a machine serves, and what it adds to that group's allowance.
@@ -375,6 +375,9 @@ pub fn in_date_order(changes: [Change]) -> List<Change> {
 
   changes.sorted_by(change => change.date().day_number())
 }
+
+// The records' history, in the order that it takes effect.
+pub spec fn changes_in(supplied: Records) -> [Change] { in_date_order(supplied.history) }
 
 pub fn replay(changes: [Change]) -> List<Stint> {
   claim if succeeds { never_overlap(result) }

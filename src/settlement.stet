@@ -3,7 +3,9 @@ part settlement_rules, proofs/settlement
 
 import time { Date }
 import ./calendar { are_in_order, Day, end_of_time, Span, start_of_time }
-import ./contract { are_periods_of, Extent, is_allowance, is_in_period, periods_of }
+import ./contract {
+  are_periods_of, Extent, has_periods_of, is_allowance, is_in_period, periods_by_group,
+}
 import ./correction { Fault, faults_of, is_factor_on }
 import ./counts { Counts, Place }
 import ./history { allowance_days, posting_on, Stint }
@@ -11,7 +13,6 @@ import ./ledger { Ledger, Statement }
 import ./pages { Kind, Pages }
 import ./records { Change, Contract, Correction, Machine, Records }
 import ./refusal { Refusal }
-import ./unread { missed_readings, Unread }
 import ./usage { Run }
 
 // A machine's pages, from its first reading to its last.
@@ -21,7 +22,7 @@ pub data MachineTotal { serial: Text, counted: Pages, corrected: Pages, last_rea
 pub data Settlement { groups: List<Statement>, machines: List<MachineTotal> }
 
 // `settled_pages` has each machine's pages in the periods that were asked for, by serial number.
-pub data Outcome { settlement: Settlement, settled_pages: Map<Text, Counts>, unread: List<Unread> }
+pub data Outcome { settlement: Settlement, settled_pages: Map<Text, Counts> }
 
 // A name that's misspelled or repeated would silently drop pages or count them twice.
 fn check_names(records: Records, stints: [Stint]) {
@@ -103,19 +104,6 @@ fn total_for(machine: Machine, runs: [Run]) -> MachineTotal {
   }
 }
 
-fn periods_by_group(contracts: [Contract]) -> Map<Text, List<Span>> {
-  proved require contracts.all_distinct(terms => terms.group)
-  claim if succeeds { has_periods_of(result, contracts) }
-
-  Map.of(contracts, terms => (terms.group, periods_of(terms)))
-}
-
-spec fn has_periods_of(periods: Map<Text, List<Span>>, contracts: [Contract]) -> Bool {
-  every terms in contracts {
-    periods.get(terms.group) is some(spans) and are_periods_of(terms, spans)
-  }
-}
-
 // Each contract has a ledger, which holds those of the runs that were in its group.
 spec fn hold(ledgers: Map<Text, Ledger>, contracts: [Contract], runs: [Run]) -> Bool {
   ledgers.size == contracts.size and every at, entry in ledgers.entry_list() {
@@ -143,31 +131,17 @@ spec fn have_gained(before: Map<Text, Ledger>, after: Map<Text, Ledger>, runs: [
   }
 }
 
-// It's the day after the last of the runs that are in their group's periods, if any of them is.
-spec fn is_settled_until(until: Day?, runs: [Run], contracts: [Contract]) -> Bool {
-  (until is none or any run in runs {
-    run.days.until == until and is_in_term(run.days.from, run.posting.group, contracts)
-  })
-    and every run in runs {
-      if is_in_term(run.days.from, run.posting.group, contracts) {
-        until is some(day) and run.days.until <= day
-      }
-    }
-}
-
-// Returns the pages that are in the compared periods, and the day after the last settled run.
-fn post(edit ledgers: Map<Text, Ledger>, runs: [Run], compared: Extent) -> (Counts, Day?) {
+// Returns the pages that are in the compared periods.
+fn post(edit ledgers: Map<Text, Ledger>, runs: [Run], compared: Extent) -> Counts {
   spec contracts = (old ledgers).values().map(ledger => ledger.contract)
   proved require every group, ledger in ledgers { ledger.contract.group == group }
   proved require are_in_order(runs.map(run => run.days))
   claim if succeeds { have_gained(old ledgers, ledgers, runs) }
-  claim if succeeds { are_settled_in(result.0, runs, contracts, compared) }
-  claim if succeeds { is_settled_until(result.1, runs, contracts) }
+  claim if succeeds { are_settled_in(result, runs, contracts, compared) }
 
-  var settled = Counts(), settled_until: Day? = none
+  var settled = Counts()
   for at, run in runs {
     invariant are_settled_in(settled, runs[..at], contracts, compared)
-    invariant is_settled_until(settled_until, runs[..at], contracts)
 
     group = run.posting.group
     period = ledgers[group].post(run) else continue
@@ -177,11 +151,10 @@ fn post(edit ledgers: Map<Text, Ledger>, runs: [Run], compared: Extent) -> (Coun
       if is_at(run, place, contracts, compared) { place == Place { group, period } }
     }
 
-    settled_until = run.days.until
     if period < compared.periods_in(group) { settled.add(group, period, run.counted) }
   }
 
-  (settled, settled_until)
+  settled
 }
 
 fn statements(ledgers: Map<Text, Ledger>, stints: [Stint]) -> List<Statement> {
@@ -222,15 +195,6 @@ pub fn rebuild(records: Records, compared: Extent = Extent {}) -> Outcome {
     result.counts_settled_pages(records, history.in_date_order(records.history), compared)
   }
 
-  claim if succeeds {
-    are_unread(
-      result.unread,
-      records.machines,
-      records.contracts,
-      history.in_date_order(records.history),
-    )
-  }
-
   // Reclassifying never changes a machine's total.
   claim if succeeds {
     every total in result.settlement.machines {
@@ -246,7 +210,7 @@ pub fn rebuild(records: Records, compared: Extent = Extent {}) -> Outcome {
   periods = periods_by_group(records.contracts)
   faults = faults_by_model(records.corrections)
   var ledgers = open_ledgers(records.contracts, periods), machines = List<MachineTotal>()
-  var settled_pages = Map<Text, Counts>(), missed = List<Unread>()
+  var settled_pages = Map<Text, Counts>()
   stints_by_serial = stints.group_by(stint => stint.serial)
   prove every serial: Text {
     identical(stints_by_serial.get(serial) else [], stints.filter(stint => stint.serial == serial))
@@ -276,24 +240,18 @@ pub fn rebuild(records: Records, compared: Extent = Extent {}) -> Outcome {
       compared,
     )
 
-    invariant are_unread(missed, records.machines[..at], records.contracts, changes)
-
     served = stints_by_serial.get(machine.serial) else []
     own_faults = faults.get(machine.model) else []
     runs = usage.runs_of(machine, served, periods, own_faults)
     proof runs_follow_records(runs, machine, records, changes, stints, served, periods, own_faults)
     prove identical(ledgers.values().map(ledger => ledger.contract), records.contracts)
-    (counts, settled_until) = post(edit ledgers, runs, compared)
-    settled_pages[machine.serial] = counts
-    proof missed_days_are_unread(runs, settled_until, machine, records, changes)
-    missed.append(missed_readings(machine, runs.map(run => run.days), settled_until))
+    settled_pages[machine.serial] = post(edit ledgers, runs, compared)
     machines.push(total_for(machine, runs))
     spec by_machine += [runs]
   }
 
   groups = statements(ledgers, stints)
   machines.sort_by(machine => machine.serial[..])
-  missed.sort_by(listed => (listed.serial[..], listed.date))
   settled = Settlement { groups, machines }
   proof statements_follow_records(
     settled.groups,
@@ -304,5 +262,5 @@ pub fn rebuild(records: Records, compared: Extent = Extent {}) -> Outcome {
     joined(by_machine),
   )
   prove is_settled_by(settled, records, changes, Printed { by_machine })
-  Outcome { settlement: settled, settled_pages, unread: missed }
+  Outcome { settlement: settled, settled_pages }
 }

@@ -199,55 +199,3 @@ pub spec fn Outcome.counts_settled_pages(
       )
   }
 }
-
-spec fn is_in_service(day: Int, serial: Text, changes: [Change]) -> Bool {
-  start_of_time <= day < end_of_time and posting_on(changes, serial, day) is not none
-}
-
-spec fn is_in_term(day: Day, group: Text, contracts: [Contract]) -> Bool {
-  any terms in contracts {
-    terms.group == group and any number in 0..terms.periods { is_in_period(terms, number, day) }
-  }
-}
-
-spec fn is_settled_day(day: Int, serial: Text, contracts: [Contract], changes: [Change]) -> Bool {
-  start_of_time <= day < end_of_time
-    and posting_on(changes, serial, day) is some(posting)
-    and is_in_term(day, posting.group, contracts)
-}
-
-spec fn follows_last_settled_day(
-  day: Day,
-  serial: Text,
-  contracts: [Contract],
-  changes: [Change],
-) -> Bool {
-  is_settled_day(day - 1, serial, contracts, changes) and every later: Day {
-    later < day or not is_settled_day(later, serial, contracts, changes)
-  }
-}
-
-spec fn is_unread_on(day: Day, machine: Machine, contracts: [Contract], changes: [Change]) -> Bool {
-  opaque
-
-  stops_early = follows_last_settled_day(day, machine.serial, contracts, changes)
-    and unread.stop_before(day, machine.readings)
-  is_estimated = is_in_service(day - 1, machine.serial, changes)
-      != is_in_service(day, machine.serial, changes)
-    and unread.is_between_unequal(day, usage.in_date_order(machine.readings))
-  stops_early or is_estimated
-}
-
-// A machine is listed with a day exactly if it's unread on that day.
-pub spec fn are_unread(
-  listed: [Unread],
-  machines: [Machine],
-  contracts: [Contract],
-  changes: [Change],
-) -> Bool {
-  every serial: Text, day: Day {
-    unread.lists(listed, serial, day) == any machine in machines {
-      machine.serial == serial and is_unread_on(day, machine, contracts, changes)
-    }
-  }
-}

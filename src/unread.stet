@@ -1,13 +1,83 @@
-// Finds the days on which a machine should have been read, and wasn't.
+// Finds the days on which a machine should have been read, and wasn't. The rule comes first, in
+// terms of the records, and then the code.
 import time { Date }
-import ./calendar { are_in_order, Day, Span }
+import ./calendar { are_in_order, Day, end_of_time, Span, start_of_time }
+import ./contract { is_in_period, periods_by_group }
+import ./history { changes_in, posting_on, Stint }
 import ./meter
-import ./records { Machine, Reading }
+import ./records { Change, Contract, Machine, Reading, Records }
 import ./usage
 
 pub data Unread { serial: Text, date: Date }
 
-pub spec fn serves_on(day: Int, served: [Span]) -> Bool {
+spec fn is_in_service(day: Int, serial: Text, changes: [Change]) -> Bool {
+  start_of_time <= day < end_of_time and posting_on(changes, serial, day) is not none
+}
+
+spec fn is_in_term(day: Day, group: Text, contracts: [Contract]) -> Bool {
+  any terms in contracts {
+    terms.group == group and any number in 0..terms.periods { is_in_period(terms, number, day) }
+  }
+}
+
+spec fn is_settled_day(day: Int, serial: Text, contracts: [Contract], changes: [Change]) -> Bool {
+  start_of_time <= day < end_of_time
+    and posting_on(changes, serial, day) is some(posting)
+    and is_in_term(day, posting.group, contracts)
+}
+
+spec fn follows_last_settled_day(
+  day: Day,
+  serial: Text,
+  contracts: [Contract],
+  changes: [Change],
+) -> Bool {
+  is_settled_day(day - 1, serial, contracts, changes) and every later: Day {
+    later < day or not is_settled_day(later, serial, contracts, changes)
+  }
+}
+
+spec fn stop_before(day: Day, readings: [Reading]) -> Bool {
+  every reading in readings { reading.date.day_number() < day }
+}
+
+// There's no reading on that day, and the nearest ones on each side differ. They're in order.
+spec fn is_between_unequal(day: Day, readings: [Reading]) -> Bool {
+  any next in 1..readings.size {
+    (before, after) = (readings[next - 1], readings[next])
+    before.date.day_number() < day < after.date.day_number()
+      and (before.black, before.color) != (after.black, after.color)
+  }
+}
+
+// The rule. Either the machine's readings stop before its settled days do, or it enters or leaves
+// service between two readings that differ.
+spec fn is_unread_on(day: Day, machine: Machine, contracts: [Contract], changes: [Change]) -> Bool {
+  opaque
+
+  stops_early = follows_last_settled_day(day, machine.serial, contracts, changes)
+    and stop_before(day, machine.readings)
+  is_estimated = is_in_service(day - 1, machine.serial, changes)
+      != is_in_service(day, machine.serial, changes)
+    and is_between_unequal(day, usage.in_date_order(machine.readings))
+  stops_early or is_estimated
+}
+
+spec fn lists(all: [Unread], serial: Text, day: Day) -> Bool {
+  any listed in all { listed.serial == serial and listed.date.day_number() == day }
+}
+
+// A machine is listed with a day exactly if it's unread on that day.
+pub spec fn are_unread(listed: [Unread], supplied: Records) -> Bool {
+  every serial: Text, day: Day {
+    lists(listed, serial, day) == any machine in supplied.machines {
+      machine.serial == serial
+        and is_unread_on(day, machine, supplied.contracts, changes_in(supplied))
+    }
+  }
+}
+
+spec fn serves_on(day: Int, served: [Span]) -> Bool {
   any span in served { span.from <= day < span.until }
 }
 
@@ -36,15 +106,6 @@ fn entries_and_exits(served: [Span]) -> List<Day> {
   days
 }
 
-// There's no reading on that day, and the nearest ones on each side differ. They're in order.
-pub spec fn is_between_unequal(day: Day, readings: [Reading]) -> Bool {
-  any next in 1..readings.size {
-    (before, after) = (readings[next - 1], readings[next])
-    before.date.day_number() < day < after.date.day_number()
-      and (before.black, before.color) != (after.black, after.color)
-  }
-}
-
 fn is_estimated_on(day: Day, readings: [Reading]) -> Bool {
   claim if meter.is_in_date_order(readings) { result == is_between_unequal(day, readings) }
 
@@ -54,42 +115,43 @@ fn is_estimated_on(day: Day, readings: [Reading]) -> Bool {
   day < after.date.day_number() and (before.black != after.black or before.color != after.color)
 }
 
-pub spec fn lists(all: [Unread], serial: Text, day: Day) -> Bool {
-  any listed in all { listed.serial == serial and listed.date.day_number() == day }
-}
-
-pub spec fn stop_before(day: Day, readings: [Reading]) -> Bool {
-  every reading in readings { reading.date.day_number() < day }
-}
-
-pub spec fn is_missed(day: Day, machine: Machine, served: [Span], settled_until: Day?) -> Bool {
-  (settled_until == day and stop_before(day, machine.readings))
-    or (enters_or_leaves(day, served)
-      and is_between_unequal(day, usage.in_date_order(machine.readings)))
-}
-
-// `settled_until` is the day after the machine's last settled day, if it has one.
-pub fn missed_readings(machine: Machine, served: [Span], settled_until: Day?) -> List<Unread> {
-  proved require are_in_order(served) and every span in served { span.length() > 0 }
-  claim every serial: Text, day: Day {
-    lists(result, serial, day)
-      == (serial == machine.serial and is_missed(day, machine, served, settled_until))
+// The day after the last on which one of a machine's stints is in one of its group's periods.
+fn end_of_settled_days(stints: [Stint], periods: Map<Text, List<Span>>) -> Day? {
+  for stint in reverse stints {
+    for period in reverse periods[stint.posting.group] {
+      if stint.days.overlap(period) is some(settled) { return settled.until }
+    }
   }
 
+  none
+}
+
+// `stints` are this machine's, in order.
+fn unread_days(machine: Machine, stints: [Stint], periods: Map<Text, List<Span>>) -> List<Day> {
   readings = usage.in_date_order(machine.readings)
-  prove meter.is_in_date_order(readings)
+  served = stints.map(stint => stint.days).filter(span => span.length() > 0)
   var days = entries_and_exits(served).filter(day => is_estimated_on(day, readings))
 
-  if settled_until is some(day)
+  if end_of_settled_days(stints, periods) is some(day)
       and (readings.last() is not some(last) or last.date.day_number() < day) {
     days.push(day)
   }
 
-  prove every day: Day {
-    days.has(day) == is_missed(day, machine, served, settled_until)
+  days
+}
+
+// The records have been settled, so each group in their history has one contract.
+pub fn machines_in(supplied: Records) -> List<Unread> {
+  claim if succeeds { are_unread(result, supplied) }
+
+  by_serial = history.replay(supplied.history).group_by(stint => stint.serial)
+  periods = periods_by_group(supplied.contracts)
+  var listed = List<Unread>()
+  for machine in supplied.machines {
+    days = unread_days(machine, by_serial.get(machine.serial) else [], periods)
+    listed += days.map(day => Unread { serial: machine.serial, date: Date.from_day_number(day) })
   }
 
-  missed = days.map(day => Unread { serial: machine.serial, date: Date.from_day_number(day) })
-  prove every at, day in days { missed[at].date.day_number() == day }
-  missed
+  listed.sort_by(entry => (entry.serial[..], entry.date))
+  listed
 }

@@ -68,51 +68,3 @@ proof fn one_machines_stints_are_in_order(stints: [Stint], serial: Text) {
   require history.never_overlap(stints)
   claim usage.follow_each_other(stints.filter(stint => stint.serial == serial))
 }
-
-proof fn missed_days_are_unread(
-  runs: [Run],
-  settled_until: Day?,
-  machine: Machine,
-  records: Records,
-  changes: [Change],
-) {
-  require are_runs_of(runs, machine, records, changes)
-  require records.contracts.all_distinct(terms => terms.group)
-  require is_settled_until(settled_until, runs, records.contracts)
-
-  spec served = runs.map(run => run.days)
-  claim every day: Day {
-    unread.is_missed(day, machine, served, settled_until)
-      == is_unread_on(day, machine, records.contracts, changes)
-  }
-
-  prove follow_history(runs, machine, changes, records.corrections)
-  prove every day: Int {
-    unread.serves_on(day, served) == is_in_service(day, machine.serial, changes)
-  }
-
-  prove every run in runs {
-    every day: Day {
-      if run.days.has(day) {
-        is_settled_day(day, machine.serial, records.contracts, changes)
-          == is_in_term(run.days.from, run.posting.group, records.contracts)
-      }
-    }
-  } by {
-    a_run_is_settled_whole(run, records.contracts)
-  }
-
-  prove if settled_until is some(day) {
-    follows_last_settled_day(day, machine.serial, records.contracts, changes)
-  }
-}
-
-proof fn a_run_is_settled_whole(run: Run, contracts: [Contract]) {
-  require fits_a_contract(run, contracts), contracts.all_distinct(terms => terms.group)
-  claim every day: Day {
-    if run.days.has(day) {
-      is_in_term(day, run.posting.group, contracts)
-        == is_in_term(run.days.from, run.posting.group, contracts)
-    }
-  }
-}
