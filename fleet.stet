@@ -4,11 +4,11 @@ pub module
 
 import json { Json }
 import time { Date }
+import ./src/basis { Basis }
 import ./src/bill
 import ./src/contract { Extent, extent_of }
 import ./src/credit
-import ./src/history
-import ./src/invoice
+import ./src/invoice { are_invoices_of }
 import ./src/ledger
 import ./src/pages
 import ./src/payment {
@@ -19,7 +19,7 @@ import ./src/reassignment
 import ./src/records
 import ./src/recount
 import ./src/refusal
-import ./src/settlement { Outcome }
+import ./src/settlement { is_settlement_of, Outcome }
 import ./src/shift
 import ./src/unread
 
@@ -81,11 +81,9 @@ pub data Resettlement is Json {
 
 // Rebuilds each group's allowance, usage and charges from one set of records.
 pub fn settle(supplied: Records) -> Settlement fails Refusal {
-  claim if succeeds {
-    result.follows(supplied, history.in_date_order(supplied.history))
-  }
+  claim if succeeds { is_settlement_of(result, supplied) }
 
-  settlement.rebuild(supplied).settlement
+  settlement.rebuild(Basis(supplied)).settlement
 }
 
 fn days_of(statement: Statement) -> List<(Date, Date)> {
@@ -203,29 +201,18 @@ pub fn compare(take billed: Settlement, take rebuilt: Settlement) -> Resettlemen
 // Credits customers who were billed by these records, but without the corrections, and points out
 // the machines that are unread.
 pub fn resettle(latest: Records) -> Resettlement fails Refusal {
-  claim if succeeds {
-    changes = history.in_date_order(latest.history)
-    result.billed.follows(Records { ..latest, corrections: [] }, changes)
-      and result.rebuilt.follows(latest, changes)
-  }
-
+  claim if succeeds { are_invoices_of(result.billed, latest) }
+  claim if succeeds { is_settlement_of(result.rebuilt, latest) }
   claim if succeeds {
     credits_each_customer(result.credits, result.billed, result.rebuilt)
   }
 
   claim if succeeds { unread.are_unread(result.unread, latest) }
 
-  billed = settle(Records { ..latest, corrections: [] })
-  rebuilt = settle(latest)
-  Resettlement { ..compare(billed, rebuilt), unread: unread.machines_in(latest) }
-}
-
-spec fn is_settlement_of(settled: Settlement, supplied: Records) -> Bool {
-  settled.follows(supplied, history.in_date_order(supplied.history))
-}
-
-spec fn are_invoices_of(settled: Settlement, supplied: Records) -> Bool {
-  settled.follows(Records { ..supplied, corrections: [] }, history.in_date_order(supplied.history))
+  billed = invoice.invoices_of(latest)
+  basis = Basis(latest)
+  rebuilt = settlement.rebuild(basis).settlement
+  Resettlement { ..compare(billed, rebuilt), unread: unread.machines_in(basis) }
 }
 
 // The contracts of the last of these records, if there are any.
@@ -257,7 +244,7 @@ spec fn Resettlement.comes_after(self, past: Past, earlier: [Records], latest: R
 }
 
 spec fn is_outcome_of(outcome: Outcome, supplied: Records, compared: Extent) -> Bool {
-  outcome.counts_settled_pages(supplied, history.in_date_order(supplied.history), compared)
+  outcome.counts_settled_pages(supplied, compared)
 }
 
 spec fn Resettlement.recounts(self, last: Records, latest: Records) -> Bool {
@@ -297,7 +284,7 @@ fn replay(
   {
     added = invoice.added_by(earlier[at], before)
     payments.add_invoices(added)
-    billed = settlement.rebuild(earlier[at], compared)
+    billed = settlement.rebuild(Basis(earlier[at]), compared)
     check_continued(billed.settlement, rebuilt)
     invoice.check_keeps_periods(before, earlier[at].contracts)
     payments.revise(billed.settlement.groups)
@@ -332,8 +319,9 @@ pub fn resettle_after(earlier: [Records], latest: Records) -> Resettlement
   if earlier.is_empty() { return resettle(latest) }
 
   last = earlier.size - 1
+  basis = Basis(latest)
   compared = extent_of(earlier[last].contracts)
-  Outcome { settlement: rebuilt, settled_pages: pages_now } = settlement.rebuild(latest, compared)
+  Outcome { settlement: rebuilt, settled_pages: pages_now } = settlement.rebuild(basis, compared)
 
   // Settlements are large, so only the last is kept.
   var payments = Payments([]), rounds: ProofOnly<List<Round>> = proof_only([])
@@ -348,7 +336,7 @@ pub fn resettle_after(earlier: [Records], latest: Records) -> Resettlement
     recounted: recount.recounted(pages_before, pages_now),
     shifted: shift.shifted(pages_before, pages_now),
     reassigned: reassignment.reassigned(billed.groups, rebuilt.groups),
-    unread: unread.machines_in(latest),
+    unread: unread.machines_in(basis),
     billed,
     rebuilt,
   }

@@ -67,19 +67,6 @@ pub fn periods_of(contract: Contract) -> List<Span> {
   periods
 }
 
-pub spec fn has_periods_of(periods: Map<Text, List<Span>>, contracts: [Contract]) -> Bool {
-  every terms in contracts {
-    periods.get(terms.group) is some(spans) and are_periods_of(terms, spans)
-  }
-}
-
-pub fn periods_by_group(contracts: [Contract]) -> Map<Text, List<Span>> {
-  proved require contracts.all_distinct(terms => terms.group)
-  claim if succeeds { has_periods_of(result, contracts) }
-
-  Map.of(contracts, terms => (terms.group, periods_of(terms)))
-}
-
 // `page_days` is the machines' monthly allowances, added up over each day of the period.
 pub spec fn is_allowance(
   allowance: Int,

@@ -1,11 +1,23 @@
 // Finds the original invoices for the periods that a set of records is the first to have. `before`
 // is the contracts of the set before it, and is empty for the first.
+import ./basis { Basis }
 import ./contract { Extent, extent_of }
-import ./history
 import ./ledger { Statement }
 import ./records { Contract, Records }
 import ./refusal { Refusal }
-import ./settlement { Settlement }
+import ./settlement { is_settlement_of, Settlement }
+
+pub spec fn are_invoices_of(settled: Settlement, supplied: Records) -> Bool {
+  is_settlement_of(settled, Records { ..supplied, corrections: [] })
+}
+
+// Customers were first billed by the records without their corrections.
+pub fn invoices_of(supplied: Records) -> Settlement {
+  claim if succeeds { are_invoices_of(result, supplied) }
+
+  uncorrected = Records { ..supplied, corrections: [] }
+  settlement.rebuild(Basis(uncorrected)).settlement
+}
 
 // No group has fewer periods than it had. A group that's repeated is refused for that.
 pub spec fn keeps_periods(before: [Contract], contracts: [Contract]) -> Bool {
@@ -44,10 +56,7 @@ pub spec fn are_added(added: [Statement], before: [Contract], supplied: Records)
         added.size == 0
       } else {
         any invoices: Settlement {
-          invoices.follows(
-            Records { ..supplied, corrections: [] },
-            history.in_date_order(supplied.history),
-          ) and are_rest_of(added, invoices.groups, invoiced)
+          are_invoices_of(invoices, supplied) and are_rest_of(added, invoices.groups, invoiced)
         }
       }
   }
@@ -61,8 +70,7 @@ pub fn added_by(supplied: Records, before: [Contract]) -> List<Statement> {
     return []
   }
 
-  invoices = settlement.rebuild(Records { ..supplied, corrections: [] }).settlement
-  invoices.groups.map(whole => {
+  invoices_of(supplied).groups.map(whole => {
     gained = max(whole.periods.size - invoiced.periods_in(whole.group), 0)
     Statement { ..whole, periods: whole.periods.last_items(gained) }
   })

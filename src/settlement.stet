@@ -2,17 +2,14 @@
 part settlement_rules, proofs/settlement
 
 import time { Date }
-import ./calendar { are_in_order, Day, end_of_time, Span, start_of_time }
-import ./contract {
-  are_periods_of, Extent, has_periods_of, is_allowance, is_in_period, periods_by_group,
-}
-import ./correction { Fault, faults_of, is_factor_on }
+import ./basis { are_runs_of, Basis, lists_each_once }
+import ./calendar { are_in_order, Span }
+import ./contract { Extent, is_allowance, is_in_period }
 import ./counts { Counts, Place }
-import ./history { allowance_days, posting_on, Stint }
+import ./history { allowance_days, changes_in, Stint }
 import ./ledger { Ledger, Statement }
 import ./pages { Kind, Pages }
-import ./records { Change, Contract, Correction, Machine, Records }
-import ./refusal { Refusal }
+import ./records { Change, Contract, Machine, Records }
 import ./usage { Run }
 
 // A machine's pages, from its first reading to its last.
@@ -23,72 +20,6 @@ pub data Settlement { groups: List<Statement>, machines: List<MachineTotal> }
 
 // `settled_pages` has each machine's pages in the periods that were asked for, by serial number.
 pub data Outcome { settlement: Settlement, settled_pages: Map<Text, Counts> }
-
-// A name that's misspelled or repeated would silently drop pages or count them twice.
-fn check_names(records: Records, stints: [Stint]) {
-  claim if succeeds { records.contracts.all_distinct(terms => terms.group) }
-  claim if succeeds { records.machines.all_distinct(machine => machine.serial) }
-  claim if succeeds {
-    every stint in stints {
-      (any terms in records.contracts { terms.group == stint.posting.group })
-        and any machine in records.machines { machine.serial == stint.serial }
-    }
-  }
-
-  var groups = Set<Text>(), serials = Set<Text>(), models = Set<Text>()
-  for contract in records.contracts {
-    if groups.has(contract.group) { fail Refusal.repeated_group(contract.group) }
-    groups.add(contract.group)
-  }
-
-  for machine in records.machines {
-    if serials.has(machine.serial) { fail Refusal.repeated_machine(machine.serial) }
-    serials.add(machine.serial)
-    models.add(machine.model)
-  }
-
-  prove every group in groups {
-    any terms in records.contracts { terms.group == group }
-  }
-
-  prove every serial in serials {
-    any machine in records.machines { machine.serial == serial }
-  }
-
-  for stint in stints {
-    if not groups.has(stint.posting.group) { fail Refusal.unknown_group(stint.posting.group) }
-    if not serials.has(stint.serial) { fail Refusal.unknown_machine(stint.serial) }
-  }
-
-  for correction in records.corrections {
-    if not models.has(correction.model) { fail Refusal.unknown_model(correction.model) }
-  }
-}
-
-spec fn are_faults_for(faults: [Fault], corrections: [Correction]) -> Bool {
-  are_in_order(faults.map(fault => fault.days)) and every day: Day {
-    if day < end_of_time {
-      is_factor_on(corrections, day, correction.factor_on(faults, day))
-    }
-  }
-}
-
-fn faults_by_model(corrections: [Correction]) -> Map<Text, List<Fault>> {
-  claim if succeeds {
-    every model: Text {
-      are_faults_for(result.get(model) else [], corrections_for(model, corrections))
-    }
-  }
-
-  by_model = corrections.group_by(listed => listed.model)
-  prove every model: Text {
-    identical(by_model.get(model) else [], corrections_for(model, corrections))
-  }
-
-  var faults = Map<Text, List<Fault>>()
-  for model, listed in by_model { faults[model] = faults_of(model, listed) }
-  faults
-}
 
 fn total_for(machine: Machine, runs: [Run]) -> MachineTotal {
   claim if succeeds { result.serial == machine.serial and result.adds_up(runs) }
@@ -113,12 +44,10 @@ spec fn hold(ledgers: Map<Text, Ledger>, contracts: [Contract], runs: [Run]) -> 
   }
 }
 
-fn open_ledgers(contracts: [Contract], periods: Map<Text, List<Span>>) -> Map<Text, Ledger> {
-  proved require has_periods_of(periods, contracts)
-  proved require contracts.all_distinct(terms => terms.group)
-  claim hold(result, contracts, [])
+fn open_ledgers(basis: Basis) -> Map<Text, Ledger> {
+  claim hold(result, basis.records.contracts, [])
 
-  Map.of(contracts, terms => (terms.group, Ledger(terms, periods[terms.group])))
+  Map.of(basis.records.contracts, terms => (terms.group, Ledger(terms, basis.periods[terms.group])))
 }
 
 // Each ledger has gained the runs of its own group, and no others.
@@ -186,14 +115,10 @@ fn statements(ledgers: Map<Text, Ledger>, stints: [Stint]) -> List<Statement> {
 }
 
 // Each machine's pages take room, so they're kept only for the periods that will be compared.
-pub fn rebuild(records: Records, compared: Extent = Extent {}) -> Outcome {
-  claim if succeeds {
-    result.settlement.follows(records, history.in_date_order(records.history))
-  }
+pub fn rebuild(basis: Basis, compared: Extent = Extent {}) -> Outcome {
+  claim if succeeds { is_settlement_of(result.settlement, basis.records) }
 
-  claim if succeeds {
-    result.counts_settled_pages(records, history.in_date_order(records.history), compared)
-  }
+  claim if succeeds { result.counts_settled_pages(basis.records, compared) }
 
   // Reclassifying never changes a machine's total.
   claim if succeeds {
@@ -202,20 +127,10 @@ pub fn rebuild(records: Records, compared: Extent = Extent {}) -> Outcome {
     }
   }
 
-  stints = history.replay(records.history)
-  spec changes = history.in_date_order(records.history)
-  check_names(records, stints)
-  prove lists_each_once(records.machines, changes)
-
-  periods = periods_by_group(records.contracts)
-  faults = faults_by_model(records.corrections)
-  var ledgers = open_ledgers(records.contracts, periods), machines = List<MachineTotal>()
+  records = basis.records
+  spec changes = changes_in(records)
+  var ledgers = open_ledgers(basis), machines = List<MachineTotal>()
   var settled_pages = Map<Text, Counts>()
-  stints_by_serial = stints.group_by(stint => stint.serial)
-  prove every serial: Text {
-    identical(stints_by_serial.get(serial) else [], stints.filter(stint => stint.serial == serial))
-  }
-
   spec var by_machine: List<List<Run>> = []
   for at, machine in records.machines {
     invariant hold(ledgers, records.contracts, joined(by_machine))
@@ -240,23 +155,20 @@ pub fn rebuild(records: Records, compared: Extent = Extent {}) -> Outcome {
       compared,
     )
 
-    served = stints_by_serial.get(machine.serial) else []
-    own_faults = faults.get(machine.model) else []
-    runs = usage.runs_of(machine, served, periods, own_faults)
-    proof runs_follow_records(runs, machine, records, changes, stints, served, periods, own_faults)
+    runs = basis.runs_of(machine)
     prove identical(ledgers.values().map(ledger => ledger.contract), records.contracts)
     settled_pages[machine.serial] = post(edit ledgers, runs, compared)
     machines.push(total_for(machine, runs))
     spec by_machine += [runs]
   }
 
-  groups = statements(ledgers, stints)
+  groups = statements(ledgers, basis.stints)
   machines.sort_by(machine => machine.serial[..])
   settled = Settlement { groups, machines }
   proof statements_follow_records(
     settled.groups,
     ledgers,
-    stints,
+    basis.stints,
     records.contracts,
     changes,
     joined(by_machine),

@@ -1,4 +1,4 @@
-import ../fleet { Amendment, Money, Prices, Replacement, settle }
+import ../fleet { Amendment, Correction, Money, Prices, Replacement, settle }
 import ./samples {
   added, swap_with_group_allowance, monthly_contract, moved, new_allowance, new_price, reading,
   replaced, resized, retired, three_months, untidy_demo, two_price_rises,

@@ -44,51 +44,6 @@ spec data Printed { by_machine: List<List<Run>> }
 
 spec fn joined(by_machine: [List<Run>]) -> [Run] { by_machine.flat_map(runs => runs) }
 
-spec fn corrections_for(model: Text, corrections: [Correction]) -> [Correction] {
-  corrections.filter(listed => listed.model == model)
-}
-
-// On each day of a run, the history has the machine in that group and department, and the
-// corrections give its model that factor. Each of its days in service is in a run.
-spec fn follow_history(
-  runs: [Run],
-  machine: Machine,
-  changes: [Change],
-  corrections: [Correction],
-) -> Bool {
-  (every run in runs {
-    every day: Day {
-      if run.days.has(day) {
-        posting_on(changes, machine.serial, day) == run.posting
-          and is_factor_on(corrections_for(machine.model, corrections), day, run.factor)
-      }
-    }
-  })
-    and every day: Day {
-      if day < end_of_time and posting_on(changes, machine.serial, day) is not none {
-        any run in runs { run.days.has(day) }
-      }
-    }
-}
-
-// The run's group has a contract, and the run lies in one of its periods or in none.
-spec fn fits_a_contract(run: Run, contracts: [Contract]) -> Bool {
-  run.days.length() > 0 and any terms in contracts {
-    terms.group == run.posting.group and any periods: List<Span> {
-      are_periods_of(terms, periods) and run.days.straddles_none(periods)
-    }
-  }
-}
-
-spec fn are_runs_of(runs: [Run], machine: Machine, records: Records, changes: [Change]) -> Bool {
-  opaque
-
-  usage.follow_counters(runs, machine)
-    and usage.are_corrected(runs)
-    and follow_history(runs, machine, changes, records.corrections)
-    and every run in runs { fits_a_contract(run, records.contracts) }
-}
-
 spec fn MachineTotal.adds_up(self, runs: [Run]) -> Bool {
   every kind: Kind {
     @counted.of_kind(kind) == runs.sum(run => run.counted.of_kind(kind))
@@ -112,16 +67,6 @@ spec fn is_settled_by(
     and are_statements_for(settled.groups, records.contracts, changes, joined(printed.by_machine))
 }
 
-// No machine that served is left out, and none is counted twice.
-spec fn lists_each_once(machines: [Machine], changes: [Change]) -> Bool {
-  machines.all_distinct(machine => machine.serial)
-    and every serial: Text, day: Day, posting: history.Posting {
-      if day < end_of_time and posting_on(changes, serial, day) == posting {
-        any machine in machines { machine.serial == serial }
-      }
-    }
-}
-
 // `changes` is the records' history, in order of date.
 pub spec fn Settlement.follows(self, records: Records, changes: [Change]) -> Bool {
   opaque
@@ -129,6 +74,10 @@ pub spec fn Settlement.follows(self, records: Records, changes: [Change]) -> Boo
   lists_each_once(records.machines, changes)
     and history.wait_for_collections(changes)
     and any printed: Printed { is_settled_by(self, records, changes, printed) }
+}
+
+pub spec fn is_settlement_of(settled: Settlement, records: Records) -> Bool {
+  settled.follows(records, changes_in(records))
 }
 
 // A run lies in one period or in none, so its first day decides.
@@ -184,16 +133,11 @@ spec fn has_settled_pages(
 }
 
 // The settled pages come from runs that also give the settlement.
-pub spec fn Outcome.counts_settled_pages(
-  self,
-  records: Records,
-  changes: [Change],
-  compared: Extent,
-) -> Bool {
+pub spec fn Outcome.counts_settled_pages(self, records: Records, compared: Extent) -> Bool {
   opaque
 
   any printed: Printed {
-    is_settled_by(@settlement, records, changes, printed)
+    is_settled_by(@settlement, records, changes_in(records), printed)
       and has_settled_pages(
         @settled_pages, records.machines, printed.by_machine, records.contracts, compared,
       )

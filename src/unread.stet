@@ -1,8 +1,9 @@
 // Finds the days on which a machine should have been read, and wasn't. The rule comes first, in
 // terms of the records, and then the code.
 import time { Date }
+import ./basis { Basis }
 import ./calendar { are_in_order, Day, end_of_time, Span, start_of_time }
-import ./contract { is_in_period, periods_by_group }
+import ./contract { is_in_period }
 import ./history { changes_in, posting_on, Stint }
 import ./meter
 import ./records { Change, Contract, Machine, Reading, Records }
@@ -126,13 +127,18 @@ fn end_of_settled_days(stints: [Stint], periods: Map<Text, List<Span>>) -> Day? 
   none
 }
 
-// `stints` are this machine's, in order.
-fn unread_days(machine: Machine, stints: [Stint], periods: Map<Text, List<Span>>) -> List<Day> {
+fn unread_days(machine: Machine, basis: Basis) -> List<Day> {
+  claim every day: Day {
+    result.has(day)
+      == is_unread_on(day, machine, basis.records.contracts, changes_in(basis.records))
+  }
+
+  stints = basis.stints_of(machine)
   readings = usage.in_date_order(machine.readings)
   served = stints.map(stint => stint.days).filter(span => span.length() > 0)
   var days = entries_and_exits(served).filter(day => is_estimated_on(day, readings))
 
-  if end_of_settled_days(stints, periods) is some(day)
+  if end_of_settled_days(stints, basis.periods) is some(day)
       and (readings.last() is not some(last) or last.date.day_number() < day) {
     days.push(day)
   }
@@ -140,15 +146,13 @@ fn unread_days(machine: Machine, stints: [Stint], periods: Map<Text, List<Span>>
   days
 }
 
-// The records have been settled, so each group in their history has one contract.
-pub fn machines_in(supplied: Records) -> List<Unread> {
-  claim if succeeds { are_unread(result, supplied) }
+// They're in order of serial number, and then date.
+pub fn machines_in(basis: Basis) -> List<Unread> {
+  claim are_unread(result, basis.records)
 
-  by_serial = history.replay(supplied.history).group_by(stint => stint.serial)
-  periods = periods_by_group(supplied.contracts)
   var listed = List<Unread>()
-  for machine in supplied.machines {
-    days = unread_days(machine, by_serial.get(machine.serial) else [], periods)
+  for machine in basis.records.machines {
+    days = unread_days(machine, basis)
     listed += days.map(day => Unread { serial: machine.serial, date: Date.from_day_number(day) })
   }
 
