@@ -7,6 +7,7 @@ import time { Date }
 import ./src/basis { Basis }
 import ./src/bill
 import ./src/contract { Extent, extent_of }
+import ./src/counting { CountedSettlement, rebuild_and_count }
 import ./src/credit
 import ./src/invoice { are_invoices_of }
 import ./src/ledger
@@ -19,7 +20,7 @@ import ./src/reassignment
 import ./src/records
 import ./src/recount
 import ./src/refusal
-import ./src/settlement { is_settlement_of, Outcome }
+import ./src/settlement { is_settlement_of }
 import ./src/shift
 import ./src/unread
 
@@ -83,7 +84,7 @@ pub data Resettlement is Json {
 pub fn settle(supplied: Records) -> Settlement fails Refusal {
   claim if succeeds { is_settlement_of(result, supplied) }
 
-  settlement.rebuild(Basis(supplied)).settlement
+  settlement.rebuild(Basis(supplied))
 }
 
 fn days_of(statement: Statement) -> List<(Date, Date)> {
@@ -211,7 +212,7 @@ pub fn resettle(latest: Records) -> Resettlement fails Refusal {
 
   billed = invoice.invoices_of(latest)
   basis = Basis(latest)
-  rebuilt = settlement.rebuild(basis).settlement
+  rebuilt = settlement.rebuild(basis)
   Resettlement { ..compare(billed, rebuilt), unread: unread.machines_in(basis) }
 }
 
@@ -243,19 +244,15 @@ spec fn Resettlement.comes_after(self, past: Past, earlier: [Records], latest: R
     and credits_since(@credits, each_with(billings_after(past.rounds), past.added), @rebuilt)
 }
 
-spec fn is_outcome_of(outcome: Outcome, supplied: Records, compared: Extent) -> Bool {
-  outcome.counts_settled_pages(supplied, compared)
-}
-
 spec fn Resettlement.recounts(self, last: Records, latest: Records) -> Bool {
-  any before: Outcome, now: Outcome, compared: Extent {
+  any before: CountedSettlement, now: CountedSettlement, compared: Extent {
     compared.is_of(last.contracts)
-      and is_outcome_of(before, last, compared)
-      and is_outcome_of(now, latest, compared)
+      and before.is_of(last, compared)
+      and now.is_of(latest, compared)
       and identical(before.settlement, @billed)
       and identical(now.settlement, @rebuilt)
-      and recount.are_recounts(@recounted, before.settled_pages, now.settled_pages)
-      and shift.are_shifts(@shifted, before.settled_pages, now.settled_pages)
+      and recount.are_recounts(@recounted, before.compared_pages, now.compared_pages)
+      and shift.are_shifts(@shifted, before.compared_pages, now.compared_pages)
   }
 }
 
@@ -268,7 +265,7 @@ fn replay(
   at: Size,
   rebuilt: Settlement,
   compared: Extent = Extent {},
-) -> Outcome {
+) -> CountedSettlement {
   require at < earlier.size
   proved require are_rounds_of(rounds, earlier, rebuilt) and rounds.size == at
   proved require identical(payments.billings, billings_after(rounds))
@@ -278,13 +275,13 @@ fn replay(
 
   claim if succeeds { identical(payments.billings, billings_after(rounds)) }
   claim if succeeds { identical(rounds[at].settled, result.settlement) }
-  claim if succeeds { is_outcome_of(result, earlier[at], compared) }
+  claim if succeeds { result.is_of(earlier[at], compared) }
 
   before = last_contracts(earlier[..at])
   {
     added = invoice.added_by(earlier[at], before)
     payments.add_invoices(added)
-    billed = settlement.rebuild(Basis(earlier[at]), compared)
+    billed = rebuild_and_count(Basis(earlier[at]), compared)
     check_continued(billed.settlement, rebuilt)
     invoice.check_keeps_periods(before, earlier[at].contracts)
     payments.revise(billed.settlement.groups)
@@ -321,13 +318,14 @@ pub fn resettle_after(earlier: [Records], latest: Records) -> Resettlement
   last = earlier.size - 1
   basis = Basis(latest)
   compared = extent_of(earlier[last].contracts)
-  Outcome { settlement: rebuilt, settled_pages: pages_now } = settlement.rebuild(basis, compared)
+  CountedSettlement { settlement: rebuilt, compared_pages: pages_now } =
+    rebuild_and_count(basis, compared)
 
   // Settlements are large, so only the last is kept.
   var payments = Payments([]), rounds: ProofOnly<List<Round>> = proof_only([])
   for at in 0..last { _ = replay(edit payments, edit rounds, earlier, at, rebuilt) }
 
-  Outcome { settlement: billed, settled_pages: pages_before, .. } =
+  CountedSettlement { settlement: billed, compared_pages: pages_before, .. } =
     replay(edit payments, edit rounds, earlier, last, rebuilt, compared)
   added = invoice.added_by(latest, last_contracts(earlier))
   payments.add_invoices(added)

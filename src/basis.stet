@@ -3,7 +3,7 @@
 part proofs/basis
 
 import ./calendar { are_in_order, Day, end_of_time, Span }
-import ./contract { are_periods_of, periods_of }
+import ./contract { are_periods_of, is_in_period, periods_of }
 import ./correction { Fault, faults_of, is_factor_on }
 import ./history { changes_in, posting_on, Stint }
 import ./records { Change, Contract, Correction, Machine, Records }
@@ -47,6 +47,18 @@ pub fn Basis.new(records: Records) -> Basis {
   faults = faults_by_model(records.corrections)
   stints_by_serial = stints.group_by(stint => stint.serial)
   Basis { records, stints, periods, stints_by_serial, faults }
+}
+
+// The number of the group's period that has the day, if there is one.
+pub fn Basis.period_on(self, day: Day, group: Text) -> Size? {
+  claim every terms in @records.contracts {
+    terms.group != group
+      or every number: Size { (result == number) == is_in_period(terms, number, day) }
+  }
+
+  periods = @periods[group]
+  at = periods.partition_point(period => period.until <= day)
+  if at < periods.size and periods[at].has(day) { at } else { none }
 }
 
 // They're in order of date.

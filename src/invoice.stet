@@ -16,7 +16,7 @@ pub fn invoices_of(supplied: Records) -> Settlement {
   claim if succeeds { are_invoices_of(result, supplied) }
 
   uncorrected = Records { ..supplied, corrections: [] }
-  settlement.rebuild(Basis(uncorrected)).settlement
+  settlement.rebuild(Basis(uncorrected))
 }
 
 // No group has fewer periods than it had. A group that's repeated is refused for that.

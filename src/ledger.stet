@@ -2,7 +2,7 @@
 import time { Date }
 import ./bill { Bill, Usage }
 import ./calendar { end_of_time, Span }
-import ./contract { allowance_for, are_periods_of, is_allowance, is_in_period, is_period }
+import ./contract { allowance_for, are_periods_of, is_allowance, is_period }
 import ./history { allowance_days, Stint }
 import ./pages { Kind, no_pages, Pages }
 import ./pool { Balance }
@@ -116,8 +116,7 @@ spec fn Ledger.accounted_for(self, department: Text, kind: Kind) -> Int {
   @tallies.sum(tally => tally.printed_by(department, kind)) + @unsettled.of_kind(kind)
 }
 
-// Returns the number of the period that the run is in, if there is one.
-pub fn Ledger.post(edit self, run: Run) -> Size? {
+pub fn Ledger.post(edit self, run: Run) {
   spec department = run.posting.department
   spec day = run.days.from
   claim @contract == old @contract and @spans() == (old self).spans()
@@ -143,10 +142,6 @@ pub fn Ledger.post(edit self, run: Run) -> Size? {
     }
   }
 
-  claim if succeeds {
-    every number: Size { (result == number) == is_in_period(@contract, number, day) }
-  }
-
   claim if (old @tallies).any(tally => tally.days.has(day)) { @unsettled == old @unsettled }
 
   // No other department or period gets any of them.
@@ -159,8 +154,7 @@ pub fn Ledger.post(edit self, run: Run) -> Size? {
   }
 
   at = @tallies.partition_point(tally => tally.days.until <= run.days.from)
-  is_settled = at < @tallies.size and @tallies[at].days.has(run.days.from)
-  if is_settled {
+  if at < @tallies.size and @tallies[at].days.has(run.days.from) {
     edit printed = @tallies[at].by_department.get_or_insert(run.posting.department, no_pages)
     printed = printed.plus(run.corrected)
   } else {
@@ -168,7 +162,6 @@ pub fn Ledger.post(edit self, run: Run) -> Size? {
   }
 
   @posted = proof_only(@posted + [run])
-  if is_settled { at } else { none }
 }
 
 // Departments are in order of name, so that the order of the records can't move an odd cent.

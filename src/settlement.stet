@@ -3,9 +3,8 @@ part settlement_rules, proofs/settlement
 
 import time { Date }
 import ./basis { are_runs_of, Basis, lists_each_once }
-import ./calendar { are_in_order, Span }
-import ./contract { Extent, is_allowance, is_in_period }
-import ./counts { Counts, Place }
+import ./calendar { Span }
+import ./contract { is_allowance }
 import ./history { allowance_days, changes_in, Stint }
 import ./ledger { Ledger, Statement }
 import ./pages { Kind, Pages }
@@ -18,14 +17,9 @@ pub data MachineTotal { serial: Text, counted: Pages, corrected: Pages, last_rea
 // Groups are in order of name, and machines in order of serial number.
 pub data Settlement { groups: List<Statement>, machines: List<MachineTotal> }
 
-// `settled_pages` has each machine's pages in the periods that were asked for, by serial number.
-pub data Outcome { settlement: Settlement, settled_pages: Map<Text, Counts> }
-
 fn total_for(machine: Machine, runs: [Run]) -> MachineTotal {
   claim if succeeds { result.serial == machine.serial and result.adds_up(runs) }
-  claim if succeeds and usage.are_corrected(runs) {
-    result.corrected.black + result.corrected.color == result.counted.black + result.counted.color
-  }
+  claim if succeeds and usage.are_corrected(runs) { result.keeps_its_pages() }
 
   MachineTotal {
     serial: machine.serial,
@@ -44,12 +38,6 @@ spec fn hold(ledgers: Map<Text, Ledger>, contracts: [Contract], runs: [Run]) -> 
   }
 }
 
-fn open_ledgers(basis: Basis) -> Map<Text, Ledger> {
-  claim hold(result, basis.records.contracts, [])
-
-  Map.of(basis.records.contracts, terms => (terms.group, Ledger(terms, basis.periods[terms.group])))
-}
-
 // Each ledger has gained the runs of its own group, and no others.
 spec fn have_gained(before: Map<Text, Ledger>, after: Map<Text, Ledger>, runs: [Run]) -> Bool {
   after.size == before.size and every at, was in before.entry_list() {
@@ -60,30 +48,10 @@ spec fn have_gained(before: Map<Text, Ledger>, after: Map<Text, Ledger>, runs: [
   }
 }
 
-// Returns the pages that are in the compared periods.
-fn post(edit ledgers: Map<Text, Ledger>, runs: [Run], compared: Extent) -> Counts {
-  spec contracts = (old ledgers).values().map(ledger => ledger.contract)
-  proved require every group, ledger in ledgers { ledger.contract.group == group }
-  proved require are_in_order(runs.map(run => run.days))
+fn post(edit ledgers: Map<Text, Ledger>, runs: [Run]) {
   claim if succeeds { have_gained(old ledgers, ledgers, runs) }
-  claim if succeeds { are_settled_in(result, runs, contracts, compared) }
 
-  var settled = Counts()
-  for at, run in runs {
-    invariant are_settled_in(settled, runs[..at], contracts, compared)
-
-    group = run.posting.group
-    period = ledgers[group].post(run) else continue
-    prove is_at(run, Place { group, period }, contracts, compared)
-      == (period < compared.periods_in(group))
-    prove every place: Place {
-      if is_at(run, place, contracts, compared) { place == Place { group, period } }
-    }
-
-    if period < compared.periods_in(group) { settled.add(group, period, run.counted) }
-  }
-
-  settled
+  for run in runs { ledgers[run.posting.group].post(run) }
 }
 
 fn statements(ledgers: Map<Text, Ledger>, stints: [Stint]) -> List<Statement> {
@@ -114,65 +82,87 @@ fn statements(ledgers: Map<Text, Ledger>, stints: [Stint]) -> List<Statement> {
   groups
 }
 
-// Each machine's pages take room, so they're kept only for the periods that will be compared.
-pub fn rebuild(basis: Basis, compared: Extent = Extent {}) -> Outcome {
-  claim if succeeds { is_settlement_of(result.settlement, basis.records) }
+// A settlement that's under way. The machines are entered one at a time, in the records' order.
+pub type Draft {
+  ledgers: Map<Text, Ledger>,
+  totals: List<MachineTotal>,
+  pub readonly by_machine: ProofOnly<List<List<Run>>>,
+}
 
-  claim if succeeds { result.counts_settled_pages(basis.records, compared) }
+// The draft has the runs of this many of the records' machines, and nothing else.
+pub spec fn Draft.has_entered(self, done: Int, records: Records) -> Bool {
+  @by_machine.size == done
+    and @totals.size == done
+    and done <= records.machines.size
+    and hold(@ledgers, records.contracts, joined(@by_machine))
+    and every at, total in @totals {
+      are_runs_of(@by_machine[at], records.machines[at], records, changes_in(records))
+        and total.serial == records.machines[at].serial
+        and total.adds_up(@by_machine[at])
+        and total.keeps_its_pages()
+    }
+}
 
-  // Reclassifying never changes a machine's total.
+pub fn Draft.new(basis: Basis) -> Draft {
+  claim result.has_entered(0, basis.records)
+
+  contracts = basis.records.contracts
+  Draft {
+    ledgers: Map.of(contracts, terms => (terms.group, Ledger(terms, basis.periods[terms.group]))),
+    totals: [],
+    by_machine: proof_only([]),
+  }
+}
+
+// Takes the runs of the machine at this index in the records.
+pub fn Draft.enter(edit self, basis: Basis, at: Size, runs: [Run]) {
+  spec records = basis.records
+  proved require at < records.machines.size and @has_entered(at, records)
+  proved require are_runs_of(runs, records.machines[at], records, changes_in(records))
+  claim if succeeds { @has_entered(at + 1, records) }
+  claim if succeeds { identical(@by_machine, old @by_machine + [runs]) }
+
+  post(edit @ledgers, runs)
+  @totals.push(total_for(basis.records.machines[at], runs))
+  @by_machine = proof_only(@by_machine + [runs])
+}
+
+pub fn Draft.finish(take self, basis: Basis) -> Settlement {
+  spec records = basis.records
+  spec printed = Printed { by_machine: old @by_machine }
+  proved require @has_entered(records.machines.size, records)
+  claim if succeeds { is_settled_by(result, records, changes_in(records), printed) }
+  claim if succeeds { is_settlement_of(result, records) }
   claim if succeeds {
-    every total in result.settlement.machines {
-      total.corrected.black + total.corrected.color == total.counted.black + total.counted.color
-    }
+    every total in result.machines { total.keeps_its_pages() }
   }
 
-  records = basis.records
-  spec changes = changes_in(records)
-  var ledgers = open_ledgers(basis), machines = List<MachineTotal>()
-  var settled_pages = Map<Text, Counts>()
-  spec var by_machine: List<List<Run>> = []
-  for at, machine in records.machines {
-    invariant hold(ledgers, records.contracts, joined(by_machine))
-    invariant by_machine.size == at and machines.size == at
-    invariant every done in 0..at {
-      are_runs_of(by_machine[done], records.machines[done], records, changes)
-    }
-
-    invariant every done, total in machines {
-      total.serial == records.machines[done].serial and total.adds_up(by_machine[done])
-    }
-
-    invariant every total in machines {
-      total.corrected.black + total.corrected.color == total.counted.black + total.counted.color
-    }
-
-    invariant has_settled_pages(
-      settled_pages,
-      records.machines[..at],
-      by_machine,
-      records.contracts,
-      compared,
-    )
-
-    runs = basis.runs_of(machine)
-    prove identical(ledgers.values().map(ledger => ledger.contract), records.contracts)
-    settled_pages[machine.serial] = post(edit ledgers, runs, compared)
-    machines.push(total_for(machine, runs))
-    spec by_machine += [runs]
-  }
-
-  groups = statements(ledgers, basis.stints)
-  machines.sort_by(machine => machine.serial[..])
-  settled = Settlement { groups, machines }
+  groups = statements(@ledgers, basis.stints)
   proof statements_follow_records(
-    settled.groups,
-    ledgers,
+    groups,
+    @ledgers,
     basis.stints,
     records.contracts,
-    changes,
-    joined(by_machine),
+    changes_in(records),
+    joined(@by_machine),
   )
-  prove is_settled_by(settled, records, changes, Printed { by_machine })
-  Outcome { settlement: settled, settled_pages }
+
+  @totals.sort_by(total => total.serial[..])
+  Settlement { groups, machines: take @totals }
+}
+
+pub fn rebuild(basis: Basis) -> Settlement {
+  claim if succeeds { is_settlement_of(result, basis.records) }
+  claim if succeeds {
+    every total in result.machines { total.keeps_its_pages() }
+  }
+
+  var draft = Draft(basis)
+  for at, machine in basis.records.machines {
+    invariant draft.has_entered(at, basis.records)
+
+    draft.enter(basis, at, basis.runs_of(machine))
+  }
+
+  draft.finish(basis)
 }

@@ -40,7 +40,7 @@ spec fn are_statements_for(
 }
 
 // Each machine's runs, in the order that the records list the machines.
-spec data Printed { by_machine: List<List<Run>> }
+pub spec data Printed { by_machine: List<List<Run>> }
 
 spec fn joined(by_machine: [List<Run>]) -> [Run] { by_machine.flat_map(runs => runs) }
 
@@ -51,7 +51,12 @@ spec fn MachineTotal.adds_up(self, runs: [Run]) -> Bool {
   }
 }
 
-spec fn is_settled_by(
+// Reclassifying never changes a machine's total.
+spec fn MachineTotal.keeps_its_pages(self) -> Bool {
+  @corrected.black + @corrected.color == @counted.black + @counted.color
+}
+
+pub spec fn is_settled_by(
   settled: Settlement,
   records: Records,
   changes: [Change],
@@ -78,68 +83,4 @@ pub spec fn Settlement.follows(self, records: Records, changes: [Change]) -> Boo
 
 pub spec fn is_settlement_of(settled: Settlement, records: Records) -> Bool {
   settled.follows(records, changes_in(records))
-}
-
-// A run lies in one period or in none, so its first day decides.
-spec fn is_at(run: Run, place: Place, contracts: [Contract], compared: Extent) -> Bool {
-  place.group == run.posting.group
-    and place.period < compared.periods_in(place.group)
-    and any terms in contracts {
-      terms.group == place.group and is_in_period(terms, place.period, run.days.from)
-    }
-}
-
-spec fn is_compared(run: Run, contracts: [Contract], compared: Extent) -> Bool {
-  any place: Place { is_at(run, place, contracts, compared) }
-}
-
-// These are the pages that the runs counted in the compared periods, in all and in each.
-spec fn are_settled_in(
-  settled: Counts,
-  runs: [Run],
-  contracts: [Contract],
-  compared: Extent,
-) -> Bool {
-  (every kind: Kind {
-    settled.total.of_kind(kind) == runs.sum(run => if is_compared(run, contracts, compared) {
-      run.counted.of_kind(kind)
-    } else {
-      0
-    })
-  })
-    and every place: Place, kind: Kind {
-      settled.pages_at(place, kind) == runs.sum(run => if is_at(run, place, contracts, compared) {
-        run.counted.of_kind(kind)
-      } else {
-        0
-      })
-    }
-}
-
-// Each machine has one entry, and there's no other.
-spec fn has_settled_pages(
-  by_serial: Map<Text, Counts>,
-  machines: [Machine],
-  by_machine: [List<Run>],
-  contracts: [Contract],
-  compared: Extent,
-) -> Bool {
-  by_serial.size == machines.size
-    and by_machine.size == machines.size
-    and every at, entry in by_serial.entry_list() {
-      entry.key == machines[at].serial
-        and are_settled_in(entry.value, by_machine[at], contracts, compared)
-    }
-}
-
-// The settled pages come from runs that also give the settlement.
-pub spec fn Outcome.counts_settled_pages(self, records: Records, compared: Extent) -> Bool {
-  opaque
-
-  any printed: Printed {
-    is_settled_by(@settlement, records, changes_in(records), printed)
-      and has_settled_pages(
-        @settled_pages, records.machines, printed.by_machine, records.contracts, compared,
-      )
-  }
 }
