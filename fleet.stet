@@ -3,7 +3,6 @@
 pub module
 
 import json { Json }
-import time { Date }
 import ./src/basis { Basis }
 import ./src/bill
 import ./src/contract { Extent, extent_of }
@@ -22,6 +21,7 @@ import ./src/recount
 import ./src/refusal
 import ./src/settlement { is_settlement_of }
 import ./src/shift
+import ./src/timetable { check_line_up, line_up, Timetable }
 import ./src/unread
 
 // What a caller supplies.
@@ -87,106 +87,12 @@ pub fn settle(supplied: Records) -> Settlement fails Refusal {
   settlement.rebuild(Basis(supplied))
 }
 
-fn days_of(statement: Statement) -> List<(Date, Date)> {
-  statement.periods.map(period => (period.first_day, period.last_day))
-}
-
-fn periods_by_group(settled: Settlement) -> Map<Text, List<(Date, Date)>> {
-  claim succeeds == settled.groups.all_distinct(statement => statement.group)
-  claim if succeeds {
-    every statement in settled.groups { result.get(statement.group) == days_of(statement) }
-  }
-
-  claim if succeeds {
-    every group, _ in result {
-      any statement in settled.groups { statement.group == group }
-    }
-  }
-
-  var periods = Map<Text, List<(Date, Date)>>()
-  for at, statement in settled.groups {
-    invariant every group, _ in periods {
-      any earlier in 0..at { settled.groups[earlier].group == group }
-    }
-
-    if periods.has(statement.group) { fail Refusal.repeated_group(statement.group) }
-    periods[statement.group] = days_of(statement)
-  }
-
-  periods
-}
-
-spec fn have_same_periods(statement: Statement, other: Statement) -> Bool {
-  statement.periods.size == other.periods.size and every at, period in statement.periods {
-    period.first_day == other.periods[at].first_day
-      and period.last_day == other.periods[at].last_day
-  }
-}
-
-// Each group is listed once, and the other side has it too, with the same periods.
-spec fn is_matched_by(settled: Settlement, other: Settlement) -> Bool {
-  settled.groups.all_distinct(statement => statement.group) and every statement in settled.groups {
-    any twin in other.groups {
-      twin.group == statement.group and have_same_periods(statement, twin)
-    }
-  }
-}
-
-spec fn are_comparable(billed: Settlement, rebuilt: Settlement) -> Bool {
-  is_matched_by(billed, rebuilt) and is_matched_by(rebuilt, billed)
-}
-
-// A period that only one side has would be refunded in full, or would use up a credit.
-fn check_same_periods(billed: Settlement, rebuilt: Settlement) {
-  claim succeeds == are_comparable(billed, rebuilt)
-
-  before = periods_by_group(billed)
-  after = periods_by_group(rebuilt)
-  for group in before.keys() + after.keys() {
-    if before.get(group) != after.get(group) { fail Refusal.different_periods(group) }
-  }
-}
-
-// The later statement is for the same group, and begins with the same periods.
-spec fn is_continued_by(statement: Statement, later: Statement) -> Bool {
-  later.group == statement.group
-    and statement.periods.size <= later.periods.size
-    and every at, period in statement.periods {
-      period.first_day == later.periods[at].first_day
-        and period.last_day == later.periods[at].last_day
-    }
-}
-
-// Both have the same groups, once each, and a group may have gained periods at its end.
-spec fn is_continued(billed: Settlement, rebuilt: Settlement) -> Bool {
-  billed.groups.all_distinct(statement => statement.group)
-    and rebuilt.groups.all_distinct(statement => statement.group)
-    and (every was in billed.groups {
-      any now in rebuilt.groups { is_continued_by(was, now) }
-    })
-    and every now in rebuilt.groups {
-      any was in billed.groups { was.group == now.group }
-    }
-}
-
-fn check_continued(billed: Settlement, rebuilt: Settlement) {
-  claim succeeds == is_continued(billed, rebuilt)
-
-  before = periods_by_group(billed)
-  after = periods_by_group(rebuilt)
-  for group in before.keys() + after.keys() {
-    was = before.get(group) else fail Refusal.different_periods(group)
-    now = after.get(group) else fail Refusal.different_periods(group)
-    if now.first_items(was.size) != was { fail Refusal.different_periods(group) }
-  }
-}
-
 // Credits customers for whatever differs between two settlements of the same periods, such as a
 // move that was recorded late or a factor that was revised. It takes `billed` as paid in full.
 pub fn compare(take billed: Settlement, take rebuilt: Settlement) -> Resettlement fails Refusal {
   claim if succeeds { identical(result.billed, old billed) }
   claim if succeeds { identical(result.rebuilt, old rebuilt) }
-  claim if succeeds { are_comparable(result.billed, result.rebuilt) }
+  claim if succeeds { line_up(result.billed, result.rebuilt, :forbidden) }
   claim if succeeds {
     every owed in result.credits { owed.paid_under == 0 }
   }
@@ -195,7 +101,7 @@ pub fn compare(take billed: Settlement, take rebuilt: Settlement) -> Resettlemen
     credits_each_customer(result.credits, result.billed, result.rebuilt)
   }
 
-  check_same_periods(billed, rebuilt)
+  check_line_up(Timetable(billed), Timetable(rebuilt), :forbidden)
   Resettlement { credits: Payments(billed.groups).credits(rebuilt), billed, rebuilt }
 }
 
@@ -229,9 +135,10 @@ spec fn are_rounds_of(rounds: [Round], earlier: [Records], rebuilt: Settlement) 
   rounds.size <= earlier.size and every at, round in rounds {
     before = last_contracts(earlier[..at])
     invoice.are_added(round.added, before, earlier[at])
-      and invoice.keeps_periods(before, earlier[at].contracts)
+      and (at == 0
+        or timetable.keep_periods(earlier[at].contracts, rounds[at - 1].settled, round.settled))
       and is_settlement_of(round.settled, earlier[at])
-      and is_continued(round.settled, rebuilt)
+      and line_up(round.settled, rebuilt, :allowed)
   }
 }
 
@@ -260,6 +167,7 @@ spec fn Resettlement.recounts(self, last: Records, latest: Records) -> Bool {
 // settlement.
 fn replay(
   edit payments: Payments,
+  edit last_periods: Timetable?,
   edit rounds: ProofOnly<List<Round>>,
   earlier: [Records],
   at: Size,
@@ -282,8 +190,13 @@ fn replay(
     added = invoice.added_by(earlier[at], before)
     payments.add_invoices(added)
     billed = rebuild_and_count(Basis(earlier[at]), compared)
-    check_continued(billed.settlement, rebuilt)
-    invoice.check_keeps_periods(before, earlier[at].contracts)
+    periods = Timetable(billed.settlement)
+    check_line_up(periods, Timetable(rebuilt), :allowed)
+    if last_periods is some(previous) {
+      timetable.check_keep_periods(earlier[at].contracts, previous, periods)
+    }
+
+    last_periods = periods
     payments.revise(billed.settlement.groups)
     rounds = proof_only(rounds + [Round { added, settled: billed.settlement }])
     billed
@@ -323,10 +236,13 @@ pub fn resettle_after(earlier: [Records], latest: Records) -> Resettlement
 
   // Settlements are large, so only the last is kept.
   var payments = Payments([]), rounds: ProofOnly<List<Round>> = proof_only([])
-  for at in 0..last { _ = replay(edit payments, edit rounds, earlier, at, rebuilt) }
+  var last_periods: Timetable? = none
+  for at in 0..last {
+    _ = replay(edit payments, edit last_periods, edit rounds, earlier, at, rebuilt)
+  }
 
   CountedSettlement { settlement: billed, compared_pages: pages_before, .. } =
-    replay(edit payments, edit rounds, earlier, last, rebuilt, compared)
+    replay(edit payments, edit last_periods, edit rounds, earlier, last, rebuilt, compared)
   added = invoice.added_by(latest, last_contracts(earlier))
   payments.add_invoices(added)
   resettlement = Resettlement {

@@ -1,3 +1,4 @@
+import time { Date }
 import ./src/findings { departments, figures, paid_under, pointed_out }
 import ./src/samples {
   added, corrected_swap, date, the_demo, with_periods, monthly_contract, moved, one_month,

@@ -4,7 +4,6 @@ import ./basis { Basis }
 import ./contract { Extent, extent_of }
 import ./ledger { Statement }
 import ./records { Contract, Records }
-import ./refusal { Refusal }
 import ./settlement { is_settlement_of, Settlement }
 
 pub spec fn are_invoices_of(settled: Settlement, supplied: Records) -> Bool {
@@ -17,25 +16,6 @@ pub fn invoices_of(supplied: Records) -> Settlement {
 
   uncorrected = Records { ..supplied, corrections: [] }
   settlement.rebuild(Basis(uncorrected))
-}
-
-// No group has fewer periods than it had. A group that's repeated is refused for that.
-pub spec fn keeps_periods(before: [Contract], contracts: [Contract]) -> Bool {
-  not before.all_distinct(terms => terms.group) or every was in before {
-    every terms in contracts { terms.group != was.group or was.periods <= terms.periods }
-  }
-}
-
-// A period that was dropped, and then added again, would be invoiced twice.
-pub fn check_keeps_periods(before: [Contract], contracts: [Contract]) {
-  claim if before.all_distinct(terms => terms.group) {
-    succeeds == keeps_periods(before, contracts)
-  }
-
-  invoiced = extent_of(before)
-  for terms in contracts {
-    if terms.periods < invoiced.periods_in(terms.group) { fail Refusal.lost_periods(terms.group) }
-  }
 }
 
 // Each statement is its twin among the invoices, without the periods that were invoiced before.
