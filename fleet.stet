@@ -2,6 +2,8 @@
 
 pub module
 
+part src/resettlement_rules
+
 import json { Json }
 import ./src/basis { Basis }
 import ./src/bill
@@ -11,9 +13,8 @@ import ./src/credit
 import ./src/invoice { are_invoices_of }
 import ./src/ledger
 import ./src/pages
-import ./src/payment {
-  billings_after, credits_each_customer, credits_since, each_with, Payments, Round,
-}
+import ./src/past { Retraced }
+import ./src/payment { credits_each_customer, credits_since, Payments }
 import ./src/pool
 import ./src/reassignment
 import ./src/records
@@ -122,89 +123,6 @@ pub fn resettle(latest: Records) -> Resettlement fails Refusal {
   Resettlement { ..compare(billed, rebuilt), unread: unread.machines_in(basis) }
 }
 
-// The contracts of the last of these records, if there are any.
-fn last_contracts(earlier: [Records]) -> [Contract] {
-  if earlier.last() is some(last) { last.contracts } else { [] }
-}
-
-// A round for each earlier set of records, and the invoices for the periods that the new ones add.
-spec data Past { rounds: List<Round>, added: List<Statement> }
-
-// These are the rounds of the first of the earlier records.
-spec fn are_rounds_of(rounds: [Round], earlier: [Records], rebuilt: Settlement) -> Bool {
-  rounds.size <= earlier.size and every at, round in rounds {
-    before = last_contracts(earlier[..at])
-    invoice.are_added(round.added, before, earlier[at])
-      and (at == 0
-        or timetable.keep_periods(earlier[at].contracts, rounds[at - 1].settled, round.settled))
-      and is_settlement_of(round.settled, earlier[at])
-      and line_up(round.settled, rebuilt, :allowed)
-  }
-}
-
-spec fn Resettlement.comes_after(self, past: Past, earlier: [Records], latest: Records) -> Bool {
-  earlier.size > 0
-    and past.rounds.size == earlier.size
-    and are_rounds_of(past.rounds, earlier, @rebuilt)
-    and invoice.are_added(past.added, last_contracts(earlier), latest)
-    and identical(@billed, past.rounds[earlier.size - 1].settled)
-    and credits_since(@credits, each_with(billings_after(past.rounds), past.added), @rebuilt)
-}
-
-spec fn Resettlement.recounts(self, last: Records, latest: Records) -> Bool {
-  any before: CountedSettlement, now: CountedSettlement, compared: Extent {
-    compared.is_of(last.contracts)
-      and before.is_of(last, compared)
-      and now.is_of(latest, compared)
-      and identical(before.settlement, @billed)
-      and identical(now.settlement, @rebuilt)
-      and recount.are_recounts(@recounted, before.compared_pages, now.compared_pages)
-      and shift.are_shifts(@shifted, before.compared_pages, now.compared_pages)
-  }
-}
-
-// Rebuilds the earlier records at this index, and has `payments` take in their invoices and their
-// settlement.
-fn replay(
-  edit payments: Payments,
-  edit last_periods: Timetable?,
-  edit rounds: ProofOnly<List<Round>>,
-  earlier: [Records],
-  at: Size,
-  rebuilt: Settlement,
-  compared: Extent = Extent {},
-) -> CountedSettlement {
-  require at < earlier.size
-  proved require are_rounds_of(rounds, earlier, rebuilt) and rounds.size == at
-  proved require identical(payments.billings, billings_after(rounds))
-  claim if succeeds {
-    are_rounds_of(rounds, earlier, rebuilt) and rounds.size == at + 1
-  }
-
-  claim if succeeds { identical(payments.billings, billings_after(rounds)) }
-  claim if succeeds { identical(rounds[at].settled, result.settlement) }
-  claim if succeeds { result.is_of(earlier[at], compared) }
-
-  before = last_contracts(earlier[..at])
-  {
-    added = invoice.added_by(earlier[at], before)
-    payments.add_invoices(added)
-    billed = rebuild_and_count(Basis(earlier[at]), compared)
-    periods = Timetable(billed.settlement)
-    check_line_up(periods, Timetable(rebuilt), :allowed)
-    if last_periods is some(previous) {
-      timetable.check_keep_periods(earlier[at].contracts, previous, periods)
-    }
-
-    last_periods = periods
-    payments.revise(billed.settlement.groups)
-    rounds = proof_only(rounds + [Round { added, settled: billed.settlement }])
-    billed
-  } catch cause {
-    fail EarlierRefusal { position: at + 1, cause }
-  }
-}
-
 // Credits customers who have been resettled before, and points out the machines and groups whose
 // records have changed since the last time. `earlier` has the records of each of those
 // resettlements, oldest first. If there were none, this is the same as `resettle`.
@@ -212,11 +130,12 @@ pub fn resettle_after(earlier: [Records], latest: Records) -> Resettlement
     fails Refusal | EarlierRefusal {
   claim if succeeds { is_settlement_of(result.rebuilt, latest) }
   claim if succeeds { unread.are_unread(result.unread, latest) }
+  claim if succeeds and earlier.size > 0 { result.comes_after(earlier, latest) }
+
   claim if succeeds and earlier.size > 0 {
-    any past: Past { result.comes_after(past, earlier, latest) }
+    result.compares_pages(earlier[earlier.size - 1], latest)
   }
 
-  claim if succeeds and earlier.size > 0 { result.recounts(earlier[earlier.size - 1], latest) }
   claim if succeeds and earlier.size > 0 {
     reassignment.are_reassignments(result.reassigned, result.billed.groups, result.rebuilt.groups)
   }
@@ -228,33 +147,17 @@ pub fn resettle_after(earlier: [Records], latest: Records) -> Resettlement
 
   if earlier.is_empty() { return resettle(latest) }
 
-  last = earlier.size - 1
   basis = Basis(latest)
-  compared = extent_of(earlier[last].contracts)
-  CountedSettlement { settlement: rebuilt, compared_pages: pages_now } =
-    rebuild_and_count(basis, compared)
-
-  // Settlements are large, so only the last is kept.
-  var payments = Payments([]), rounds: ProofOnly<List<Round>> = proof_only([])
-  var last_periods: Timetable? = none
-  for at in 0..last {
-    _ = replay(edit payments, edit last_periods, edit rounds, earlier, at, rebuilt)
-  }
-
-  CountedSettlement { settlement: billed, compared_pages: pages_before, .. } =
-    replay(edit payments, edit last_periods, edit rounds, earlier, last, rebuilt, compared)
-  added = invoice.added_by(latest, last_contracts(earlier))
-  payments.add_invoices(added)
-  resettlement = Resettlement {
-    credits: payments.credits(rebuilt),
-    recounted: recount.recounted(pages_before, pages_now),
-    shifted: shift.shifted(pages_before, pages_now),
-    reassigned: reassignment.reassigned(billed.groups, rebuilt.groups),
+  compared = extent_of(earlier[earlier.size - 1].contracts)
+  rebuilt = rebuild_and_count(basis, compared)
+  Retraced { payments, billed, .. } = past.retrace(earlier, latest, rebuilt.settlement, compared)
+  Resettlement {
+    credits: payments.credits(rebuilt.settlement),
+    recounted: recount.recounted(billed.compared_pages, rebuilt.compared_pages),
+    shifted: shift.shifted(billed.compared_pages, rebuilt.compared_pages),
+    reassigned: reassignment.reassigned(billed.settlement.groups, rebuilt.settlement.groups),
     unread: unread.machines_in(basis),
-    billed,
-    rebuilt,
+    billed: take billed.settlement,
+    rebuilt: take rebuilt.settlement,
   }
-
-  prove resettlement.comes_after(Past { rounds, added }, earlier, latest)
-  resettlement
 }

@@ -37,7 +37,9 @@ pub spec fn is_in_period(contract: Contract, number: Int, day: Day) -> Bool {
 }
 
 // A number of periods for each group, from the start of its contract.
-pub data Extent { by_group: Map<Text, Positive> = Map() }
+pub data Extent { by_group: Map<Text, Positive> }
+
+pub const no_periods = Extent { by_group: Map() }
 
 // It has all of the contracts' periods, and no others.
 pub spec fn Extent.is_of(self, contracts: [Contract]) -> Bool {
