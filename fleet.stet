@@ -118,9 +118,12 @@ pub fn resettle(latest: Records) -> Resettlement fails Refusal {
   claim if succeeds { unread.are_unread(result.unread, latest) }
 
   billed = invoice.invoices_of(latest)
-  basis = Basis(latest)
-  rebuilt = settlement.rebuild(basis)
-  Resettlement { ..compare(billed, rebuilt), unread: unread.machines_in(basis) }
+  (rebuilt, unread_machines) = {
+    basis = Basis(latest)  // It's large, so it's kept only for this block.
+    (settlement.rebuild(basis), unread.machines_in(basis))
+  }
+
+  Resettlement { ..compare(billed, rebuilt), unread: unread_machines }
 }
 
 // Credits customers who have been resettled before, and points out the machines and groups whose
@@ -147,16 +150,19 @@ pub fn resettle_after(earlier: [Records], latest: Records) -> Resettlement
 
   if earlier.is_empty() { return resettle(latest) }
 
-  basis = Basis(latest)
   compared = extent_of(earlier[earlier.size - 1].contracts)
-  rebuilt = rebuild_and_count(basis, compared)
+  (rebuilt, unread_machines) = {
+    basis = Basis(latest)  // It's large, so it's kept only for this block.
+    (rebuild_and_count(basis, compared), unread.machines_in(basis))
+  }
+
   Retraced { payments, billed, .. } = past.retrace(earlier, latest, rebuilt.settlement, compared)
   Resettlement {
     credits: payments.credits(rebuilt.settlement),
     recounted: recount.recounted(billed.compared_pages, rebuilt.compared_pages),
     shifted: shift.shifted(billed.compared_pages, rebuilt.compared_pages),
     reassigned: reassignment.reassigned(billed.settlement.groups, rebuilt.settlement.groups),
-    unread: unread.machines_in(basis),
+    unread: unread_machines,
     billed: take billed.settlement,
     rebuilt: take rebuilt.settlement,
   }

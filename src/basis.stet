@@ -13,9 +13,10 @@ import ./usage { Run }
 // `periods` are by group, and `faults` by model.
 pub type Basis {
   pub readonly records: read Records,
-  pub readonly stints: List<Stint>,
+  pub readonly stints: ProofOnly<List<Stint>>,
   pub readonly periods: Map<Text, List<Span>>,
   stints_by_serial: Map<Text, List<Stint>>,
+  stints_by_group: Map<Text, List<Stint>>,
   faults: Map<Text, List<Fault>>,
 }
   claim history.never_overlap(@stints)
@@ -34,6 +35,9 @@ pub type Basis {
       @stints.filter(stint => stint.serial == serial),
     )
   }
+  claim every group: Text {
+    identical(@stints_by_group.get(group) else [], stints_in_group(group, @stints))
+  }
   claim every model: Text {
     are_faults_for(@faults.get(model) else [], corrections_for(model, @records.corrections))
   }
@@ -45,8 +49,14 @@ pub fn Basis.new(records: Records) -> Basis {
   check_names(records, stints)
   periods = periods_by_group(records.contracts)
   faults = faults_by_model(records.corrections)
-  stints_by_serial = stints.group_by(stint => stint.serial)
-  Basis { records, stints, periods, stints_by_serial, faults }
+  Basis {
+    records,
+    stints: proof_only(stints),
+    periods,
+    stints_by_serial: stints.group_by(stint => stint.serial),
+    stints_by_group: into_groups(stints),
+    faults,
+  }
 }
 
 // The number of the group's period that has the day, if there is one.
@@ -68,6 +78,12 @@ pub fn Basis.stints_of(self, machine: Machine) -> [Stint] {
 
   proof one_machines_stints_are_in_order(@stints, machine.serial)
   @stints_by_serial.get(machine.serial) else []
+}
+
+pub fn Basis.stints_in(self, group: Text) -> [Stint] {
+  claim identical(result, stints_in_group(group, @stints))
+
+  @stints_by_group.get(group) else []
 }
 
 // What the machine printed, where and when. A whole fleet's runs are too large to keep.
@@ -177,6 +193,29 @@ fn check_names(records: Records, stints: [Stint]) {
   for correction in records.corrections {
     if not models.has(correction.model) { fail Refusal.unknown_model(correction.model) }
   }
+}
+
+pub spec fn stints_in_group(group: Text, stints: [Stint]) -> [Stint] {
+  stints.filter(stint => stint.posting.group == group)
+}
+
+// Unlike `group_by`, this moves the stints, so that a long history isn't held three times over.
+fn into_groups(take stints: List<Stint>) -> Map<Text, List<Stint>> {
+  claim every group: Text {
+    identical(result.get(group) else [], stints_in_group(group, old stints))
+  }
+
+  var by_group = Map<Text, List<Stint>>()
+  for at, stint in take stints {
+    invariant every group: Text {
+      identical(by_group.get(group) else [], stints_in_group(group, (old stints)[..at]))
+    }
+
+    edit own = by_group.get_or_insert(stint.posting.group, [])
+    own.push(stint)
+  }
+
+  by_group
 }
 
 spec fn has_periods_of(periods: Map<Text, List<Span>>, contracts: [Contract]) -> Bool {

@@ -2,7 +2,7 @@
 part settlement_rules, proofs/settlement
 
 import time { Date }
-import ./basis { are_runs_of, Basis, lists_each_once }
+import ./basis { are_runs_of, Basis, lists_each_once, stints_in_group }
 import ./calendar { Span }
 import ./contract { is_allowance }
 import ./history { allowance_days, changes_in, Stint }
@@ -54,26 +54,22 @@ fn post(edit ledgers: Map<Text, Ledger>, runs: [Run]) {
   for run in runs { ledgers[run.posting.group].post(run) }
 }
 
-fn statements(ledgers: Map<Text, Ledger>, stints: [Stint]) -> List<Statement> {
+fn statements(ledgers: Map<Text, Ledger>, basis: Basis) -> List<Statement> {
+  spec stints = basis.stints
   claim if succeeds {
     result.size == ledgers.size and every _, ledger in ledgers {
       any statement in result { ledger.is_stated_by(statement, stints) }
     }
   }
 
-  by_group = stints.group_by(stint => stint.posting.group)
-  prove every group: Text {
-    identical(by_group.get(group) else [], stints.filter(stint => stint.posting.group == group))
-  }
-
   prove every group: Text, kind: Kind, days: Span {
-    allowance_days(by_group.get(group) else [], group, kind, days)
+    allowance_days(stints_in_group(group, stints), group, kind, days)
       == allowance_days(stints, group, kind, days)
   }
 
   var groups = List<Statement>()
   for _, ledger in ledgers {
-    statement = ledger.statement(by_group.get(ledger.contract.group) else [])
+    statement = ledger.statement(basis.stints_in(ledger.contract.group))
     prove ledger.is_stated_by(statement, stints)
     groups.push(statement)
   }
@@ -137,7 +133,7 @@ pub fn Draft.finish(take self, basis: Basis) -> Settlement {
     every total in result.machines { total.keeps_its_pages() }
   }
 
-  groups = statements(@ledgers, basis.stints)
+  groups = statements(@ledgers, basis)
   proof statements_follow_records(
     groups,
     @ledgers,
