@@ -136,7 +136,7 @@ spec fn follow_history(
 }
 
 // The run's group has a contract, and the run lies in one of its periods or in none.
-spec fn fits_a_contract(run: Run, contracts: [Contract]) -> Bool {
+pub spec fn fits_a_contract(run: Run, contracts: [Contract]) -> Bool {
   run.days.length() > 0 and any terms in contracts {
     terms.group == run.posting.group and any periods: List<Span> {
       are_periods_of(terms, periods) and run.days.straddles_none(periods)
@@ -218,7 +218,7 @@ fn into_groups(take stints: List<Stint>) -> Map<Text, List<Stint>> {
   by_group
 }
 
-spec fn has_periods_of(periods: Map<Text, List<Span>>, contracts: [Contract]) -> Bool {
+pub spec fn has_periods_of(periods: Map<Text, List<Span>>, contracts: [Contract]) -> Bool {
   every terms in contracts {
     periods.get(terms.group) is some(spans) and are_periods_of(terms, spans)
   }

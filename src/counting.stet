@@ -1,5 +1,5 @@
 // Settles a set of records, and keeps each machine's pages for comparing them with another set's.
-import ./basis { Basis }
+import ./basis { Basis, fits_a_contract }
 import ./contract { Extent, is_in_period }
 import ./counts { Counts, FleetCounts, Place }
 import ./history { changes_in }
@@ -77,6 +77,7 @@ pub spec fn CountedSettlement.is_of(self, supplied: Records, compared: Extent) -
 
 fn compared_pages_of(runs: [Run], basis: Basis, compared: Extent) -> Counts {
   spec contracts = basis.records.contracts
+  proved require every run in runs { fits_a_contract(run, contracts) }
   claim if succeeds { are_compared_pages(result, runs, contracts, compared) }
 
   var own = Counts()

@@ -1,7 +1,9 @@
 // Finds the days on which a machine should have been read, and wasn't. The rule comes first, in
 // terms of the records, and then the code.
+part proofs/unread
+
 import time { Date }
-import ./basis { Basis }
+import ./basis { Basis, has_periods_of }
 import ./calendar { are_in_order, Day, end_of_time, Span, start_of_time }
 import ./contract { is_in_period }
 import ./history { changes_in, posting_on, Stint }
@@ -68,22 +70,26 @@ spec fn lists(all: [Unread], serial: Text, day: Day) -> Bool {
   any listed in all { listed.serial == serial and listed.date.day_number() == day }
 }
 
-// A machine is listed with a day exactly if it's unread on that day.
 pub spec fn are_unread(listed: [Unread], supplied: Records) -> Bool {
+  are_unread_among(supplied.machines, listed, supplied)
+}
+
+// A machine is listed with a day exactly if it's unread on that day.
+spec fn are_unread_among(machines: [Machine], listed: [Unread], supplied: Records) -> Bool {
   every serial: Text, day: Day {
-    lists(listed, serial, day) == any machine in supplied.machines {
+    lists(listed, serial, day) == any machine in machines {
       machine.serial == serial
         and is_unread_on(day, machine, supplied.contracts, changes_in(supplied))
     }
   }
 }
 
-spec fn serves_on(day: Int, served: [Span]) -> Bool {
-  any span in served { span.from <= day < span.until }
+spec fn covers(spans: [Span], day: Int) -> Bool {
+  any span in spans { span.from <= day < span.until }
 }
 
 spec fn enters_or_leaves(day: Day, served: [Span]) -> Bool {
-  serves_on(day - 1, served) != serves_on(day, served)
+  covers(served, day - 1) != covers(served, day)
 }
 
 // The days on which a machine enters service or leaves it. `served` is its days in service, in
@@ -116,12 +122,48 @@ fn is_estimated_on(day: Day, readings: [Reading]) -> Bool {
   day < after.date.day_number() and (before.black != after.black or before.color != after.color)
 }
 
-// The day after the last on which one of a machine's stints is in one of its group's periods.
+// Returns the day after the last of these days that's in one of the periods, if any is.
+fn end_within(days: Span, periods: [Span]) -> Day? {
+  proved require are_in_order(periods)
+  claim if result is some(end) { days.from < end <= days.until and covers(periods, end - 1) }
+  claim every day: Day {
+    if days.has(day) and covers(periods, day) { result is some(end) and day < end }
+  }
+
+  for at, period in reverse periods {
+    invariant every done in at..periods.size { days.overlap(periods[done]) is none }
+
+    if days.overlap(period) is some(both) { return both.until }
+  }
+
+  none
+}
+
+spec fn settles(stint: Stint, day: Int, periods: Map<Text, List<Span>>) -> Bool {
+  stint.days.from <= day < stint.days.until
+    and covers(periods.get(stint.posting.group) else [], day)
+}
+
+// Returns the day after a machine's last settled day, if it has one.
 fn end_of_settled_days(stints: [Stint], periods: Map<Text, List<Span>>) -> Day? {
-  for stint in reverse stints {
-    for period in reverse periods[stint.posting.group] {
-      if stint.days.overlap(period) is some(settled) { return settled.until }
+  proved require usage.follow_each_other(stints)
+  proved require every stint in stints { are_in_order(periods.get(stint.posting.group) else []) }
+  claim if result is some(end) {
+    any stint in stints { settles(stint, end - 1, periods) }
+  }
+
+  claim every stint in stints {
+    every day: Day {
+      if settles(stint, day, periods) { result is some(end) and day < end }
     }
+  }
+
+  for at, stint in reverse stints {
+    invariant every done in at..stints.size {
+      every day: Day { not settles(stints[done], day, periods) }
+    }
+
+    if end_within(stint.days, periods[stint.posting.group]) is some(end) { return end }
   }
 
   none
@@ -136,9 +178,22 @@ fn unread_days(machine: Machine, basis: Basis) -> List<Day> {
   stints = basis.stints_of(machine)
   readings = usage.in_date_order(machine.readings)
   served = stints.map(stint => stint.days).filter(span => span.length() > 0)
+  proof stints_give_days_in_service(stints, machine.serial, basis)
+  prove meter.is_in_date_order(readings)
   var days = entries_and_exits(served).filter(day => is_estimated_on(day, readings))
 
-  if end_of_settled_days(stints, basis.periods) is some(day)
+  settled_until = end_of_settled_days(stints, basis.periods)
+  proof stints_give_settled_days(stints, machine.serial, basis)
+  prove every day: Day {
+    (settled_until == day) == follows_last_settled_day(
+      day,
+      machine.serial,
+      basis.records.contracts,
+      changes_in(basis.records),
+    )
+  }
+
+  if settled_until is some(day)
       and (readings.last() is not some(last) or last.date.day_number() < day) {
     days.push(day)
   }
@@ -146,14 +201,25 @@ fn unread_days(machine: Machine, basis: Basis) -> List<Day> {
   days
 }
 
+fn entries_for(serial: Text, days: [Day]) -> List<Unread> {
+  claim every other: Text, day: Day {
+    lists(result, other, day) == (other == serial and days.has(day))
+  }
+
+  entries = days.map(day => Unread { serial, date: Date.from_day_number(day) })
+  prove every at, day in days { entries[at].date.day_number() == day }
+  entries
+}
+
 // They're in order of serial number, and then date.
 pub fn machines_in(basis: Basis) -> List<Unread> {
   claim are_unread(result, basis.records)
 
   var listed = List<Unread>()
-  for machine in basis.records.machines {
-    days = unread_days(machine, basis)
-    listed += days.map(day => Unread { serial: machine.serial, date: Date.from_day_number(day) })
+  for at, machine in basis.records.machines {
+    invariant are_unread_among(basis.records.machines[..at], listed, basis.records)
+
+    listed += entries_for(machine.serial, unread_days(machine, basis))
   }
 
   listed.sort_by(entry => (entry.serial[..], entry.date))
