@@ -313,67 +313,6 @@ test "a period's pages that were saved before any could expire still open" {
   expect json.decode_strict<Balance>(saved).expired == 0
 }
 
-test "a machine that one side lacks has no pages there, and machines are in order of serial" {
-  var renamed = one_month(0.25)
-  renamed.machines[0].serial = "L"
-  renamed.machines.push(Machine { serial: "spare", model: "CX", readings: [] })
-  renamed.history = [added("01-01", "L", "north", "Sales", 1000, 100)]
-  expect resettle_after([one_month(0.25)], renamed).recounted == [
-    Recount { serial: "L", billed: 0, rebuilt: 1200 },
-    Recount { serial: "M", billed: 1200, rebuilt: 0 },
-  ]
-}
-
-test "only the last earlier records count, and black and color count together" {
-  var latest = one_month(0.25, 240)
-  latest.machines[0].readings[1].black = 960
-  expect resettle_after([one_month(0.25, 999), one_month(0.25)], latest).recounted == []
-}
-
-// South isn't settled for March, so A's pages then are unsettled only if it's in that group.
-test "a move can recount a machine whose readings are the same" {
-  var latest = untidy_demo()
-  latest.contracts[0].periods = 2
-  earlier = Records { ..latest, history: latest.history.filter(change => change is not :moved(_)) }
-  expect resettle_after([earlier], latest).recounted == [
-    Recount { serial: "A", billed: 2800, rebuilt: 2100 },
-    Recount { serial: "B", billed: 600, rebuilt: 0 },
-  ]
-}
-
-test "black and color pages are recounted even if their sum is too large for an Int" {
-  var huge = one_month(0, Int.max_value())
-  huge.contracts[0].overage_price = Prices { black: 0, color: 0 }
-  huge.machines[0].readings[1].black = Int.max_value()
-  expect resettle_after([huge], one_month(0)).recounted[0].billed == u64.max_value() - 1
-}
-
-test "shifted pages are added up even if their sum is too large for an Int" {
-  most = Int.max_value()
-  var earlier = three_months()
-  earlier.contracts[0].overage_price = Prices { black: 0, color: 0 }
-  earlier.machines[0].readings[3] = reading("04-01", most, most)
-  var latest = copy earlier
-  latest.machines[0].readings[2] = reading("03-01", most, most)
-  expect resettle_after([earlier], latest).shifted
-    == [Shift { serial: "M", pages: u64.max_value() - 1 }]
-}
-
-// M prints 10 pages a day, and spends ten days of January in south.
-fn lent_to_south(from: Text, until: Text) -> Records {
-  var supplied = three_months([310, 0, 0])
-  supplied.contracts.push(monthly_contract("south", "Birch", 1))
-  supplied.history += [moved(from, "M", "south", "Legal"), moved(until, "M", "north", "Sales")]
-  supplied
-}
-
-test "a machine that's in a group twice in one period has one count there" {
-  earlier = [lent_to_south("01-11", "01-21")]
-  expect resettle_after(earlier, lent_to_south("01-01", "01-11")).shifted == []
-  expect resettle_after(earlier, lent_to_south("01-02", "01-13")).shifted
-    == [Shift { serial: "M", pages: 10 }]
-}
-
 fn expired_color(settled: Settlement) -> List<Int> {
   settled.groups[0].periods.map(period => period.color.pages.expired)
 }

@@ -105,6 +105,22 @@ pub fn corrected_swap() -> Records {
   Records { ..the_swap(), corrections: [Correction { model: "CX", factor: 0.5 }] }
 }
 
+// M's black counts were typed as color, and its color counts as black.
+pub fn swap_with_kinds_exchanged() -> Records {
+  var supplied = the_swap()
+  for edit counters in supplied.machines[0].readings {
+    swap(edit counters.black, edit counters.color)
+  }
+
+  supplied
+}
+
+// The first contract's customer is spelled ACME.
+pub fn respelled(take supplied: Records) -> Records {
+  supplied.contracts[0].customer = "ACME"
+  supplied
+}
+
 // The swap, but the allowance is the group's own, so it stays whatever happens to the machines.
 pub fn swap_with_group_allowance(collected: Text? = "02-11") -> Records {
   var supplied = the_swap()

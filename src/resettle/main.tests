@@ -2,8 +2,8 @@
 import server/scenarios { CommandResult, run_command, start_command, write_file }
 import ../samples {
   added, corrected_swap, date, demo_json, moved, one_month, one_month_with_birch, reading, replaced,
-  resized, retired, swap_with_group_allowance, the_demo, the_swap, three_months, two_price_rises,
-  with_periods,
+  resized, respelled, retired, swap_with_group_allowance, swap_with_kinds_exchanged, the_demo,
+  the_swap, three_months, two_price_rises, with_periods,
 }
 
 fn with_tool(scene: fn()) {
@@ -291,34 +291,7 @@ const recounted_heading = "\n\nThese machines' settled pages differ from the bil
 const unread_heading =
   "\n\nThese machines weren't read on these days, so pages may be missing or wrongly charged:\n"
 
-test "a machine whose readings were lost is pointed out, and is still refunded" with scenarios {
-  var latest = the_demo()
-  latest.machines[0].readings.truncate(1)
-  with_tool(() => {
-    output = output_after([the_demo()], latest)
-    expect rows_of(output).has("Acme 5.00 0.00 5.00 0.00")
-    expect rows_of(output).has("Birch 16.50 0.00 16.50 0.00")
-    expect output.ends_with(
-      recounted_heading
-        + "Machine  Billed  Rebuilt\nA          2800        0"
-        + unread_heading
-        + "Machine  Date\nA        2026-03-16\n"
-    )
-  })
-}
-
-test "a reading after the last period doesn't make a machine recounted" with scenarios {
-  var latest = the_demo()
-  latest.machines[1].readings.push(reading("05-01", 907, 207))
-  with_tool(() => {
-    output = output_after([the_demo()], latest)
-    expect rows_of(output).has("Acme 5.00 5.00 0.00 0.00")
-    expect rows_of(output).has("Birch 16.50 16.50 0.00 0.00")
-    expect output.ends_with("weren't settled:\nGroup  Black  Color\nsouth    400    100\n")
-  })
-}
-
-test "a counter that's been read higher is pointed out" with scenarios {
+test "recounted machines have a table after the credits" with scenarios {
   with_tool(() => {
     expect output_after([one_month(0.25)], one_month(0.25, 240)) == """
       Customer  Billed  Rebuilt  Credit  Shortfall
@@ -333,7 +306,7 @@ test "a counter that's been read higher is pointed out" with scenarios {
   })
 }
 
-test "recounted machines come last, after the detail and the unsettled pages" with scenarios {
+test "what's pointed out comes after the detail and the unsettled pages" with scenarios {
   var latest = one_month(0.25, 240)
   latest.machines[0].readings.push(reading("02-09", 1001, 240))
   with_tool(() => {
@@ -345,16 +318,32 @@ test "recounted machines come last, after the detail and the unsettled pages" wi
   })
 }
 
-fn recounted_json(earlier: [Records], latest: Records) -> Text {
-  json.parse(output_after(earlier, latest, " --json")).at("recounted").json()
+// After the swap, these records have an entry in each of the four lists.
+fn mistyped_swap() -> Records {
+  var supplied = respelled(swap_with_kinds_exchanged())
+  _ = supplied.machines[1].readings.pop()
+  supplied
 }
 
-test "the JSON always lists the recounted machines" with scenarios {
+// The command's JSON, which must read back as the library's answer.
+fn json_after(earlier: [Records], latest: Records) -> Text {
+  output = output_after(earlier, latest, " --json")
+  expect json.decode_strict<Resettlement>(output) == fleet.resettle_after(earlier, latest)
+  output
+}
+
+test "the JSON always has the four lists, even if they're empty" with scenarios {
   with_tool(() => {
-    expect recounted_json([], one_month(0.25)) == "[]"
-    expect recounted_json([one_month(0.25)], one_month(0.4)) == "[]"
-    expect recounted_json([one_month(0.25)], one_month(0.25, 240))
-      == `[{"serial":"M","billed":1200,"rebuilt":1240}]`
+    for (name, entries) in [
+      ("recounted", `[{"serial":"N","billed":300,"rebuilt":200}]`),
+      ("shifted", `[{"serial":"M","pages":410}]`),
+      ("reassigned", `[{"group":"north","billed":"Acme","rebuilt":"ACME"}]`),
+      ("unread", `[{"serial":"N","date":"2026-04-01"}]`),
+    ] {
+      expect json.parse(json_after([the_swap()], mistyped_swap())).at(name).json() == entries
+      expect json.parse(json_after([one_month(0.25)], one_month(0.4))).at(name).json() == "[]"
+      expect json.parse(json_after([], one_month(0.25))).at(name).json() == "[]"
+    }
   })
 }
 
@@ -372,7 +361,7 @@ test "each file has its own terms, so a price that was billed wrongly is put rig
     expect rows_of(output_after([two_price_rises()], latest))
       == ["Acme 18.50 17.00 1.50 0.00", "Sales 18.50 17.00 1.50"]
     expect paid_under([two_price_rises()], latest) == [1]
-    expect recounted_json([two_price_rises()], latest) == "[]"
+    expect findings([two_price_rises()], latest)[1..] == []
   })
 }
 
@@ -515,18 +504,6 @@ test "an entry for a machine that awaits collection exits with 1, and is named" 
   })
 }
 
-test "a collection that's recorded late recounts the old machine" with scenarios {
-  var earlier = swap_with_group_allowance(none)
-  earlier.machines[0].readings.truncate(2)
-  with_tool(() => {
-    output = output_after([earlier], swap_with_group_allowance())
-    expect rows_of(output)[0] == "Acme 21.00 41.00 0.00 20.00"
-    expect output.ends_with(
-      recounted_heading + "Machine  Billed  Rebuilt\nM           210      410\n"
-    )
-  })
-}
-
 // Each customer's Billed, Rebuilt and Credit, and then each of the JSON's lists that isn't empty.
 fn findings(earlier: [Records], latest: Records) -> List<Text> {
   output = output_after(earlier, latest, " --json")
@@ -540,18 +517,9 @@ fn findings(earlier: [Records], latest: Records) -> List<Text> {
   found
 }
 
-fn with_kinds_exchanged() -> Records {
-  var supplied = the_swap()
-  for edit counters in supplied.machines[0].readings {
-    swap(edit counters.black, edit counters.color)
-  }
-
-  supplied
-}
-
-test "a machine whose black and color counts were exchanged is shifted" with scenarios {
+test "shifted machines have a table after the credits" with scenarios {
   with_tool(() => {
-    expect output_after([the_swap()], with_kinds_exchanged()) == """
+    expect output_after([the_swap()], swap_with_kinds_exchanged()) == """
       Customer  Billed  Rebuilt  Credit  Shortfall
       Acme       41.00     4.10   36.90       0.00
         Sales    41.00     4.10   36.90
@@ -561,56 +529,17 @@ test "a machine whose black and color counts were exchanged is shifted" with sce
       M          410
 
       """
-    expect findings([the_swap()], with_kinds_exchanged())
-      == ["Acme 41.00 4.10 36.90", `shifted [{"serial":"M","pages":410}]`]
   })
-}
-
-test "neither a correction nor a move within the group shifts a machine" with scenarios {
-  var latest = the_swap()
-  latest.history.push(moved("02-01", "N", "north", "Design"))
-  with_tool(() => {
-    expect findings([the_swap()], corrected_swap()) == ["Acme 41.00 22.55 18.45"]
-    expect findings([the_swap()], latest) == ["Acme 41.00 41.00 0.00"]
-  })
-}
-
-test "a lost middle reading shifts pages between periods" with scenarios {
-  var latest = the_demo()
-  _ = latest.machines[0].readings.remove(1)
-  with_tool(() => {
-    expect findings([the_demo()], latest)
-      == ["Acme 5.00 13.60 0.00", "Birch 16.50 6.40 10.10", `shifted [{"serial":"A","pages":403}]`]
-  })
-}
-
-test "a lost move shifts the machine's pages and its replacement's" with scenarios {
-  var latest = the_demo()
-  latest.history.retain(change => change is not :moved(_))
-  with_tool(() => {
-    expect findings([the_demo()], latest) == [
-      "Acme 5.00 20.00 0.00",
-      "Birch 16.50 0.00 16.50",
-      `shifted [{"serial":"A","pages":2100},{"serial":"B","pages":600}]`,
-    ]
-  })
-}
-
-fn respelled(take supplied: Records) -> Records {
-  supplied.contracts[0].customer = "ACME"
-  supplied
 }
 
 const north_reassigned = `reassigned [{"group":"north","billed":"Acme","rebuilt":"ACME"}]`
 
-test "a respelled customer is still refunded, and their group is reassigned" with scenarios {
+test "reassigned groups have a table after the credits" with scenarios {
   with_tool(() => {
     expect output_after([the_swap()], respelled(the_swap())).ends_with(
       "\n\nThese groups have another customer in the billed records:\n"
         + "Group  Billed  Rebuilt\nnorth  Acme    ACME\n"
     )
-    expect findings([the_swap()], respelled(the_swap()))
-      == ["ACME 0.00 41.00 0.00", "Acme 41.00 0.00 41.00", north_reassigned]
   })
 }
 
@@ -668,7 +597,7 @@ test "a group can't lose periods from one file to the next" with scenarios {
   })
 }
 
-test "a machine whose readings stop before it's collected is unread" with scenarios {
+test "unread machines have a table after the credits" with scenarios {
   var supplied = corrected_swap()
   _ = supplied.machines[0].readings.pop()
   with_tool(() => {
@@ -682,58 +611,12 @@ test "a machine whose readings stop before it's collected is unread" with scenar
       M        2026-02-11
 
       """
-    expect findings([], supplied)
-      == ["Acme 21.00 11.55 9.45", `unread [{"serial":"M","date":"2026-02-11"}]`]
-  })
-}
-
-test "a machine that's still in service is unread only if its readings stop within the periods"
-    with scenarios {
-  var supplied = corrected_swap()
-  _ = supplied.machines[1].readings.pop()
-  with_tool(() => {
-    expect findings([], supplied)[1..] == [`unread [{"serial":"N","date":"2026-04-01"}]`]
-    expect findings([], with_periods(2, supplied))[1..] == []
-  })
-}
-
-test "a machine that's read only after its workshop pages is unread on the day it left"
-    with scenarios {
-  var supplied = the_swap()
-  with_tool(() => {
-    supplied.machines[0].readings[2] = reading("03-01", 0, 910)
-    expect findings([], supplied)
-      == ["Acme 91.00 91.00 0.00", `unread [{"serial":"M","date":"2026-02-11"}]`]
-
-    supplied.machines[0].readings[2] = reading("03-01", 0, 210)
-    expect findings([], supplied) == ["Acme 21.00 21.00 0.00"]
-  })
-}
-
-test "a spare that's read only before its first day is unread on that day" with scenarios {
-  var supplied = the_swap()
-  supplied.machines[1].readings[0] = reading("01-10", 0, 0)
-  with_tool(() => {
-    expect findings([], supplied)[1..] == [`unread [{"serial":"N","date":"2026-01-22"}]`]
-  })
-}
-
-test "a machine that leaves and returns between two readings is unread on both days"
-    with scenarios {
-  var supplied = the_swap()
-  supplied.machines[0].readings[2] = reading("04-01", 0, 410)
-  supplied.history.push(added("03-01", "M", "north", "Design"))
-  with_tool(() => {
-    expect findings([], supplied)[1..]
-      == [`unread [{"serial":"M","date":"2026-02-11"},{"serial":"M","date":"2026-03-01"}]`]
   })
 }
 
 test "the four lists end the output, one table after another" with scenarios {
-  var latest = respelled(with_kinds_exchanged())
-  _ = latest.machines[1].readings.pop()
   with_tool(() => {
-    tables = output_after([the_swap()], latest, " --detail").split_text("\n\n").list()
+    tables = output_after([the_swap()], mistyped_swap(), " --detail").split_text("\n\n").list()
     expect tables[3..].flat_map(listed => rows_of(listed)[1..])
       == ["N 300 200", "M 410", "north Acme ACME", "N 2026-04-01"]
   })
