@@ -1,22 +1,10 @@
+// Tests `resettle` and `compare`. `resettle_after` is tested in src/past.tests, and each list
+// that's pointed out is tested beside its module.
 import time { Date }
 import ./src/findings { departments, figures, paid_under, pointed_out }
 import ./src/samples {
-  added, corrected_swap, date, the_demo, with_periods, monthly_contract, moved, one_month,
-  one_month_with_birch, reading, three_months, untidy_demo,
-}
-
-// Acme had 100 extra color pages in February, and 50 carried forward now cover half of them. Birch
-// has 150 fewer extra color pages, and 150 more black ones.
-test "each customer is credited for the time that they had the faulty machine" {
-  outcome = resettle(untidy_demo())
-  expect figures(outcome) == ["Acme 10.00 5.00 5.00", "Birch 30.00 16.50 13.50"]
-  expect departments(outcome)
-    == ["Acme Design 10.00 5.00 5.00", "Acme Sales 0.00 0.00 0.00", "Birch Legal 30.00 16.50 13.50"]
-}
-
-test "without a correction there's nothing to credit" {
-  expect resettle(Records { ..untidy_demo(), corrections: [] }).credits
-    .all(owed => owed.credit == 0 and owed.shortfall == 0)
+  added, corrected_swap, date, monthly_contract, moved, reading, swap_with_group_allowance,
+  the_demo, three_months, two_machines, two_price_rises, untidy_demo, with_periods,
 }
 
 // Legal uses up the black allowance. Half of Sales's 200 color pages were really black.
@@ -43,6 +31,36 @@ fn with_color_allowance(pages: Size) -> Records {
   }
 }
 
+// Acme's credit in the corrected swap, if N is of this model and CX was fixed on this day.
+fn credit_in_swap(model: Name, fixed: Text? = none) -> Money {
+  var supplied = corrected_swap()
+  supplied.machines[1].model = model
+  supplied.corrections[0].until = fixed.map(day => Date.read(day) else panic("it's a date"))
+  outcome = resettle(supplied)
+  expect pointed_out(outcome) == []
+  outcome.credits[0].credit
+}
+
+fn expired_color(settled: Settlement) -> List<Int> {
+  settled.groups[0].periods.map(period => period.color.pages.expired)
+}
+
+// A first resettlement.
+
+// Acme had 100 extra color pages in February, and 50 carried forward now cover half of them. Birch
+// has 150 fewer extra color pages, and 150 more black ones.
+test "each customer is credited for the time that they had the faulty machine" {
+  outcome = resettle(untidy_demo())
+  expect figures(outcome) == ["Acme 10.00 5.00 5.00", "Birch 30.00 16.50 13.50"]
+  expect departments(outcome)
+    == ["Acme Design 10.00 5.00 5.00", "Acme Sales 0.00 0.00 0.00", "Birch Legal 30.00 16.50 13.50"]
+}
+
+test "without a correction there's nothing to credit" {
+  expect resettle(Records { ..untidy_demo(), corrections: [] }).credits
+    .all(owed => owed.credit == 0 and owed.shortfall == 0)
+}
+
 test "a correction that would raise the bill gives a shortfall, and no negative credit" {
   outcome = resettle(with_color_allowance(200))
   expect figures(outcome) == ["Acme 0.00 1.00 0.00 short 1.00"]
@@ -55,15 +73,58 @@ test "one department's share can rise while the customer's total falls" {
   expect departments(outcome) == ["Acme Legal 0.00 0.90 -0.90", "Acme Sales 10.00 0.10 9.90"]
 }
 
-// Acme's credit in the corrected swap, if N is of this model and CX was fixed on this day.
-fn credit_in_swap(model: Name, fixed: Text? = none) -> Money {
-  var supplied = corrected_swap()
-  supplied.machines[1].model = model
-  supplied.corrections[0].until = fixed.map(day => Date.read(day) else panic("it's a date"))
-  outcome = resettle(supplied)
-  expect pointed_out(outcome) == []
-  outcome.credits[0].credit
+test "the billed charges and the rebuilt ones both follow the amendments" {
+  outcome = resettle(two_price_rises())
+  expect figures(outcome) == ["Acme 37.00 18.50 18.50"]
+  expect departments(outcome) == ["Acme Sales 37.00 18.50 18.50"] and pointed_out(outcome) == []
 }
+
+test "without carry_periods, nothing expires" {
+  outcome = resettle(three_months([20, 30, 250]))
+  expect expired_color(outcome.rebuilt) == [0, 0, 0]
+  expect figures(outcome) == ["Acme 0.00 0.00 0.00"] and paid_under(outcome) == [0]
+}
+
+test "pages that a correction gives back expire as if they had never been used" {
+  var supplied = three_months([100, 100, 200])
+  supplied.corrections = [Correction { model: "CX", factor: 0.5, until: date("02-01") }]
+  supplied.contracts[0].carry_periods = 0
+  expect expired_color(settle(supplied)) == [50, 0, 0]
+  expect figures(resettle(supplied)) == ["Acme 10.00 10.00 0.00"]
+  expect paid_under(resettle(supplied)) == [0]
+
+  supplied.contracts[0].carry_periods = 1
+  expect expired_color(settle(supplied)) == [0, 0, 0]
+  expect figures(resettle(supplied)) == ["Acme 10.00 5.00 5.00"]
+  expect paid_under(resettle(supplied)) == [0]
+}
+
+test "the billed charges and the rebuilt ones both have the pages up to a collection" {
+  var supplied = swap_with_group_allowance()
+  expect figures(resettle(supplied)) == ["Acme 41.00 41.00 0.00"]
+
+  supplied.corrections = [Correction { model: "CX", factor: 0.5 }]
+  expect figures(resettle(supplied)) == ["Acme 41.00 22.55 18.45"]
+}
+
+test "a replaced machine stays in its department when the new one moves" {
+  var supplied = swap_with_group_allowance()
+  supplied.history.push(moved("02-01", "N", "north", "Design"))
+  outcome = resettle(supplied)
+  expect departments(outcome) == ["Acme Design 9.00 9.00 0.00", "Acme Sales 32.00 32.00 0.00"]
+  expect pointed_out(outcome) == []
+}
+
+test "a machine that returns on the day it's collected is charged to its new department" {
+  var supplied = swap_with_group_allowance()
+  supplied.machines[0].readings.push(reading("03-01", 0, 460))
+  supplied.history.push(added("02-11", "M", "north", "Design"))
+  outcome = resettle(supplied)
+  expect departments(outcome) == ["Acme Design 3.33 3.33 0.00", "Acme Sales 42.67 42.67 0.00"]
+  expect pointed_out(outcome) == ["unread M 2026-04-01"]
+}
+
+// Limits that can cost money, which README.md warns of.
 
 test "models are compared exactly" {
   expect credit_in_swap("CX") == 26.95
@@ -86,6 +147,8 @@ test "a contract has no opening balance, so a later start loses the pages that w
   expect figures(outcome) == ["Acme 10.00 10.00 0.00", "Birch 30.00 16.50 13.50"]
   expect outcome.rebuilt.groups[0].unsettled == Pages { black: 550, color: 250 }
 }
+
+// Comparing two settlements.
 
 test "a revised factor credits only what wasn't credited before" {
   revised = Records { ..untidy_demo(), corrections: [Correction { model: "CX", factor: 0.3 }] }
@@ -167,19 +230,6 @@ test "a settlement that lists a group twice can't be compared" {
   expect compare(once, twice) fails :repeated_group("south")
 }
 
-// Acme has two machines, and each prints `black` pages at a cent apiece.
-fn two_machines(black: Count, second_group: Name) -> Records {
-  readings: List<Reading> = [reading("01-01", 0, 0), reading("02-01", black, 0)]
-  Records {
-    contracts: [monthly_contract("north", "Acme", 1), monthly_contract("south", "Acme", 1)],
-    machines: [
-      Machine { serial: "A", model: "CX", readings },
-      Machine { serial: "B", model: "CX", readings },
-    ],
-    history: [added("01-01", "A", "north", "Sales"), added("01-01", "B", second_group, "Sales")],
-  }
-}
-
 test "a group's pages or a customer's charges are refused if only their total is too large" {
   expect settle(two_machines(Int.max_value(), "north")) fails :too_large
 
@@ -188,117 +238,7 @@ test "a group's pages or a customer's charges are refused if only their total is
   expect compare(small, huge) fails :too_large
 }
 
-expect resettle_after([], untidy_demo()) == resettle(untidy_demo())
-
-test "a refusal of earlier records says which they are" {
-  var longer = untidy_demo()
-  longer.contracts[0].periods = 4
-  earlier = [untidy_demo(), longer, untidy_demo()]
-  expect resettle_after(earlier, untidy_demo()) fails EarlierRefusal {
-    position: 2,
-    cause: :different_periods("south"),
-  }
-}
-
-test "records with fewer periods are refused unless they come first" {
-  var shorter = untidy_demo()
-  shorter.contracts[0].periods = 2
-  whole = untidy_demo()
-  expect resettle_after([shorter, whole, whole], whole) succeeds
-  expect resettle_after([whole, shorter, whole], whole) fails EarlierRefusal {
-    position: 2,
-    cause: :lost_periods("south"),
-  }
-
-  expect resettle_after([whole, whole, shorter], whole) fails EarlierRefusal {
-    position: 3,
-    cause: :lost_periods("south"),
-  }
-}
-
-// South's contract is listed first, and north's statement is.
-test "of several groups at fault, lost periods name the first listed, and others the first by name" {
-  (shorter, whole) = (with_periods(2, untidy_demo()), the_demo())
-  expect resettle_after([whole, shorter], whole) fails EarlierRefusal {
-    position: 2,
-    cause: :lost_periods("south"),
-  }
-
-  expect resettle_after([untidy_demo()], shorter) fails EarlierRefusal {
-    position: 1,
-    cause: :different_periods("north"),
-  }
-}
-
-test "a group can't be added or dropped between resettlements" {
-  var wider = untidy_demo()
-  wider.contracts.push(monthly_contract("east", "Acme", 1))
-  (earlier, latest) = each((untidy_demo(), wider), (wider, untidy_demo()))
-  expect resettle_after([earlier], latest) fails EarlierRefusal {
-    position: 1,
-    cause: :different_periods("east"),
-  }
-}
-
-expect EarlierRefusal { position: 2, cause: :too_large }.text()
-  == "in set 2 of the earlier records, a total of pages or cents doesn't fit in 64 bits"
-
-// The correction takes north from 10.00 to 1.50, and south from 0.00 to 0.75.
-test "a customer's groups are added up before the lowest settlement is chosen" {
-  var earlier = one_month_with_birch(0.75)
-  earlier.contracts[1].customer = "Acme"
-  latest = Records { ..earlier, corrections: [Correction { model: "CX", factor: 0.5 }] }
-  outcome = resettle_after([earlier], latest)
-  expect figures(outcome) == ["Acme 2.25 1.50 0.75"] and paid_under(outcome) == [1]
-}
-
-test "a customer who has once had no group has paid nothing" {
-  acme = one_month(0.25)
-  var cedar = copy acme
-  cedar.contracts[0].customer = "Cedar"
-
-  leaves = resettle_after([acme, acme], cedar)
-  expect figures(leaves) == ["Acme 5.50 0.00 5.50", "Cedar 0.00 5.50 0.00 short 5.50"]
-  expect paid_under(leaves) == [2, 2]
-
-  comes_back = resettle_after([acme, cedar, acme], acme)
-  expect figures(comes_back) == ["Acme 0.00 5.50 0.00 short 5.50", "Cedar 0.00 0.00 0.00"]
-  expect paid_under(comes_back) == [2, 3]
-
-  stays_away = resettle_after([acme, acme, cedar], cedar)
-  expect figures(stays_away) == ["Acme 0.00 0.00 0.00", "Cedar 0.00 5.50 0.00 short 5.50"]
-  expect paid_under(stays_away) == [3, 2]
-}
-
-test "one group can gain periods while another doesn't" {
-  (group, acme, birch) = each(
-    (0, "Acme 10.00 5.00 5.00", "Birch 16.50 16.50 0.00"),
-    (1, "Acme 5.00 5.00 0.00", "Birch 30.00 16.50 13.50"),
-  )
-  var earlier = the_demo()
-  earlier.contracts[group].periods = 1
-  outcome = resettle_after([earlier], the_demo())
-  expect figures(outcome) == [acme, birch] and pointed_out(outcome) == []
-}
-
-test "a customer's total that's too large is blamed on the records that have it" {
-  (huge, small) = (two_machines(Int.max_value(), "south"), two_machines(1, "south"))
-  expect resettle_after([huge], small) fails EarlierRefusal { position: 1, cause: :too_large }
-  expect resettle_after([small, huge], small) fails EarlierRefusal {
-    position: 2,
-    cause: :too_large,
-  }
-
-  expect resettle_after([small], huge) fails Refusal(:too_large)
-}
-
-test "invoices are refused if they're too large only with the added periods" {
-  var earlier = three_months([Int.max_value() / 10, 0, 0]), latest = three_months([0, 1000, 0])
-  earlier.contracts[0].periods = 1
-  expect resettle_after([earlier], earlier) succeeds
-  latest.contracts[0].periods = 2
-  expect resettle_after([earlier], latest) fails Refusal(:too_large)
-}
+// JSON from older versions.
 
 test "a resettlement that was saved by an older version still opens" {
   saved = `{"credits":[{"customer":"Acme","billed":0.00,"rebuilt":0.00,"credit":0.00,`
@@ -311,36 +251,4 @@ test "a resettlement that was saved by an older version still opens" {
 test "a period's pages that were saved before any could expire still open" {
   saved = `{"brought_forward":5,"allowance":100,"used":20,"overage":0,"carried_forward":85}`
   expect json.decode_strict<Balance>(saved).expired == 0
-}
-
-fn expired_color(settled: Settlement) -> List<Int> {
-  settled.groups[0].periods.map(period => period.color.pages.expired)
-}
-
-test "without carry_periods, nothing expires" {
-  outcome = resettle(three_months([20, 30, 250]))
-  expect expired_color(outcome.rebuilt) == [0, 0, 0]
-  expect figures(outcome) == ["Acme 0.00 0.00 0.00"] and paid_under(outcome) == [0]
-}
-
-test "pages that a correction gives back expire as if they had never been used" {
-  var supplied = three_months([100, 100, 200])
-  supplied.corrections = [Correction { model: "CX", factor: 0.5, until: date("02-01") }]
-  supplied.contracts[0].carry_periods = 0
-  expect expired_color(settle(supplied)) == [50, 0, 0]
-  expect figures(resettle(supplied)) == ["Acme 10.00 10.00 0.00"]
-  expect paid_under(resettle(supplied)) == [0]
-
-  supplied.contracts[0].carry_periods = 1
-  expect expired_color(settle(supplied)) == [0, 0, 0]
-  expect figures(resettle(supplied)) == ["Acme 10.00 5.00 5.00"]
-  expect paid_under(resettle(supplied)) == [0]
-}
-
-test "the original invoices follow the first file's terms, and not the new ones" {
-  latest = three_months([20, 30, 250])
-  var earlier = copy latest
-  earlier.contracts[0].carry_periods = 0
-  outcome = resettle_after([earlier], latest)
-  expect figures(outcome) == ["Acme 15.00 0.00 15.00"] and paid_under(outcome) == [1]
 }

@@ -105,6 +105,15 @@ pub fn corrected_swap() -> Records {
   Records { ..the_swap(), corrections: [Correction { model: "CX", factor: 0.5 }] }
 }
 
+// The corrected swap as it was resettled after one month, and with another factor after two.
+pub fn swap_in_january() -> Records { with_periods(1, corrected_swap()) }
+
+pub fn swap_through_february() -> Records {
+  var supplied = with_periods(2, corrected_swap())
+  supplied.corrections[0].factor = 0.25
+  supplied
+}
+
 // M's black counts were typed as color, and its color counts as black.
 pub fn swap_with_kinds_exchanged() -> Records {
   var supplied = the_swap()
@@ -172,4 +181,17 @@ pub fn two_price_rises() -> Records {
   supplied.contracts[0].amendments = [new_price("03-01", 0.15), new_price("01-15", 0.12)]
   supplied.corrections = [Correction { model: "CX", factor: 0.25 }]
   supplied
+}
+
+// Acme has two machines, and each prints `black` pages at a cent apiece.
+pub fn two_machines(black: Count, second_group: Name) -> Records {
+  readings: List<Reading> = [reading("01-01", 0, 0), reading("02-01", black, 0)]
+  Records {
+    contracts: [monthly_contract("north", "Acme", 1), monthly_contract("south", "Acme", 1)],
+    machines: [
+      Machine { serial: "A", model: "CX", readings },
+      Machine { serial: "B", model: "CX", readings },
+    ],
+    history: [added("01-01", "A", "north", "Sales"), added("01-01", "B", second_group, "Sales")],
+  }
 }

@@ -2,8 +2,8 @@
 import server/scenarios { CommandResult, run_command, start_command, write_file }
 import ../samples {
   added, corrected_swap, date, demo_json, moved, one_month, one_month_with_birch, reading, replaced,
-  resized, respelled, retired, swap_with_group_allowance, swap_with_kinds_exchanged, the_demo,
-  the_swap, three_months, two_price_rises, with_periods,
+  resized, respelled, retired, swap_in_january, swap_through_february, swap_with_group_allowance,
+  swap_with_kinds_exchanged, the_demo, the_swap, three_months, two_price_rises, with_periods,
 }
 
 fn with_tool(scene: fn()) {
@@ -228,46 +228,6 @@ fn rows_of(output: Str) -> List<Text> {
   output.lines()[1..].map(row => row.words().list().join(" "))
 }
 
-test "withdrawing a correction doesn't refund the shortfall that it caused" with scenarios {
-  with_tool(() => {
-    expect rows_of(output_after([one_month(1, 100)], one_month(0, 100)))
-      == ["Acme 0.00 0.00 0.00 0.00", "Sales 0.00 0.00 0.00"]
-  })
-}
-
-test "a customer who paid the last settlement is credited the fall since then" with scenarios {
-  with_tool(() => {
-    expect rows_of(output_after([one_month(0.25)], one_month(0.4)))
-      == ["Acme 5.50 2.80 2.70 0.00", "Sales 5.50 2.80 2.70"]
-  })
-}
-
-test "what an older resettlement credited isn't credited again" with scenarios {
-  with_tool(() => {
-    expect rows_of(output_after([one_month(0.5), one_month(0.25)], one_month(0.4)))
-      == ["Acme 1.00 2.80 0.00 1.80", "Sales 1.00 2.80 0.00"]
-  })
-}
-
-test "the lowest settlement is chosen for each customer" with scenarios {
-  with_tool(() => {
-    expect rows_of(output_after([one_month_with_birch(0.75)], one_month_with_birch(0.5))) == [
-      "Acme 1.50 1.00 0.50 0.00",
-      "Sales 1.50 1.00 0.50",
-      "Birch 0.00 0.50 0.00 0.50",
-      "Sales 0.00 0.50 0.00",
-    ]
-  })
-}
-
-test "on a tie, the departments are those of the latest settlement" with scenarios {
-  with_tool(() => {
-    earlier = [one_month(0.25), one_month(0.25, department: "Legal")]
-    expect rows_of(output_after(earlier, one_month(0.5, department: "Legal")))
-      == ["Acme 5.50 1.00 4.50 0.00", "Legal 5.50 1.00 4.50"]
-  })
-}
-
 fn paid_under(earlier: [Records], latest: Records) -> List<Int> {
   output = json.parse(output_after(earlier, latest, " --json"))
   last_file = json.parse(output_after([], earlier[earlier.size - 1], " --json"))
@@ -287,9 +247,6 @@ test "the JSON says which settlement was paid, and has the last file's in full" 
 }
 
 const recounted_heading = "\n\nThese machines' settled pages differ from the billed records:\n"
-
-const unread_heading =
-  "\n\nThese machines weren't read on these days, so pages may be missing or wrongly charged:\n"
 
 test "recounted machines have a table after the credits" with scenarios {
   with_tool(() => {
@@ -344,24 +301,6 @@ test "the JSON always has the four lists, even if they're empty" with scenarios 
       expect json.parse(json_after([one_month(0.25)], one_month(0.4))).at(name).json() == "[]"
       expect json.parse(json_after([], one_month(0.25))).at(name).json() == "[]"
     }
-  })
-}
-
-test "the billed charges and the rebuilt ones both follow the amendments" with scenarios {
-  with_tool(() => {
-    expect rows_of(output_after([], two_price_rises()))
-      == ["Acme 37.00 18.50 18.50 0.00", "Sales 37.00 18.50 18.50"]
-  })
-}
-
-test "each file has its own terms, so a price that was billed wrongly is put right" with scenarios {
-  var latest = two_price_rises()
-  _ = latest.contracts[0].amendments.remove(0)
-  with_tool(() => {
-    expect rows_of(output_after([two_price_rises()], latest))
-      == ["Acme 18.50 17.00 1.50 0.00", "Sales 18.50 17.00 1.50"]
-    expect paid_under([two_price_rises()], latest) == [1]
-    expect findings([two_price_rises()], latest)[1..] == []
   })
 }
 
@@ -441,38 +380,6 @@ test "the JSON always has a period's expired pages" with scenarios {
   })
 }
 
-test "the billed charges and the rebuilt ones both have the pages up to a collection"
-    with scenarios {
-  var corrected = swap_with_group_allowance()
-  corrected.corrections = [fleet.Correction { model: "CX", factor: 0.5 }]
-  with_tool(() => {
-    expect rows_of(output_after([], swap_with_group_allowance()))[0] == "Acme 41.00 41.00 0.00 0.00"
-    expect rows_of(output_after([], corrected))[0] == "Acme 41.00 22.55 18.45 0.00"
-  })
-}
-
-test "a replaced machine stays in its department when the new one moves" with scenarios {
-  var supplied = swap_with_group_allowance()
-  supplied.history.push(moved("02-01", "N", "north", "Design"))
-  with_tool(() => {
-    expect rows_of(output_after([], supplied))[1..]
-      == ["Design 9.00 9.00 0.00", "Sales 32.00 32.00 0.00"]
-  })
-}
-
-test "a machine that returns on the day it's collected is charged to its new department"
-    with scenarios {
-  var supplied = swap_with_group_allowance()
-  supplied.machines[0].readings.push(reading("03-01", 0, 460))
-  supplied.history.push(added("02-11", "M", "north", "Design"))
-  with_tool(() => {
-    output = output_after([], supplied)
-    (credits, unread) = output.cut_text(unread_heading)
-    expect rows_of(credits)[1..] == ["Design 3.33 3.33 0.00", "Sales 42.67 42.67 0.00"]
-    expect unread == "Machine  Date\nM        2026-04-01\n"
-  })
-}
-
 test "a collection before the replacement exits with 1, and the entry is named" with scenarios {
   var supplied = swap_with_group_allowance("01-21")
   supplied.machines[0].readings.truncate(2)
@@ -504,19 +411,6 @@ test "an entry for a machine that awaits collection exits with 1, and is named" 
   })
 }
 
-// Each customer's Billed, Rebuilt and Credit, and then each of the JSON's lists that isn't empty.
-fn findings(earlier: [Records], latest: Records) -> List<Text> {
-  output = output_after(earlier, latest, " --json")
-  var found: List<Text> = json.decode_strict<Resettlement>(output).credits
-    .map(owed => "{owed.customer} {owed.billed} {owed.rebuilt} {owed.credit}")
-  for name in ["recounted", "shifted", "reassigned", "unread"] {
-    listed = json.parse(output).at(name).json()
-    if listed != "[]" { found.push("{name} {listed}") }
-  }
-
-  found
-}
-
 test "shifted machines have a table after the credits" with scenarios {
   with_tool(() => {
     expect output_after([the_swap()], swap_with_kinds_exchanged()) == """
@@ -532,8 +426,6 @@ test "shifted machines have a table after the credits" with scenarios {
   })
 }
 
-const north_reassigned = `reassigned [{"group":"north","billed":"Acme","rebuilt":"ACME"}]`
-
 test "reassigned groups have a table after the credits" with scenarios {
   with_tool(() => {
     expect output_after([the_swap()], respelled(the_swap())).ends_with(
@@ -543,46 +435,10 @@ test "reassigned groups have a table after the credits" with scenarios {
   })
 }
 
-fn january() -> Records { with_periods(1, corrected_swap()) }
-
-fn through_february() -> Records {
-  var supplied = with_periods(2, corrected_swap())
-  supplied.corrections[0].factor = 0.25
-  supplied
-}
-
-test "a running contract is credited only what its earlier resettlements weren't" with scenarios {
-  with_tool(() => {
-    expect findings([], january()) == ["Acme 26.00 12.05 13.95"]
-    expect findings([january()], through_february()) == ["Acme 27.05 31.73 0.00"]
-    for files in 1..=2 {
-      earlier = [january(), through_february()]
-      expect findings(earlier[..files], corrected_swap()) == ["Acme 27.05 22.55 4.50"]
-      expect paid_under(earlier[..files], corrected_swap()) == [1]
-    }
-  })
-}
-
-// January's correction carried 50 pages into Acme's February, but its invoice didn't have them.
-test "added periods were invoiced with no correction, even to the pages carried into them"
-    with scenarios {
-  with_tool(() => {
-    expect findings([with_periods(1, the_demo())], the_demo())
-      == ["Acme 10.00 5.00 5.00", "Birch 30.00 16.50 13.50"]
-  })
-}
-
-test "added periods were invoiced to the customer in the first file that has them" with scenarios {
-  with_tool(() => {
-    expect findings([january()], respelled(corrected_swap()))
-      == ["ACME 15.00 22.55 0.00", "Acme 12.05 0.00 12.05", north_reassigned]
-  })
-}
-
 test "a group can't lose periods from one file to the next" with scenarios {
   with_tool(() => {
-    write_file("one", json.encode(january()))
-    write_file("two", json.encode(through_february()))
+    write_file("one", json.encode(swap_in_january()))
+    write_file("two", json.encode(swap_through_february()))
     write_file("three", json.encode(corrected_swap()))
     expect run_command("three --billed two --billed one") == CommandResult {
       exit_code: 1,
