@@ -1,4 +1,5 @@
-// These tests run the real main on a simulated machine.
+// Tests what the command prints and how it exits, by running the real main on a simulated machine.
+// The library's rules are tested beside the library.
 import server/scenarios { CommandResult, run_command, start_command, write_file }
 import ../samples {
   added, corrected_swap, date, demo_json, moved, one_month, one_month_with_birch, reading, replaced,
@@ -10,9 +11,54 @@ fn with_tool(scene: fn()) {
   scenarios.run(main, autostart: false, files: [("demo", demo_json)], scene)
 }
 
+// Runs the command with a --billed file for each of the earlier records.
+fn output_after(earlier: [Records], latest: Records, flags: Str = "") -> Text {
+  var arguments = "-{flags}"
+  for at, supplied in earlier {
+    write_file("earlier{at}", json.encode(supplied))
+    arguments += " --billed earlier{at}"
+  }
+
+  outcome = run_command(arguments, input: json.encode(latest))
+  expect outcome.exit_code == 0 and outcome.stderr == ""
+  outcome.stdout
+}
+
+// The command's JSON, which must read back as the library's answer.
+fn json_after(earlier: [Records], latest: Records) -> Text {
+  output = output_after(earlier, latest, " --json")
+  expect json.decode_strict<Resettlement>(output) == fleet.resettle_after(earlier, latest)
+  output
+}
+
+// Runs the command on Acme's three months, with these members in the contract's JSON.
+fn run_with_terms(members: Str) -> CommandResult {
+  run_command("-", input: json.encode(three_months()).replace(`"amendments":[]`, members))
+}
+
+// The rows under the heading, with one space between the columns.
+fn rows_of(output: Str) -> List<Text> {
+  output.lines()[1..].map(row => row.words().list().join(" "))
+}
+
 fn refused(message: Str) -> CommandResult {
   CommandResult { exit_code: 1, stderr: "resettle: {message}\n" }
 }
+
+fn carried_for_a_month() -> Records {
+  var supplied = three_months([20, 30, 250])
+  supplied.contracts[0].carry_periods = 1
+  supplied
+}
+
+// After the swap, these records have an entry in each of the four lists.
+fn mistyped_swap() -> Records {
+  var supplied = respelled(swap_with_kinds_exchanged())
+  _ = supplied.machines[1].readings.pop()
+  supplied
+}
+
+// The credits, and --detail.
 
 test "the credits are printed as a table" with scenarios {
   expected = """
@@ -28,6 +74,53 @@ test "the credits are printed as a table" with scenarios {
     expect run_command("demo") == CommandResult { stdout: expected }
   })
 }
+
+test "empty records print only the heading of the credits" with scenarios {
+  with_tool(() => {
+    expect run_command("-", input: `{"contracts": [], "machines": [], "history": []}`)
+      == CommandResult { stdout: "Customer  Billed  Rebuilt  Credit  Shortfall\n" }
+  })
+}
+
+test "--billed names the records to compare with, and a refusal says if they're at fault"
+    with scenarios {
+  with_tool(() => {
+    write_file("earlier", demo_json.replace("0.25", "0.1"))
+    expect run_command("demo --billed earlier").stdout.contains("Birch      24.60    16.50    8.10")
+
+    write_file("earlier", demo_json.replace(`"by": "B"`, `"by": "Z"`))
+    expect run_command("demo --billed earlier")
+      == refused("earlier: machine Z is in the history, but isn't listed")
+  })
+}
+
+test "--detail shows each kind's expired pages, and doesn't count them as carried" with scenarios {
+  with_tool(() => {
+    expect rows_of(output_after([], carried_for_a_month(), " --detail"))[..10] == [
+      "Acme 5.00 5.00 0.00 0.00",
+      "Sales 5.00 5.00 0.00",
+      "",
+      "Group Kind From Brought Allowance Used Expired Carried Extra Charge",
+      "north black 2026-01-01 0 1000 0 0 1000 0 0.00",
+      "north black 2026-02-01 1000 1000 0 1000 1000 0 0.00",
+      "north black 2026-03-01 1000 1000 0 1000 1000 0 0.00",
+      "north color 2026-01-01 0 100 20 0 80 0 0.00",
+      "north color 2026-02-01 80 100 30 50 100 0 0.00",
+      "north color 2026-03-01 100 100 250 0 0 50 5.00",
+    ]
+  })
+}
+
+test "--detail lists a machine that was never read, which changes no credit" with scenarios {
+  var supplied = the_demo()
+  supplied.machines.push(fleet.Machine { serial: "S", model: "DX", readings: [] })
+  with_tool(() => {
+    expect output_after([], supplied) == output_after([], the_demo())
+    expect rows_of(output_after([], supplied, " --detail")).last() == "S never 0 0 0"
+  })
+}
+
+// What's pointed out.
 
 test "pages outside the periods are always pointed out" with scenarios {
   with_tool(() => {
@@ -46,6 +139,84 @@ test "unsettled pages are pointed out even if they're all of one kind" with scen
   })
 }
 
+test "recounted machines have a table after the credits" with scenarios {
+  with_tool(() => {
+    expect output_after([one_month(0.25)], one_month(0.25, 240)) == """
+      Customer  Billed  Rebuilt  Credit  Shortfall
+      Acme        5.50     8.60    0.00       3.10
+        Sales     5.50     8.60    0.00
+
+      These machines' settled pages differ from the billed records:
+      Machine  Billed  Rebuilt
+      M          1200     1240
+
+      """
+  })
+}
+
+test "shifted machines have a table after the credits" with scenarios {
+  with_tool(() => {
+    expect output_after([the_swap()], swap_with_kinds_exchanged()) == """
+      Customer  Billed  Rebuilt  Credit  Shortfall
+      Acme       41.00     4.10   36.90       0.00
+        Sales    41.00     4.10   36.90
+
+      These machines' pages have another group, period or kind in the billed records:
+      Machine  Pages
+      M          410
+
+      """
+  })
+}
+
+test "reassigned groups have a table after the credits" with scenarios {
+  with_tool(() => {
+    expect output_after([the_swap()], respelled(the_swap())).ends_with(
+      "\n\nThese groups have another customer in the billed records:\n"
+        + "Group  Billed  Rebuilt\nnorth  Acme    ACME\n"
+    )
+  })
+}
+
+test "unread machines have a table after the credits" with scenarios {
+  var supplied = corrected_swap()
+  _ = supplied.machines[0].readings.pop()
+  with_tool(() => {
+    expect output_after([], supplied) == """
+      Customer  Billed  Rebuilt  Credit  Shortfall
+      Acme       21.00    11.55    9.45       0.00
+        Sales    21.00    11.55    9.45
+
+      These machines weren't read on these days, so pages may be missing or wrongly charged:
+      Machine  Date
+      M        2026-02-11
+
+      """
+  })
+}
+
+test "what's pointed out comes after the detail and the unsettled pages" with scenarios {
+  var latest = one_month(0.25, 240)
+  latest.machines[0].readings.push(reading("02-09", 1001, 240))
+  with_tool(() => {
+    expect output_after([one_month(0.25)], latest, " --detail").ends_with(
+      "north      1      0"
+        + "\n\nThese machines' settled pages differ from the billed records:\n"
+        + "Machine  Billed  Rebuilt\nM          1200     1240\n"
+    )
+  })
+}
+
+test "the four lists end the output, one table after another" with scenarios {
+  with_tool(() => {
+    tables = output_after([the_swap()], mistyped_swap(), " --detail").split_text("\n\n").list()
+    expect tables[3..].flat_map(listed => rows_of(listed)[1..])
+      == ["N 300 200", "M 410", "north Acme ACME", "N 2026-04-01"]
+  })
+}
+
+// --json.
+
 test "the JSON has the credits and both settlements" with scenarios {
   with_tool(() => {
     output = json.parse(run_command("demo --json").stdout)
@@ -60,19 +231,49 @@ test "the JSON has the credits and both settlements" with scenarios {
   })
 }
 
-test "--detail lists a machine that was never read, which changes no credit" with scenarios {
-  var supplied = the_demo()
-  supplied.machines.push(fleet.Machine { serial: "S", model: "DX", readings: [] })
+test "the JSON says which settlement was paid, and has the last file's in full" with scenarios {
+  legal = one_month(0.25, department: "Legal")
+  cases: List<(List<Records>, Records, List<Int>)> = [
+    ([one_month(1, 100)], one_month(0, 100), [0]),
+    ([one_month(0.25)], one_month(0.4), [1]),
+    ([one_month(0.5), one_month(0.25)], one_month(0.4), [1]),
+    ([one_month_with_birch(0.75)], one_month_with_birch(0.5), [1, 0]),
+    ([one_month(0.25), legal], one_month(0.5, department: "Legal"), [2]),
+  ]
   with_tool(() => {
-    expect output_after([], supplied) == output_after([], the_demo())
-    expect rows_of(output_after([], supplied, " --detail")).last() == "S never 0 0 0"
+    for (earlier, latest, paid_under) in cases {
+      output = json.parse(json_after(earlier, latest))
+      last_file = json.parse(json_after([], earlier[earlier.size - 1]))
+      expect output.at("credits").items().map(owed => owed.at("paid_under").int()) == paid_under
+      expect output.at("billed").json() == last_file.at("rebuilt").json()
+    }
   })
 }
 
-test "empty records print only the heading of the credits" with scenarios {
+test "the JSON always has a period's expired pages" with scenarios {
   with_tool(() => {
-    expect run_command("-", input: `{"contracts": [], "machines": [], "history": []}`)
-      == CommandResult { stdout: "Customer  Billed  Rebuilt  Credit  Shortfall\n" }
+    for (supplied, expired) in [(carried_for_a_month(), 50), (three_months(), 0)] {
+      output = json.parse(json_after([], supplied))
+      for side in ["billed", "rebuilt"] {
+        february = output.at(side).at("groups").item(0).at("periods").item(1)
+        expect february.at("color").at("pages").at("expired").int() == expired
+      }
+    }
+  })
+}
+
+test "the JSON always has the four lists, even if they're empty" with scenarios {
+  with_tool(() => {
+    for (name, entries) in [
+      ("recounted", `[{"serial":"N","billed":300,"rebuilt":200}]`),
+      ("shifted", `[{"serial":"M","pages":410}]`),
+      ("reassigned", `[{"group":"north","billed":"Acme","rebuilt":"ACME"}]`),
+      ("unread", `[{"serial":"N","date":"2026-04-01"}]`),
+    ] {
+      expect json.parse(json_after([the_swap()], mistyped_swap())).at(name).json() == entries
+      expect json.parse(json_after([one_month(0.25)], one_month(0.4))).at(name).json() == "[]"
+      expect json.parse(json_after([], one_month(0.25))).at(name).json() == "[]"
+    }
   })
 }
 
@@ -83,12 +284,12 @@ test "--detail adds nothing to the JSON" with scenarios {
   })
 }
 
+// Refused records, which exit with 1.
+
 test "records that contradict themselves exit with 1" with scenarios {
   with_tool(() => {
-    expect run_command("-", input: demo_json.replace(`"by": "B"`, `"by": "Z"`)) == CommandResult {
-      exit_code: 1,
-      stderr: "resettle: machine Z is in the history, but isn't listed\n",
-    }
+    expect run_command("-", input: demo_json.replace(`"by": "B"`, `"by": "Z"`))
+      == refused("machine Z is in the history, but isn't listed")
   })
 }
 
@@ -110,34 +311,52 @@ test "a refused reading exits with 1, and its machine and date are named" with s
   })
 }
 
-test "a bad value or a misspelled field exits with 2, and is named" with scenarios {
+test "a refused amendment exits with 1, and its group and date are named" with scenarios {
+  price = `"overage_price": {"black": 0.01, "color": 0.12}`
+  allowance = `"monthly_allowance": {"black": 0, "color": 20}`
+  cases: List<(Text, Text)> = [
+    (`"date": "2025-12-31", ` + price, "an amendment dated 2025-12-31, before its contract starts"),
+    (
+      `"date": "2026-02-01"`,
+      "an amendment dated 2026-02-01 that gives neither a price nor an allowance",
+    ),
+    (
+      `"date": "2026-02-01", ` + price + `}, {"date": "2026-02-01", ` + allowance,
+      "two amendments dated 2026-02-01",
+    ),
+  ]
   with_tool(() => {
-    for (good, bad, field) in [
-      ("0.25", "1.25", "corrections[0].factor"),
-      ("0.25", "-0.25", "corrections[0].factor"),
-      ("0.10", "-0.10", "contracts[0].overage_price.color"),
-      ("507", "-507", "machines[1].readings[1].black"),
-      ("2026-04-01", "2026-04-31", "machines[1].readings[1].date"),
-      (`"periods": 3`, `"periods": 0`, "contracts[0].periods"),
-      ("Birch", " ", "contracts[1].customer"),
-      ("corrections", "corections", "corections"),
-    ] {
-      outcome = run_command("-", input: demo_json.replace(good, bad))
-      expect outcome.exit_code == 2 and outcome.stdout == "" and outcome.stderr.contains(field)
+    for (amendments, reason) in cases {
+      expect run_with_terms(`"amendments": [{` + amendments + `}]`)
+        == refused("group north has {reason}")
     }
   })
 }
 
-test "--billed names the records to compare with, and a refusal says if they're at fault"
-    with scenarios {
+test "a collection before the replacement exits with 1, and the entry is named" with scenarios {
+  var supplied = swap_with_group_allowance("01-21")
+  supplied.machines[0].readings.truncate(2)
   with_tool(() => {
-    write_file("earlier", demo_json.replace("0.25", "0.1"))
-    expect run_command("demo --billed earlier").stdout.contains("Birch      24.60    16.50    8.10")
+    expect run_command("-", input: json.encode(supplied))
+      == refused("machine M is replaced on 2026-01-22, but is collected before that")
+  })
+}
 
-    write_file("earlier", demo_json.replace(`"by": "B"`, `"by": "Z"`))
-    expect run_command("demo --billed earlier") == CommandResult {
-      exit_code: 1,
-      stderr: "resettle: earlier: machine Z is in the history, but isn't listed\n",
+test "an entry for a machine that awaits collection exits with 1, and is named" with scenarios {
+  reason = "machine M has a change on 2026-02-10, but has been replaced and isn't collected yet"
+  with_tool(() => {
+    for change in [
+      moved("02-10", "M", "north", "Design"),
+      resized("02-10", "M", 0, 50),
+      retired("02-10", "M"),
+      replaced("02-10", "M", "N"),
+      replaced("02-10", "M", "spare"),
+      added("02-10", "M", "north", "Design"),
+      replaced("02-10", "N", "M"),
+    ] {
+      var supplied = swap_with_group_allowance()
+      supplied.history.push(change)
+      expect run_command("-", input: json.encode(supplied)) == refused("{reason}")
     }
   })
 }
@@ -161,6 +380,20 @@ test "every earlier file is checked, and the one at fault is named" with scenari
           == CommandResult { exit_code, stderr: "resettle: bad: {reason}\n" }
       }
     }
+  })
+}
+
+test "a group can't lose periods from one file to the next" with scenarios {
+  with_tool(() => {
+    write_file("one", json.encode(swap_in_january()))
+    write_file("two", json.encode(swap_through_february()))
+    write_file("three", json.encode(corrected_swap()))
+    expect run_command("three --billed two --billed one")
+      == refused("one: group north has fewer periods than in the billed records before these")
+
+    expect run_command("one --billed three") == refused(
+      "three: group north must have the same periods in the billed records and the new ones"
+    )
   })
 }
 
@@ -195,6 +428,8 @@ test "a file whose periods are both different and fewer is refused for the first
   })
 }
 
+// Bad files and lost output, which exit with 2 and 3.
+
 test "a missing file exits with 2" with scenarios {
   with_tool(() => {
     expect run_command("x")
@@ -202,131 +437,20 @@ test "a missing file exits with 2" with scenarios {
   })
 }
 
-test "output that's lost exits with 3" with scenarios {
+test "a bad value or a misspelled field exits with 2, and is named" with scenarios {
   with_tool(() => {
-    process = start_command("demo")
-    process.close_output()
-    expect process.wait_for_exit(1m) == 3
-  })
-}
-
-// Runs the command with a --billed file for each of the earlier records.
-fn output_after(earlier: [Records], latest: Records, flags: Str = "") -> Text {
-  var arguments = "-{flags}"
-  for at, supplied in earlier {
-    write_file("earlier{at}", json.encode(supplied))
-    arguments += " --billed earlier{at}"
-  }
-
-  outcome = run_command(arguments, input: json.encode(latest))
-  expect outcome.exit_code == 0 and outcome.stderr == ""
-  outcome.stdout
-}
-
-// The rows under the heading, with one space between the columns.
-fn rows_of(output: Str) -> List<Text> {
-  output.lines()[1..].map(row => row.words().list().join(" "))
-}
-
-fn paid_under(earlier: [Records], latest: Records) -> List<Int> {
-  output = json.parse(output_after(earlier, latest, " --json"))
-  last_file = json.parse(output_after([], earlier[earlier.size - 1], " --json"))
-  expect output.at("billed").json() == last_file.at("rebuilt").json()
-  output.at("credits").items().map(owed => owed.at("paid_under").int())
-}
-
-test "the JSON says which settlement was paid, and has the last file's in full" with scenarios {
-  legal = one_month(0.25, department: "Legal")
-  with_tool(() => {
-    expect paid_under([one_month(1, 100)], one_month(0, 100)) == [0]
-    expect paid_under([one_month(0.25)], one_month(0.4)) == [1]
-    expect paid_under([one_month(0.5), one_month(0.25)], one_month(0.4)) == [1]
-    expect paid_under([one_month_with_birch(0.75)], one_month_with_birch(0.5)) == [1, 0]
-    expect paid_under([one_month(0.25), legal], one_month(0.5, department: "Legal")) == [2]
-  })
-}
-
-const recounted_heading = "\n\nThese machines' settled pages differ from the billed records:\n"
-
-test "recounted machines have a table after the credits" with scenarios {
-  with_tool(() => {
-    expect output_after([one_month(0.25)], one_month(0.25, 240)) == """
-      Customer  Billed  Rebuilt  Credit  Shortfall
-      Acme        5.50     8.60    0.00       3.10
-        Sales     5.50     8.60    0.00
-
-      These machines' settled pages differ from the billed records:
-      Machine  Billed  Rebuilt
-      M          1200     1240
-
-      """
-  })
-}
-
-test "what's pointed out comes after the detail and the unsettled pages" with scenarios {
-  var latest = one_month(0.25, 240)
-  latest.machines[0].readings.push(reading("02-09", 1001, 240))
-  with_tool(() => {
-    expect output_after([one_month(0.25)], latest, " --detail").ends_with(
-      "north      1      0"
-        + recounted_heading
-        + "Machine  Billed  Rebuilt\nM          1200     1240\n"
-    )
-  })
-}
-
-// After the swap, these records have an entry in each of the four lists.
-fn mistyped_swap() -> Records {
-  var supplied = respelled(swap_with_kinds_exchanged())
-  _ = supplied.machines[1].readings.pop()
-  supplied
-}
-
-// The command's JSON, which must read back as the library's answer.
-fn json_after(earlier: [Records], latest: Records) -> Text {
-  output = output_after(earlier, latest, " --json")
-  expect json.decode_strict<Resettlement>(output) == fleet.resettle_after(earlier, latest)
-  output
-}
-
-test "the JSON always has the four lists, even if they're empty" with scenarios {
-  with_tool(() => {
-    for (name, entries) in [
-      ("recounted", `[{"serial":"N","billed":300,"rebuilt":200}]`),
-      ("shifted", `[{"serial":"M","pages":410}]`),
-      ("reassigned", `[{"group":"north","billed":"Acme","rebuilt":"ACME"}]`),
-      ("unread", `[{"serial":"N","date":"2026-04-01"}]`),
+    for (good, bad, field) in [
+      ("0.25", "1.25", "corrections[0].factor"),
+      ("0.25", "-0.25", "corrections[0].factor"),
+      ("0.10", "-0.10", "contracts[0].overage_price.color"),
+      ("507", "-507", "machines[1].readings[1].black"),
+      ("2026-04-01", "2026-04-31", "machines[1].readings[1].date"),
+      (`"periods": 3`, `"periods": 0`, "contracts[0].periods"),
+      ("Birch", " ", "contracts[1].customer"),
+      ("corrections", "corections", "corections"),
     ] {
-      expect json.parse(json_after([the_swap()], mistyped_swap())).at(name).json() == entries
-      expect json.parse(json_after([one_month(0.25)], one_month(0.4))).at(name).json() == "[]"
-      expect json.parse(json_after([], one_month(0.25))).at(name).json() == "[]"
-    }
-  })
-}
-
-// Runs the command on Acme's three months, with these members in the contract's JSON.
-fn run_with_terms(members: Str) -> CommandResult {
-  run_command("-", input: json.encode(three_months()).replace(`"amendments":[]`, members))
-}
-
-test "a refused amendment exits with 1, and its group and date are named" with scenarios {
-  price = `"overage_price": {"black": 0.01, "color": 0.12}`
-  allowance = `"monthly_allowance": {"black": 0, "color": 20}`
-  cases: List<(Text, Text)> = [
-    (`"date": "2025-12-31", ` + price, "an amendment dated 2025-12-31, before its contract starts"),
-    (
-      `"date": "2026-02-01"`,
-      "an amendment dated 2026-02-01 that gives neither a price nor an allowance",
-    ),
-    (
-      `"date": "2026-02-01", ` + price + `}, {"date": "2026-02-01", ` + allowance,
-      "two amendments dated 2026-02-01",
-    ),
-  ]
-  with_tool(() => {
-    for (amendments, reason) in cases {
-      expect run_with_terms(`"amendments": [{` + amendments + `}]`)
-        == CommandResult { exit_code: 1, stderr: "resettle: group north has {reason}\n" }
+      outcome = run_command("-", input: demo_json.replace(good, bad))
+      expect outcome.exit_code == 2 and outcome.stdout == "" and outcome.stderr.contains(field)
     }
   })
 }
@@ -345,135 +469,10 @@ test "a carry_periods that isn't a whole number from 0 up, or is amended, exits 
   })
 }
 
-fn carried_for_a_month() -> Records {
-  var supplied = three_months([20, 30, 250])
-  supplied.contracts[0].carry_periods = 1
-  supplied
-}
-
-test "--detail shows each kind's expired pages, and doesn't count them as carried" with scenarios {
+test "output that's lost exits with 3" with scenarios {
   with_tool(() => {
-    expect rows_of(output_after([], carried_for_a_month(), " --detail"))[..10] == [
-      "Acme 5.00 5.00 0.00 0.00",
-      "Sales 5.00 5.00 0.00",
-      "",
-      "Group Kind From Brought Allowance Used Expired Carried Extra Charge",
-      "north black 2026-01-01 0 1000 0 0 1000 0 0.00",
-      "north black 2026-02-01 1000 1000 0 1000 1000 0 0.00",
-      "north black 2026-03-01 1000 1000 0 1000 1000 0 0.00",
-      "north color 2026-01-01 0 100 20 0 80 0 0.00",
-      "north color 2026-02-01 80 100 30 50 100 0 0.00",
-      "north color 2026-03-01 100 100 250 0 0 50 5.00",
-    ]
-  })
-}
-
-test "the JSON always has a period's expired pages" with scenarios {
-  with_tool(() => {
-    for (supplied, expired) in [(carried_for_a_month(), 50), (three_months(), 0)] {
-      output = json.parse(output_after([], supplied, " --json"))
-      for side in ["billed", "rebuilt"] {
-        february = output.at(side).at("groups").item(0).at("periods").item(1)
-        expect february.at("color").at("pages").at("expired").int() == expired
-      }
-    }
-  })
-}
-
-test "a collection before the replacement exits with 1, and the entry is named" with scenarios {
-  var supplied = swap_with_group_allowance("01-21")
-  supplied.machines[0].readings.truncate(2)
-  with_tool(() => {
-    expect run_command("-", input: json.encode(supplied)) == CommandResult {
-      exit_code: 1,
-      stderr: "resettle: machine M is replaced on 2026-01-22, but is collected before that\n",
-    }
-  })
-}
-
-test "an entry for a machine that awaits collection exits with 1, and is named" with scenarios {
-  reason = "machine M has a change on 2026-02-10, but has been replaced and isn't collected yet"
-  with_tool(() => {
-    for change in [
-      moved("02-10", "M", "north", "Design"),
-      resized("02-10", "M", 0, 50),
-      retired("02-10", "M"),
-      replaced("02-10", "M", "N"),
-      replaced("02-10", "M", "spare"),
-      added("02-10", "M", "north", "Design"),
-      replaced("02-10", "N", "M"),
-    ] {
-      var supplied = swap_with_group_allowance()
-      supplied.history.push(change)
-      expect run_command("-", input: json.encode(supplied))
-        == CommandResult { exit_code: 1, stderr: "resettle: {reason}\n" }
-    }
-  })
-}
-
-test "shifted machines have a table after the credits" with scenarios {
-  with_tool(() => {
-    expect output_after([the_swap()], swap_with_kinds_exchanged()) == """
-      Customer  Billed  Rebuilt  Credit  Shortfall
-      Acme       41.00     4.10   36.90       0.00
-        Sales    41.00     4.10   36.90
-
-      These machines' pages have another group, period or kind in the billed records:
-      Machine  Pages
-      M          410
-
-      """
-  })
-}
-
-test "reassigned groups have a table after the credits" with scenarios {
-  with_tool(() => {
-    expect output_after([the_swap()], respelled(the_swap())).ends_with(
-      "\n\nThese groups have another customer in the billed records:\n"
-        + "Group  Billed  Rebuilt\nnorth  Acme    ACME\n"
-    )
-  })
-}
-
-test "a group can't lose periods from one file to the next" with scenarios {
-  with_tool(() => {
-    write_file("one", json.encode(swap_in_january()))
-    write_file("two", json.encode(swap_through_february()))
-    write_file("three", json.encode(corrected_swap()))
-    expect run_command("three --billed two --billed one") == CommandResult {
-      exit_code: 1,
-      stderr: "resettle: one: group north has fewer periods than in the billed records before these\n",
-    }
-
-    expect run_command("one --billed three") == CommandResult {
-      exit_code: 1,
-      stderr: "resettle: three: "
-        + "group north must have the same periods in the billed records and the new ones\n",
-    }
-  })
-}
-
-test "unread machines have a table after the credits" with scenarios {
-  var supplied = corrected_swap()
-  _ = supplied.machines[0].readings.pop()
-  with_tool(() => {
-    expect output_after([], supplied) == """
-      Customer  Billed  Rebuilt  Credit  Shortfall
-      Acme       21.00    11.55    9.45       0.00
-        Sales    21.00    11.55    9.45
-
-      These machines weren't read on these days, so pages may be missing or wrongly charged:
-      Machine  Date
-      M        2026-02-11
-
-      """
-  })
-}
-
-test "the four lists end the output, one table after another" with scenarios {
-  with_tool(() => {
-    tables = output_after([the_swap()], mistyped_swap(), " --detail").split_text("\n\n").list()
-    expect tables[3..].flat_map(listed => rows_of(listed)[1..])
-      == ["N 300 200", "M 410", "north Acme ACME", "N 2026-04-01"]
+    process = start_command("demo")
+    process.close_output()
+    expect process.wait_for_exit(1m) == 3
   })
 }
