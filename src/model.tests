@@ -1,8 +1,8 @@
 // A slow model of the rules, which lives through 2026 a day at a time. It shares only the types of
-// the records with the library, and takes them to be valid.
+// the records with the library. All but `are_consistent` take the records to be valid.
 import time { Date }
 import ./pages { Kind, Pages }
-import ./records { Contract, Machine, Records }
+import ./records { Change, Contract, Correction, Machine, Records }
 import ./samples { date }
 
 data Place { group: Text, department: Text, allowance: Pages }
@@ -332,4 +332,61 @@ pub fn unread(supplied: Records) -> List<(Text, Date)> {
   }
 
   found.sorted()
+}
+
+// Which tangled records are valid. They all fall in one week.
+
+fn week() -> List<Date> { date("01-28").through(date("02-03")) }
+
+// Which machine served on which day, or none if a change is impossible.
+fn service_in(history: [Change]) -> List<(Text, Date)>? {
+  var served = List<(Text, Date)>(), serving = Set<Text>(), left_behind = Map<Text, Date>()
+  for day in week() {
+    left_behind.retain((_, collected) => day < collected)
+    for change in history.filter(listed => listed.date() == day) {
+      match change {
+        :added(new) if not serving.has(new.serial) and not left_behind.has(new.serial) =>
+          serving.add(new.serial)
+        :moved(move) if serving.has(move.serial) => {}
+        :resized(resize) if serving.has(resize.serial) => {}
+        :retired(gone) if serving.has(gone.serial) => _ = serving.swap_remove(gone.serial)
+        :replaced(swapped) if serving.has(swapped.serial) and not serving.has(swapped.by) => {
+          collected = swapped.collected else day
+          if collected < day or left_behind.has(swapped.by) { return none }
+          if day < collected { left_behind[swapped.serial] = collected }
+          _ = serving.swap_remove(swapped.serial)
+          serving.add(swapped.by)
+        }
+        else => return none
+      }
+    }
+
+    for serial in serving.keys() + left_behind.keys() { served.push((serial, day)) }
+  }
+
+  served
+}
+
+fn has_possible_readings(machine: Machine, service: [(Text, Date)]) -> Bool {
+  served = week().filter(day => service.has((machine.serial, day)))
+  served.all(day => machine.readings.any(opening => opening.date <= day))
+    and machine.readings.all(earlier => machine.readings.all(later => {
+      if later.date < earlier.date { return true }
+      if served.any(day => earlier.date <= day < later.date) {
+        earlier.black <= later.black and earlier.color <= later.color
+      } else {
+        earlier.black == later.black and earlier.color == later.color
+      }
+    }))
+}
+
+fn covers(correction: Correction, day: Date) -> Bool {
+  (correction.from else date("01-01")) <= day < (correction.until else date("12-31"))
+}
+
+pub fn are_consistent(supplied: Records) -> Bool {
+  service = service_in(supplied.history) else return false
+  supplied.machines.all(machine => has_possible_readings(machine, service))
+    and supplied.corrections.all(correction => week().any(day => covers(correction, day)))
+    and week().all(day => supplied.corrections.count(correction => covers(correction, day)) <= 1)
 }
