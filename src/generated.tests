@@ -6,7 +6,7 @@ import ../fleet {
   compare, Credit, Period, Reassignment, resettle, resettle_after, Resettlement, settle, Settlement,
 }
 import ./generators {
-  any_records, any_revisions, revise, Revision, Slip, tangled_records, with_more_periods, with_slip,
+  any_records, any_revisions, revised, Revision, tangled_records, with_more_periods,
 }
 import ./model { Cents, Line, Owed }
 import ./pages { Kind, Pages }
@@ -241,12 +241,12 @@ test "extreme values are settled or refused, and never panic" (
 // Credits when the records are revised.
 
 test "credits between two sets of records match the model, as revisions pile up" (seed: u32) {
-  (earlier, other) = (any_records(seed), any_records(seed +% 1))
+  earlier = any_records(seed)
   (billed, billed_lines) = (settle(earlier), model.settle(earlier))
   var latest = copy earlier, revisions: List<Revision> = Revision.all, rng = random.new(seed)
   rng.shuffle(edit revisions)
   for revision in revisions {
-    revise(edit latest, revision, other)
+    latest = revised(edit rng, latest, revision)
     expect owed_in(compare(billed, settle(latest)))
       == model.compare(billed_lines, model.settle(latest))
   }
@@ -311,10 +311,10 @@ test "no page leaves the bills or joins them without a recounted machine to expl
 test "the shifted machines match the model, whatever the corrections are" (seed: u32) {
   earlier = any_records(seed)
   billed = model.counted_pages(earlier)
-  revised = Records { ..earlier, corrections: any_records(seed +% 1).corrections }
   var rng = random.new(seed)
-  for slip in Slip.all {
-    latest = with_slip(edit rng, revised, slip)
+  recorrected = revised(edit rng, earlier, :other_factors)
+  for revision in Revision.all {
+    latest = revised(edit rng, recorrected, revision)
     shifted = resettle_after([latest, earlier], with_more_periods(edit rng, latest)).shifted
     expect shifted.map(machine => (machine.serial, Int(machine.pages)))
       == model.shifted(billed, model.counted_pages(latest))
@@ -326,8 +326,8 @@ test "unless a machine is pointed out, each group has the same pages in each bil
 ) {
   earlier = any_records(seed)
   var rng = random.new(seed)
-  for slip in Slip.all {
-    latest = with_slip(edit rng, earlier, slip)
+  for revision in Revision.all {
+    latest = revised(edit rng, earlier, revision)
     outcome = resettle_after([earlier], with_more_periods(edit rng, latest))
     if outcome.recounted.is_empty() and outcome.shifted.is_empty() {
       expect uncorrected_pages(latest) == uncorrected_pages(earlier)
@@ -339,15 +339,16 @@ test "unless a machine is pointed out, each group has the same pages in each bil
 test "other factors, other terms and more periods never list a machine as recounted or shifted" (
   seed: u32,
 ) {
-  (earlier, other) = (any_records(seed), any_records(seed +% 1))
-  var amended = copy earlier, rng = random.new(seed)
-  revise(edit amended, :terms, other)
+  earlier = any_records(seed)
+  var rng = random.new(seed)
+  recorrected = revised(edit rng, earlier, :other_factors)
+  amended = revised(edit rng, earlier, :other_terms)
   for latest in [
-    Records { ..earlier, corrections: other.corrections },
+    recorrected,
     Records { ..earlier, corrections: [] },
     amended,
     with_more_periods(edit rng, earlier),
-    with_more_periods(edit rng, Records { ..amended, corrections: other.corrections }),
+    with_more_periods(edit rng, Records { ..amended, corrections: recorrected.corrections }),
   ] {
     outcome = resettle_after([earlier], latest)
     expect outcome.recounted == [] and outcome.shifted == []

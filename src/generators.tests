@@ -145,27 +145,50 @@ pub fn any_records(seed: u32) -> Records {
 
 // Revisions of a valid fleet.
 
-pub type Revision = history | readings | factors | customers | terms
+pub type Revision =
+  | other_history
+  | other_factors
+  | other_customers
+  | other_terms
+  | lost_last_readings
+  | lost_middle_reading
+  | lost_moves
+  | exchanged_kinds
 
-// Takes one part of the records from another fleet, or loses the readings beyond as many as it has.
-// The groups and their periods stay the same.
-pub fn revise(edit supplied: Records, revision: Revision, other: Records) {
+// The groups and their periods stay the same. The first five revisions follow another fleet. The
+// last three alter one machine, and keep its total unless they take pages into or out of a term.
+pub fn revised(edit rng: Rng, take supplied: Records, revision: Revision) -> Records {
+  other = any_records(u32(rng.below(1 << 32)))
+  chosen = rng.below(supplied.machines.size)
   match revision {
-    :history => (supplied.history, supplied.machines) = (other.history, other.machines)
-    :readings => for at, edit machine in supplied.machines {
-      machine.readings.truncate(other.machines[at].readings.size)
-    }
-    :factors => supplied.corrections = other.corrections
-    :customers => for at, edit terms in supplied.contracts {
+    :other_history => (supplied.history, supplied.machines) = (other.history, other.machines)
+    :other_factors => supplied.corrections = other.corrections
+    :other_customers => for at, edit terms in supplied.contracts {
       terms.customer = other.contracts[at].customer
     }
-    :terms => for at, edit terms in supplied.contracts {
+    :other_terms => for at, edit terms in supplied.contracts {
       terms.monthly_allowance = other.contracts[at].monthly_allowance
       terms.overage_price = other.contracts[at].overage_price
       terms.carry_periods = other.contracts[at].carry_periods
       terms.amendments = other.contracts[at].amendments.filter(listed => terms.start <= listed.date)
     }
+    :lost_last_readings => for at, edit machine in supplied.machines {
+      machine.readings.truncate(other.machines[at].readings.size)
+    }
+    :lost_middle_reading => {
+      edit readings = supplied.machines[chosen].readings
+      if readings.size > 2 { _ = readings.remove(1 + rng.below(readings.size - 2)) }
+    }
+    :lost_moves => {
+      serial = supplied.machines[chosen].serial
+      supplied.history.retain(change => change is not :moved(move) or move.serial != serial)
+    }
+    :exchanged_kinds => for edit counters in supplied.machines[chosen].readings {
+      swap(edit counters.black, edit counters.color)
+    }
   }
+
+  supplied
 }
 
 pub fn with_more_periods(edit rng: Rng, take supplied: Records) -> Records {
@@ -173,20 +196,19 @@ pub fn with_more_periods(edit rng: Rng, take supplied: Records) -> Records {
   supplied
 }
 
-// Five sets of records. Each revises one part of an older set, or goes back to it, which makes
-// ties. About half of the contracts are running, and gain periods along the way.
+// Five sets of records. Each revises an older set in up to three ways, or goes back to it, which
+// makes ties. About half of the contracts are running, and gain periods along the way.
 pub fn any_revisions(seed: u32) -> List<Records> {
   var files: List<Records> = [any_records(seed)], rng = random.new(seed)
-  for number in 1..5 {
+  for _ in 1..5 {
     var next = copy files[rng.below(files.size)]
     match rng.below(6) {
       0 => {}
       1 => next.corrections = []
-      else => revise(
-        edit next,
-        Revision.all[rng.below(Revision.all.size)],
-        any_records(seed +% u32(number)),
-      )
+      else => for _ in 0..=rng.below(3) {
+        revision = Revision.all[rng.below(Revision.all.size)]
+        next = revised(edit rng, next, revision)
+      }
     }
 
     files.push(next)
@@ -199,25 +221,6 @@ pub fn any_revisions(seed: u32) -> List<Records> {
   }
 
   files
-}
-
-pub type Slip = exchanged_kinds | lost_middle_reading | lost_moves
-
-// Each of these leaves a machine's total the same, unless it takes pages into or out of a term.
-pub fn with_slip(edit rng: Rng, take supplied: Records, slip: Slip) -> Records {
-  edit machine = supplied.machines[rng.below(supplied.machines.size)]
-  match slip {
-    :exchanged_kinds => for edit counters in machine.readings {
-      swap(edit counters.black, edit counters.color)
-    }
-    :lost_middle_reading => if machine.readings.size > 2 {
-      _ = machine.readings.remove(1 + rng.below(machine.readings.size - 2))
-    }
-    :lost_moves =>
-      supplied.history.retain(change => change is not :moved(move) or move.serial != machine.serial)
-  }
-
-  supplied
 }
 
 // Tangled records, which nobody has kept consistent. Two machines and a few days make ties common.
