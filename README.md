@@ -1,12 +1,19 @@
 # Printer fleet contract changes
 
-A library that resettles pooled page allowances when printers are added, moved, resized, retired,
-replaced or found to have counted black pages as color. From contracts, counters, machine histories
-and correction factors, it rebuilds each group's allowance and usage, with unused pages carried forward
-until they expire. It returns each customer's credit, broken down by department. A small command
-drives it.
+A manufacturer leases printers in groups. Each group shares a prepaid allowance of black and color
+pages, carries unused pages forward, and pays for any extra ones. If a model turns out to have counted
+some black pages as color, its customers have overpaid. By then, machines may have been added, moved,
+resized, retired or replaced, so it's hard to say who is owed what.
 
-## The command
+This library works that out. From contracts, counter readings, machine histories and correction
+factors, it rebuilds each group's allowance, usage and charges, which together are a *settlement*. It
+compares that with what was billed, and returns each customer's credit, broken down by department.
+That's a *resettlement*. A small command drives the library.
+
+Before you pay a credit, read [the limits that can cost money](#limits-that-can-cost-money).
+
+## Running a resettlement
+In this folder, build the command and give it a file of [records](#the-records).
 
     $ stet build src/resettle/main.stet -o tmp/resettle
     $ tmp/resettle demo/records.json
@@ -31,12 +38,20 @@ It exits with 1 if the records can't be settled, 2 for a bad file or option, and
 
 ## Resettling again
 When a change is recorded late, a factor is revised or a contract has run on, give `--billed` once for
-each earlier resettlement, oldest first. A group may gain periods at its end, from each file to the
-next, counting the new records as the last file. Any other difference in groups or periods is refused,
-and a refusal that's about an earlier file names it. Each file is settled by its own terms, so a price
-that was billed wrongly can be put right.
+each earlier resettlement, oldest first. Here the demo was first resettled with a factor of 0.1, which
+credited Acme 2.00 and Birch 5.40. The factor is now 0.25, and they're credited only the rest.
 
-    $ tmp/resettle june.json --billed april.json --billed may.json
+    $ tmp/resettle demo/records.json --billed demo/earlier.json
+    Customer  Billed  Rebuilt  Credit  Shortfall
+    Acme        8.00     5.00    3.00       0.00
+      Design    8.00     5.00    3.00
+      Sales     0.00     0.00    0.00
+    Birch      24.60    16.50    8.10       0.00
+      Legal    24.60    16.50    8.10
+
+A group may gain periods at its end, from each file to the next, counting the new records as the last
+file. Any other difference in groups or periods is refused, and a refusal that's about an earlier file
+names it. Each file is settled by its own terms, so a price that was billed wrongly can be put right.
 
 A period's original invoices come from the first file that has it, without its corrections, and count
 for that file's customer. Each earlier file with its corrections is a later settlement, which takes
@@ -47,40 +62,46 @@ customer's Billed and their departments' come from that one settlement. In `--js
 `paid_under` says which it is: 0 for the original invoices, or else the file's position, from 1.
 `billed` is the last earlier file's settlement, with only its own periods, whichever was paid.
 
-**Added periods are taken as invoiced with no correction, even to the pages carried into them.** If
-their real invoices already allowed for a correction, it can be credited a second time.
-
-**The program doesn't know of a shortfall that was collected after all, or of a resettlement whose
-file is left out.** The first can make a credit too small. The second can pay a credit twice, or, if
-it's the first file, put the wrong original invoices in place of the real ones.
-
 ## What's pointed out
 Records may differ from the earlier files', so that a mistake can be put right. But records that were
-lost or mistyped are refunded too. So the output ends with a table for each of these four lists that
-isn't empty. **Check them before you pay the credits.** They change no figure, and the exit code is 0.
+lost or mistyped are refunded too. So the output ends with a table for each of four lists that isn't
+empty. **Check them before you pay the credits.** They change no figure, and the exit code is 0.
 
-A machine is *recounted* if its settled pages, black and color together, differ between the last
-earlier file and the new records. Only that file's periods count, and a machine that one side lacks
-has 0 there.
+demo/mistyped.json is demo/collection.json with three mistakes. N's last reading is lost, M's black and
+color counts are exchanged, and the customer is spelled ACME.
+
+    $ tmp/resettle demo/mistyped.json --billed demo/collection.json
+    Customer  Billed  Rebuilt  Credit  Shortfall
+    ACME        0.00     4.10    0.00       4.10
+      Sales     0.00     4.10    0.00
+    Acme       41.00     0.00   41.00       0.00
+      Sales    41.00     0.00   41.00
 
     These machines' settled pages differ from the billed records:
     Machine  Billed  Rebuilt
-    A          2800        0
-
-A machine is *shifted* if it isn't recounted, but those pages, before any correction, differ in some
-group, period or kind. Exchanged black and color counts do that, and so can a lost reading or move.
-Pages is the sum of the falls in its counts for each group, period and kind.
+    N           300      200
 
     These machines' pages have another group, period or kind in the billed records:
     Machine  Pages
     M          410
 
-A group is *reassigned* if its customer differs from the last earlier file's. Names are compared
-exactly, so a customer who's only respelled is refunded all that they paid for the group.
-
     These groups have another customer in the billed records:
     Group  Billed  Rebuilt
     north  Acme    ACME
+
+    These machines weren't read on these days, so pages may be missing or wrongly charged:
+    Machine  Date
+    N        2026-04-01
+
+A machine is *recounted* if its settled pages, black and color together, differ between the last
+earlier file and the new records. Only that file's periods count, and a machine that one side lacks
+has 0 there.
+
+A machine is *shifted* if it isn't recounted, but those pages, before any correction, differ in some
+group, period or kind. Exchanged black and color counts do that, and so can a lost reading or move.
+Pages is the sum of the falls in its counts for each group, period and kind.
+
+A group is *reassigned* if its customer differs from the last earlier file's.
 
 *Unread* machines come from the new records alone, with or without `--billed`. A machine is unread:
 
@@ -90,10 +111,6 @@ exactly, so a customer who's only respelled is refunded all that they paid for t
   differ, even outside every period. Any pages that it printed out of service, as in a workshop, are
   spread over its days in service. A machine that leaves and returns on the same day does neither.
 
-    These machines weren't read on these days, so pages may be missing or wrongly charged:
-    Machine  Date
-    M        2026-02-11
-
 `--json` always has those lists, even if they're empty:
 
 | List | Each entry has | In order of |
@@ -101,10 +118,12 @@ exactly, so a customer who's only respelled is refunded all that they paid for t
 | `recounted` | `serial`, `billed`, `rebuilt` | serial |
 | `shifted` | `serial`, `pages` | serial |
 | `reassigned` | `group`, `billed`, `rebuilt` | group |
+| `unread` | `serial`, `date` | serial, and then date |
 
 ## The records
 demo/records.json is a whole example. Whatever has a date happens at the start of that day, so a
 reading dated February 1 closes January. Allowances and prices are `{"black": …, "color": …}`.
+All names and serial numbers are compared exactly.
 
 | List | Each entry has |
 |-|-|
@@ -114,11 +133,6 @@ reading dated February 1 closes January. Allowances and prices are `{"black": �
 | `corrections` | `model`, and `factor`: the share, from 0 to 1, of its color count that was really black. Optional: `from`, and `until`, the day of the fix. |
 
 For a swap outside warranty, retire one machine and add the other. For two that trade groups, move both.
-
-**Read a spare on its first day in service, after its test pages, and leave out its earlier
-readings.** The test pages are then counted for nobody. If an earlier reading shows them, the records
-are refused, since pages with no day in service could also mean that a history entry is missing. If
-the spare has only an earlier reading, the pages since then are charged to the customer.
 
 ## A replaced machine that's collected later
 If the customer prints on both machines for a while, give the `replaced` entry the day that the old one
@@ -131,6 +145,7 @@ whatever happens to N, and its pages are corrected and charged like any others. 
 one allowance, which is N's from January 22.** Here M prints 200 color pages after the swap, and they
 fall half in January and half in February. The allowance that it handed over is 100 a month.
 
+    $ tmp/resettle demo/collection.json --detail | grep -E 'Kind|color'
     Group  Kind   From        Brought  Allowance  Used  Expired  Carried  Extra  Charge
     north  color  2026-01-01        0        100   360        0        0    260   26.00
     north  color  2026-02-01        0        100   250        0        0    150   15.00
@@ -169,6 +184,7 @@ be used in that period and in that many more, so with 0 nothing is carried forwa
 The oldest pages are used first. Here February uses 30 of the 80 that January left, and the other 50
 expire. `--detail` shows them, as below, and `--json` has them as `expired` in each period's `pages`.
 
+    $ tmp/resettle demo/terms.json --detail | grep -E 'Kind|color'
     Group  Kind   From        Brought  Allowance  Used  Expired  Carried  Extra  Charge
     north  color  2026-01-01        0        100    20        0       80      0    0.00
     north  color  2026-02-01       80        100    30       50      100      0    0.00
@@ -176,14 +192,45 @@ expire. `--detail` shows them, as below, and `--json` has them as `expired` in e
 
 Expired pages are never refunded, even if it's a correction that gave them back.
 
+## Limits that can cost money
+The program believes its files, and knows nothing else. None of these is refused or pointed out:
+
+- **A resettlement whose file is left out** can have its credit paid twice. If it's the first file, the
+  wrong original invoices take the place of the real ones.
+  Files that are out of order can do that too.
+- **A shortfall is taken as never collected.** If one was collected after all, a later credit can be
+  too small.
+- **Added periods are taken as invoiced with no correction,** even to the pages carried into them. If
+  their real invoices already allowed for a correction, it can be credited a second time.
+- **A contract has no opening balance, so it must be settled from its start.** A later `start` loses
+  the pages that were carried into it.
+- **Models are compared exactly,** so "cx" isn't corrected with "CX". A correction is refused only if
+  no machine at all has its model.
+- **A fix has one date for a whole model.** List a machine that arrived fixed under another model's
+  name, or its pages are corrected too.
+- **A correction whose dates miss every period is accepted, and credits nothing.** So check its years.
+- **With no reading on the day of a move or a period's end, the split of the pages is an estimate.**
+- **`compare` believes the two settlements that it's given,** even if a caller has edited them.
+
+These can cost money too, though the output can show them:
+
+- **Customers' names are compared exactly.** One who's only respelled is refunded all that they paid
+  for the group, which is pointed out as reassigned.
+- **Lost or mistyped records are refunded.** Look for recounted and shifted machines.
+- **An unread machine's pages can be lost or wrongly charged.** It's pointed out, but isn't put right.
+- **A spare's test pages are charged to the customer if it's read only before them.** Read it on its
+  first day in service, after its test pages, and leave out its earlier readings. Those pages are then
+  counted for nobody. If an earlier reading shows them too, the records are refused, since pages with
+  no day in service could also mean that a history entry is missing.
+
 ## The library
-In your own project, run `stet add THIS_FOLDER leasing/fleet`. fleet.stet has all that you can use.
-Records can be built directly or read from JSON. This program, like demo/credits.stet, prints each
-customer's credit:
+In your own project, run `stet add FOLDER leasing/fleet`, where FOLDER is the path of this one.
+fleet.stet has all that you can use. Records can be built directly or read from JSON. To print each
+customer's credit, save this as src/main.stet, copy demo/records.json beside it, and run `stet run`.
 
 ```stet
-import json
 import leasing/fleet
+import json
 
 const sample: [u8] = embed "records.json"
 
@@ -202,10 +249,12 @@ that `--billed` does, and returns all four lists.
 None of them does any input or output. Each fails with a `Refusal` that says what's wrong. If the
 fault is in earlier records, `resettle_after` wraps it in an `EarlierRefusal` with their position.
 
-## What's proved, and what's only tested
+## What's proved
 The proofs cover every call of `settle`, `compare`, `resettle` and `resettle_after` that returns an
-answer. src/settlement_rules.stet says what makes a settlement right. These are proved of each
-settlement:
+answer. They take their input to be true, so the limits above still apply. The claims start from those
+four functions, in fleet.stet.
+
+These are proved of each settlement:
 
 - Every page that a machine's counters gained is counted once. The pages between two readings are
   spread evenly over its days in service between them, in whole pages.
@@ -254,38 +303,36 @@ These are proved of what's pointed out:
 
 - A machine is listed as recounted, with both counts, exactly if its pages in the last earlier file's
   periods differ between that file and the new records. Otherwise it's listed as shifted exactly if its
-  uncorrected count differs in some group, period or kind. How many pages shifted is only tested.
+  uncorrected count differs in some group, period or kind.
 - A group is listed as reassigned, with both names, exactly if its customer differs from that file's.
 - `resettle` and `resettle_after` list a machine as unread on exactly the days that the two rules give.
 
-The proofs stop here:
+## What's only tested
+These rules have tests, but no proof:
 
-- **They take the files for the whole story of what was paid.** They can't see a shortfall that was
-  collected, a file that's left out or out of order, or an unpaid settlement that's given to `compare`.
-- That changing factors or terms, or adding periods, never lists a machine as recounted or shifted is
-  only tested, on generated fleets. So is the rule that if none is listed, each group has the same
-  uncorrected pages in each of the last earlier file's periods.
-- That an amendment or a resize leaves the rest of an earlier period alone is only tested, on generated
-  fleets. So is the rule that neither they nor expiry change what a department printed in a period.
-- They believe the records. With no reading on the day of a change, the split is an estimate. **An
-  unread machine's pages can be lost or wrongly charged.** It's pointed out, but isn't put right.
-- In a single period, they let a machine's reclassified pages be off by up to a page for each day. The
-  exact rounding is only tested. So is that an earlier file is rounded as it was the first time, which
-  the credits need in order to add up exactly.
-- That a history entry takes effect on its own `date` is only tested, since the claims and the code
-  share the function that reads it.
-- `compare` believes the two settlements that it's given, even if a caller has edited them.
-- They don't say just which records are refused, or that nothing panics. That's tested, on generated
-  fleets, on records that contradict themselves, and on extreme counts, prices and dates.
+- Just the right records are refused, for the right reason, and a refusal names the right file. Nothing
+  panics, even on extreme counts, prices and dates.
+- A history entry takes effect on its own `date`. The claims and the code share the function that reads
+  it.
+- A machine's reclassified pages are rounded exactly in each period, where the proofs let them be off
+  by up to a page for each day. An earlier file is rounded as it was the first time, which the credits
+  need in order to add up exactly.
+- An amendment or a resize leaves the rest of an earlier period alone. Neither they nor expiry change
+  what a department printed in a period.
+- Changing factors or terms, or adding periods, never lists a machine as recounted or shifted. If none
+  is listed, each group has the same uncorrected pages in each of the last earlier file's periods.
+- A shifted machine's number of pages is right, and no unread day is listed twice. With no earlier file,
+  the other three lists are empty.
+- The right department gets an odd cent, the date of a machine's last reading is right, and the results
+  are in order.
+- The command reads its files, prints its tables and JSON, and exits as this page says.
 
-Which department gets an odd cent, the date of a machine's last reading, the order of the results,
-which file a refusal names, that no unread day is listed twice, and that the other three lists are
-empty with no earlier file are only tested.
+The tests compare generated fleets with a day-by-day model, down to each department's cents and credit.
+They do the same for runs of revisions to histories, readings, factors, customers, terms and periods,
+and they try records that contradict themselves. The reasons for refusals and the command are tested by
+examples, including those on this page. `stet prove --thorough` checks the proofs, and
+`stet test --thorough --scripts` runs the tests.
 
-Generated fleets are compared with a day-by-day model, down to each department's cents and credit,
-and so are runs of revisions to their histories, readings, factors, customers, terms and periods. The
-reasons for refusals, the command and its output are tested by examples. test/large.py settles five
-years of 20,000 machines, resettles them after two earlier files, after half of their periods and with
-mistyped readings, and settles them with amendments, resizes, expiry and late collections. Ten times
-that fleet, with 6 million readings, took 5 to 12 seconds, depending on the computer, and 1.7 GB. With
-one `--billed` file, it took nearly twice as long, and 2.9 GB.
+test/large.py settles five years of 20,000 machines, in six scenarios. Ten times that fleet, with 6
+million readings, took 5 to 12 seconds, depending on the computer, and 1.7 GB. With one `--billed` file,
+it took nearly twice as long, and 2.9 GB.
