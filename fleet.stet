@@ -134,7 +134,6 @@ pub fn resettle_after(earlier: [Records], latest: Records) -> Resettlement
   claim if succeeds { is_settlement_of(result.rebuilt, latest) }
   claim if succeeds { unread.are_unread(result.unread, latest) }
   claim if succeeds and earlier.size > 0 { result.comes_after(earlier, latest) }
-
   claim if succeeds and earlier.size > 0 {
     result.compares_pages(earlier[earlier.size - 1], latest)
   }

@@ -76,7 +76,6 @@ pub fn Basis.stints_of(self, machine: Machine) -> [Stint] {
   claim identical(result, @stints.filter(stint => stint.serial == machine.serial))
   claim usage.follow_each_other(result)
 
-  proof one_machines_stints_are_in_order(@stints, machine.serial)
   @stints_by_serial.get(machine.serial) else []
 }
 

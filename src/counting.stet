@@ -105,7 +105,6 @@ pub fn rebuild_and_count(basis: Basis, compared: Extent) -> CountedSettlement {
   machines = basis.records.machines
   var draft = Draft(basis), compared_pages = FleetCounts()
   for at, machine in machines {
-    invariant draft.has_entered(at, basis.records)
     invariant cover_each_machine(
       compared_pages,
       machines[..at],

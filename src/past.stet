@@ -122,8 +122,6 @@ pub fn retrace(
   last = earlier.size - 1
   var progress = Progress()
   for at in 0..last {
-    invariant progress.has_done(at, earlier, rebuilt)
-
     // Only the last records' pages are compared with the new ones.
     _ = progress.add_round(earlier, at, periods, no_periods)
   }

@@ -154,11 +154,7 @@ pub fn rebuild(basis: Basis) -> Settlement {
   }
 
   var draft = Draft(basis)
-  for at, machine in basis.records.machines {
-    invariant draft.has_entered(at, basis.records)
-
-    draft.enter(basis, at, basis.runs_of(machine))
-  }
+  for at, machine in basis.records.machines { draft.enter(basis, at, basis.runs_of(machine)) }
 
   draft.finish(basis)
 }

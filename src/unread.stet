@@ -130,9 +130,7 @@ fn end_within(days: Span, periods: [Span]) -> Day? {
     if days.has(day) and covers(periods, day) { result is some(end) and day < end }
   }
 
-  for at, period in reverse periods {
-    invariant every done in at..periods.size { days.overlap(periods[done]) is none }
-
+  for period in reverse periods {
     if days.overlap(period) is some(both) { return both.until }
   }
 
@@ -158,11 +156,7 @@ fn end_of_settled_days(stints: [Stint], periods: Map<Text, List<Span>>) -> Day? 
     }
   }
 
-  for at, stint in reverse stints {
-    invariant every done in at..stints.size {
-      every day: Day { not settles(stints[done], day, periods) }
-    }
-
+  for stint in reverse stints {
     if end_within(stint.days, periods[stint.posting.group]) is some(end) { return end }
   }
 
@@ -206,9 +200,7 @@ fn entries_for(serial: Text, days: [Day]) -> List<Unread> {
     lists(result, other, day) == (other == serial and days.has(day))
   }
 
-  entries = days.map(day => Unread { serial, date: Date.from_day_number(day) })
-  prove every at, day in days { entries[at].date.day_number() == day }
-  entries
+  days.map(day => Unread { serial, date: Date.from_day_number(day) })
 }
 
 // They're in order of serial number, and then date.

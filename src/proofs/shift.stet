@@ -23,7 +23,6 @@ proof fn total_has_each_rise(before: PlaceTally, after: PlaceTally, place: Place
 
   places = after.keys()
   prove sum_of_tally(before, kind) == before.keys().sum(key => tallied_at(before, key, kind))
-  prove sum_of_tally(after, kind) == places.sum(key => tallied_at(after, key, kind))
   sum_is_covered(before, before.keys(), places, kind)
 }
 
