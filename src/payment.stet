@@ -9,7 +9,7 @@ import ./names { in_either }
 import ./refusal { Refusal }
 import ./settlement { Settlement }
 
-// What customers were charged for every period so far, by one account. It's the original invoices,
+// One version of the charges for every period so far. It's the original invoices,
 // or a later settlement's statements with the invoices for the periods that it lacks. So unlike a
 // Settlement, it has more than one statement for a group that has gained periods.
 pub type Billing = List<Statement>
@@ -195,7 +195,7 @@ fn Payments.customers(self) -> List<Text> {
   @by_customer.keys()
 }
 
-// `rebuilt` is the statements of the customer's groups in the new billing.
+// `rebuilt` is the statements of the customer's groups in the new settlement.
 fn Payments.credit_for(self, customer: Text, rebuilt: [Statement]) -> Credit {
   claim if succeeds {
     result.customer == customer and is_since(result, @billings, rebuilt)
